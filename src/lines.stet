@@ -1,0 +1,55 @@
+// What the input files have in common: lines of `name: values`, blank lines and # comments.
+import unicode
+import ./quantity { Weight, PositiveWeight }
+
+// A mistake in a file. It has no line if it's about the file as a whole.
+pub data Mistake { line: Int?, message: Text }
+
+pub data Line { number: Int, text: Text }
+
+// Returns the lines that say something.
+pub fn of(file: Str) -> List<Line> {
+  var found = List<Line>()
+  for index, raw in file.trim_prefix("\u{feff}").lines() {
+    text = unicode.trim(raw)
+    if text.is_empty() or text.starts_with("#") { continue }
+    found.push(Line { number: index + 1, text })
+  }
+
+  found
+}
+
+pub fn Line.mistake(self, message: Str) -> Mistake { Mistake { line: @number, message } }
+
+// Splits the line into its name and the words after the colon. A "g" that stands alone is a unit,
+// and is left out.
+pub fn Line.entry(self) -> (Text, List<Text>) {
+  (name, some(values)) = @text.cut_last(':') else fail @mistake("expected a colon after the name")
+  (@name(name), values.words().filter(word => word != "g").map(word => Text(word)))
+}
+
+pub fn Line.name(self, typed: Str) -> Text {
+  name = unicode.trim(typed)
+  if name.is_empty() { fail @mistake("the name is missing") }
+  if name.char_list().any(c => c.is_unsafe_to_print()) {
+    fail @mistake("the name has a control character in it")
+  }
+
+  name
+}
+
+pub fn Line.weight(self, word: Str) -> Weight {
+  quantity.read_weight(word) else fail @bad_number(word, "grams from 0 to 1000000")
+}
+
+pub fn Line.positive_weight(self, word: Str) -> PositiveWeight {
+  PositiveWeight.of(@weight(word)) else fail @mistake("expected more than 0 g")
+}
+
+pub fn Line.bad_number(self, word: Str, expected: Str) -> Mistake {
+  if quantity.could_be_thousands(word) {
+    return @mistake("the comma in {word} could mean thousands, so write a point or leave it out")
+  }
+
+  @mistake("expected {expected}, with up to 6 decimal places, but found {word}")
+}
