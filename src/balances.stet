@@ -1,0 +1,107 @@
+// The studio's balances, and how an amount is weighed on them.
+import unicode
+import ./lines { Line, Mistake }
+import ./quantity { PositiveWeight, Weight }
+
+pub data Balance { name: Text, step: PositiveWeight, capacity: PositiveWeight }
+  where step <= capacity
+
+// One weight to put on a balance, once or several times over.
+pub type Weighing {
+  pub readonly balance: Balance,
+  pub readonly weight: Weight,
+  pub readonly times: Weight,
+}
+  // It's a whole number of steps, on a balance that can hold it.
+  claim @weight % @balance.step == 0 and @weight <= @balance.capacity
+  // It never takes ink out, and never asks for nothing.
+  claim @weight > 0 and @times > 0
+
+pub spec fn total_of(weighings: [Weighing]) -> Int {
+  weighings.sum(weighing => weighing.weight * weighing.times)
+}
+
+pub fn parse(file: Str) -> List<Balance> {
+  var balances = List<Balance>(), names = Set<Text>()
+  for line in lines.of(file) {
+    balance = parse_balance(line)
+    if not names.add(unicode.name_key(balance.name)) {
+      fail line.mistake("{balance.name} is listed twice")
+    }
+
+    balances.push(balance)
+  }
+
+  if balances.is_empty() {
+    fail Mistake { line: none, message: "there are no balances" }
+  }
+
+  balances
+}
+
+fn parse_balance(line: Line) -> Balance {
+  (name, values) = line.entry()
+  ["step", step_text, "capacity", capacity_text] =
+    values else fail line.mistake("expected a line like `bench: step 0.1 g capacity 2000 g`")
+  step = line.positive_weight(step_text)
+  capacity = line.positive_weight(capacity_text)
+  if step > capacity { fail line.mistake("the step is more than the capacity") }
+  Balance { name, step, capacity }
+}
+
+// Returns the balances whose steps a plan may count in: the finest, and any other whose step isn't
+// a multiple of a finer one, as with 0.5 g beside 0.2 g.
+pub fn finest(balances: [Balance]) -> List<Balance> {
+  var chosen = List<Balance>()
+  for balance in balances.sorted_by(balance => (balance.step, -balance.capacity)) {
+    if chosen.all(finer => balance.step % finer.step != 0) { chosen.push(balance) }
+  }
+
+  chosen
+}
+
+// Splits an amount into few loads. The bulk may go on any balance, and the rest goes on `fine`.
+// Between equally many loads, it prefers the finer balance.
+pub fn weigh(amount: Weight, fine: Balance, balances: [Balance]) -> List<Weighing> {
+  require amount % fine.step == 0
+  claim total_of(result) == amount
+  claim every weighing in result { weighing.balance == fine or balances.has(weighing.balance) }
+
+  var best = loads(amount, fine)
+  for coarse in balances.sorted_by(balance => balance.step) {
+    invariant total_of(best) == amount
+
+    bulk = bulk_of(amount, coarse.step, fine.step)
+    split = loads(bulk, coarse) + loads(amount - bulk, fine)
+    if load_count(split) < load_count(best) { best = split }
+  }
+
+  best
+}
+
+fn load_count(weighings: [Weighing]) -> Int { weighings.sum(weighing => weighing.times) }
+
+// Returns the most of `amount` that's a whole number of both steps.
+fn bulk_of(amount: Weight, coarse_step: PositiveWeight, fine_step: PositiveWeight) -> Weight {
+  common = i128(coarse_step / coarse_step.gcd(fine_step)) * fine_step
+  Int(amount - amount % common)
+}
+
+// Weighs an amount on one balance, as full loads and then what's left.
+fn loads(amount: Weight, balance: Balance) -> List<Weighing> {
+  require amount % balance.step == 0
+  claim total_of(result) == amount
+  claim every weighing in result { weighing.balance == balance }
+
+  full = balance.capacity / balance.step * balance.step
+  var weighings = List<Weighing>()
+  if amount >= full {
+    weighings.push(Weighing { balance, weight: full, times: amount / full })
+  }
+
+  if amount % full > 0 {
+    weighings.push(Weighing { balance, weight: amount % full, times: 1 })
+  }
+
+  weighings
+}
