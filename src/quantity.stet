@@ -3,6 +3,9 @@
 pub const gram = 1_000_000
 pub const max_weight = 1_000_000 * gram  // A tonne. It keeps every product within an i128.
 
+// What a premix brings to the pot is far finer than any weight, so it's counted in picograms.
+pub const picograms_per_microgram = 1_000_000
+
 // A weight in micrograms.
 pub type Weight = Int where 0 <= it <= max_weight
 pub type PositiveWeight = Int where 1 <= it <= max_weight
