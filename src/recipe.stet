@@ -24,6 +24,8 @@ pub type Recipe {
 // A range of amounts in picograms, with both ends included.
 pub data Span { low: Int, high: Int }
 
+pub fn Span.has(self, amount: Int) -> Bool { @low <= amount <= @high }
+
 // The tolerance rule in exact arithmetic: the share that `picograms` has of the batch differs from
 // the recipe's share by no more than the tolerance times the recipe's share.
 pub spec fn Recipe.allows(self, at: Size, picograms: Int, batch: Int) -> Bool {

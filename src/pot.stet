@@ -1,0 +1,67 @@
+// What has been weighed out so far, and whether its color is right.
+import ./quantity { Weight, picograms_per_microgram }
+import ./recipe { Recipe, Span }
+
+// A cup of diluted ink. It's stirred before any is drawn, so every dose has the same strength.
+pub data Premix {
+  name: Text,
+  weights: List<Weight>,  // What went into the cup, for each of the recipe's ingredients.
+  drawn: Weight,          // How much of it has gone into the pot.
+}
+
+pub data Pot {
+  direct: List<Weight>,  // What went straight in, for each of the recipe's ingredients.
+  premixes: List<Premix>,
+}
+
+pub fn Premix.made(self) -> Int { @weights.sum() }
+
+pub fn Premix.left(self) -> Int { @made() - @drawn }
+
+// Returns the picograms of an ingredient in a dose, rounded down and up.
+pub fn Premix.delivers(self, at: Size, dose: Weight) -> Span {
+  require @made() > 0
+  spec exact_times_made = dose * picograms_per_microgram * @weights[at]
+  claim result.low * @made() <= exact_times_made < (result.low + 1) * @made()
+  claim (result.high - 1) * @made() < exact_times_made <= result.high * @made()
+
+  scaled = i128(dose) * picograms_per_microgram * @weights[at]
+  made = @made()
+  Span { low: Int(scaled / made), high: Int((scaled + made - 1) / made) }
+}
+
+pub fn Pot.empty(recipe: Recipe) -> Pot {
+  Pot { direct: List.filled(recipe.ingredients.size, 0), premixes: [] }
+}
+
+pub fn Pot.total(self) -> Int { @direct.sum() + @premixes.sum(premix => premix.drawn) }
+
+// Returns the picograms of an ingredient in the pot, with what the premixes brought. The true
+// amount is a fraction that lies within the span.
+pub fn Pot.content(self, at: Size) -> Span {
+  direct = @direct[at] * picograms_per_microgram
+  Span {
+    low: direct + @premixes.sum(premix => premix.delivers(at, premix.drawn).low),
+    high: direct + @premixes.sum(premix => premix.delivers(at, premix.drawn).high),
+  }
+}
+
+// Every ingredient is within its tolerance, whichever way the premixes' fractions are rounded.
+pub spec fn Pot.matches(self, recipe: Recipe) -> Bool {
+  every at in 0..recipe.ingredients.size {
+    recipe.allows(at, @content(at).low, @total()) and recipe.allows(at, @content(at).high, @total())
+  }
+}
+
+pub fn Pot.is_on_color(self, recipe: Recipe) -> Bool {
+  claim result == @matches(recipe)
+
+  total = @total()
+  for at in 0..recipe.ingredients.size {
+    allowed = recipe.allowed(at, total)
+    content = @content(at)
+    if not (allowed.has(content.low) and allowed.has(content.high)) { return false }
+  }
+
+  true
+}
