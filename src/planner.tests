@@ -1,0 +1,84 @@
+import ./pot { Pot }
+import ./quantity { gram }
+
+const bench = "bench: step 1 capacity 5000"
+const studio = "bench: step 1 capacity 5000\nfine: step 0.01 capacity 200"
+
+fn fresh(recipe_file: Str, balances_file: Str, batch: Int, max: Int = max_weight) -> Job {
+  wanted = recipe.parse(recipe_file)
+  Job {
+    recipe: wanted,
+    balances: balances.parse(balances_file),
+    pot: Pot.empty(wanted),
+    batch,
+    max,
+  }
+}
+
+fn amounts(loads: [Loads]) -> Text {
+  loads.map(each => quantity.millionths(plan.weight_of(each))).join(" ")
+}
+
+test "a recipe is scaled, and the largest amount takes up the rounding" {
+  job = fresh("a: 1 within 5%\nb: 1 within 5%\nc: 4 within 5%", bench, 100 * gram)
+  expect amounts(solve(job).direct) == "17 17 66"
+}
+
+test "an amount that's too heavy for the fine balance is rounded, if its tolerance allows" {
+  loose = fresh("a: 1 within 1%\nb: 2 within 1%", studio, 1000 * gram)
+  expect amounts(solve(loose).direct) == "333 667"
+  tight = fresh("a: 1 within 0.01%\nb: 2 within 0.01%", studio, 1000 * gram)
+  expect amounts(solve(tight).direct) == "333.33 666.67"
+}
+
+test "the batch grows until it can be weighed, but not past the maximum" {
+  thirds = "a: 1 within 0%\nb: 2 within 0%"
+  expect amounts(solve(fresh(thirds, bench, 100 * gram, 102 * gram)).direct) == "34 68"
+  expect solve(fresh(thirds, bench, 100 * gram, 102 * gram - 1)) fails NoPlan {
+    smallest: some(102_000_000),
+  }
+}
+
+test "a coarser balance is used when its step is the one that fits" {
+  both = "a: step 0.2 capacity 9\nb: step 0.5 capacity 9"
+  expect amounts(solve(fresh("a: 1 within 0%\nb: 1 within 0%", both, gram)).direct) == "0.5 0.5"
+}
+
+test "the search ends when nothing up to a tonne works" {
+  job = fresh("a: 0.000001 within 1%\nb: 999999999 within 1%", "a: step 0.000001 capacity 9", 1)
+  expect solve(job) fails NoPlan { smallest: none }
+}
+
+type Few = Int where 1 <= it <= 12
+type Percent = Int where 0 <= it <= 30
+data Ink { parts: Few, percent: Percent }
+
+// Tries every way of weighing three inks in whole grams, on top of what's been poured.
+fn can_be_weighed(inks: [Ink; 3], poured: [Int; 3], total: Int) -> Bool {
+  all_parts = inks[0].parts + inks[1].parts + inks[2].parts
+  for a in poured[0]..=total {
+    for b in poured[1]..=total - a - poured[2] {
+      weights = [a, b, total - a - b]
+      var fits = true
+      for at, ink in inks {
+        wanted = total * ink.parts
+        if (weights[at] * all_parts - wanted).abs() * 100 > wanted * ink.percent { fits = false }
+      }
+
+      if fits { return true }
+    }
+  }
+
+  false
+}
+
+fn file_of(inks: [Ink; 3]) -> Text {
+  List.filled_by(3, at => "ink {at}: {inks[at].parts} within {inks[at].percent}%").join("\n")
+}
+
+test "without a base, the batch is the smallest that can be weighed" (inks: [Ink; 3], batch: Few) {
+  job = fresh(file_of(inks), bench, batch * gram)
+  var smallest: Int = batch
+  while not can_be_weighed(inks, [0, 0, 0], smallest) { smallest += 1 }
+  expect solve(job).carried_out(job.pot).total() == smallest * gram
+}
