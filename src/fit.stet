@@ -51,13 +51,13 @@ pub fn Target.share_out(self, job: Job, contents: [Span], steps: Int) -> List<In
   shares
 }
 
-// Rounds to the finest balance that holds the whole amount, which saves a second weighing.
+// Rounds to the finest balance that holds the whole amount, or else to the one that holds most.
+// That saves a trip to a second balance.
 fn Target.rounded_for_one_balance(self, steps: Int, balances: [Balance]) -> Int {
-  holders = balances.filter(balance => {
-    balance.capacity >= steps * @fine.step and balance.step % @fine.step == 0
-  })
-
-  holder = holders.min_by(balance => balance.step) else return steps
+  amount = steps * @fine.step
+  usable = balances.filter(balance => balance.step % @fine.step == 0)
+  holder = usable.min_by(balance => (max(amount - balance.capacity, 0), balance.step))
+    else panic("the fine balance is one of them")
   unit = holder.step / @fine.step
   (steps + unit / 2) / unit * unit
 }

@@ -1,0 +1,73 @@
+// The sheet that the printer follows.
+import unicode
+import ./plan { Job, Loads, Plan }
+import ./pot { Pot }
+import ./quantity { grams, picograms_per_microgram }
+import ./recipe { Recipe }
+
+type Percent = Decimal(2)
+
+pub fn write(job: Job, plan: Plan) -> Text {
+  finished = plan.carried_out(job.pot)
+  [
+    "Weigh each line on its own, on a tared balance.\n",
+    additions(job.recipe, plan),
+    outcome(job.recipe, finished),
+  ].join("\n")
+}
+
+fn additions(recipe: Recipe, plan: Plan) -> Text {
+  section("Add to the pot:", ingredient_rows(recipe, plan.direct), [:left, :right])
+}
+
+fn ingredient_rows(recipe: Recipe, loads: [Loads]) -> List<List<Text>> {
+  var rows = List<List<Text>>()
+  for at, ingredient in recipe.ingredients {
+    rows.append(weighing_rows(ingredient.name, loads[at]))
+  }
+
+  rows
+}
+
+fn weighing_rows(name: Str, loads: Loads) -> List<List<Text>> {
+  var rows = List<List<Text>>()
+  for load in loads {
+    repeats = if load.times > 1 { "{load.times} x " } else { "" }
+    rows.push([name, "{repeats}{grams(load.weight)}", "on {load.balance.name}"])
+  }
+
+  rows
+}
+
+fn outcome(recipe: Recipe, pot: Pot) -> Text {
+  total = pot.total()
+  var rows: List<List<Text>> = [["ingredient", "in the pot", "error", "allowed"]]
+  for at, ingredient in recipe.ingredients {
+    content = pot.content(at).low
+    rows.push([
+      ingredient.name,
+      grams((content + picograms_per_microgram / 2) / picograms_per_microgram),
+      signed(share_error(recipe, at, content, total)),
+      "{Percent.units(ingredient.tolerance).text().without_trailing_zeros()}%",
+    ])
+  }
+
+  section("That makes {grams(total)}:", rows, [:left, :right, :right, :right])
+}
+
+// Returns how far an ingredient's share is from the recipe's, relative to the recipe's.
+fn share_error(recipe: Recipe, at: Size, picograms: Int, total: Int) -> Percent {
+  wanted = i128(total) * picograms_per_microgram * recipe.ingredients[at].parts
+  excess = i128(picograms) * recipe.total_parts - wanted
+  Percent.units(Int((excess * 10_000).div_round(wanted, :half_even) else panic("the pot is empty")))
+}
+
+fn signed(error: Percent) -> Text {
+  if error > 0 { "+{error}%" } else { "{error}%" }
+}
+
+fn section(heading: Str, rows: [List<Text>], alignments: [unicode.Align]) -> Text {
+  var text = "{heading}\n"
+  for line in unicode.format_table(rows, alignments).lines() { text.add("  {line}\n") }
+  text
+}
