@@ -2,11 +2,12 @@
 // a range of steps, and they can be chosen one at a time.
 import ./balances { Balance }
 import ./plan { Job }
-import ./quantity { Weight, picograms_per_microgram }
+import ./quantity { PositiveWeight, Weight, picograms_per_microgram }
 import ./recipe { Recipe, Span }
 
 pub data Target {
   total: Weight,  // What the pot will weigh.
+  steps: Int,     // How many steps are to be added to get there.
   aim: Weight,    // The size of the perfect batch that each ingredient should come close to.
   fine: Balance,  // Every addition is a whole number of its steps.
 }
@@ -14,15 +15,31 @@ pub data Target {
 // How many steps may be added, and how many come closest to the recipe.
 pub data Choice { least: Int, best: Int, most: Int } where 0 <= least <= best <= most
 
+// How much of a mixture is the ingredient, and how much there is in all.
+pub data Strength { ink: PositiveWeight, whole: PositiveWeight }
+
+const undiluted = Strength { ink: 1, whole: 1 }
+
 // Returns the steps that bring an ingredient within tolerance, given what the pot has of it.
-pub fn Target.choice(self, recipe: Recipe, at: Size, content: Span) -> Choice? {
+pub fn Target.choice(
+  self,
+  recipe: Recipe,
+  at: Size,
+  content: Span,
+  strength: Strength = undiluted,
+) -> Choice? {
+  // A step brings `per_step / strength.whole` picograms.
+  per_step = i128(@fine.step) * picograms_per_microgram * strength.ink
   allowed = recipe.allowed(at, @total)
-  step = @fine.step * picograms_per_microgram
-  least = max((allowed.low - content.low).ceil_div(step), 0)
-  most = (allowed.high - content.high).floor_div(step)
+  missing = i128(allowed.low - content.low) * strength.whole
+  room = i128(allowed.high - content.high) * strength.whole
+  least = max((missing + per_step - 1).floor_div(per_step), 0)
+  most = min(room.floor_div(per_step), @steps)
   if least > most { return none }
-  nearest = (recipe.ideal(at, @aim) - content.low + step / 2).floor_div(step)
-  Choice { least, best: nearest.clamp(least, most), most }
+
+  wanted = i128(recipe.ideal(at, @aim) - content.low) * strength.whole
+  nearest = (wanted + per_step / 2).floor_div(per_step)
+  Choice { least: Int(least), best: Int(nearest.clamp(least, most)), most: Int(most) }
 }
 
 // Shares out exactly `steps` among the ingredients, or returns none if that can't be done within

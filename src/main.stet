@@ -76,6 +76,10 @@ fn explain(job: Job, refusal: NoPlan) -> Text {
     message.add(" There is one with {grams(total)}: pass --max {quantity.millionths(total)}.")
   }
 
+  if job.recipe.base is none {
+    message.add(" The recipe marks no ingredient as `base`, so nothing could be premixed.")
+  }
+
   message
 }
 

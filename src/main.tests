@@ -3,9 +3,11 @@ import server/scenarios { CommandResult, run_command, start_command, write_file 
 
 const studio = "bench: step 1 g capacity 2000 g\nfine: step 0.1 g capacity 200 g\n"
 const orange = "żółć: 2 within 1%\nczerwień: 1 within 0,5%\n"
+const green = "clear base: 60 within 1% base\nżółć: 39.985 within 1%\nczerń: 0.015 within 2%\n"
 
 fn with_tool(scene: fn()) {
-  scenarios.run(main, autostart: false, files: [("studio", studio), ("orange", orange)], scene)
+  files = [("studio", studio), ("orange", orange), ("green", green)]
+  scenarios.run(main, autostart: false, files: files.map(x => (x.0, x.1.bytes)), scene)
 }
 
 fn refusal(exit_code: u8, message: Str) -> CommandResult {
@@ -34,12 +36,39 @@ test "a sheet names a balance for every weight" with scenarios {
   })
 }
 
+test "a trace of black goes through a premix" with scenarios {
+  sheet = """
+    Weigh each line on its own, on a tared balance.
+
+    Make premix 1 in a clean cup, and stir it well:
+      clear base  9.9 g  on fine
+      czerń       0.1 g  on fine
+
+    Add to the pot:
+      clear base  146.2 g  on fine
+      żółć          100 g  on fine
+      premix 1      3.8 g  on fine
+
+    That makes 250 g:
+      ingredient  in the pot   error  allowed
+      clear base   149.962 g  -0.03%       1%
+      żółć             100 g  +0.04%       1%
+      czerń          0.038 g  +1.33%       2%
+
+    """
+  with_tool(() => {
+    expect run_command("plan green --balances studio --batch 250")
+      == CommandResult { stdout: sheet }
+  })
+}
+
 test "a batch that's too small is refused, and the advice works" with scenarios {
   with_tool(() => {
     expect run_command("plan orange --balances studio --batch 1") == refusal(
       1,
       "found no way to meet the tolerances with at most 1.05 g of ink."
-        + " There is one with 1.2 g: pass --max 1.2.",
+        + " There is one with 1.2 g: pass --max 1.2."
+        + " The recipe marks no ingredient as `base`, so nothing could be premixed.",
     )
     advised = run_command("plan orange --balances studio --batch 1 --max 1.2")
     expect advised.stdout.contains("That makes 1.2 g")

@@ -1,7 +1,8 @@
 // Searches for a total at which the job can be weighed.
 import ./balances { Balance }
 import ./fit { Target }
-import ./plan { Job, Loads, Plan }
+import ./plan { Cup, Job, Loads, Plan }
+import ./premixing { Dose, Style }
 import ./quantity { Weight, max_weight }
 import ./recipe { Span }
 
@@ -31,7 +32,7 @@ fn propose(job: Job) -> Plan {
 // Returns a plan for the first total that has one, from `start` up.
 fn search(job: Job, start: Weight) -> Found? {
   found = balances.finest(job.balances).filter_map(fine => search_on(fine, job, start))
-  found.min_by(each => each.total)
+  found.min_by(each => (each.total, each.plan.cups.size))
 }
 
 fn search_on(fine: Balance, job: Job, start: Weight) -> Found? {
@@ -42,8 +43,11 @@ fn search_on(fine: Balance, job: Job, start: Weight) -> Found? {
   loop {
     steps = first + extra
     total = try Weight.of(poured + steps * fine.step)
-    target = Target { total, aim: total, fine }
-    if attempt(job, contents, target, steps) is some(plan) { return Found { total, plan } }
+    target = Target { total, steps, aim: total, fine }
+    for style in Style.all {
+      if attempt(job, copy contents, target, style) is some(plan) { return Found { total, plan } }
+    }
+
     extra += stride(extra)
   }
 }
@@ -56,11 +60,32 @@ fn stride(extra: Int) -> Int {
   size
 }
 
-fn attempt(job: Job, contents: [Span], target: Target, steps: Int) -> Plan? {
-  shares = try target.share_out(job, contents, steps)
-  Plan { cups: [], doses: [], direct: shares.map(share => weigh(share, target.fine, job)) }
+fn attempt(job: Job, take contents: List<Span>, target: Target, style: Style) -> Plan? {
+  doses = try premixing.choose(job, target, style, edit contents)
+  shares = try target.share_out(job, contents, target.steps - doses.sum(dose => dose.steps))
+  fine = target.fine
+  var plan = Plan {
+    cups: [],
+    doses: [],
+    direct: shares.map(steps => weigh(steps * fine.step, fine, job)),
+  }
+
+  for dose in doses {
+    plan.cups.push(cup_for(dose, "premix {plan.cups.size + 1}", fine, job))
+    plan.doses.push(weigh(dose.steps * fine.step, fine, job))
+  }
+
+  plan
 }
 
-fn weigh(steps: Int, fine: Balance, job: Job) -> Loads {
-  balances.weigh(steps * fine.step, fine, job.balances)
+fn cup_for(dose: Dose, name: Str, fine: Balance, job: Job) -> Cup {
+  base = job.recipe.base else panic("there are no doses without a base")
+  var loads = List.filled(job.recipe.ingredients.size, Loads())
+  loads[dose.ingredient] = weigh(dose.strength.ink, fine, job)
+  loads[base] = weigh(dose.strength.whole - dose.strength.ink, fine, job)
+  Cup { name, loads }
+}
+
+fn weigh(amount: Weight, fine: Balance, job: Job) -> Loads {
+  balances.weigh(amount, fine, job.balances)
 }

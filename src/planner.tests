@@ -49,6 +49,50 @@ test "the search ends when nothing up to a tonne works" {
   expect solve(job) fails NoPlan { smallest: none }
 }
 
+// Describes a plan as "each cup | the doses | the direct amounts".
+fn summary(job: Job) -> Text {
+  solved = solve(job)
+  cups = solved.cups.map(cup => amounts(cup.loads)).join(", ")
+  "{cups} | {amounts(solved.doses)} | {amounts(solved.direct)}"
+}
+
+test "an ingredient that can be weighed isn't premixed" {
+  job = fresh("black: 1 within 5%\nbase: 99 within 1% base", bench, 100 * gram)
+  expect summary(job) == " |  | 1 99"
+}
+
+test "a premix's base comes off the base that's weighed directly" {
+  job = fresh("black: 0.3 within 0%\nbase: 99.7 within 0% base", bench, 100 * gram)
+  expect summary(job) == "1 9 | 3 | 0 97"
+}
+
+test "each trace has its own premix, as strong as its tolerance allows" {
+  inks = "black: 0.31 within 5%\nblue: 0.31 within 1%\nbase: 99.38 within 1% base"
+  expect summary(fresh(inks, bench, 100 * gram)) == "1 0 9, 0 1 99 | 3 31 | 0 0 66"
+}
+
+test "a cup has more in it than the dose" {
+  job = fresh("black: 2.5 within 1%\nbase: 97.5 within 1% base", bench, 100 * gram)
+  expect summary(job) == "4 36 | 25 | 0 75"
+}
+
+test "with little base, only the last fraction of a step is premixed" {
+  inks = "black: 2.5 within 1%\nbase: 1.5 within 1% base\nred: 96 within 1%"
+  expect summary(fresh(inks, bench, 100 * gram)) == "1 1 0 | 1 | 2 1 96"
+}
+
+test "without a base, a trace needs a larger batch" {
+  job = fresh("black: 0.1 within 0%\nred: 99.9 within 1%", bench, 100 * gram, 105 * gram)
+  expect solve(job) fails NoPlan { smallest: some(1_000_000_000) }
+}
+
+test "a premix can't bring more base than the recipe has" {
+  inks = "black: 0.1 within 0%\nbase: 0.1 within 0% base\nred: 99.8 within 1%"
+  expect solve(fresh(inks, bench, 100 * gram, 105 * gram)) fails NoPlan {
+    smallest: some(500_000_000),
+  }
+}
+
 type Few = Int where 1 <= it <= 12
 type Percent = Int where 0 <= it <= 30
 data Ink { parts: Few, percent: Percent }

@@ -1,5 +1,5 @@
 // What has been weighed out so far, and whether its color is right.
-import ./quantity { Weight, picograms_per_microgram }
+import ./quantity { PositiveWeight, Weight, picograms_per_microgram }
 import ./recipe { Recipe, Span }
 
 // A cup of diluted ink. It's stirred before any is drawn, so every dose has the same strength.
@@ -18,16 +18,18 @@ pub fn Premix.made(self) -> Int { @weights.sum() }
 
 pub fn Premix.left(self) -> Int { @made() - @drawn }
 
-// Returns the picograms of an ingredient in a dose, rounded down and up.
 pub fn Premix.delivers(self, at: Size, dose: Weight) -> Span {
-  require @made() > 0
-  spec exact_times_made = dose * picograms_per_microgram * @weights[at]
-  claim result.low * @made() <= exact_times_made < (result.low + 1) * @made()
-  claim (result.high - 1) * @made() < exact_times_made <= result.high * @made()
+  portion(dose, @weights[at], @made())
+}
 
-  scaled = i128(dose) * picograms_per_microgram * @weights[at]
-  made = @made()
-  Span { low: Int(scaled / made), high: Int((scaled + made - 1) / made) }
+// Returns `part / whole` of a dose in picograms, rounded down and up.
+pub fn portion(dose: Weight, part: Weight, whole: PositiveWeight) -> Span {
+  spec exact_times_whole = dose * picograms_per_microgram * part
+  claim result.low * whole <= exact_times_whole < (result.low + 1) * whole
+  claim (result.high - 1) * whole < exact_times_whole <= result.high * whole
+
+  scaled = i128(dose) * picograms_per_microgram * part
+  Span { low: Int(scaled / whole), high: Int((scaled + whole - 1) / whole) }
 }
 
 pub fn Pot.empty(recipe: Recipe) -> Pot {

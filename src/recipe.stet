@@ -24,6 +24,10 @@ pub type Recipe {
 // A range of amounts in picograms, with both ends included.
 pub data Span { low: Int, high: Int }
 
+pub fn Span.plus(self, other: Span) -> Span {
+  Span { low: @low + other.low, high: @high + other.high }
+}
+
 pub fn Span.has(self, amount: Int) -> Bool { @low <= amount <= @high }
 
 // The tolerance rule in exact arithmetic: the share that `picograms` has of the batch differs from

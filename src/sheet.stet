@@ -9,16 +9,24 @@ type Percent = Decimal(2)
 
 pub fn write(job: Job, plan: Plan) -> Text {
   finished = plan.carried_out(job.pot)
-  [
-    "Weigh each line on its own, on a tared balance.\n",
-    additions(job.recipe, plan),
-    outcome(job.recipe, finished),
-  ].join("\n")
+  var sections: List<Text> = ["Weigh each line on its own, on a tared balance.\n"]
+  for cup in plan.cups {
+    sections.push(
+      weighings(
+        "Make {cup.name} in a clean cup, and stir it well:",
+        ingredient_rows(job.recipe, cup.loads),
+      )
+    )
+  }
+
+  var rows = ingredient_rows(job.recipe, plan.direct)
+  for at, premix in finished.premixes { rows.append(weighing_rows(premix.name, plan.doses[at])) }
+  sections.push(weighings("Add to the pot:", rows))
+  sections.push(outcome(job.recipe, finished))
+  sections.join("\n")
 }
 
-fn additions(recipe: Recipe, plan: Plan) -> Text {
-  section("Add to the pot:", ingredient_rows(recipe, plan.direct), [:left, :right])
-}
+fn weighings(heading: Str, rows: [List<Text>]) -> Text { section(heading, rows, [:left, :right]) }
 
 fn ingredient_rows(recipe: Recipe, loads: [Loads]) -> List<List<Text>> {
   var rows = List<List<Text>>()
