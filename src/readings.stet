@@ -1,0 +1,88 @@
+// Reads what was really weighed. Each line is one reading, and goes into the pot or the cup that
+// the last heading named:
+//
+//     [premix 1]
+//     black: 0.2 g
+//     clear base: 9.9 g
+//
+//     [pot]
+//     premix 1: 3.8 g
+//     yellow: 108.4 g
+import unicode
+import ./lines { Line }
+import ./pot { Pot, Premix }
+import ./quantity { Weight, grams, max_weight }
+import ./recipe { Recipe }
+
+// What a name stands for, by its position in the recipe or among the pot's premixes.
+type Source = ingredient(Size) | premix(Size)
+
+type Reader {
+  pot: Pot,
+  sources: Map<Text, Source>,
+  cup: Size? = none,  // The premix that's being filled, or none for the pot.
+}
+
+pub fn parse(file: Str, recipe: Recipe) -> Pot {
+  var reader = Reader { pot: Pot.empty(recipe), sources: Map() }
+  for at, ingredient in recipe.ingredients {
+    reader.sources[unicode.name_key(ingredient.name)] = :ingredient(at)
+  }
+
+  for line in lines.of(file) {
+    if line.text.strip_prefix("[")?.strip_suffix("]") is some(heading) {
+      reader.start_section(line, line.name(heading))
+    } else {
+      reader.add_reading(line)
+    }
+  }
+
+  // A cup that nothing went into has no strength, and nothing can have been drawn from it.
+  reader.pot.premixes.retain(premix => premix.made() > 0)
+  reader.pot
+}
+
+// A cup can't be named a second time, because adding to it would change the strength of the doses
+// that were already drawn.
+fn Reader.start_section(edit self, line: Line, name: Str) {
+  key = unicode.name_key(name)
+  if key == "pot" {
+    @cup = none
+    return
+  }
+
+  if @sources.has(key) {
+    fail line.mistake("{name} is already an ingredient or a premix")
+  }
+
+  @cup = @pot.premixes.size
+  @sources[key] = :premix(@pot.premixes.size)
+  @pot.premixes.push(Premix { name, weights: List.filled(@pot.direct.size, 0), drawn: 0 })
+}
+
+fn Reader.add_reading(edit self, line: Line) {
+  (name, values) = line.entry()
+  [word] = values else fail line.mistake("expected one reading, as in `red: 31.4 g`")
+  weight = line.weight(word)
+  source = @sources.get(unicode.name_key(name))
+    else fail line.mistake("{name} isn't in the recipe, and isn't a premix listed above")
+
+  held = if @cup is some(cup) { @pot.premixes[cup].made() } else { @pot.total() }
+  if held + weight > max_weight {
+    fail line.mistake("the readings add up to more than 1000000 g")
+  }
+
+  match (source, @cup) {
+    (:ingredient(at), none) => @pot.direct[at] += weight
+    (:ingredient(at), some(cup)) => @pot.premixes[cup].weights[at] += weight
+    (:premix(_), some(_)) => fail line.mistake("a premix can only go in the pot, under [pot]")
+    (:premix(at), none) => {
+      edit premix = @pot.premixes[at]
+      if weight > premix.left() {
+        fail line.mistake("only {grams(premix.left())} of {name} was left")
+      }
+
+      premix.drawn += weight
+    }
+  }
+}

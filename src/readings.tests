@@ -1,0 +1,36 @@
+import ./lines { Mistake }
+import ./quantity { gram }
+
+fn pot_of(file: Str) -> Pot {
+  parse(file, recipe.parse("czerń: 1 within 5%\nbase: 9 within 5% base"))
+}
+
+test "readings of one ingredient add up, and one that's left out is zero" {
+  expect pot_of("Czerń: 1 g\nCZERŃ: 0,5") == Pot { direct: [1_500_000, 0], premixes: [] }
+  expect pot_of("") == Pot { direct: [0, 0], premixes: [] }
+}
+
+test "a premix has the strength that it was really made at" {
+  file = "base: 5\n[cup]\nczerń: 2\nbase: 9\n[empty]\n[Pot]\ncup: 4\nbase: 1\ncup: 7"
+  cup = Premix { name: "cup", weights: [2 * gram, 9 * gram], drawn: 11 * gram }
+  expect pot_of(file) == Pot { direct: [0, 6 * gram], premixes: [cup] }
+}
+
+test "a reading that can't be right is refused, with its line" {
+  wrong = each(
+    "red: 1",
+    "base: -1",
+    "base: 1 2",
+    "base: 1 kg",
+    "base: 999999.5",
+    "cup: 1.000001",
+    "[cup]",
+    "[base]",
+    "[]",
+  )
+  expect pot_of("[cup]\nczerń: 2\n[pot]\ncup: 1\n{wrong}") fails Mistake { line: 5, .. }
+}
+
+test "a forgotten [pot] is noticed when the premix is drawn" {
+  expect pot_of("[cup]\nczerń: 2\nbase: 90\ncup: 1") fails Mistake { line: 4, .. }
+}
