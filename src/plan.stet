@@ -25,6 +25,14 @@ pub data Plan {
   direct: List<Loads>,  // For each of the recipe's ingredients.
 }
 
+pub fn Plan.nothing(pot: Pot) -> Plan {
+  Plan {
+    cups: [],
+    doses: List.filled(pot.premixes.size, Loads()),
+    direct: List.filled(pot.direct.size, Loads()),
+  }
+}
+
 pub fn weight_of(loads: Loads) -> Weight {
   claim result == total_of(loads)
 
@@ -33,6 +41,11 @@ pub fn weight_of(loads: Loads) -> Weight {
 
 // Returns the pot as it is once the printer has followed the plan.
 pub fn Plan.carried_out(self, pot: Pot) -> Pot {
+  // Nothing comes out of the pot.
+  claim every at, had in pot.direct { result.direct[at] >= had }
+  claim every at, had in pot.premixes { result.premixes[at].drawn >= had.drawn }
+
+  // The pot gains just what the plan lists.
   claim result.direct.size == pot.direct.size
   claim every at, had in pot.direct { result.direct[at] == had + total_of(@direct[at]) }
   claim result.premixes.size == pot.premixes.size + @cups.size

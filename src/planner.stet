@@ -1,10 +1,12 @@
 // Searches for a total at which the job can be weighed.
+import unicode
 import ./balances { Balance }
 import ./fit { Target }
 import ./plan { Cup, Job, Loads, Plan }
 import ./premixing { Dose, Style }
 import ./quantity { Weight, max_weight }
 import ./recipe { Span }
+import ./rescue { Start }
 
 // No plan was found within the job's maximum. `smallest` is a larger total that has one.
 pub data NoPlan { smallest: Weight? }
@@ -23,27 +25,38 @@ pub fn solve(job: Job) -> Plan {
   plan
 }
 
+// Aims at the recipe itself. If that takes too much ink, it settles for the least that's within
+// tolerance.
 fn propose(job: Job) -> Plan {
-  found = search(job, job.batch) else fail NoPlan { smallest: none }
-  if found.total > job.max { fail NoPlan { smallest: found.total } }
-  found.plan
+  if job.is_met_by(job.pot) { return Plan.nothing(job.pot) }
+
+  contents = List.filled_by(job.recipe.ingredients.size, at => job.pot.content(at))
+  if search(job, contents, rescue.to_restore(job, contents)) is some(restored)
+      and restored.total <= job.max {
+    return restored.plan
+  }
+
+  smallest = search(job, contents, rescue.to_tolerate(job, contents))
+    else fail NoPlan { smallest: none }
+  if smallest.total > job.max { fail NoPlan { smallest: smallest.total } }
+  smallest.plan
 }
 
 // Returns a plan for the first total that has one, from `start` up.
-fn search(job: Job, start: Weight) -> Found? {
-  found = balances.finest(job.balances).filter_map(fine => search_on(fine, job, start))
+fn search(job: Job, contents: [Span], start: Start?) -> Found? {
+  from = try start
+  found = balances.finest(job.balances).filter_map(fine => search_on(fine, job, contents, from))
   found.min_by(each => (each.total, each.plan.cups.size))
 }
 
-fn search_on(fine: Balance, job: Job, start: Weight) -> Found? {
-  contents = List.filled_by(job.recipe.ingredients.size, at => job.pot.content(at))
+fn search_on(fine: Balance, job: Job, contents: [Span], start: Start) -> Found? {
   poured = job.pot.total()
-  first = (start - poured).ceil_div(fine.step)
+  first = (start.total - poured).ceil_div(fine.step)
   var extra = 0
   loop {
     steps = first + extra
     total = try Weight.of(poured + steps * fine.step)
-    target = Target { total, steps, aim: total, fine }
+    target = Target { total, steps, aim: total - start.surplus, fine }
     for style in Style.all {
       if attempt(job, copy contents, target, style) is some(plan) { return Found { total, plan } }
     }
@@ -64,18 +77,26 @@ fn attempt(job: Job, take contents: List<Span>, target: Target, style: Style) ->
   doses = try premixing.choose(job, target, style, edit contents)
   shares = try target.share_out(job, contents, target.steps - doses.sum(dose => dose.steps))
   fine = target.fine
-  var plan = Plan {
-    cups: [],
-    doses: [],
-    direct: shares.map(steps => weigh(steps * fine.step, fine, job)),
-  }
-
+  var plan = Plan.nothing(job.pot)
+  plan.direct = shares.map(steps => weigh(steps * fine.step, fine, job))
   for dose in doses {
-    plan.cups.push(cup_for(dose, "premix {plan.cups.size + 1}", fine, job))
+    plan.cups.push(cup_for(dose, unused_name(job, plan), fine, job))
     plan.doses.push(weigh(dose.steps * fine.step, fine, job))
   }
 
   plan
+}
+
+// Names a new premix, so that it can't be taken for anything else in the next readings.
+fn unused_name(job: Job, plan: Plan) -> Text {
+  var taken = Set<Text>()
+  for ingredient in job.recipe.ingredients { taken.add(unicode.name_key(ingredient.name)) }
+  for premix in job.pot.premixes { taken.add(unicode.name_key(premix.name)) }
+  for cup in plan.cups { taken.add(cup.name) }
+
+  var number = 1
+  while taken.has("premix {number}") { number += 1 }
+  "premix {number}"
 }
 
 fn cup_for(dose: Dose, name: Str, fine: Balance, job: Job) -> Cup {

@@ -1,5 +1,6 @@
 import ./pot { Pot }
 import ./quantity { gram }
+import ./readings
 
 const bench = "bench: step 1 capacity 5000"
 const studio = "bench: step 1 capacity 5000\nfine: step 0.01 capacity 200"
@@ -93,6 +94,45 @@ test "a premix can't bring more base than the recipe has" {
   }
 }
 
+fn spoiled(recipe_file: Str, readings_file: Str, max: Int = max_weight) -> Job {
+  job = fresh(recipe_file, bench, 100 * gram, max)
+  Job { ..job, pot: readings.parse(readings_file, job.recipe) }
+}
+
+const orange = "red: 20 within 10%\nyellow: 30 within 10%\nbase: 50 within 10% base"
+const gray = "black: 0.3 within 1%\nbase: 99.7 within 1% base"
+
+test "an overpour is brought back to its exact share" {
+  expect summary(spoiled(orange, "red: 30\nyellow: 30\nbase: 50")) == " |  | 0 15 25"
+  expect summary(spoiled(orange, "red: 30")) == " |  | 0 45 75"
+  expect summary(spoiled(orange, "red: 30\nyellow: 60")) == " |  | 10 0 100"
+}
+
+test "an overpour within tolerance doesn't make the rest grow" {
+  expect summary(spoiled(orange, "red: 21\nyellow: 30")) == " |  | 0 0 50"
+  expect summary(spoiled(orange, "red: 21\nyellow: 30\nbase: 50")) == " |  | 0 0 0"
+  expect summary(spoiled(orange, "red: 42\nyellow: 60\nbase: 100")) == " |  | 0 0 0"
+}
+
+test "a reading needn't be a whole number of steps" {
+  expect summary(spoiled(orange, "red: 29.99")) == " |  | 0 45 75"
+}
+
+test "under a maximum, a rescue uses the tolerance" {
+  expect summary(spoiled(orange, "red: 30", 140 * gram)) == " |  | 0 41 66"
+  expect solve(spoiled(orange, "red: 30", 136 * gram)) fails NoPlan { smallest: some(137_000_000) }
+}
+
+test "a pot that would need more than a tonne can't be rescued" {
+  expect solve(spoiled(gray, "black: 4000")) fails NoPlan { smallest: none }
+}
+
+test "a rescue premixes a trace, under a name that's free" {
+  job = spoiled(gray, "[Premix 1]\nblack: 1\nbase: 2\n[pot]\nbase: 50")
+  expect summary(job) == "1 9 | 0 3 | 0 47"
+  expect solve(job).cups[0].name == "premix 2"
+}
+
 type Few = Int where 1 <= it <= 12
 type Percent = Int where 0 <= it <= 30
 data Ink { parts: Few, percent: Percent }
@@ -125,4 +165,16 @@ test "without a base, the batch is the smallest that can be weighed" (inks: [Ink
   var smallest: Int = batch
   while not can_be_weighed(inks, [0, 0, 0], smallest) { smallest += 1 }
   expect solve(job).carried_out(job.pot).total() == smallest * gram
+}
+
+test "a rescue is refused only if no additions would do" (inks: [Ink; 3], poured: [Few; 3]) {
+  var job = fresh(file_of(inks), bench, gram)
+  job.pot.direct = poured.map(weight => weight * gram)
+  var smallest = poured[0] + poured[1] + poured[2]
+  while not can_be_weighed(inks, [poured[0], poured[1], poured[2]], smallest) { smallest += 1 }
+
+  job.max = smallest * gram
+  expect solve(job).carried_out(job.pot).total() == smallest * gram
+  job.max -= 1
+  expect solve(job) fails NoPlan { .. }
 }

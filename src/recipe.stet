@@ -61,6 +61,14 @@ pub fn Recipe.ideal(self, at: Size, batch: Weight) -> Int {
   Int(i128(batch) * picograms_per_microgram * @ingredients[at].parts / @total_parts)
 }
 
+// Returns the smallest batch in which this much of an ingredient is at most `over` its share, or
+// none if that's more than a tonne.
+pub fn Recipe.batch_holding(self, at: Size, picograms: Int, over: Tolerance) -> Weight? {
+  scaled = i128(picograms) * @total_parts * hundred_percent
+  divisor = i128(@ingredients[at].parts) * picograms_per_microgram * (hundred_percent + over)
+  Weight.of((scaled + divisor - 1) / divisor)
+}
+
 pub fn parse(file: Str) -> Recipe {
   var ingredients = List<Ingredient>(), names = Set<Text>(), total_parts = 0, base: Size? = none
   for line in lines.of(file) {
