@@ -8,17 +8,20 @@ import ./plan { Job }
 import ./planner { NoPlan }
 import ./pot { Pot }
 import ./quantity { PositiveWeight, Weight, grams, max_weight }
+import ./readings
 import ./recipe
 import ./sheet
 
 // Scales an ink recipe to what the studio's balances can weigh.
 type Command =
-  | plan(recipe: cli.File, Options)  // list what to weigh for a fresh batch
+  | plan(recipe: cli.File, Options)                        // list what to weigh for a fresh batch
+  | rescue(recipe: cli.File, readings: cli.File, Options)  // list what to add after an overpour
 
 data Options {
   balances: cli.File,  // the file that lists the balances
   batch: Grams,        // the least ink to end with
-  max: Grams?,         // the most ink to end with (5% over the batch, if left out)
+  // the most ink to end with (by default, a plan may be 5% over and a rescue any size)
+  max: Grams?,
 } where max is not some(most) or batch.weight <= most.weight, "--max is less than --batch"
 
 Command is cli.Cli
@@ -58,15 +61,26 @@ fn load<T: Owned>(file: cli.File, parse: fn(Str) -> T fails Mistake) -> T {
 }
 
 fn read_job(command: Command) -> Job {
-  :plan(recipe_file, options) = command
+  match command {
+    :plan(recipe_file, options) => {
+      batch = options.batch.weight
+      fresh_job(recipe_file, options, min(batch + batch / 20, max_weight))
+    }
+    :rescue(recipe_file, readings_file, options) => {
+      job = fresh_job(recipe_file, options, max_weight)
+      Job { ..job, pot: load(readings_file, text => readings.parse(text, job.recipe)) }
+    }
+  }
+}
+
+fn fresh_job(recipe_file: cli.File, options: Options, default_max: Weight) -> Job {
   wanted = load(recipe_file, text => recipe.parse(text))
-  batch = options.batch.weight
   Job {
     recipe: wanted,
     balances: load(options.balances, text => balances.parse(text)),
     pot: Pot.empty(wanted),
-    batch,
-    max: options.max?.weight else min(batch + batch / 20, max_weight),
+    batch: options.batch.weight,
+    max: options.max?.weight else default_max,
   }
 }
 

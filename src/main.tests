@@ -62,6 +62,45 @@ test "a trace of black goes through a premix" with scenarios {
   })
 }
 
+test "a rescue shows the damage, and what mends it" with scenarios {
+  sheet = """
+    The pot now has 105 g:
+      ingredient  in the pot    error  allowed
+      żółć              60 g  -14.29%       1%
+      czerwień          45 g  +28.57%     0.5%
+
+    Weigh each line on its own, on a tared balance.
+
+    Add to the pot:
+      żółć  30 g  on fine
+
+    That makes 135 g:
+      ingredient  in the pot  error  allowed
+      żółć              90 g  0.00%       1%
+      czerwień          45 g  0.00%     0.5%
+
+    """
+  with_tool(() => {
+    write_file("poured", "żółć: 60\nczerwień: 45")
+    expect run_command("rescue orange poured --balances studio --batch 90")
+      == CommandResult { stdout: sheet }
+    expect run_command("rescue orange poured --balances studio --batch 90 --max 120").exit_code == 1
+
+    write_file("poured", "żółć: 60\nczerwień: 45\nżółć: 30")
+    again = run_command("rescue orange poured --balances studio --batch 90")
+    expect again.stdout.starts_with("The pot is within tolerance. Add nothing.\n\nIt has 135 g:\n")
+  })
+}
+
+test "a trace that a tonne can only just dilute is rescued" with scenarios {
+  with_tool(() => {
+    write_file("faint", "black: 0.000001 within 99.99%\nbase: 999999999 within 1% base")
+    write_file("poured", "[cup]\nblack: 0.000001\nbase: 0.001\n[pot]\ncup: 0.000001")
+    rescued = run_command("rescue faint poured --balances studio --batch 90")
+    expect rescued.stdout.contains("+99899999900000.10%")
+  })
+}
+
 test "a batch that's too small is refused, and the advice works" with scenarios {
   with_tool(() => {
     expect run_command("plan orange --balances studio --batch 1") == refusal(
@@ -83,6 +122,8 @@ test "a mistake in a file is reported with its place" with scenarios {
       == refusal(2, "twice:3: Red is listed twice")
     expect run_command("plan orange --balances empty --batch 1")
       == refusal(2, "empty: there are no balances")
+    expect run_command("rescue orange twice --balances studio --batch 1")
+      == refusal(2, "twice:1: expected one reading, as in `red: 31.4 g`")
     expect run_command("plan lost --balances studio --batch 1")
       == refusal(2, "\"lost\": no such file or folder")
   })

@@ -8,8 +8,16 @@ import ./recipe { Recipe }
 type Percent = Decimal(2)
 
 pub fn write(job: Job, plan: Plan) -> Text {
-  finished = plan.carried_out(job.pot)
-  var sections: List<Text> = ["Weigh each line on its own, on a tared balance.\n"]
+  if job.is_met_by(job.pot) {
+    return "The pot is within tolerance. Add nothing.\n\n{contents("It has", job.recipe, job.pot)}"
+  }
+
+  var sections = List<Text>()
+  if job.pot.total() > 0 {
+    sections.push(contents("The pot now has", job.recipe, job.pot))
+  }
+
+  sections.push("Weigh each line on its own, on a tared balance.\n")
   for cup in plan.cups {
     sections.push(
       weighings(
@@ -19,10 +27,11 @@ pub fn write(job: Job, plan: Plan) -> Text {
     )
   }
 
+  finished = plan.carried_out(job.pot)
   var rows = ingredient_rows(job.recipe, plan.direct)
   for at, premix in finished.premixes { rows.append(weighing_rows(premix.name, plan.doses[at])) }
   sections.push(weighings("Add to the pot:", rows))
-  sections.push(outcome(job.recipe, finished))
+  sections.push(contents("That makes", job.recipe, finished))
   sections.join("\n")
 }
 
@@ -47,7 +56,7 @@ fn weighing_rows(name: Str, loads: Loads) -> List<List<Text>> {
   rows
 }
 
-fn outcome(recipe: Recipe, pot: Pot) -> Text {
+fn contents(lead: Str, recipe: Recipe, pot: Pot) -> Text {
   total = pot.total()
   var rows: List<List<Text>> = [["ingredient", "in the pot", "error", "allowed"]]
   for at, ingredient in recipe.ingredients {
@@ -55,22 +64,20 @@ fn outcome(recipe: Recipe, pot: Pot) -> Text {
     rows.push([
       ingredient.name,
       grams((content + picograms_per_microgram / 2) / picograms_per_microgram),
-      signed(share_error(recipe, at, content, total)),
+      share_error(recipe, at, content, total),
       "{Percent.units(ingredient.tolerance).text().without_trailing_zeros()}%",
     ])
   }
 
-  section("That makes {grams(total)}:", rows, [:left, :right, :right, :right])
+  section("{lead} {grams(total)}:", rows, [:left, :right, :right, :right])
 }
 
 // Returns how far an ingredient's share is from the recipe's, relative to the recipe's.
-fn share_error(recipe: Recipe, at: Size, picograms: Int, total: Int) -> Percent {
+fn share_error(recipe: Recipe, at: Size, picograms: Int, total: Int) -> Text {
   wanted = i128(total) * picograms_per_microgram * recipe.ingredients[at].parts
   excess = i128(picograms) * recipe.total_parts - wanted
-  Percent.units(Int((excess * 10_000).div_round(wanted, :half_even) else panic("the pot is empty")))
-}
-
-fn signed(error: Percent) -> Text {
+  hundredths = (excess * 10_000).div_round(wanted, :half_even) else panic("the pot is empty")
+  error = Percent.units(Int(hundredths))
   if error > 0 { "+{error}%" } else { "{error}%" }
 }
 
