@@ -80,8 +80,13 @@ fn attempt(job: Job, take contents: List<Span>, target: Target, style: Style) ->
   var plan = Plan.nothing(job.pot)
   plan.direct = shares.map(steps => weigh(steps * fine.step, fine, job))
   for dose in doses {
-    plan.cups.push(cup_for(dose, unused_name(job, plan), fine, job))
-    plan.doses.push(weigh(dose.steps * fine.step, fine, job))
+    loads = weigh(dose.steps * fine.step, fine, job)
+    if dose.cup is some(cup) {
+      plan.doses[cup] = loads
+    } else {
+      plan.cups.push(cup_for(dose, unused_name(job, plan), fine, job))
+      plan.doses.push(loads)
+    }
   }
 
   plan

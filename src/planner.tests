@@ -133,6 +133,27 @@ test "a rescue premixes a trace, under a name that's free" {
   expect solve(job).cups[0].name == "premix 2"
 }
 
+test "an overpoured dose counts as color and as base" {
+  job = spoiled(gray, "[cup]\nblack: 1\nbase: 9\n[pot]\ncup: 6\nbase: 97")
+  expect summary(job) == " | 0 | 0 97"
+}
+
+test "a rescue draws on what's left of a premix, if that's enough" {
+  poured = "[cup]\nblack: 1\nbase: 9\n[pot]\ncup: 3\nbase: "
+  expect summary(spoiled(gray, "{poured}196")) == " | 3 | 0 0"
+  expect summary(spoiled(gray, "{poured}392")) == "2 18 | 0 9 | 0 0"
+}
+
+test "a premix that was overpoured is used at its real strength" {
+  expect summary(spoiled(gray, "[cup]\nblack: 3\nbase: 17")) == " | 2 | 0 98"
+}
+
+test "a cup is passed over if it has another color, or too much base" {
+  inks = "black: 0.3 within 1%\nbase: 9.7 within 1% base\nred: 90 within 1%"
+  cup = each("black: 1\nbase: 8\nred: 1", "black: 1\nbase: 99")
+  expect summary(spoiled(inks, "[cup]\n{cup}")) == "1 9 0 | 0 3 | 0 7 90"
+}
+
 type Few = Int where 1 <= it <= 12
 type Percent = Int where 0 <= it <= 30
 data Ink { parts: Few, percent: Percent }

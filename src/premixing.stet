@@ -7,14 +7,16 @@ import ./pot
 
 // The ways to premix, in the order that they're tried.
 pub type Style =
-  | tenfold  // All of the ingredient goes through a premix of 1 in 10, 1 in 100 and so on.
-  | sparing  // Only the last fraction of a step does, for a recipe with little base to spare.
+  | leftover  // A cup that was made earlier is used where it can be, and otherwise as for tenfold.
+  | tenfold   // All of the ingredient goes through a premix of 1 in 10, 1 in 100 and so on.
+  | sparing   // Only the last fraction of a step does, for a recipe with little base to spare.
 
 const tenfold_dilutions: List<Int> = [10, 100, 1_000, 10_000, 100_000, 1_000_000]
 const sparing_dilutions: List<Int> = tenfold_dilutions.flat_map(n => [n / 5, n / 2, n])
 
-// A number of steps of a premix, which is yet to be made.
-pub data Dose { ingredient: Size, strength: Strength, steps: Int }
+// A number of steps of a premix. `cup` is its position among the pot's premixes, or none if it's
+// yet to be made.
+pub data Dose { ingredient: Size, strength: Strength, steps: Int, cup: Size? = none }
 
 // Chooses a dose for each ingredient that needs one, and adds what they bring to `contents`.
 // Returns none if some ingredient can't be helped.
@@ -24,6 +26,8 @@ pub fn choose(job: Job, target: Target, style: Style, edit contents: List<Span>)
   for at in 0..contents.size {
     if at == base or target.choice(job.recipe, at, contents[at]) is not none { continue }
     dose = try match style {
+      :leftover => leftover_dose(job, target, at, base, contents[at])
+        else new_dose(job, target, at, contents[at], tenfold_dilutions)
       :tenfold => new_dose(job, target, at, contents[at], tenfold_dilutions)
       :sparing => {
         new_dose(job, target, at, nearly_enough(job, target, at, contents[at]), sparing_dilutions)
@@ -38,6 +42,20 @@ pub fn choose(job: Job, target: Target, style: Style, edit contents: List<Span>)
   }
 
   doses
+}
+
+// A cup will do if it has only this ingredient and the base, and enough of it is left.
+fn leftover_dose(job: Job, target: Target, at: Size, base: Size, content: Span) -> Dose? {
+  for cup, premix in job.pot.premixes {
+    ink = premix.weights[at]
+    if ink == 0 or ink + premix.weights[base] != premix.made() { continue }
+    strength = Strength { ink, whole: premix.made() }
+    choice = target.choice(job.recipe, at, content, strength) else continue
+    steps = min(choice.best, premix.left() / target.fine.step)
+    if steps >= choice.least { return Dose { ingredient: at, strength, steps, cup } }
+  }
+
+  none
 }
 
 // Returns the content after as many undiluted steps as stay short of the tolerance. Those steps
