@@ -1,5 +1,6 @@
 // These tests run the real main on a simulated machine.
 import server/scenarios { CommandResult, run_command, start_command, write_file }
+import ./printer { Ink, Printer, Scale }
 
 const studio = "bench: step 1 g capacity 2000 g\nfine: step 0.1 g capacity 200 g\n"
 const orange = "żółć: 2 within 1%\nczerwień: 1 within 0,5%\n"
@@ -143,5 +144,85 @@ test "a reader that goes away ends the tool with 141" with scenarios {
     process = start_command("plan orange --balances studio --batch 90")
     process.close_output()
     expect process.wait_for_exit(1m) == 141
+  })
+}
+
+type Count = Int where 1 <= it <= 99
+type Tolerance = Int where 1 <= it <= 20
+type Digits = Int where 0 <= it <= 3
+data Color { count: Count, zeros: Digits, percent: Tolerance }
+
+table Step  | micrograms: Int {
+  milligram | 1_000
+  fiftieth  | 20_000
+  twentieth | 50_000
+  tenth     | 100_000
+  one       | 1_000_000
+}
+
+data Equipment { step: Step, count: Count, zeros: Digits }
+
+// The recipe is at least a fifth base, so there's always room for a premix.
+fn printer_with(colors: [Color], equipment: [Equipment]) -> Printer {
+  var inks = List<Ink>(), scales = List<Scale>()
+  for at, color in colors {
+    inks.push(Ink {
+      name: "ink{at}",
+      parts: color.count * Int(10).pow(color.zeros),
+      percent: color.percent,
+    })
+  }
+
+  inks.insert(0, Ink { name: "clear", parts: inks.sum(ink => ink.parts).ceil_div(4), percent: 2 })
+  for at, item in equipment {
+    step = item.step.micrograms
+    capacity = step * item.count * Int(10).pow(item.zeros) + step / 2
+    scales.push(Scale { name: "scale{at}", step, capacity })
+  }
+
+  Printer(inks, scales)
+}
+
+fn sheet_for(command: Str, printer: Printer, batch: Int) -> Text {
+  write_file("recipe", printer.recipe_file())
+  write_file("scales", printer.balances_file())
+  write_file("poured", printer.readings)
+  ran = run_command("{command} --balances scales --batch {batch}")
+  expect ran.exit_code == 0 and ran.stderr == ""
+  ran.stdout
+}
+
+test "a printer who follows a plan gets the color and the batch" (
+  colors: [Color; 4],
+  equipment: [Equipment; 2],
+  size: Count,
+) with scenarios {
+  batch = 500 + 37 * size
+  with_tool(() => {
+    var printer = printer_with(colors, equipment)
+    printer.follow(sheet_for("plan recipe", printer, batch), _ => 0)
+    printer.expect_right_color()
+    expect batch * 1_000_000 <= printer.total() <= batch * 1_050_000
+  })
+}
+
+test "a printer who overpours, even during a rescue, ends with the right color" (
+  colors: [Color; 3],
+  equipment: [Equipment; 2],
+  slips: [Count; 3],
+) with scenarios {
+  with_tool(() => {
+    var printer = printer_with(colors, equipment)
+    for round, command in ["plan recipe", "rescue recipe poured"] {
+      // One of the sheet's first seven pours goes over, by as much as half a gram.
+      unlucky = printer.pours + slips[round] % 7
+      printer.follow(sheet_for(command, printer, 600), pours => {
+        if pours == unlucky { slips[2] * 5_003 } else { 0 }
+      })
+    }
+
+    printer.follow(sheet_for("rescue recipe poured", printer, 600), _ => 0)
+    printer.expect_right_color()
+    expect printer.total() >= 600_000_000
   })
 }
