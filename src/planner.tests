@@ -50,6 +50,14 @@ test "the search ends when nothing up to a tonne works" {
   expect solve(job) fails NoPlan { smallest: none }
 }
 
+test "doses that add up to many tonnes are refused, and don't overflow" {
+  var inks = "base: 990508 within 1% base"
+  for at in 0..12 { inks.add("\nink {at}: 791 within 0%") }
+  expect solve(fresh(inks, "a: step 1000 capacity 5000", max_weight)) fails NoPlan {
+    smallest: none,
+  }
+}
+
 // Describes a plan as "each cup | the doses | the direct amounts".
 fn summary(job: Job) -> Text {
   solved = solve(job)

@@ -19,9 +19,9 @@ const sparing_dilutions: List<Int> = tenfold_dilutions.flat_map(n => [n / 5, n /
 pub data Dose { ingredient: Size, strength: Strength, steps: Int, cup: Size? = none }
 
 // Chooses a dose for each ingredient that needs one, and adds what they bring to `contents`.
-// Returns none if some ingredient can't be helped.
+// Returns none if some ingredient can't be helped, or if the doses alone would pass the total.
 pub fn choose(job: Job, target: Target, style: Style, edit contents: List<Span>) -> List<Dose>? {
-  var doses = List<Dose>()
+  var doses = List<Dose>(), steps_left = target.steps
   base = job.recipe.base else return doses
   for at in 0..contents.size {
     if at == base or target.choice(job.recipe, at, contents[at]) is not none { continue }
@@ -33,6 +33,9 @@ pub fn choose(job: Job, target: Target, style: Style, edit contents: List<Span>)
         new_dose(job, target, at, nearly_enough(job, target, at, contents[at]), sparing_dilutions)
       }
     }
+
+    steps_left -= dose.steps
+    if steps_left < 0 { return none }
 
     weight = dose.steps * target.fine.step
     Strength { ink, whole } = dose.strength
