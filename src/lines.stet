@@ -12,12 +12,15 @@ pub fn of(file: Str) -> List<Line> {
   var found = List<Line>()
   for index, raw in file.trim_prefix("\u{feff}").lines() {
     text = unicode.trim(raw)
-    if text.is_empty() or text.starts_with("#") { continue }
+    if text.is_empty() or is_comment(text) { continue }
     found.push(Line { number: index + 1, text })
   }
 
   found
 }
+
+// Inks are often known by number, and "#185 red" mustn't drop out of a recipe unnoticed.
+fn is_comment(text: Str) -> Bool { text.starts_with("#") and text.get(1) is not some('0'..='9') }
 
 pub fn Line.mistake(self, message: Str) -> Mistake { Mistake { line: @number, message } }
 

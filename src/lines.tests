@@ -4,6 +4,10 @@ test "comments, blank lines and a byte-order mark are skipped, but still counted
   expect of("\u{feff}# inks\r\n\r\n  Red #2: 5 \r\n") == [Line { number: 3, text: "Red #2: 5" }]
 }
 
+test "a # before a digit begins a name" {
+  expect of("#\n#red: 5\n#185 red: 5") == [Line { number: 3, text: "#185 red: 5" }]
+}
+
 test "a name may have spaces, digits and colons" {
   (name, values) = line("żółć 1:2 :  5 g  2%").entry()
   expect name == "żółć 1:2"
