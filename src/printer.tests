@@ -32,14 +32,13 @@ fn Printer.turn_to(edit self, name: Str) {
   @readings.add("[{name}]\n")
 }
 
-pub fn Printer.pour(edit self, name: Str, weight: Int) {
+fn Printer.pour(edit self, name: Str, weight: Int) {
   var into = @vessels[@current]
   if @inks.find_where(ink => ink.name == name) is some(at) {
     into.shares[at] = into.shares[at].add(into.denominator.mul_int(weight))
   } else {
     edit cup = @vessels[name]
     cup.drawn += weight
-    expect cup.drawn <= cup.weight
     for at in 0..@inks.size {
       brought = cup.shares[at].mul_int(weight).mul(into.denominator)
       into.shares[at] = into.shares[at].mul_int(cup.weight).add(brought)
@@ -63,20 +62,31 @@ pub fn Printer.follow(edit self, sheet: Str, slip: fn(Int) -> Int) {
         @turn_to("premix {number}")
       }
       ["Add", "to", "the", "pot:"] => @turn_to("pot")
-      ["premix", number, ..] => @weigh("premix {number}", line, slip)
-      [name, ..] if line.contains(" g  on ") => @weigh(name, line, slip)
+      ["premix", number, ..] => {
+        name = "premix {number}"
+        asked = @weight_on(line)
+        left = @vessels[name].weight - @vessels[name].drawn
+        expect asked <= left
+
+        // No more can slip out of a cup than it holds, and there may be none for the next line.
+        over = min(slip(@pours), left - asked)
+        @pour(name, asked + over)
+        if over > 0 { return }
+      }
+      [name, ..] if line.contains(" g  on ") => @pour(name, @weight_on(line) + slip(@pours))
       else => {}
     }
   }
 }
 
-fn Printer.weigh(edit self, name: Str, line: Str, slip: fn(Int) -> Int) {
+// Returns what a line of the sheet asks for, after checking it against its balance.
+fn Printer.weight_on(self, line: Str) -> Int {
   words = line.words().list().reversed()
   weight = (Grams.read(words[3]) else panic("no weight in {line}")).units
   times = if words[4] == "x" { words[5].to_int() else panic("no count in {line}") } else { 1 }
   scale = @scales.first_where(known => known.name == words[0]) else panic("no balance in {line}")
   expect 0 < weight <= scale.capacity and weight % scale.step == 0 and times > 0
-  @pour(name, weight * times + slip(@pours))
+  weight * times
 }
 
 pub fn Printer.total(self) -> Int { @vessels["pot"].weight }
