@@ -226,3 +226,26 @@ test "a printer who overpours, even during a rescue, ends with the right color" 
     expect printer.total() >= 600_000_000
   })
 }
+
+test "a damaged file is answered or refused, and never crashes the tool" (
+  which: u8,
+  position: u16,
+  new_byte: u8?,
+) with scenarios {
+  poured = "[cup]\nczerń: 0.2\nclear base: 9.9\n[pot]\ncup: 3.8\nżółć: 108,4 g\n"
+  files: List<Text> = [green, studio, poured]
+  with_tool(() => {
+    for at, file in files {
+      var bytes = copy file.bytes
+      index = Int(position) % bytes.size
+      if at == Int(which) % 3 {
+        if new_byte is some(byte) { bytes[index] = byte } else { bytes.truncate(index) }
+      }
+
+      write_file("file{at}", bytes)
+    }
+
+    ran = run_command("rescue file0 file2 --balances file1 --batch 250")
+    expect ran.exit_code <= 2 and ran.stdout.is_empty() == (ran.exit_code != 0)
+  })
+}

@@ -32,3 +32,19 @@ expect_text err 'no such file or folder'
 
 expect_exit 0 "$PROGRAM" --help
 expect_text out usage
+
+printf 'yellow: 60\nred: 45\n' > poured
+expect_exit 0 "$PROGRAM" rescue orange poured --balances studio --batch 90
+expect_text out 'yellow  30 g  on bench'
+
+# The extremes: a tonne, in steps of a microgram, with 200 ingredients.
+printf 'micro: step 0.000001 capacity 0.000001\nfloor: step 1 capacity 1000000\n' > extremes
+echo 'base: 900000.000001 within 1% base' > many
+for n in $(seq 199); do echo "ink $n: 0.000$n within 0.01%"; done >> many
+expect_exit 0 "$PROGRAM" plan many --balances extremes --batch 1000000
+expect_text out 'That makes 1000000 g'
+
+# The longest search, where no total up to a tonne works.
+sed 's/ base$//; s/0.01%/0%/' many > impossible
+expect_exit 1 "$PROGRAM" plan impossible --balances extremes --batch 0.000001
+expect_text err 'found no way'
