@@ -17,3 +17,28 @@
 3. I'm never asked to take ink out.
 4. I'm never asked for more of a premix than is in its cup.
 5. I end with at least the batch that I asked for, and no more than my maximum.
+
+## Other rules
+- An ingredient is premixed only if no whole number of steps of it is within tolerance. A premix at
+  the batch size is preferred to a larger batch without one.
+- A new premix is the strongest of 1 in 10, 1 in 100 and so on, up to 1 in a million, that works.
+  If the recipe has too little base for that, only the last fraction of a step is premixed, at 1 in
+  2, 5, 10, 20 and so on. A premix is never diluted a second time.
+- A new cup holds at least a quarter more than its dose. What stays in it isn't part of the batch.
+- A rescue draws on an earlier cup, at its real strength, if the cup has just that ingredient and
+  base, and the dose fits. Otherwise it makes a new one, under a name that isn't in use.
+- An overpour that's within tolerance at the batch size isn't made up for. A pot that's already big
+  enough and within tolerance gets nothing.
+- An amount that's too heavy for the finest balance is rounded to a larger one's step, where the
+  tolerances allow. The largest addition takes up the rounding, and may need two balances. An
+  amount above a capacity is weighed in several loads.
+- All of a plan's amounts are multiples of one balance's step. So with steps of 0.2 g and 0.5 g, it
+  won't find a plan that needs both 0.2 g and 0.5 g.
+- The search tries each of the first 10,000 steps above its starting total, and then strides of up
+  to 0.1% of the distance. With a tolerance of 0%, it can miss a total that would work.
+- A tolerance has up to two decimal places, and is below 100%. Parts have up to six, and add up to
+  at most a billion. No pot or cup holds more than a tonne.
+- A number such as 2,500 is refused, since its comma could be a decimal or mark thousands.
+- Names ignore case. A line that begins with # is a comment, unless a digit follows the #.
+- In the readings, a premix is listed once, above its doses, and can't be drawn on for more than it
+  holds. An ingredient that isn't listed hasn't been poured. A reading needn't be whole steps.
