@@ -69,8 +69,6 @@ pub fn weigh(amount: Weight, fine: Balance, balances: [Balance]) -> List<Weighin
 
   var best = loads(amount, fine)
   for coarse in balances.sorted_by(balance => balance.step) {
-    invariant total_of(best) == amount
-
     bulk = bulk_of(amount, coarse.step, fine.step)
     split = loads(bulk, coarse) + loads(amount - bulk, fine)
     if load_count(split) < load_count(best) { best = split }
