@@ -131,6 +131,12 @@ test "under a maximum, a rescue uses the tolerance" {
   expect solve(spoiled(orange, "red: 30", 136 * gram)) fails NoPlan { smallest: some(137_000_000) }
 }
 
+test "a total with no room for an ingredient's whole steps is passed over" {
+  // At 110 g the red needs 55 g, but only 50 g can be added.
+  job = spoiled("red: 1 within 0%\nbase: 1 within 50% base", "base: 60")
+  expect summary(job) == " |  | 60 0"
+}
+
 test "a pot that would need more than a tonne can't be rescued" {
   expect solve(spoiled(gray, "black: 4000")) fails NoPlan { smallest: none }
 }

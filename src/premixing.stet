@@ -76,6 +76,9 @@ fn new_dose(job: Job, target: Target, at: Size, content: Span, dilutions: [Int])
     diluted = Strength { ink: 1, whole: dilution }
     choice = target.choice(job.recipe, at, content, diluted) else continue
 
+    // Whole steps would do, if the total had room for them. A premix can't help with that.
+    if choice.least == 0 { return none }
+
     // A quarter more is made than is needed, since ink clings to the cup.
     ink = (choice.best * 5).ceil_div(4 * dilution) * target.fine.step
     if ink * dilution > max_weight { return none }
