@@ -31,15 +31,15 @@ fn propose(job: Job) -> Plan {
   if job.is_met_by(job.pot) { return Plan.nothing(job.pot) }
 
   contents = List.filled_by(job.recipe.ingredients.size, at => job.pot.content(at))
-  if search(job, contents, rescue.to_restore(job, contents)) is some(restored)
-      and restored.total <= job.max {
-    return restored.plan
+  var too_large = List<Weight>()
+  for start in [rescue.to_restore(job, contents), rescue.to_tolerate(job, contents)] {
+    found = search(job, contents, start) else continue
+    if found.total <= job.max { return found.plan }
+    too_large.push(found.total)
   }
 
-  smallest = search(job, contents, rescue.to_tolerate(job, contents))
-    else fail NoPlan { smallest: none }
-  if smallest.total > job.max { fail NoPlan { smallest: smallest.total } }
-  smallest.plan
+  // Each search skips some totals, so either may have found the smaller.
+  fail NoPlan { smallest: too_large.min() }
 }
 
 // Returns a plan for the first total that has one, from `start` up.

@@ -137,6 +137,13 @@ test "a total with no room for an ingredient's whole steps is passed over" {
   expect summary(job) == " |  | 60 0"
 }
 
+test "a refusal advises the total that restores the recipe, if no smaller one is found" {
+  // The search for the least total strides past this one, and then finds none.
+  var job = fresh("a: 1 within 50%\nb: 100002 within 0%", bench, gram, gram)
+  job.pot.direct = [gram, 0]
+  expect solve(job) fails NoPlan { smallest: some(100_003_000_000) }
+}
+
 test "a pot that would need more than a tonne can't be rescued" {
   expect solve(spoiled(gray, "black: 4000")) fails NoPlan { smallest: none }
 }
