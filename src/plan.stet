@@ -56,6 +56,7 @@ pub fn Plan.carried_out(self, pot: Pot) -> Pot {
   claim every at, cup in @cups {
     result.premixes[pot.premixes.size + at].weights == cup.loads.map(loads => weight_of(loads))
       and result.premixes[pot.premixes.size + at].drawn == total_of(@doses[pot.premixes.size + at])
+      and result.premixes[pot.premixes.size + at].name == cup.name
   }
 
   premixes = pot.premixes + @cups.map(cup => cup.made())

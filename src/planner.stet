@@ -1,6 +1,7 @@
 // Searches for a total at which the job can be weighed.
 import unicode
 import ./balances { Balance }
+import ./exact
 import ./fit { Target }
 import ./plan { Cup, Job, Loads, Plan }
 import ./premixing { Dose, Style }
@@ -15,10 +16,12 @@ data Found { total: Weight, plan: Plan }
 
 pub fn solve(job: Job) -> Plan {
   claim if succeeds { result.carried_out(job.pot).matches(job.recipe) }
-  claim if succeeds { job.batch <= result.carried_out(job.pot).total() <= job.max }
+  claim if succeeds { exact.is_on_color(result.carried_out(job.pot), job.recipe) }
   claim if succeeds {
-    every premix in result.carried_out(job.pot).premixes { premix.drawn <= premix.made() }
+    job.batch <= exact.weight(result.carried_out(job.pot)) <= job.max
   }
+
+  claim if succeeds { exact.overdraws_no_cup(result.carried_out(job.pot)) }
 
   plan = propose(job)
   if not job.is_met_by(plan.carried_out(job.pot)) { panic("the plan doesn't meet the job") }

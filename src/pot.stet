@@ -1,4 +1,5 @@
 // What has been weighed out so far, and whether its color is right.
+import ./exact
 import ./quantity { PositiveWeight, Weight, picograms_per_microgram }
 import ./recipe { Recipe, Span }
 
@@ -36,16 +37,40 @@ pub fn Pot.empty(recipe: Recipe) -> Pot {
   Pot { direct: List.filled(recipe.ingredients.size, 0), premixes: [] }
 }
 
-pub fn Pot.total(self) -> Int { @direct.sum() + @premixes.sum(premix => premix.drawn) }
+pub fn Pot.total(self) -> Int {
+  claim result == exact.weight(self)
+
+  @direct.sum() + @premixes.sum(premix => premix.drawn)
+}
 
 // Returns the picograms of an ingredient in the pot, with what the premixes brought. The true
 // amount is a fraction that lies within the span.
 pub fn Pot.content(self, at: Size) -> Span {
+  claim exact.content(self, at).is_between(result.low, result.high)
+
+  // Each premix widens the span by a picogram at most.
+  claim result.high - result.low <= @premixes.size
+
   direct = @direct[at] * picograms_per_microgram
-  Span {
-    low: direct + @premixes.sum(premix => premix.delivers(at, premix.drawn).low),
-    high: direct + @premixes.sum(premix => premix.delivers(at, premix.drawn).high),
+  var span = Span { low: direct, high: direct }
+  for done, premix in @premixes {
+    invariant exact.brought_by(@premixes[..done], at)
+      .is_between(span.low - direct, span.high - direct)
+    invariant span.high - span.low <= done
+
+    dose = premix.delivers(at, premix.drawn)
+    proof exact.limits_add(
+      exact.brought_by(@premixes[..done], at),
+      exact.in_dose(premix, at),
+      span.low - direct,
+      span.high - direct,
+      dose.low,
+      dose.high,
+    )
+    span = span.plus(dose)
   }
+
+  span
 }
 
 // Every ingredient is within its tolerance, whichever way the premixes' fractions are rounded.
@@ -57,6 +82,7 @@ pub spec fn Pot.matches(self, recipe: Recipe) -> Bool {
 
 pub fn Pot.is_on_color(self, recipe: Recipe) -> Bool {
   claim result == @matches(recipe)
+  claim if result { exact.is_on_color(self, recipe) }
 
   total = @total()
   for at in 0..recipe.ingredients.size {
