@@ -1,6 +1,7 @@
 // What a pot really holds, in exact fractions, as the claims describe it. It calls none of the code
 // that the search and its check count with, so a slip there can't hide here too. Keep it that way.
 import ./pot { Pot, Premix }
+import ./quantity { Weight }
 import ./recipe { Recipe }
 
 // Micrograms, as `numerator / denominator`.
@@ -31,7 +32,7 @@ pub spec fn content(pot: Pot, at: Int) -> Fraction {
 }
 
 pub spec fn brought_by(premixes: [Premix], at: Int) -> Fraction {
-  claim result.denominator > 0
+  claim result.denominator > 0 and result.denominator == common_denominator(premixes)
 
   last = premixes.last() else return Fraction { numerator: 0, denominator: 1 }
   brought_by(premixes[..premixes.size - 1], at).plus(in_dose(last, at))
@@ -75,4 +76,96 @@ pub proof fn limits_add(
   require a.denominator > 0 and b.denominator > 0
   require a.is_between(a_low, a_high) and b.is_between(b_low, b_high)
   claim a.plus(b).is_between(a_low + b_low, a_high + b_high)
+}
+
+// An amount that lies between two allowed amounts is within tolerance too.
+pub proof fn between_allowed_amounts(pot: Pot, recipe: Recipe, at: Size, low: Int, high: Int) {
+  require content(pot, at).is_between(low, high)
+  require recipe.allows(at, low, weight(pot)) and recipe.allows(at, high, weight(pot))
+  claim is_within_tolerance(pot, recipe, at)
+
+  ingredient = recipe.ingredients[at]
+  wanted = weight(pot) * ingredient.parts
+  limits_scale(
+    content(pot, at),
+    low,
+    high,
+    recipe.total_parts * 10_000,
+    wanted * (10_000 - ingredient.tolerance),
+    wanted * (10_000 + ingredient.tolerance),
+  )
+}
+
+proof fn limits_scale(amount: Fraction, low: Int, high: Int, factor: Int, least: Int, most: Int) {
+  require amount.denominator > 0 and factor > 0 and amount.is_between(low, high)
+  require least * 1_000_000 <= low * factor and high * factor <= most * 1_000_000
+  claim least * amount.denominator <= amount.numerator * factor <= most * amount.denominator
+}
+
+// Premixing neither makes ink nor loses it: what the pot has of each ingredient adds up to what the
+// pot weighs.
+pub proof fn contents_add_up(pot: Pot) {
+  require every premix in pot.premixes { premix.weights.size == pot.direct.size }
+  require overdraws_no_cup(pot)
+
+  spec inks = range_list(0, pot.direct.size)
+  spec common = common_denominator(pot.premixes)
+  claim every at in inks { content(pot, at).denominator == common }
+  claim inks.sum(at => content(pot, at).numerator) == weight(pot) * common
+
+  doses_add_up(pot.premixes, pot.direct.size)
+  weights_add_up(pot.direct)
+  sum_of_multiples(
+    inks,
+    common,
+    at => pot.direct.get(at) else 0,
+    1,
+    at => brought_by(pot.premixes, at).numerator,
+    at => content(pot, at).numerator,
+  )
+}
+
+pub spec fn common_denominator(premixes: [Premix]) -> Int {
+  last = premixes.last() else return 1
+  common_denominator(premixes[..premixes.size - 1]) * max(last.weights.sum(), 1)
+}
+
+proof fn doses_add_up(premixes: [Premix], ink_count: Int) {
+  require every premix in premixes {
+    premix.weights.size == ink_count and premix.drawn <= premix.weights.sum()
+  }
+
+  spec inks = range_list(0, ink_count)
+  claim inks.sum(at => brought_by(premixes, at).numerator)
+    == premixes.sum(premix => premix.drawn) * common_denominator(premixes)
+
+  if premixes.last() is some(last) {
+    earlier = premixes[..premixes.size - 1]
+    doses_add_up(earlier, ink_count)
+    weights_add_up(last.weights)
+    sum_of_multiples(
+      inks,
+      max(last.weights.sum(), 1),
+      at => brought_by(earlier, at).numerator,
+      last.drawn * common_denominator(earlier),
+      at => last.weights.get(at) else 0,
+      at => brought_by(premixes, at).numerator,
+    )
+  }
+}
+
+proof fn weights_add_up(weights: [Weight]) {
+  claim range_list(0, weights.size).sum(at => weights.get(at) else 0) == weights.sum()
+}
+
+proof fn sum_of_multiples(
+  items: [Int],
+  a: Int,
+  f: fn(Int) -> Int,
+  b: Int,
+  g: fn(Int) -> Int,
+  both: fn(Int) -> Int,
+) {
+  require every item in items { both(item) == a * f(item) + b * g(item) }
+  claim items.sum(both) == a * items.sum(f) + b * items.sum(g)
 }

@@ -86,9 +86,12 @@ pub fn Pot.is_on_color(self, recipe: Recipe) -> Bool {
 
   total = @total()
   for at in 0..recipe.ingredients.size {
+    invariant every done in 0..at { exact.is_within_tolerance(self, recipe, done) }
+
     allowed = recipe.allowed(at, total)
     content = @content(at)
     if not (allowed.has(content.low) and allowed.has(content.high)) { return false }
+    proof exact.between_allowed_amounts(self, recipe, at, content.low, content.high)
   }
 
   true
