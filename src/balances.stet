@@ -52,6 +52,9 @@ fn parse_balance(line: Line) -> Balance {
 // Returns the balances whose steps a plan may count in: the finest, and any other whose step isn't
 // a multiple of a finer one, as with 0.5 g beside 0.2 g.
 pub fn finest(balances: [Balance]) -> List<Balance> {
+  claim every balance in result { balances.has(balance) }
+  claim result.is_empty() == balances.is_empty()
+
   var chosen = List<Balance>()
   for balance in balances.sorted_by(balance => (balance.step, -balance.capacity)) {
     if chosen.all(finer => balance.step % finer.step != 0) { chosen.push(balance) }

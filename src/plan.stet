@@ -25,6 +25,19 @@ pub data Plan {
   direct: List<Loads>,  // For each of the recipe's ingredients.
 }
 
+// Every weighing, whether for a cup or for the pot, is on one of these balances.
+pub spec fn Plan.uses_only(self, studio: [Balance]) -> Bool {
+  all_on(@direct, studio)
+    and all_on(@doses, studio)
+    and every cup in @cups { all_on(cup.loads, studio) }
+}
+
+pub spec fn all_on(amounts: [Loads], studio: [Balance]) -> Bool {
+  every loads in amounts {
+    every weighing in loads { studio.has(weighing.balance) }
+  }
+}
+
 pub fn Plan.nothing(pot: Pot) -> Plan {
   Plan {
     cups: [],

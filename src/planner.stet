@@ -3,7 +3,7 @@ import unicode
 import ./balances { Balance }
 import ./exact
 import ./fit { Target }
-import ./plan { Cup, Job, Loads, Plan }
+import ./plan { Cup, Job, Loads, Plan, all_on }
 import ./premixing { Dose, Style }
 import ./quantity { Weight, max_weight }
 import ./recipe { Span }
@@ -22,6 +22,7 @@ pub fn solve(job: Job) -> Plan {
   }
 
   claim if succeeds { exact.overdraws_no_cup(result.carried_out(job.pot)) }
+  claim if succeeds { result.uses_only(job.balances) }
 
   plan = propose(job)
   if not job.is_met_by(plan.carried_out(job.pot)) { panic("the plan doesn't meet the job") }
@@ -31,6 +32,8 @@ pub fn solve(job: Job) -> Plan {
 // Aims at the recipe itself. If that takes too much ink, it settles for the least that's within
 // tolerance.
 fn propose(job: Job) -> Plan {
+  claim if succeeds { result.uses_only(job.balances) }
+
   if job.is_met_by(job.pot) { return Plan.nothing(job.pot) }
 
   contents = List.filled_by(job.recipe.ingredients.size, at => job.pot.content(at))
@@ -47,12 +50,17 @@ fn propose(job: Job) -> Plan {
 
 // Returns a plan for the first total that has one, from `start` up.
 fn search(job: Job, contents: [Span], start: Start?) -> Found? {
+  claim if result is some(found) { found.plan.uses_only(job.balances) }
+
   from = try start
   found = balances.finest(job.balances).filter_map(fine => search_on(fine, job, contents, from))
   found.min_by(each => (each.total, each.plan.cups.size))
 }
 
 fn search_on(fine: Balance, job: Job, contents: [Span], start: Start) -> Found? {
+  proved require job.balances.has(fine)
+  claim if result is some(found) { found.plan.uses_only(job.balances) }
+
   poured = job.pot.total()
   first = (start.total - poured).ceil_div(fine.step)
   var extra = 0
@@ -77,12 +85,17 @@ fn stride(extra: Int) -> Int {
 }
 
 fn attempt(job: Job, take contents: List<Span>, target: Target, style: Style) -> Plan? {
+  proved require job.balances.has(target.fine)
+  claim if result is some(plan) { plan.uses_only(job.balances) }
+
   doses = try premixing.choose(job, target, style, edit contents)
   shares = try target.share_out(job, contents, target.steps - doses.sum(dose => dose.steps))
   fine = target.fine
   var plan = Plan.nothing(job.pot)
   plan.direct = shares.map(steps => weigh(steps * fine.step, fine, job))
   for dose in doses {
+    invariant plan.uses_only(job.balances)
+
     loads = weigh(dose.steps * fine.step, fine, job)
     if dose.cup is some(cup) {
       plan.doses[cup] = loads
@@ -108,6 +121,9 @@ fn unused_name(job: Job, plan: Plan) -> Text {
 }
 
 fn cup_for(dose: Dose, name: Str, fine: Balance, job: Job) -> Cup {
+  proved require job.balances.has(fine)
+  claim all_on(result.loads, job.balances)
+
   base = job.recipe.base else panic("there are no doses without a base")
   var loads = List.filled(job.recipe.ingredients.size, Loads())
   loads[dose.ingredient] = weigh(dose.strength.ink, fine, job)
@@ -116,5 +132,8 @@ fn cup_for(dose: Dose, name: Str, fine: Balance, job: Job) -> Cup {
 }
 
 fn weigh(amount: Weight, fine: Balance, job: Job) -> Loads {
+  proved require job.balances.has(fine)
+  claim every weighing in result { job.balances.has(weighing.balance) }
+
   balances.weigh(amount, fine, job.balances)
 }
