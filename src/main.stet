@@ -12,6 +12,14 @@ import ./readings
 import ./recipe
 import ./sheet
 
+// A sheet is only written for a plan that `solve` returned, for the very job that was read.
+claim before sheet.write(written_job, written_plan) {
+  last read_job(_) returned job
+    and job == written_job
+    and last planner.solve(written_job) returned solved
+    and solved == written_plan
+}
+
 // Scales an ink recipe to what the studio's balances can weigh.
 type Command =
   | plan(recipe: cli.File, Options)                        // list what to weigh for a fresh batch
@@ -98,6 +106,11 @@ fn explain(job: Job, refusal: NoPlan) -> Text {
 }
 
 fn run(command: Command) {
+  // All of that sheet is printed, and nothing else.
+  claim if succeeds {
+    any sheet.write(_, _) returned text { io.printed() == text.bytes }
+  }
+
   job = read_job(command)
   solved = planner.solve(job) catch refusal {
     fail Failure { exit: :no_plan, message: explain(job, refusal) }
