@@ -169,11 +169,12 @@ fn printer_with(colors: [Color], equipment: [Equipment]) -> Printer {
     inks.push(Ink {
       name: "ink{at}",
       parts: color.count * Int(10).pow(color.zeros),
-      percent: color.percent,
+      tolerance: 100 * color.percent,
     })
   }
 
-  inks.insert(0, Ink { name: "clear", parts: inks.sum(ink => ink.parts).ceil_div(4), percent: 2 })
+  base_parts = inks.sum(ink => ink.parts).ceil_div(4)
+  inks.insert(0, Ink { name: "clear", parts: base_parts, tolerance: 200, is_base: true })
   for at, item in equipment {
     step = item.step.micrograms
     capacity = step * item.count * Int(10).pow(item.zeros) + step / 2

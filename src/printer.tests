@@ -3,8 +3,10 @@
 import big { Integer }
 
 type Grams = Decimal(6)
+type Percent = Decimal(2)
 
-pub data Ink { name: Text, parts: Int, percent: Int }
+// The tolerance is in hundredths of a percent.
+pub data Ink { name: Text, parts: Int, tolerance: Int, is_base: Bool = false }
 pub data Scale { name: Text, step: Int, capacity: Int }  // In micrograms.
 
 // A cup or the pot. It has `shares[i] / denominator` micrograms of ink i, and `weight` in all.
@@ -53,36 +55,86 @@ fn Printer.pour(edit self, name: Str, weight: Int) {
   @pours += 1
 }
 
-// Follows a sheet. `slip` is given the count of earlier pours, and returns what's overpoured.
+// Follows a sheet. `slip` is given the count of earlier pours, and returns what's overpoured. After
+// a slip the rest is poured as written, but the closing table no longer applies.
 pub fn Printer.follow(edit self, sheet: Str, slip: fn(Int) -> Int) {
-  for line in sheet.lines() {
-    match line.words().list() {
+  var new_cups = List<Text>(), has_slipped = false
+  for section in sheet.split_text("\n\n") {
+    lines = section.lines()
+    match lines[0].words().list() {
+      ["The", "pot", "now", "has", total, "g:"] | ["It", "has", total, "g:"] => {
+        @expect_table(total, lines[1..])
+        continue
+      }
+      ["That", "makes", total, "g:"] => {
+        if not has_slipped { @expect_table(total, lines[1..]) }
+        continue
+      }
       ["Make", "premix", number, ..] => {
-        expect not @vessels.has("premix {number}")
+        expect @inks.any(ink => ink.is_base) and not @vessels.has("premix {number}")
+        new_cups.push("premix {number}")
         @turn_to("premix {number}")
       }
       ["Add", "to", "the", "pot:"] => @turn_to("pot")
-      ["premix", number, ..] => {
-        name = "premix {number}"
-        asked = @weight_on(line)
-        left = @vessels[name].weight - @vessels[name].drawn
+      else => expect remarks.has(section)
+    }
+
+    for line in lines[1..] {
+      name = line.trim().cut_text("  ").0
+      asked = @weight_on(line)
+      var over = slip(@pours)
+      if @vessels.get(name) is some(cup) {
+        left = cup.weight - cup.drawn
         expect asked <= left
 
         // No more can slip out of a cup than it holds, and there may be none for the next line.
-        over = min(slip(@pours), left - asked)
-        @pour(name, asked + over)
-        if over > 0 { return }
+        over = min(over, left - asked)
       }
-      [name, ..] if line.contains(" g  on ") => @pour(name, @weight_on(line) + slip(@pours))
-      else => {}
+
+      @pour(name, asked + over)
+      if over > 0 and @vessels.has(name) { return }
+      has_slipped = has_slipped or over > 0
     }
   }
+
+  for name in new_cups { expect 4 * @vessels[name].weight >= 5 * @vessels[name].drawn }
+}
+
+const remarks: List<Text> = [
+  "Weigh each line on its own, on a tared balance.",
+  "The pot is within tolerance. Add nothing.",
+]
+
+// Compares a table with what's in the pot. Its figures are rounded to their last place, from a
+// count that each cup may leave a picogram short.
+fn Printer.expect_table(self, total: Str, lines: [Str]) {
+  pot = @vessels["pot"]
+  cups = @vessels.size - 1
+  expect micrograms(total) == pot.weight and lines.size == 1 + @inks.size
+  for at, ink in @inks {
+    [name, amount, "g", error, allowed] = lines[1 + at].words().list() else panic("not a row")
+    expect name == ink.name and hundredths(allowed) == ink.tolerance
+
+    amount_off = pot.denominator.mul_int(micrograms(amount)).sub(pot.shares[at]).abs()
+    expect amount_off.mul_int(1_000_000).compare(pot.denominator.mul_int(500_000 + cups)) <= 0
+
+    (excess, wanted) = @error_of(at)
+    error_off = wanted.mul_int(hundredths(error)).sub(excess.mul_int(10_000)).abs()
+    rounding = wanted.mul_int(50).add(pot.denominator.mul_int(cups * @all_parts()))
+    expect error_off.mul_int(100).compare(rounding) <= 0
+  }
+}
+
+pub fn micrograms(grams: Str) -> Int { (Grams.read(grams) else panic("{grams} isn't grams")).units }
+
+fn hundredths(percent: Str) -> Int {
+  (Percent.read(percent.trim_prefix("+").trim_suffix("%")) else panic("{percent} isn't one")).units
 }
 
 // Returns what a line of the sheet asks for, after checking it against its balance.
 fn Printer.weight_on(self, line: Str) -> Int {
   words = line.words().list().reversed()
-  weight = (Grams.read(words[3]) else panic("no weight in {line}")).units
+  weight = micrograms(words[3])
   times = if words[4] == "x" { words[5].to_int() else panic("no count in {line}") } else { 1 }
   scale = @scales.first_where(known => known.name == words[0]) else panic("no balance in {line}")
   expect 0 < weight <= scale.capacity and weight % scale.step == 0 and times > 0
@@ -91,21 +143,27 @@ fn Printer.weight_on(self, line: Str) -> Int {
 
 pub fn Printer.total(self) -> Int { @vessels["pot"].weight }
 
-pub fn Printer.expect_right_color(self) {
+fn Printer.all_parts(self) -> Int { @inks.sum(ink => ink.parts) }
+
+// Returns the relative error in an ink's share of the pot, as a numerator and a denominator.
+fn Printer.error_of(self, at: Size) -> (Integer, Integer) {
   pot = @vessels["pot"]
-  all_parts = @inks.sum(ink => ink.parts)
+  wanted = pot.denominator.mul_int(pot.weight).mul_int(@inks[at].parts)
+  (pot.shares[at].mul_int(@all_parts()).sub(wanted), wanted)
+}
+
+pub fn Printer.expect_right_color(self) {
   for at, ink in @inks {
-    wanted = pot.denominator.mul_int(pot.weight).mul_int(ink.parts)
-    error = pot.shares[at].mul_int(all_parts).sub(wanted).abs()
-    expect error.mul_int(100).compare(wanted.mul_int(ink.percent)) <= 0
+    (excess, wanted) = @error_of(at)
+    expect excess.abs().mul_int(10_000).compare(wanted.mul_int(ink.tolerance)) <= 0
   }
 }
 
-// The first ink is the base.
 pub fn Printer.recipe_file(self) -> Text {
   var file = ""
-  for at, ink in @inks {
-    file.add("{ink.name}: {ink.parts} within {ink.percent}%{if at == 0 { " base" } else { "" }}\n")
+  for ink in @inks {
+    mark = if ink.is_base { " base" } else { "" }
+    file.add("{ink.name}: {ink.parts} within {Percent.units(ink.tolerance)}%{mark}\n")
   }
 
   file
