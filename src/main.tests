@@ -1,6 +1,7 @@
 // These tests run the real main on a simulated machine.
 import server/scenarios { CommandResult, run_command, start_command, write_file }
-import ./printer { Ink, Printer, Scale }
+import ./drawn { DrawnJob }
+import ./printer { Ink, Printer, Scale, in_grams, micrograms, tonne }
 
 const studio = "bench: step 1 g capacity 2000 g\nfine: step 0.1 g capacity 200 g\n"
 const orange = "żółć: 2 within 1%\nczerwień: 1 within 0,5%\n"
@@ -184,11 +185,15 @@ fn printer_with(colors: [Color], equipment: [Equipment]) -> Printer {
   Printer(inks, scales)
 }
 
-fn sheet_for(command: Str, printer: Printer, batch: Int) -> Text {
+fn ask(command: Str, printer: Printer, options: Str) -> CommandResult {
   write_file("recipe", printer.recipe_file())
   write_file("scales", printer.balances_file())
   write_file("poured", printer.readings)
-  ran = run_command("{command} --balances scales --batch {batch}")
+  run_command("{command} --balances scales {options}")
+}
+
+fn sheet_for(command: Str, printer: Printer, batch: Int) -> Text {
+  ran = ask(command, printer, "--batch {batch}")
   expect ran.exit_code == 0 and ran.stderr == ""
   ran.stdout
 }
@@ -225,6 +230,68 @@ test "a printer who overpours, even during a rescue, ends with the right color" 
     printer.follow(sheet_for("rescue recipe poured", printer, 600), _ => 0)
     printer.expect_right_color()
     expect printer.total() >= 600_000_000
+  })
+}
+
+fn sizes(batch: Int, max: Int?) -> Text {
+  "--batch {in_grams(batch)}" + (max.map(most => " --max {in_grams(most)}") else "")
+}
+
+// A sheet, and the range that its total has to be in.
+data Answer { sheet: Text, least: Int, most: Int }
+
+// Asks for a sheet, and takes a refusal's advice. Returns none if there is no advice.
+fn answer_to(command: Str, printer: Printer, job: DrawnJob) -> Answer? {
+  batch = job.batch()
+  most = job.max() else if command.starts_with("plan") { batch * 105 / 100 } else { tonne }
+  ran = ask(command, printer, sizes(batch, job.max()))
+  if ran.exit_code == 0 {
+    expect ran.stderr == ""
+    return Answer { sheet: ran.stdout, least: batch, most }
+  }
+
+  advice = ran.stderr.cut_text("pass --max ").1?.words().first()
+  advised = advice.map(word => micrograms(word.trim_suffix(".")))
+  expect ran == no_way(printer, most, advised)
+  if printer.ample_max(batch) is some(ample) { expect advised is some(total) and total <= ample }
+
+  total = advised else {
+    expect ask(command, printer, sizes(batch, tonne)) == no_way(printer, tonne, none)
+    return none
+  }
+
+  // The advice is the least --max that's accepted.
+  expect total > most
+  expect ask(command, printer, sizes(batch, total - 1)) == no_way(printer, total - 1, total)
+  again = ask(command, printer, sizes(batch, total))
+  expect again.exit_code == 0 and again.stderr == ""
+  Answer { sheet: again.stdout, least: total, most: total }
+}
+
+fn no_way(printer: Printer, most: Int, advised: Int?) -> CommandResult {
+  var message = "found no way to meet the tolerances with at most {in_grams(most)} g of ink."
+  if advised is some(total) {
+    message.add(" There is one with {in_grams(total)} g: pass --max {in_grams(total)}.")
+  }
+
+  if not printer.has_base() {
+    message.add(" The recipe marks no ingredient as `base`, so nothing could be premixed.")
+  }
+
+  refusal(1, message)
+}
+
+fn follow_exactly(edit printer: Printer, answer: Answer) {
+  printer.follow(answer.sheet, _ => 0)
+  printer.expect_right_color()
+  expect answer.least <= printer.total() <= answer.most
+}
+
+test "any recipe gets a right plan, or a refusal whose advice gives one" (job: DrawnJob)
+    with scenarios {
+  with_tool(() => {
+    var printer = job.printer()
+    follow_exactly(edit printer, answer_to("plan recipe", printer, job) else return)
   })
 }
 

@@ -5,6 +5,8 @@ import big { Integer }
 type Grams = Decimal(6)
 type Percent = Decimal(2)
 
+pub const tonne = 1_000_000_000_000  // In micrograms.
+
 // The tolerance is in hundredths of a percent.
 pub data Ink { name: Text, parts: Int, tolerance: Int, is_base: Bool = false }
 pub data Scale { name: Text, step: Int, capacity: Int }  // In micrograms.
@@ -71,7 +73,7 @@ pub fn Printer.follow(edit self, sheet: Str, slip: fn(Int) -> Int) {
         continue
       }
       ["Make", "premix", number, ..] => {
-        expect @inks.any(ink => ink.is_base) and not @vessels.has("premix {number}")
+        expect @has_base() and not @vessels.has("premix {number}")
         new_cups.push("premix {number}")
         @turn_to("premix {number}")
       }
@@ -125,6 +127,8 @@ fn Printer.expect_table(self, total: Str, lines: [Str]) {
   }
 }
 
+pub fn in_grams(weight: Int) -> Text { Grams.units(weight).text().without_trailing_zeros() }
+
 pub fn micrograms(grams: Str) -> Int { (Grams.read(grams) else panic("{grams} isn't grams")).units }
 
 fn hundredths(percent: Str) -> Int {
@@ -142,6 +146,26 @@ fn Printer.weight_on(self, line: Str) -> Int {
 }
 
 pub fn Printer.total(self) -> Int { @vessels["pot"].weight }
+
+pub fn Printer.has_base(self) -> Bool { @inks.any(ink => ink.is_base) }
+
+// Returns a maximum that's sure to have a plan, even with no premix, or none if there may be no
+// such maximum. At that size nothing in the pot is over its share, and each tolerance has room for
+// a step's rounding of every ink. It allows for the search's strides.
+pub fn Printer.ample_max(self, batch: Int) -> Int? {
+  pot = @vessels["pot"]
+  step = try @scales.map(scale => scale.step).min()
+  var total = max(batch, pot.weight)
+  for at, ink in @inks {
+    if ink.tolerance == 0 { return none }
+    held = try (try pot.shares[at].div_rounded(pot.denominator, :ceiling)).to_int()
+    rounding = ((@inks.size + 1) * step * 10_000).ceil_div(ink.tolerance)
+    total = max(total, (max(held + 1, rounding) * @all_parts()).ceil_div(ink.parts))
+  }
+
+  ample = total + total / 1_000 + 2 * step
+  if ample <= tonne { ample } else { none }
+}
 
 fn Printer.all_parts(self) -> Int { @inks.sum(ink => ink.parts) }
 

@@ -1,0 +1,64 @@
+// Drawn jobs of every kind, including those that have to be refused.
+import ./printer { Ink, Printer, Scale }
+
+type Count = Int where 1 <= it <= 99
+type Zeros = Int where 0 <= it <= 3
+
+// From 1 to 99,000, so that traces are as common as large amounts.
+pub data Figure { count: Count, zeros: Zeros }
+
+pub fn Figure.value(self) -> Int { @count * Int(10).pow(@zeros) }
+
+table Tolerance | hundredths: Int {
+  five          | 500
+  one           | 100
+  tight         | 25
+  loose         | 5_000
+  widest        | 9_999
+  nil           | 0
+}
+
+data Color { parts: Figure, tolerance: Tolerance }
+type Colors = List<Color> where 1 <= it.size <= 4
+
+// The step is in hundredths of a gram, so it's often no multiple of another, as with 0.07 and 0.3.
+data Equipment { step: Count, steps_held: Figure }
+type Studio = List<Equipment> where 1 <= it.size <= 3
+
+pub data DrawnJob {
+  colors: Colors,
+  base: Zeros?,  // Any color may be the base, however little of it there is.
+  studio: Studio,
+  size: Figure,
+  allowance: Figure?,  // How far --max is above the batch.
+}
+
+// The batch and the maximum are in micrograms, and needn't be whole steps.
+pub fn DrawnJob.batch(self) -> Int { @size.value() * 100_000 }
+
+pub fn DrawnJob.max(self) -> Int? {
+  @allowance.map(over => @batch() + @batch() * (over.value() - 1) / 1_000)
+}
+
+pub fn DrawnJob.printer(self) -> Printer {
+  var inks = List<Ink>(), scales = List<Scale>()
+  for at, color in @colors {
+    inks.push(Ink {
+      name: "ink{at}",
+      parts: color.parts.value(),
+      tolerance: color.tolerance.hundredths,
+      is_base: @base is some(position) and position % @colors.size == at,
+    })
+  }
+
+  for at, item in @studio {
+    step = item.step * 10_000
+    scales.push(Scale {
+      name: "scale{at}",
+      step,
+      capacity: step * item.steps_held.value() + step / 2,
+    })
+  }
+
+  Printer(inks, scales)
+}
