@@ -62,3 +62,10 @@ pub fn DrawnJob.printer(self) -> Printer {
 
   Printer(inks, scales)
 }
+
+// One pour of a sheet goes over, by anything from a ten-thousandth of the batch to ten batches.
+pub data Slip { pour: Count, size: Figure, is_noticed: Bool }
+pub type Slips = List<Slip> where 1 <= it.size <= 3
+
+// The odd micrograms keep the reading from being whole steps, except when the size is round.
+pub fn Slip.weight(self, batch: Int) -> Int { batch * @size.value() / 10_000 + @size.value() % 10 }

@@ -1,6 +1,6 @@
 // These tests run the real main on a simulated machine.
 import server/scenarios { CommandResult, run_command, start_command, write_file }
-import ./drawn { DrawnJob }
+import ./drawn { DrawnJob, Slips }
 import ./printer { Ink, Printer, Scale, in_grams, micrograms, tonne }
 
 const studio = "bench: step 1 g capacity 2000 g\nfine: step 0.1 g capacity 200 g\n"
@@ -245,6 +245,11 @@ fn answer_to(command: Str, printer: Printer, job: DrawnJob) -> Answer? {
   batch = job.batch()
   most = job.max() else if command.starts_with("plan") { batch * 105 / 100 } else { tonne }
   ran = ask(command, printer, sizes(batch, job.max()))
+  if printer.has_over_a_tonne() {
+    expect ran.exit_code == 2 and ran.stdout == "" and ran.stderr.contains("1000000")
+    return none
+  }
+
   if ran.exit_code == 0 {
     expect ran.stderr == ""
     return Answer { sheet: ran.stdout, least: batch, most }
@@ -289,9 +294,37 @@ fn follow_exactly(edit printer: Printer, answer: Answer) {
 
 test "any recipe gets a right plan, or a refusal whose advice gives one" (job: DrawnJob)
     with scenarios {
+  set_time_limit(120s)
   with_tool(() => {
     var printer = job.printer()
     follow_exactly(edit printer, answer_to("plan recipe", printer, job) else return)
+  })
+}
+
+test "any overpours get a right rescue, or a refusal whose advice gives one" (
+  job: DrawnJob,
+  slips: Slips,
+) with scenarios {
+  set_time_limit(120s)
+  rescue = "rescue recipe poured"
+  with_tool(() => {
+    var printer = job.printer()
+    var answer = answer_to("plan recipe", printer, job) else return
+    for slip in slips {
+      unlucky = printer.pours + slip.pour % max(answer.sheet.count(" g  on "), 1)
+      over = slip.weight(answer.least)
+      printer.follow(
+        answer.sheet,
+        pours => if pours == unlucky { over } else { 0 },
+        slip.is_noticed,
+      )
+      answer = answer_to(rescue, printer, job) else return
+    }
+
+    follow_exactly(edit printer, answer)
+    finished = ask(rescue, printer, sizes(job.batch(), answer.most))
+    expect finished.stdout.starts_with("The pot is within tolerance. Add nothing.")
+    follow_exactly(edit printer, Answer { ..answer, sheet: finished.stdout })
   })
 }
 

@@ -58,8 +58,8 @@ fn Printer.pour(edit self, name: Str, weight: Int) {
 }
 
 // Follows a sheet. `slip` is given the count of earlier pours, and returns what's overpoured. After
-// a slip the rest is poured as written, but the closing table no longer applies.
-pub fn Printer.follow(edit self, sheet: Str, slip: fn(Int) -> Int) {
+// a slip the printer either stops, or pours the rest as written and ignores the closing table.
+pub fn Printer.follow(edit self, sheet: Str, slip: fn(Int) -> Int, stops: Bool = false) {
   var new_cups = List<Text>(), has_slipped = false
   for section in sheet.split_text("\n\n") {
     lines = section.lines()
@@ -94,7 +94,7 @@ pub fn Printer.follow(edit self, sheet: Str, slip: fn(Int) -> Int) {
       }
 
       @pour(name, asked + over)
-      if over > 0 and @vessels.has(name) { return }
+      if over > 0 and (stops or @vessels.has(name)) { return }
       has_slipped = has_slipped or over > 0
     }
   }
@@ -146,6 +146,8 @@ fn Printer.weight_on(self, line: Str) -> Int {
 }
 
 pub fn Printer.total(self) -> Int { @vessels["pot"].weight }
+
+pub fn Printer.has_over_a_tonne(self) -> Bool { @vessels.any((_, vessel) => vessel.weight > tonne) }
 
 pub fn Printer.has_base(self) -> Bool { @inks.any(ink => ink.is_base) }
 
