@@ -179,19 +179,21 @@ type Few = Int where 1 <= it <= 12
 type Percent = Int where 0 <= it <= 30
 data Ink { parts: Few, percent: Percent }
 
+fn is_within_tolerance(inks: [Ink], weights: [Int]) -> Bool {
+  all_parts = inks.sum(ink => ink.parts)
+  for at, ink in inks {
+    wanted = weights.sum() * ink.parts
+    if (weights[at] * all_parts - wanted).abs() * 100 > wanted * ink.percent { return false }
+  }
+
+  true
+}
+
 // Tries every way of weighing three inks in whole grams, on top of what's been poured.
 fn can_be_weighed(inks: [Ink; 3], poured: [Int; 3], total: Int) -> Bool {
-  all_parts = inks[0].parts + inks[1].parts + inks[2].parts
   for a in poured[0]..=total {
     for b in poured[1]..=total - a - poured[2] {
-      weights = [a, b, total - a - b]
-      var fits = true
-      for at, ink in inks {
-        wanted = total * ink.parts
-        if (weights[at] * all_parts - wanted).abs() * 100 > wanted * ink.percent { fits = false }
-      }
-
-      if fits { return true }
+      if is_within_tolerance(inks, [a, b, total - a - b]) { return true }
     }
   }
 
@@ -219,4 +221,32 @@ test "a rescue is refused only if no additions would do" (inks: [Ink; 3], poured
   expect solve(job).carried_out(job.pot).total() == smallest * gram
   job.max -= 1
   expect solve(job) fails NoPlan { .. }
+}
+
+// Tries every way of weighing two inks in whole grams, on top of what's been poured.
+fn pair_can_be_weighed(inks: [Ink; 2], poured: [Int; 2], total: Int) -> Bool {
+  for first in poured[0]..=total - poured[1] {
+    if is_within_tolerance(inks, [first, total - first]) { return true }
+  }
+
+  false
+}
+
+// It tries every small pot, since drawn ones seldom land just on the edge of a step or a tolerance.
+test "with a base, a rescue never needs more ink than whole steps would" {
+  color = Ink { parts: each(1, 2, 3), percent: each(0, 10, 30) }
+  base = Ink { parts: each(1, 2, 5), percent: each(0, 10, 30) }
+  batch = each(1, 4, 10)
+  file = "a: {color.parts} within {color.percent}%\nb: {base.parts} within {base.percent}% base"
+  var job = fresh(file, bench, batch * gram)
+  for a in 0..=7 {
+    for b in 0..=7 {
+      var smallest = batch
+      while not pair_can_be_weighed([color, base], [a, b], smallest) { smallest += 1 }
+
+      job.pot.direct = [a * gram, b * gram]
+      job.max = smallest * gram
+      expect solve(job) succeeds
+    }
+  }
 }
