@@ -28,6 +28,18 @@ pub fn Target.choice(
   content: Span,
   strength: Strength = undiluted,
 ) -> Choice? {
+  // It offers every count of steps that fits in the total and is allowed, however the content is
+  // rounded, and no other.
+  spec limits = recipe.allowed(at, @total)
+  claim every steps: Int {
+    added = steps * @fine.step * picograms_per_microgram * strength.ink
+    is_offered = result is some(choice) and choice.least <= steps <= choice.most
+    is_offered
+      == (0 <= steps <= @steps
+        and content.low * strength.whole + added >= limits.low * strength.whole
+        and content.high * strength.whole + added <= limits.high * strength.whole)
+  }
+
   // A step brings `per_step / strength.whole` picograms.
   per_step = i128(@fine.step) * picograms_per_microgram * strength.ink
   allowed = recipe.allowed(at, @total)
