@@ -26,6 +26,11 @@ test "steps that don't divide each other" {
   expect weighed("50.6", file) == "1 x 50 g a, 1 x 0.6 g b"
 }
 
+test "of two balances with one step, the larger is counted as the fine one" {
+  file = "small: step 1 capacity 1\nlarge: step 1 capacity 9"
+  expect finest(parse(file)).map(balance => balance.name) == ["large"]
+}
+
 test "any amount is weighed in full" (fine: Balance, others: List<Balance>, wanted: Weight) {
   amount = wanted - wanted % fine.step
   weighings = weigh(amount, fine, others)

@@ -32,6 +32,11 @@ test "an amount that's too heavy for the fine balance is rounded, if its toleran
   expect amounts(solve(tight).direct) == "333.33 666.67"
 }
 
+test "an amount is rounded to the larger balance's nearest step" {
+  job = fresh("a: 2 within 1%\nb: 3 within 1%\nc: 4 within 1%", studio, 1200 * gram)
+  expect amounts(solve(job).direct) == "267 400 533"
+}
+
 test "the batch grows until it can be weighed, but not past the maximum" {
   thirds = "a: 1 within 0%\nb: 2 within 0%"
   expect amounts(solve(fresh(thirds, bench, 100 * gram, 102 * gram)).direct) == "34 68"
@@ -43,6 +48,11 @@ test "the batch grows until it can be weighed, but not past the maximum" {
 test "a coarser balance is used when its step is the one that fits" {
   both = "a: step 0.2 capacity 9\nb: step 0.5 capacity 9"
   expect amounts(solve(fresh("a: 1 within 0%\nb: 1 within 0%", both, gram)).direct) == "0.5 0.5"
+}
+
+test "none of the first 10,000 totals is skipped" {
+  job = fresh("a: 1 within 0%\nb: 9998 within 0%", bench, gram)
+  expect amounts(solve(job).direct) == "1 9998"
 }
 
 test "the search ends when nothing up to a tonne works" {
@@ -90,6 +100,31 @@ test "with little base, only the last fraction of a step is premixed" {
   expect summary(fresh(inks, bench, 100 * gram)) == "1 1 0 | 1 | 2 1 96"
 }
 
+test "the last fraction of a step may be premixed at 1 in 5" {
+  inks = "black: 2.2 within 1%\nbase: 1.8 within 1% base\nred: 96 within 1%"
+  expect summary(fresh(inks, bench, 100 * gram)) == "1 4 0 | 1 | 2 1 96"
+}
+
+test "a premix may be 1 in a million, but its cup can't pass a tonne" {
+  faint = "black: 0.000001 within 0%\nbase: 99.999999 within 1% base"
+  expect summary(fresh(faint, bench, 100 * gram)) == "1 999999 | 1 | 0 99"
+
+  coarse = fresh(faint, "bench: step 2 capacity 5000", 200 * gram, 210 * gram)
+  expect solve(coarse) fails NoPlan { smallest: some(400_000_000) }
+}
+
+test "between two steps, the smaller total wins, and then the one with no premix" {
+  inks = "black: 0.5 within 1%\nbase: 99.5 within 1% base"
+  both = "a: step 0.2 capacity 200\nb: step 0.5 capacity 200"
+  expect summary(fresh(inks, both, 99_800_000)) == "0.8 7.2 | 5 | 0 94.8"
+  expect summary(fresh(inks, both, 100 * gram)) == " |  | 0.5 99.5"
+}
+
+test "a new premix isn't given an ingredient's name" {
+  job = fresh("PREMIX 1: 0.3 within 1%\nbase: 99.7 within 1% base", bench, 100 * gram)
+  expect solve(job).cups[0].name == "premix 2"
+}
+
 test "without a base, a trace needs a larger batch" {
   job = fresh("black: 0.1 within 0%\nred: 99.9 within 1%", bench, 100 * gram, 105 * gram)
   expect solve(job) fails NoPlan { smallest: some(1_000_000_000) }
@@ -118,6 +153,7 @@ test "an overpour is brought back to its exact share" {
 
 test "an overpour within tolerance doesn't make the rest grow" {
   expect summary(spoiled(orange, "red: 21\nyellow: 30")) == " |  | 0 0 50"
+  expect summary(spoiled(orange, "red: 22\nyellow: 30")) == " |  | 0 0 50"
   expect summary(spoiled(orange, "red: 21\nyellow: 30\nbase: 50")) == " |  | 0 0 0"
   expect summary(spoiled(orange, "red: 42\nyellow: 60\nbase: 100")) == " |  | 0 0 0"
 }
@@ -173,6 +209,11 @@ test "a cup is passed over if it has another color, or too much base" {
   inks = "black: 0.3 within 1%\nbase: 9.7 within 1% base\nred: 90 within 1%"
   cup = each("black: 1\nbase: 8\nred: 1", "black: 1\nbase: 99")
   expect summary(spoiled(inks, "[cup]\n{cup}")) == "1 9 0 | 0 3 | 0 7 90"
+}
+
+test "the premix that replaces a weak cup is 1 in 10, like any new one" {
+  inks = "black: 0.5 within 1%\nbase: 9.5 within 1% base\nred: 90 within 1%"
+  expect summary(spoiled(inks, "[cup]\nblack: 1\nbase: 99")) == "1 9 0 | 0 5 | 0 5 90"
 }
 
 type Few = Int where 1 <= it <= 12

@@ -31,6 +31,12 @@ test "a reading that can't be right is refused, with its line" {
   expect pot_of("[cup]\nczerń: 2\n[pot]\ncup: 1\n{wrong}") fails Mistake { line: 5, .. }
 }
 
+test "a pot or a cup may hold a tonne, and no more" {
+  full = "{each("[pot]", "[cup]")}\nbase: 999999\nczerń: 1"
+  expect pot_of(full) succeeds
+  expect pot_of("{full}\nczerń: 0.000001") fails Mistake { line: 4, .. }
+}
+
 test "a forgotten [pot] is noticed when the premix is drawn" {
   expect pot_of("[cup]\nczerń: 2\nbase: 90\ncup: 1") fails Mistake { line: 4, .. }
 }

@@ -37,6 +37,12 @@ printf 'yellow: 60\nred: 45\n' > poured
 expect_exit 0 "$PROGRAM" rescue orange poured --balances studio --batch 90
 expect_text out 'yellow  30 g  on bench'
 
+# A sheet that can't be written isn't reported as a success.
+if [ -w /dev/full ]; then
+  expect_exit 3 sh -c '"$0" plan orange --balances studio --batch 100 > /dev/full' "$PROGRAM"
+  expect_text err 'the sheet is incomplete'
+fi
+
 # The extremes: a tonne, in steps of a microgram, with 200 ingredients.
 printf 'micro: step 0.000001 capacity 0.000001\nfloor: step 1 capacity 1000000\n' > extremes
 echo 'base: 900000.000001 within 1% base' > many
