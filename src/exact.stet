@@ -1,7 +1,6 @@
 // What a pot really holds, in exact fractions, as the claims describe it. It calls none of the code
 // that the search and its check count with, so a slip there can't hide here too. Keep it that way.
 import ./pot { Pot, Premix }
-import ./quantity { Weight }
 import ./recipe { Recipe }
 
 // Micrograms, as `numerator / denominator`.
@@ -114,7 +113,6 @@ pub proof fn contents_add_up(pot: Pot) {
   claim inks.sum(at => content(pot, at).numerator) == weight(pot) * common
 
   doses_add_up(pot.premixes, pot.direct.size)
-  weights_add_up(pot.direct)
   sum_of_multiples(
     inks,
     common,
@@ -142,7 +140,6 @@ proof fn doses_add_up(premixes: [Premix], ink_count: Int) {
   if premixes.last() is some(last) {
     earlier = premixes[..premixes.size - 1]
     doses_add_up(earlier, ink_count)
-    weights_add_up(last.weights)
     sum_of_multiples(
       inks,
       max(last.weights.sum(), 1),
@@ -152,10 +149,6 @@ proof fn doses_add_up(premixes: [Premix], ink_count: Int) {
       at => brought_by(premixes, at).numerator,
     )
   }
-}
-
-proof fn weights_add_up(weights: [Weight]) {
-  claim range_list(0, weights.size).sum(at => weights.get(at) else 0) == weights.sum()
 }
 
 proof fn sum_of_multiples(

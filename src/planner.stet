@@ -94,8 +94,6 @@ fn attempt(job: Job, take contents: List<Span>, target: Target, style: Style) ->
   var plan = Plan.nothing(job.pot)
   plan.direct = shares.map(steps => weigh(steps * fine.step, fine, job))
   for dose in doses {
-    invariant plan.uses_only(job.balances)
-
     loads = weigh(dose.steps * fine.step, fine, job)
     if dose.cup is some(cup) {
       plan.doses[cup] = loads

@@ -54,6 +54,7 @@ pub fn Pot.content(self, at: Size) -> Span {
   direct = @direct[at] * picograms_per_microgram
   var span = Span { low: direct, high: direct }
   for done, premix in @premixes {
+    // Apart from what went straight in, the span encloses just what the earlier premixes brought.
     invariant exact.brought_by(@premixes[..done], at)
       .is_between(span.low - direct, span.high - direct)
     invariant span.high - span.low <= done
@@ -86,8 +87,6 @@ pub fn Pot.is_on_color(self, recipe: Recipe) -> Bool {
 
   total = @total()
   for at in 0..recipe.ingredients.size {
-    invariant every done in 0..at { exact.is_within_tolerance(self, recipe, done) }
-
     allowed = recipe.allowed(at, total)
     content = @content(at)
     if not (allowed.has(content.low) and allowed.has(content.high)) { return false }
