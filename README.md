@@ -44,7 +44,7 @@ Then ask for a batch, in grams:
       czerń          0.038 g  +1.33%       2%
 
 A batch is never short. It may be up to 5% over, or up to `--max GRAMS`. If that isn't enough, the
-message gives a larger batch that works, where it finds one.
+message gives the least `--max` that it would accept, if there is one.
 
 ## Rescuing a batch
 
@@ -93,16 +93,31 @@ if no plan was found, 2 for a mistake in the input, and 3 if the sheet couldn't 
 ## How sure it is
 
 **Proved:**
-- Every weighing in a plan is a whole number of steps of its balance, and within its capacity.
-- Every weighing is above zero, so no plan takes ink out.
-- When an amount is split into loads, they add up to it exactly.
+- Every weighing in a plan is on one of the studio's balances, is a whole number of its steps, and
+  is within its capacity.
+- Every weighing is above zero, so no plan takes ink out. Carrying out a plan adds just what it
+  lists, and when an amount is split into loads, they add up to it exactly.
+- The count of what's in a pot is right, with the color and the base that premixes bring. The
+  weight is exact, and each ingredient is known to within a picogram for each premix. That's proved
+  against exact fractions (src/exact.stet), which share no code with the count, and in which the
+  ingredients add up to the pot's weight.
+- A sheet is only written for a plan that passed the check below, for the job that was read. A plan
+  or a rescue that succeeds has printed all of that sheet, and nothing else.
 
 **Checked on every run,** before anything is printed: each ingredient ends within tolerance, the
-total is between the batch and the maximum, and no premix is overdrawn. It's proved that no plan
-skips this check, and that its tolerance test is the exact rule, with a premix's fractions rounded
-both ways to a picogram.
+total is between the batch and the maximum, and no premix is overdrawn. It's proved that a plan
+which passes meets these rules in exact fractions. It isn't proved that the search's plan always
+passes. One that didn't would stop the tool with exit code 101, and no sheet.
 
-**Only tested:** reading the files, adding up the pot for that check, printing the sheet, and
-finding a plan. A model printer follows the printed sheets in exact fractions, overpours included.
-On small jobs with no premix, the search is compared with trying every possibility. It isn't
-exhaustive in general (see NOTES.md), so a refusal means that no plan was found.
+**Only tested:**
+- Reading the files and the options. The proofs start from the recipe, balances, readings, batch
+  and maximum as they were read.
+- The sheet's wording and figures. The proofs end at the plan. A model printer follows the printed
+  sheets in exact fractions, and checks each line and table. Its drawn jobs have any amount of base
+  or none, steps that don't divide each other, a `--max`, and overpours of up to ten batches.
+- That a plan is found, and that the tool doesn't crash. On small jobs the search is compared with
+  trying every possibility in whole steps. It isn't exhaustive in general (see NOTES.md), so a
+  refusal means that no plan was found.
+- A refusal's advice. On the drawn jobs, the advised `--max` gives a right sheet of just that size,
+  and a microgram less is refused.
+- Which of the right plans is chosen, as the "Other rules" in NOTES.md describe.
