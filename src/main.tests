@@ -94,6 +94,24 @@ test "a rescue shows the damage, and what mends it" with scenarios {
   })
 }
 
+test "a rescue says so when it takes the pot's readings for a cup's" with scenarios {
+  with_tool(() => {
+    rescue = "rescue green poured --balances studio --batch 250"
+    cups = "Still in the cups, and not counted as in the pot:"
+
+    write_file("poured", "[the pot]\nclear base: 146.2\nżółć: 120")
+    expect run_command(rescue).stdout
+      .starts_with("The pot is empty.\n\n{cups}\n  the pot  266.2 g\n\n")
+
+    // The second [pot] was forgotten.
+    write_file("poured", "[pot]\nżółć: 100\n[cup]\nclear base: 9.9\nczerń: 0.1\nclear base: 170")
+    expect run_command(rescue).stdout.contains("\n\n{cups}\n  cup  180 g\n\n")
+
+    write_file("poured", "")
+    expect run_command(rescue).stdout.starts_with("The pot is empty.\n\nWeigh each line")
+  })
+}
+
 test "a trace that a tonne can only just dilute is rescued" with scenarios {
   with_tool(() => {
     write_file("faint", "black: 0.000001 within 99.99%\nbase: 999999999 within 1% base")
