@@ -60,6 +60,8 @@ fn Printer.pour(edit self, name: Str, weight: Int) {
 // Follows a sheet. `slip` is given the count of earlier pours, and returns what's overpoured. After
 // a slip the printer either stops, or pours the rest as written and ignores the closing table.
 pub fn Printer.follow(edit self, sheet: Str, slip: fn(Int) -> Int, stops: Bool = false) {
+  if @pours > 0 { @expect_all_ink_shown(sheet) }
+
   var new_cups = List<Text>(), has_slipped = false
   for section in sheet.split_text("\n\n") {
     lines = section.lines()
@@ -68,6 +70,7 @@ pub fn Printer.follow(edit self, sheet: Str, slip: fn(Int) -> Int, stops: Bool =
         @expect_table(total, lines[1..])
         continue
       }
+      ["Still", "in", "the", "cups,", ..] => continue
       ["That", "makes", total, "g:"] => {
         if not has_slipped { @expect_table(total, lines[1..]) }
         continue
@@ -105,7 +108,33 @@ pub fn Printer.follow(edit self, sheet: Str, slip: fn(Int) -> Int, stops: Bool =
 const remarks: List<Text> = [
   "Weigh each line on its own, on a tared balance.",
   "The pot is within tolerance. Add nothing.",
+  "The pot is empty.",
 ]
+
+// A rescue says where it takes all the ink so far to be, so that a misread file can be noticed.
+fn Printer.expect_all_ink_shown(self, sheet: Str) {
+  var shown = Map<Text, Int>()
+  for section in sheet.split_text("\n\n") {
+    lines = section.lines()
+    match lines[0].words().list() {
+      ["The", "pot", "is", "empty."] => shown["pot"] = 0
+      ["The", "pot", "now", "has", total, "g:"] | ["It", "has", total, "g:"] => {
+        shown["pot"] = micrograms(total)
+      }
+      ["Still", "in", "the", "cups,", ..] => for line in lines[1..] {
+        shown[line.trim().cut_text("  ").0] = micrograms(line.words().list().reversed()[1])
+      }
+      else => {}
+    }
+  }
+
+  var held = Map<Text, Int>()
+  for name, vessel in @vessels {
+    if name == "pot" or vessel.weight > vessel.drawn { held[name] = vessel.weight - vessel.drawn }
+  }
+
+  expect shown == held
+}
 
 // Compares a table with what's in the pot. Its figures are rounded to their last place, from a
 // count that each cup may leave a picogram short.
