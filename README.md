@@ -69,6 +69,9 @@ as `premix 1: 3.8 g` under `[pot]`. If there's no premix, the headings can be le
       błękit          21.3 g   +21.98%       1%
       czerń              0 g  -100.00%       2%
 
+    Still in the cups, and not counted as in the pot:
+      premix 1  10 g
+
     Weigh each line on its own, on a tared balance.
 
     Add to the pot:
@@ -82,6 +85,9 @@ as `premix 1: 3.8 g` under `[pot]`. If there's no premix, the headings can be le
       żółć           115.9 g   0.00%       1%
       błękit          21.3 g  -0.02%       1%
       czerń          0.046 g  +0.55%       2%
+
+Check the top of the sheet against what's in front of you. Any heading but `[pot]` names a cup, so
+under a mistyped or forgotten one, ink that's in the pot is listed with the cups.
 
 A rescue grows the batch until the overpour is back at its share. If that would pass `--max`, it
 gives the smallest batch that it finds within tolerance. If you slip again, add the new readings

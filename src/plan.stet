@@ -9,8 +9,9 @@ pub data Job {
   recipe: Recipe,
   balances: List<Balance>,
   pot: Pot,
-  batch: PositiveWeight,  // The least ink to end with.
-  max: Weight,            // The most.
+  batch: PositiveWeight,    // The least ink to end with.
+  max: Weight,              // The most.
+  is_rescue: Bool = false,  // The pot came from readings, even if they leave it empty.
 }
 
 // The weighings that make up one amount. It's empty if there's nothing to add.

@@ -9,13 +9,11 @@ type Percent = Decimal(2)
 
 pub fn write(job: Job, plan: Plan) -> Text {
   if job.is_met_by(job.pot) {
-    return "The pot is within tolerance. Add nothing.\n\n{contents("It has", job.recipe, job.pot)}"
+    return "The pot is within tolerance. Add nothing.\n\n{as_read("It has", job)}"
   }
 
   var sections = List<Text>()
-  if job.pot.total() > 0 {
-    sections.push(contents("The pot now has", job.recipe, job.pot))
-  }
+  if job.is_rescue { sections.push(as_read("The pot now has", job)) }
 
   sections.push("Weigh each line on its own, on a tared balance.\n")
   for cup in plan.cups {
@@ -33,6 +31,24 @@ pub fn write(job: Job, plan: Plan) -> Text {
   sections.push(weighings("Add to the pot:", rows))
   sections.push(contents("That makes", job.recipe, finished))
   sections.join("\n")
+}
+
+// Says where the readings put all the ink. Under a mistyped or forgotten [pot] they count as a
+// cup's, and only the printer can tell that from a real premix.
+fn as_read(lead: Str, job: Job) -> Text {
+  in_pot = if job.pot.total() > 0 {
+    contents(lead, job.recipe, job.pot)
+  } else {
+    "The pot is empty.\n"
+  }
+
+  var rows = List<List<Text>>()
+  for premix in job.pot.premixes {
+    if premix.left() > 0 { rows.push([premix.name, grams(premix.left())]) }
+  }
+
+  if rows.is_empty() { return in_pot }
+  "{in_pot}\n{weighings("Still in the cups, and not counted as in the pot:", rows)}"
 }
 
 fn weighings(heading: Str, rows: [List<Text>]) -> Text { section(heading, rows, [:left, :right]) }
