@@ -51,3 +51,8 @@ test "a wrong balance is refused, with its line" {
   expect parse("a: step 1 capacity 9\n{wrong}") fails Mistake { line: 2, .. }
   expect parse("# none yet") fails Mistake { line: none, .. }
 }
+
+test "a remark's figures aren't taken for the balance's" {
+  line = "bench: step 1 capacity 3000  # old: step 0.1 capacity 200"
+  expect parse(line) fails Mistake { line: 1, .. }
+}

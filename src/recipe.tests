@@ -38,3 +38,7 @@ test "a wrong ingredient is refused, with its line" {
   expect parse("żółć: 1 within 1% base\n{wrong}") fails Mistake { line: 2, .. }
   expect parse("") fails Mistake { line: none, .. }
 }
+
+test "a remark's figures aren't taken for the ingredient's" {
+  expect parse("red: 5 within 1%  # was: 6 within 1%") fails Mistake { line: 1, .. }
+}
