@@ -149,6 +149,26 @@ test "a mistake in a file is reported with its place" with scenarios {
   })
 }
 
+test "a line of any file has one entry, whatever its name and whatever comes between two"
+    with scenarios {
+  name = each("red", "red 1:2", "PMS: 185", "#185 red", "within capacity")
+  colon = each(":", ": ")
+  second = "{each(" ", ", ", "; ", " # ", "  #", " // ")}{name}{colon}"
+  files = [("inks", "5 within 1%"), ("scales", "step 1 g capacity 900 g"), ("poured", "7 g")]
+  rescue = "rescue inks poured --balances scales --batch 9"
+  with_tool(() => {
+    for (file, figures) in files { write_file(file, "{name}{colon}{figures}") }
+    expect run_command(rescue).stdout.contains("\n  {name}  2 g  on {name}\n")
+
+    for (file, figures) in files {
+      write_file(file, "{name}{colon}{figures}{second}{figures}")
+      refused = run_command(rescue)
+      expect refused.exit_code == 2 and refused.stderr.starts_with("inkweigh: {file}:1: ")
+      write_file(file, "{name}{colon}{figures}")
+    }
+  })
+}
+
 test "a wrong size is refused" with scenarios {
   options =
     each("", "--batch 0", "--batch -1", "--batch 1,000", "--batch 1000001", "--batch 9 --max 8")
