@@ -39,6 +39,7 @@
 - A tolerance has up to two decimal places, and is below 100%. Parts have up to six, and add up to
   at most a billion. No pot or cup holds more than a tonne.
 - A number such as 2,500 is refused, since its comma could be a decimal or mark thousands.
-- Names ignore case. A line that begins with # is a comment, unless a digit follows the #.
+- Names ignore case. A line that begins with # is a comment, unless a digit follows the #. A line
+  has one entry, and a comment can't follow it.
 - In the readings, a premix is listed once, above its doses, and can't be drawn on for more than it
   holds. An ingredient that isn't listed hasn't been poured. A reading needn't be whole steps.

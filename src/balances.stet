@@ -40,6 +40,7 @@ pub fn parse(file: Str) -> List<Balance> {
 }
 
 fn parse_balance(line: Line) -> Balance {
+  line.check_one_entry("capacity")
   (name, values) = line.entry()
   ["step", step_text, "capacity", capacity_text] =
     values else fail line.mistake("expected a line like `bench: step 0.1 g capacity 2000 g`")

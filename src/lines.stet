@@ -31,6 +31,16 @@ pub fn Line.entry(self) -> (Text, List<Text>) {
   (@name(name), values.words().filter(word => word != "g").map(word => Text(word)))
 }
 
+// A name may have colons, so the first of two entries would pass for part of the second's name.
+// `keyword` is a word that every entry has among its values.
+pub fn Line.check_one_entry(self, keyword: Str) {
+  (before_values, _) = @text.cut_last(':')
+  (_, some(between_colons)) = before_values.cut(':') else return
+  if between_colons.words().has(keyword) {
+    fail @mistake("expected one entry, and any # comment on a line of its own")
+  }
+}
+
 pub fn Line.name(self, typed: Str) -> Text {
   name = unicode.trim(typed)
   if name.is_empty() { fail @mistake("the name is missing") }

@@ -99,6 +99,7 @@ pub fn parse(file: Str) -> Recipe {
 
 // Returns the ingredient, and whether it's marked as the base.
 fn parse_ingredient(line: Line) -> (Ingredient, Bool) {
+  line.check_one_entry("within")
   (name, values) = line.entry()
   (parts_text, tolerance_text, is_base) = match values {
     [parts, "within", tolerance] => (parts, tolerance, false)
