@@ -167,6 +167,12 @@ test "under a maximum, a rescue uses the tolerance" {
   expect solve(spoiled(orange, "red: 30", 136 * gram)) fails NoPlan { smallest: some(137_000_000) }
 }
 
+test "a rescue doesn't grow far past the recipe's share when just short of it will do" {
+  // The red is at its share of 110.1 g, but from 111 g to 182 g no whole grams of black fit.
+  inks = "red: 40 within 0.5%\nyellow: 32.7 within 3%\nblack: 0.73 within 10%"
+  expect summary(spoiled(inks, "red: 60")) == " |  | 0 49 1"
+}
+
 test "a total with no room for an ingredient's whole steps is passed over" {
   // At 110 g the red needs 55 g, but only 50 g can be added.
   job = spoiled("red: 1 within 0%\nbase: 1 within 50% base", "base: 60")
