@@ -297,3 +297,24 @@ test "with a base, a rescue never needs more ink than whole steps would" {
     }
   }
 }
+
+// A color of few steps can only be weighed at some totals, with wide gaps between them.
+test "no total is a whole step closer than a rescue's to the overpour's exact share" {
+  inks = [Ink { parts: 1, percent: each(0, 5, 20) }, Ink { parts: each(3, 7, 12), percent: 10 }]
+  file = "a: 1 within {inks[0].percent}%\nb: {inks[1].parts} within 10%{each("", " base")}"
+  all_parts = 1 + inks[1].parts
+  var job = fresh(file, bench, gram)
+  for a in 0..=3 {
+    for b in 2..=40 {
+      job.pot.direct = [a * gram, b * gram]
+      if job.is_met_by(job.pot) { continue }
+
+      at_share = max(a * all_parts * gram, (b * all_parts * gram).ceil_div(inks[1].parts))
+      distance = (solve(job).carried_out(job.pot).total() - at_share).abs()
+      for total in a + b..=(at_share + distance) / gram {
+        is_closer = (total * gram - at_share).abs() + gram <= distance
+        expect not (is_closer and pair_can_be_weighed(inks, [a, b], total))
+      }
+    }
+  }
+}
