@@ -34,8 +34,8 @@
   amount above a capacity is weighed in several loads.
 - All of a plan's amounts are multiples of one balance's step. So with steps of 0.2 g and 0.5 g, it
   won't find a plan that needs both 0.2 g and 0.5 g.
-- The search tries each of the first 10,000 steps above its starting total, and then strides of up
-  to 0.1% of the distance. With a tolerance of 0%, it can miss a total that would work.
+- The search tries each of the first 10,000 steps on each side of its starting total, and then
+  strides of up to 0.1% of the distance. With a tolerance of 0%, it can miss a total that would work.
 - A tolerance has up to two decimal places, and is below 100%. Parts have up to six, and add up to
   at most a billion. No pot or cup holds more than a tonne.
 - A number such as 2,500 is refused, since its comma could be a decimal or mark thousands.

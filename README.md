@@ -89,9 +89,9 @@ as `premix 1: 3.8 g` under `[pot]`. If there's no premix, the headings can be le
 Check the top of the sheet against what's in front of you. Any heading but `[pot]` names a cup, so
 under a mistyped or forgotten one, ink that's in the pot is listed with the cups.
 
-A rescue grows the batch until the overpour is back at its share. If that would pass `--max`, it
-gives the smallest batch that it finds within tolerance. If you slip again, add the new readings
-and run it again.
+A rescue grows the batch until the overpour is back at its share, or as close to that as can be
+weighed. If that would pass `--max`, it gives the smallest batch that it finds within tolerance. If
+you slip again, add the new readings and run it again.
 
 Weights are in grams, from 0.000001 to 1000000, with a decimal point or comma. The exit code is 1
 if no plan was found, 2 for a mistake in the input, and 3 if the sheet couldn't be written.

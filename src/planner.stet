@@ -48,13 +48,13 @@ fn propose(job: Job) -> Plan {
   fail NoPlan { smallest: too_large.min() }
 }
 
-// Returns a plan for the first total that has one, from `start` up.
+// Returns a plan for the total that's closest to `start`, of those that have one.
 fn search(job: Job, contents: [Span], start: Start?) -> Found? {
   claim if result is some(found) { found.plan.uses_only(job.balances) }
 
   from = try start
   found = balances.finest(job.balances).filter_map(fine => search_on(fine, job, contents, from))
-  found.min_by(each => (each.total, each.plan.cups.size))
+  found.min_by(each => ((each.total - from.total).abs(), each.plan.cups.size))
 }
 
 fn search_on(fine: Balance, job: Job, contents: [Span], start: Start) -> Found? {
@@ -65,11 +65,14 @@ fn search_on(fine: Balance, job: Job, contents: [Span], start: Start) -> Found? 
   first = (start.total - poured).ceil_div(fine.step)
   var extra = 0
   loop {
-    steps = first + extra
-    total = try Weight.of(poured + steps * fine.step)
-    target = Target { total, steps, aim: total - start.surplus, fine }
-    for style in Style.all {
-      if attempt(job, copy contents, target, style) is some(plan) { return Found { total, plan } }
+    // It looks below the start too, since the next total above that works may be far larger.
+    for steps in [first + extra, first - 1 - extra] {
+      if poured + steps * fine.step < max(job.batch, poured) { continue }
+      total = try Weight.of(poured + steps * fine.step)
+      target = Target { total, steps, aim: total - start.surplus, fine }
+      for style in Style.all {
+        if attempt(job, copy contents, target, style) is some(plan) { return Found { total, plan } }
+      }
     }
 
     extra += stride(extra)
@@ -77,7 +80,7 @@ fn search_on(fine: Balance, job: Job, contents: [Span], start: Start) -> Found? 
 }
 
 // The search tries each of the first 10,000 steps, and then only counts with four significant
-// digits. So it tries fewer than 100,000 totals, however fine the balance is.
+// digits. So it tries fewer than 100,000 totals each way, however fine the balance is.
 fn stride(extra: Int) -> Int {
   var size = 1
   while extra / size >= 10_000 { size *= 10 }
