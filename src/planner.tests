@@ -222,6 +222,18 @@ test "the premix that replaces a weak cup is 1 in 10, like any new one" {
   expect summary(spoiled(inks, "[cup]\nblack: 1\nbase: 99")) == "1 9 0 | 0 5 | 0 5 90"
 }
 
+test "a rescue draws the last fraction of a step from a cup that was made for it" {
+  inks = "black: 2.5 within 1%\nbase: 1.5 within 1% base\nred: 96 within 1%"
+  expect summary(spoiled(inks, "[cup]\nblack: 1\nbase: 1\n[pot]\nred: 96.5")) == " | 1 | 2 1 0"
+}
+
+test "a weak cup doesn't keep a good one from being used" {
+  inks = "black: 0.3 within 1%\nblue: 0.2 within 1%\nbase: 9.5 within 1% base\nred: 90 within 1%"
+  cups = "[weak]\nblack: 1\nbase: 99\n[blue cup]\nblue: 1\nbase: 9"
+  expect summary(spoiled(inks, cups)) == "1 0 9 0 | 0 2 3 | 0 0 5 90"
+  expect summary(spoiled(inks, "{cups}\n[strong]\nblack: 1\nbase: 9")) == " | 0 2 3 | 0 0 5 90"
+}
+
 type Few = Int where 1 <= it <= 12
 type Percent = Int where 0 <= it <= 30
 data Ink { parts: Few, percent: Percent }
