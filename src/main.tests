@@ -366,6 +366,23 @@ test "any overpours get a right rescue, or a refusal whose advice gives one" (
   })
 }
 
+test "a printer who stops after making the premixes can carry on with a rescue" (
+  colors: [Color; 4],
+  size: Count,
+) with scenarios {
+  set_time_limit(120s)
+  with_tool(() => {
+    // A small batch on a coarse balance needs premixes of every style.
+    var printer = printer_with(colors, [Equipment { step: :one, count: 5, zeros: 3 }])
+    options = "--batch {20 + size} --max 1000000"
+    sheet = ask("plan recipe", printer, options).stdout
+    (premixes, some(_)) = sheet.cut_text("\n\nAdd to the pot:") else panic("there's no plan")
+    printer.follow(premixes, _ => 0)
+    printer.follow(ask("rescue recipe poured", printer, options).stdout, _ => 0)
+    printer.expect_right_color()
+  })
+}
+
 test "a damaged file is answered or refused, and never crashes the tool" (
   which: u8,
   position: u16,

@@ -102,7 +102,23 @@ pub fn Printer.follow(edit self, sheet: Str, slip: fn(Int) -> Int, stops: Bool =
     }
   }
 
-  for name in new_cups { expect 4 * @vessels[name].weight >= 5 * @vessels[name].drawn }
+  for name in new_cups {
+    expect 4 * @vessels[name].weight >= 5 * @vessels[name].drawn
+    if not has_slipped { @expect_needed(name) }
+  }
+}
+
+// A premix isn't made while another cup has enough of the same mixture.
+fn Printer.expect_needed(self, name: Str) {
+  cup = @vessels[name]
+  for other_name, other in @vessels {
+    if other_name == name or other_name == "pot" or other.weight - other.drawn < cup.drawn {
+      continue
+    }
+
+    expect cup.shares.map(share => share.mul_int(other.weight))
+      != other.shares.map(share => share.mul_int(cup.weight))
+  }
 }
 
 const remarks: List<Text> = [
