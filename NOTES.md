@@ -26,7 +26,8 @@
   2, 5, 10, 20 and so on. A premix is never diluted a second time.
 - A new cup holds at least a quarter more than its dose. What stays in it isn't part of the batch.
 - A rescue draws on an earlier cup, at its real strength, if the cup has just that ingredient and
-  base, and the dose fits. Otherwise it makes a new one, under a name that isn't in use.
+  base, and a dose fits, either for all that's missing or for the last fraction of a step.
+  Otherwise it makes a new one, under a name that isn't in use.
 - An overpour that's within tolerance at the batch size isn't made up for. A pot that's already big
   enough and within tolerance gets nothing.
 - An amount that's too heavy for the finest balance is rounded to a larger one's step, where the

@@ -71,7 +71,7 @@ fn search_on(fine: Balance, job: Job, contents: [Span], start: Start) -> Found? 
       total = try Weight.of(poured + steps * fine.step)
       target = Target { total, steps, aim: total - start.surplus, fine }
       for style in Style.all {
-        if attempt(job, copy contents, target, style) is some(plan) { return Found { total, plan } }
+        if attempt(job, contents, target, style) is some(plan) { return Found { total, plan } }
       }
     }
 
@@ -87,16 +87,15 @@ fn stride(extra: Int) -> Int {
   size
 }
 
-fn attempt(job: Job, take contents: List<Span>, target: Target, style: Style) -> Plan? {
+fn attempt(job: Job, contents: [Span], target: Target, style: Style) -> Plan? {
   proved require job.balances.has(target.fine)
   claim if result is some(plan) { plan.uses_only(job.balances) }
 
-  doses = try premixing.choose(job, target, style, edit contents)
-  shares = try target.share_out(job, contents, target.steps - doses.sum(dose => dose.steps))
+  mix = try premixing.choose(job, target, style, contents)
   fine = target.fine
   var plan = Plan.nothing(job.pot)
-  plan.direct = shares.map(steps => weigh(steps * fine.step, fine, job))
-  for dose in doses {
+  plan.direct = mix.direct.map(steps => weigh(steps * fine.step, fine, job))
+  for dose in mix.doses {
     loads = weigh(dose.steps * fine.step, fine, job)
     if dose.cup is some(cup) {
       plan.doses[cup] = loads
@@ -125,7 +124,7 @@ fn cup_for(dose: Dose, name: Str, fine: Balance, job: Job) -> Cup {
   proved require job.balances.has(fine)
   claim all_on(result.loads, job.balances)
 
-  base = job.recipe.base else panic("there are no doses without a base")
+  base = premixing.base_of(job)
   var loads = List.filled(job.recipe.ingredients.size, Loads())
   loads[dose.ingredient] = weigh(dose.strength.ink, fine, job)
   loads[base] = weigh(dose.strength.whole - dose.strength.ink, fine, job)

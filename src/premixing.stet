@@ -18,47 +18,86 @@ const sparing_dilutions: List<Int> = tenfold_dilutions.flat_map(n => [n / 5, n /
 // yet to be made.
 pub data Dose { ingredient: Size, strength: Strength, steps: Int, cup: Size? = none }
 
-// Chooses a dose for each ingredient that needs one, and adds what they bring to `contents`.
-// Returns none if some ingredient can't be helped, or if the doses alone would pass the total.
-pub fn choose(job: Job, target: Target, style: Style, edit contents: List<Span>) -> List<Dose>? {
-  var doses = List<Dose>(), steps_left = target.steps
+// All that goes into the pot: the doses, and the undiluted steps of each ingredient.
+pub data Mix { doses: List<Dose>, direct: List<Int> }
+
+// Returns a mix that brings the pot to the target, or none if this style doesn't give one.
+pub fn choose(job: Job, target: Target, style: Style, contents: [Span]) -> Mix? {
+  var mix = try complete(job, target, contents, try doses_in(style, job, target, contents))
+
+  // One weak cup can spoil the leftover style, so the cups are tried for each new premix in turn.
+  for index, dose in copy mix.doses {
+    if dose.cup is not none { continue }
+    for leftover in leftover_doses(job, target, dose.ingredient, contents[dose.ingredient]) {
+      var doses = copy mix.doses
+      doses[index] = leftover
+      mix = complete(job, target, contents, doses) else continue
+      break
+    }
+  }
+
+  mix
+}
+
+// Chooses a dose for each ingredient that needs one, or returns none if one can't be helped.
+fn doses_in(style: Style, job: Job, target: Target, contents: [Span]) -> List<Dose>? {
+  var doses = List<Dose>()
   base = job.recipe.base else return doses
-  for at in 0..contents.size {
-    if at == base or target.choice(job.recipe, at, contents[at]) is not none { continue }
+  for at, content in contents {
+    if at == base or target.choice(job.recipe, at, content) is not none { continue }
     dose = try match style {
-      :leftover => leftover_dose(job, target, at, base, contents[at])
-        else new_dose(job, target, at, contents[at], tenfold_dilutions)
-      :tenfold => new_dose(job, target, at, contents[at], tenfold_dilutions)
+      :leftover => leftover_doses(job, target, at, content).first()
+        else new_dose(job, target, at, content, tenfold_dilutions)
+      :tenfold => new_dose(job, target, at, content, tenfold_dilutions)
       :sparing => {
-        new_dose(job, target, at, nearly_enough(job, target, at, contents[at]), sparing_dilutions)
+        new_dose(job, target, at, nearly_enough(job, target, at, content), sparing_dilutions)
       }
     }
 
-    steps_left -= dose.steps
-    if steps_left < 0 { return none }
-
-    weight = dose.steps * target.fine.step
-    Strength { ink, whole } = dose.strength
-    contents[at] = contents[at].plus(pot.portion(weight, ink, whole))
-    contents[base] = contents[base].plus(pot.portion(weight, whole - ink, whole))
     doses.push(dose)
   }
 
   doses
 }
 
-// A cup will do if it has only this ingredient and the base, and enough of it is left.
-fn leftover_dose(job: Job, target: Target, at: Size, base: Size, content: Span) -> Dose? {
-  for cup, premix in job.pot.premixes {
-    ink = premix.weights[at]
-    if ink == 0 or ink + premix.weights[base] != premix.made() { continue }
-    strength = Strength { ink, whole: premix.made() }
-    choice = target.choice(job.recipe, at, content, strength) else continue
-    steps = min(choice.best, premix.left() / target.fine.step)
-    if steps >= choice.least { return Dose { ingredient: at, strength, steps, cup } }
+// Shares out the steps that the doses leave, or returns none if they can't end within tolerance.
+fn complete(job: Job, target: Target, contents: [Span], take doses: List<Dose>) -> Mix? {
+  steps_left = target.steps - doses.sum(dose => dose.steps)
+  if steps_left < 0 { return none }
+
+  var dosed = copy contents
+  for dose in doses {
+    weight = dose.steps * target.fine.step
+    Strength { ink, whole } = dose.strength
+    base = base_of(job)
+    dosed[dose.ingredient] = dosed[dose.ingredient].plus(pot.portion(weight, ink, whole))
+    dosed[base] = dosed[base].plus(pot.portion(weight, whole - ink, whole))
   }
 
-  none
+  Mix { doses, direct: try target.share_out(job, dosed, steps_left) }
+}
+
+pub fn base_of(job: Job) -> Size {
+  job.recipe.base else panic("there are no doses without a base")
+}
+
+// Returns the doses that earlier cups could give: first those for all of the ingredient, and then
+// those for the last fraction of a step. A cup will do if it has only this ingredient and the base,
+// and enough of it is left.
+fn leftover_doses(job: Job, target: Target, at: Size, content: Span) -> List<Dose> {
+  var doses = List<Dose>()
+  for undosed in [content, nearly_enough(job, target, at, content)] {
+    for cup, premix in job.pot.premixes {
+      ink = premix.weights[at]
+      if ink == 0 or ink + premix.weights[base_of(job)] != premix.made() { continue }
+      strength = Strength { ink, whole: premix.made() }
+      choice = target.choice(job.recipe, at, undosed, strength) else continue
+      steps = min(choice.best, premix.left() / target.fine.step)
+      if steps >= choice.least { doses.push(Dose { ingredient: at, strength, steps, cup }) }
+    }
+  }
+
+  doses
 }
 
 // Returns the content after as many undiluted steps as stay short of the tolerance. Those steps
