@@ -112,6 +112,17 @@ test "a rescue says so when it takes the pot's readings for a cup's" with scenar
   })
 }
 
+test "a premix can be written down under the name that the rescue gave it" with scenarios {
+  with_tool(() => {
+    rescue = "rescue green poured --balances studio --batch 250"
+    poured = "[premix 1]\n[pot]\nclear base: 100\n"
+    write_file("poured", poured)
+    expect run_command(rescue).stdout.contains("Make premix 1 ")
+    write_file("poured", "{poured}[premix 1]\nclear base: 9.9\nczerń: 0.2\n")
+    expect run_command(rescue).stdout.contains("\n  premix 1  1.9 g  on fine\n")
+  })
+}
+
 test "a trace that a tonne can only just dilute is rescued" with scenarios {
   with_tool(() => {
     write_file("faint", "black: 0.000001 within 99.99%\nbase: 999999999 within 1% base")
