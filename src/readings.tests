@@ -40,3 +40,32 @@ test "a pot or a cup may hold a tonne, and no more" {
 test "a forgotten [pot] is noticed when the premix is drawn" {
   expect pot_of("[cup]\nczerń: 2\nbase: 90\ncup: 1") fails Mistake { line: 4, .. }
 }
+
+type Name = Int where 0 <= it <= 3
+data Section { name: Name, grams: u8? }
+
+// The planner names a new premix by what the pot has, so the reader has to agree with it.
+test "a name is free for a new cup just if the pot has no premix of that name" (
+  sections: [Section; 3],
+  next: Name,
+) {
+  var file = "", filled = Set<Int>()
+  for section in sections {
+    if filled.has(section.name) { continue }
+    file.add("[cup {section.name}]\n")
+    if section.grams is some(weight) {
+      file.add("base: {weight % 3}\n")
+      if weight % 3 > 0 { filled.add(section.name) }
+    }
+  }
+
+  before = pot_of(file)
+  name = "cup {next}"
+  longer = "{file}[{name}]\nczerń: 2\n[pot]\n{name}: 1"
+  if before.premixes.any(premix => premix.name == name) {
+    expect pot_of(longer) fails Mistake { .. }
+  } else {
+    expect pot_of(longer).premixes
+      == before.premixes + [Premix { name, weights: [2 * gram, 0], drawn: gram }]
+  }
+}
