@@ -43,4 +43,5 @@
 - Names ignore case. A line that begins with # is a comment, unless a digit follows the #. A line
   has one entry, and a comment can't follow it.
 - In the readings, a premix is listed once, above its doses, and can't be drawn on for more than it
-  holds. An ingredient that isn't listed hasn't been poured. A reading needn't be whole steps.
+  holds. A heading with no ink under it doesn't count. An ingredient that isn't listed hasn't been
+  poured. A reading needn't be whole steps.

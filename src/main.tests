@@ -119,7 +119,7 @@ test "a premix can be written down under the name that the rescue gave it" with 
     write_file("poured", poured)
     expect run_command(rescue).stdout.contains("Make premix 1 ")
     write_file("poured", "{poured}[premix 1]\nclear base: 9.9\nczerń: 0.2\n")
-    expect run_command(rescue).stdout.contains("\n  premix 1  1.9 g  on fine\n")
+    expect run_command(rescue).stdout.contains("\n  premix 1     1.9 g  on fine\n")
   })
 }
 

@@ -42,8 +42,8 @@ pub fn parse(file: Str, recipe: Recipe) -> Pot {
   reader.pot
 }
 
-// A cup can't be named a second time, because adding to it would change the strength of the doses
-// that were already drawn.
+// A cup with ink in it can't be named a second time, because adding to it would change the strength
+// of the doses that were already drawn.
 fn Reader.start_section(edit self, line: Line, name: Str) {
   key = unicode.name_key(name)
   if key == "pot" {
@@ -51,7 +51,13 @@ fn Reader.start_section(edit self, line: Line, name: Str) {
     return
   }
 
-  if @sources.has(key) {
+  is_taken = match @sources.get(key) {
+    some(:ingredient(_)) => true
+    some(:premix(at)) => @pot.premixes[at].made() > 0
+    none => false
+  }
+
+  if is_taken {
     fail line.mistake("{name} is already an ingredient or a premix")
   }
 
