@@ -9,6 +9,21 @@
   plan may go up to 5% over unless `--max` says otherwise.
 - **What if a recipe has no clear base?** Then it gets no premix, since the base would be an
   ingredient that the recipe doesn't allow.
+- **Should a trace's dose be moved off its best value to suit the base?** It isn't, so a base whose
+  tolerance is narrower than a step can need a larger batch. On a 1 g balance, 100 g of
+  `black: 0.31 within 5%` and `base: 99.69 within 0% base` is refused, with advice to make 10 kg,
+  though it works with the black `within 1%`. Trying other doses and weaker premixes would find such
+  plans, at the cost of a less exact black or a larger cup.
+- **Should there be a limit on a premix's size?** There's none below a tonne. On a 1 g balance,
+  0.007 g of black takes a cup with 999 g of base, of which 7 g is used. Two dilutions in a row
+  would waste far less, for one more cup.
+- **May a rescue ask for all that's left in a cup?** It may, though some will cling to the cup. It
+  could keep a reserve, as a new cup does, and make a new premix more often.
+- **Should a line such as `#C41 blue: 3 within 1%` be refused?** It's skipped as a comment, so that
+  an ink can be commented out. An ink that's really named so, or `# 185 red`, drops out of the
+  recipe, and the only sign is that the sheet doesn't list it.
+- **Should readings that look like a forgotten `[pot]` be refused?** They aren't, since they could
+  be a spoiled cup. The sheet lists them as still in a cup, and the printer has to notice.
 
 ## Rules that must always hold
 1. Every weight that I'm asked for is a whole number of steps, on a balance that can hold it.
@@ -21,9 +36,10 @@
 ## Other rules
 - An ingredient is premixed only if no whole number of steps of it is within tolerance. A premix at
   the batch size is preferred to a larger batch without one.
-- A new premix is the strongest of 1 in 10, 1 in 100 and so on, up to 1 in a million, that works.
-  If the recipe has too little base for that, only the last fraction of a step is premixed, at 1 in
-  2, 5, 10, 20 and so on. A premix is never diluted a second time.
+- A new premix is the strongest of 1 in 10, 1 in 100 and so on, up to 1 in a million, that can
+  bring its ingredient within tolerance, and the dose is the one closest to the recipe. If the other
+  amounts then don't fit, as with too little base, only the last fraction of a step is premixed, at
+  1 in 2, 5, 10, 20 and so on. A premix is never diluted a second time.
 - A new cup holds at least a quarter more than its dose. What stays in it isn't part of the batch.
 - A rescue draws on an earlier cup, at its real strength, if the cup has just that ingredient and
   base, and a dose fits, either for all that's missing or for the last fraction of a step.
@@ -36,7 +52,7 @@
 - All of a plan's amounts are multiples of one balance's step. So with steps of 0.2 g and 0.5 g, it
   won't find a plan that needs both 0.2 g and 0.5 g.
 - The search tries each of the first 10,000 steps on each side of its starting total, and then
-  strides of up to 0.1% of the distance. With a tolerance of 0%, it can miss a total that would work.
+  strides of up to 0.1% of the distance. With a tolerance of 0%, it can miss a total that works.
 - A tolerance has up to two decimal places, and is below 100%. Parts have up to six, and add up to
   at most a billion. No pot or cup holds more than a tonne.
 - A number such as 2,500 is refused, since its comma could be a decimal or mark thousands.

@@ -119,7 +119,8 @@ passes. One that didn't would stop the tool with exit code 101, and no sheet.
 - Reading the files and the options. The proofs start from the recipe, balances, readings, batch
   and maximum as they were read.
 - The sheet's wording and figures. The proofs end at the plan. A model printer follows the printed
-  sheets in exact fractions, and checks each line and table. Its drawn jobs have any amount of base
+  sheets in exact fractions. It checks each line and table, that a rescue shows all the ink so far,
+  and that no premix is made while enough of it is at hand. Its drawn jobs have any amount of base
   or none, steps that don't divide each other, a `--max`, and overpours of up to ten batches.
 - That a plan is found, and that the tool doesn't crash. On small jobs the search is compared with
   trying every possibility in whole steps. It isn't exhaustive in general (see NOTES.md), so a
