@@ -94,6 +94,68 @@ test "a rescue shows the damage, and what mends it" with scenarios {
   })
 }
 
+const poster = """
+  # Poster green
+  clear base: 55 within 2% base
+  żółć: 38 within 1%
+  błękit: 6.985 within 1%
+  czerń: 0.015 within 2%
+  """
+const poster_cup = "[premix 1]\nclear base: 9.9 g\nczerń: 0.1 g\n"
+const workshop = "bench: step 1 g capacity 3000 g\nfine: step 0.1 g capacity 300 g\n"
+
+fn rescue_of(inks: Str, poured: Str, scales: Str = workshop, batch: Int = 250) -> CommandResult {
+  write_file("inks", inks)
+  write_file("poured", poured)
+  write_file("scales", scales)
+  run_command("rescue inks poured --balances scales --batch {batch}")
+}
+
+fn no_pot_after(cup: Str, line: Int) -> CommandResult {
+  refusal(
+    2,
+    "poured:{line}: [{cup}] is read as a cup, so a [pot] must follow it,"
+      + " above any readings for the pot",
+  )
+}
+
+test "a mistyped or forgotten [pot] is refused, at the last cup's heading" with scenarios {
+  inks = "clear base: 133.7 g\nżółć: 95 g\n"
+  blue = "błękit: 21.3 g\n"
+  with_tool(() => {
+    expect rescue_of(poster, "{poster_cup}\n[the pot]\n{inks}{blue}") == no_pot_after("the pot", 5)
+    expect rescue_of(poster, "[pot]\n{inks}{poster_cup}{blue}") == no_pot_after("premix 1", 4)
+  })
+}
+
+test "the [pot] after a cup may have nothing under it yet" with scenarios {
+  sheet = """
+    The pot is empty.
+
+    Still in the cups, and not counted as in the pot:
+      premix 1  10 g
+
+    Weigh each line on its own, on a tared balance.
+
+    Add to the pot:
+      clear base  133.7 g  on fine
+      żółć           95 g  on fine
+      błękit       17.5 g  on fine
+      premix 1      3.8 g  on fine
+
+    That makes 250 g:
+      ingredient  in the pot   error  allowed
+      clear base   137.462 g  -0.03%       2%
+      żółć              95 g   0.00%       1%
+      błękit          17.5 g  +0.21%       1%
+      czerń          0.038 g  +1.33%       2%
+
+    """
+  with_tool(() => {
+    expect rescue_of(poster, "{poster_cup}[pot]\n") == CommandResult { stdout: sheet }
+  })
+}
+
 test "a rescue says so when it takes the pot's readings for a cup's" with scenarios {
   with_tool(() => {
     rescue = "rescue green poured --balances studio --batch 250"
