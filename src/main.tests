@@ -456,6 +456,28 @@ test "a printer who stops after making the premixes can carry on with a rescue" 
   })
 }
 
+test "a printer who mistypes or forgets [pot] gets no sheet" (
+  colors: [Color; 4],
+  size: Count,
+  last_pour: Count,
+  is_forgotten: Bool,
+) with scenarios {
+  set_time_limit(120s)
+  with_tool(() => {
+    var printer = printer_with(colors, [Equipment { step: :one, count: 5, zeros: 3 }])
+    options = "--batch {20 + size} --max 1000000"
+    sheet = ask("plan recipe", printer, options).stdout
+    unlucky = last_pour % sheet.count(" g  on ")
+    printer.follow(sheet, pours => if pours == unlucky { 1_000 } else { 0 }, stops: true)
+
+    // Readings with no cup need no heading, so only a mistyped one spoils them.
+    heading = if is_forgotten and printer.readings.contains("[premix") { "" } else { "[the pot]" }
+    write_file("poured", printer.readings.trim_prefix("[pot]\n").replace("[pot]", heading))
+    ran = run_command("rescue recipe poured --balances scales {options}")
+    expect ran.exit_code == 2 and ran.stdout == "" and ran.stderr.contains("[pot]")
+  })
+}
+
 test "a damaged file is answered or refused, and never crashes the tool" (
   which: u8,
   position: u16,

@@ -41,6 +41,38 @@ test "a forgotten [pot] is noticed when the premix is drawn" {
   expect pot_of("[cup]\nczerń: 2\nbase: 90\ncup: 1") fails Mistake { line: 4, .. }
 }
 
+type Entry = pot | shouted_pot | cup | ink | no_ink | comment
+
+test "readings are refused just if no [pot] comes after the last cup with ink" (
+  entries: List<Entry>,
+) {
+  file = List
+    .filled_by(entries.size, at => match entries[at] {
+      :pot => "[pot]"
+      :shouted_pot => "[ POT ]"
+      :cup => "[pot {at}]"
+      :ink => "base: 0.000001"
+      :no_ink => "czerń: 0"
+      :comment => "# [pot]"
+    })
+    .join("\n")
+
+  // The heading of each cup that has ink, and no [pot] anywhere below it.
+  var unclosed = List<Int>()
+  for at, entry in entries {
+    below = entries[at + 1..]
+    if entry != :cup or below.has(:pot) or below.has(:shouted_pot) { continue }
+    if below[..(below.find(:cup) else below.size)].has(:ink) { unclosed.push(at + 1) }
+  }
+
+  _ = pot_of(file) catch mistake {
+    expect mistake.line is some(line) and line == unclosed.last()
+    return
+  }
+
+  expect unclosed.is_empty()
+}
+
 type Name = Int where 0 <= it <= 3
 data Section { name: Name, grams: u8? }
 
