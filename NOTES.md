@@ -22,8 +22,6 @@
 - **Should a line such as `#C41 blue: 3 within 1%` be refused?** It's skipped as a comment, so that
   an ink can be commented out. An ink that's really named so, or `# 185 red`, drops out of the
   recipe, and the only sign is that the sheet doesn't list it.
-- **Should readings that look like a forgotten `[pot]` be refused?** They aren't, since they could
-  be a spoiled cup. The sheet lists them as still in a cup, and the printer has to notice.
 
 ## Rules that must always hold
 1. Every weight that I'm asked for is a whole number of steps, on a balance that can hold it.
@@ -32,6 +30,7 @@
 3. I'm never asked to take ink out.
 4. I'm never asked for more of a premix than is in its cup.
 5. I end with at least the batch that I asked for, and no more than my maximum.
+6. Readings that end inside a cup with ink in it never give me a sheet.
 
 ## Other rules
 - An ingredient is premixed only if no whole number of steps of it is within tolerance. A premix at
@@ -61,3 +60,5 @@
 - In the readings, a premix is listed once, above its doses, and can't be drawn on for more than it
   holds. A heading with no ink under it doesn't count. An ingredient that isn't listed hasn't been
   poured. A reading needn't be whole steps.
+- Readings with no `[pot]` after their last cup with ink are refused at that cup's heading. An empty
+  cup's heading doesn't stand in for the `[pot]`. If a line has a mistake, that's reported first.

@@ -50,7 +50,8 @@ message gives the least `--max` that it would accept, if there is one.
 
 Write down what was really weighed, as in examples/readings.txt, where the blue went over. Each line
 is one tared weighing, and repeated names add up. Premix that has gone into the pot is a line such
-as `premix 1: 3.8 g` under `[pot]`. If there's no premix, the headings can be left out.
+as `premix 1: 3.8 g` under `[pot]`. After the last cup that has ink in it there must be a `[pot]`,
+even with nothing under it yet, or the readings are refused. With no cup, they need no heading.
 
     [premix 1]
     clear base: 9.9 g
@@ -86,8 +87,10 @@ as `premix 1: 3.8 g` under `[pot]`. If there's no premix, the headings can be le
       błękit          21.3 g  -0.02%       1%
       czerń          0.046 g  +0.55%       2%
 
-Check the top of the sheet against what's in front of you. Any heading but `[pot]` names a cup, so
-under a mistyped or forgotten one, ink that's in the pot is listed with the cups.
+Check the top of the sheet against what's in front of you, since the refusal can't catch every slip.
+Any heading but `[pot]` names a cup. So if you mistype or forget one, and there's a `[pot]` further
+down, the readings are accepted, and ink that's in the pot is listed with the cups. And if you
+forget a cup's heading, its ink can count as in the pot, or in the cup above.
 
 A rescue grows the batch until the overpour is back at its share, or as close to that as can be
 weighed. If that would pass `--max`, it gives the smallest batch that it finds within tolerance. If

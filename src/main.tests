@@ -156,17 +156,21 @@ test "the [pot] after a cup may have nothing under it yet" with scenarios {
   })
 }
 
+// A [pot] further down hides the slip from the reader, so the sheet has to show it.
 test "a rescue says so when it takes the pot's readings for a cup's" with scenarios {
   with_tool(() => {
     rescue = "rescue green poured --balances studio --batch 250"
     cups = "Still in the cups, and not counted as in the pot:"
 
-    write_file("poured", "[the pot]\nclear base: 146.2\nżółć: 120")
+    write_file("poured", "[the pot]\nclear base: 146.2\nżółć: 120\n[pot]")
     expect run_command(rescue).stdout
       .starts_with("The pot is empty.\n\n{cups}\n  the pot  266.2 g\n\n")
 
-    // The second [pot] was forgotten.
-    write_file("poured", "[pot]\nżółć: 100\n[cup]\nclear base: 9.9\nczerń: 0.1\nclear base: 170")
+    // The second [pot] came a line too late.
+    write_file(
+      "poured",
+      "[pot]\nżółć: 100\n[cup]\nclear base: 9.9\nczerń: 0.1\nclear base: 170\n[pot]",
+    )
     expect run_command(rescue).stdout.contains("\n\n{cups}\n  cup  180 g\n\n")
 
     write_file("poured", "")
@@ -180,7 +184,7 @@ test "a premix can be written down under the name that the rescue gave it" with 
     poured = "[premix 1]\n[pot]\nclear base: 100\n"
     write_file("poured", poured)
     expect run_command(rescue).stdout.contains("Make premix 1 ")
-    write_file("poured", "{poured}[premix 1]\nclear base: 9.9\nczerń: 0.2\n")
+    write_file("poured", "{poured}[premix 1]\nclear base: 9.9\nczerń: 0.2\n[pot]\n")
     expect run_command(rescue).stdout.contains("\n  premix 1     1.9 g  on fine\n")
   })
 }
@@ -299,7 +303,7 @@ fn printer_with(colors: [Color], equipment: [Equipment]) -> Printer {
 fn ask(command: Str, printer: Printer, options: Str) -> CommandResult {
   write_file("recipe", printer.recipe_file())
   write_file("scales", printer.balances_file())
-  write_file("poured", printer.readings)
+  write_file("poured", printer.readings_file())
   run_command("{command} --balances scales {options}")
 }
 

@@ -208,18 +208,18 @@ test "a rescue draws on what's left of a premix, if that's enough" {
 }
 
 test "a premix that was overpoured is used at its real strength" {
-  expect summary(spoiled(gray, "[cup]\nblack: 3\nbase: 17")) == " | 2 | 0 98"
+  expect summary(spoiled(gray, "[cup]\nblack: 3\nbase: 17\n[pot]")) == " | 2 | 0 98"
 }
 
 test "a cup is passed over if it has another color, or too much base" {
   inks = "black: 0.3 within 1%\nbase: 9.7 within 1% base\nred: 90 within 1%"
   cup = each("black: 1\nbase: 8\nred: 1", "black: 1\nbase: 99")
-  expect summary(spoiled(inks, "[cup]\n{cup}")) == "1 9 0 | 0 3 | 0 7 90"
+  expect summary(spoiled(inks, "[cup]\n{cup}\n[pot]")) == "1 9 0 | 0 3 | 0 7 90"
 }
 
 test "the premix that replaces a weak cup is 1 in 10, like any new one" {
   inks = "black: 0.5 within 1%\nbase: 9.5 within 1% base\nred: 90 within 1%"
-  expect summary(spoiled(inks, "[cup]\nblack: 1\nbase: 99")) == "1 9 0 | 0 5 | 0 5 90"
+  expect summary(spoiled(inks, "[cup]\nblack: 1\nbase: 99\n[pot]")) == "1 9 0 | 0 5 | 0 5 90"
 }
 
 test "a rescue draws the last fraction of a step from a cup that was made for it" {
@@ -230,8 +230,9 @@ test "a rescue draws the last fraction of a step from a cup that was made for it
 test "a weak cup doesn't keep a good one from being used" {
   inks = "black: 0.3 within 1%\nblue: 0.2 within 1%\nbase: 9.5 within 1% base\nred: 90 within 1%"
   cups = "[weak]\nblack: 1\nbase: 99\n[blue cup]\nblue: 1\nbase: 9"
-  expect summary(spoiled(inks, cups)) == "1 0 9 0 | 0 2 3 | 0 0 5 90"
-  expect summary(spoiled(inks, "{cups}\n[strong]\nblack: 1\nbase: 9")) == " | 0 2 3 | 0 0 5 90"
+  expect summary(spoiled(inks, "{cups}\n[pot]")) == "1 0 9 0 | 0 2 3 | 0 0 5 90"
+  expect summary(spoiled(inks, "{cups}\n[strong]\nblack: 1\nbase: 9\n[pot]"))
+    == " | 0 2 3 | 0 0 5 90"
 }
 
 type Few = Int where 1 <= it <= 12

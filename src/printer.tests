@@ -19,7 +19,7 @@ pub type Printer {
   scales: List<Scale>,
   vessels: Map<Text, Vessel> = Map(),
   current: Text = "pot",
-  pub readonly readings: Text = "",  // All that was weighed, in the form that a rescue reads.
+  pub readonly readings: Text = "",  // All that was weighed, under its headings.
   pub readonly pours: Int = 0,
 }
 
@@ -238,6 +238,11 @@ pub fn Printer.recipe_file(self) -> Text {
   }
 
   file
+}
+
+// A printer who stopped at a cup ends with a [pot], as README.md asks.
+pub fn Printer.readings_file(self) -> Text {
+  if @current == "pot" { @readings } else { "{@readings}[pot]\n" }
 }
 
 pub fn Printer.balances_file(self) -> Text {

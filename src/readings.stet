@@ -1,5 +1,5 @@
 // Reads what was really weighed. Each line is one reading, and goes into the pot or the cup that
-// the last heading named:
+// the last heading named. A [pot] has to follow the last cup that has ink in it:
 //
 //     [premix 1]
 //     black: 0.2 g
@@ -17,10 +17,12 @@ import ./recipe { Recipe }
 // What a name stands for, by its position in the recipe or among the pot's premixes.
 type Source = ingredient(Size) | premix(Size)
 
+data CupHeading { line: Line, cup: Size }
+
 type Reader {
   pot: Pot,
   sources: Map<Text, Source>,
-  cup: Size? = none,  // The premix that's being filled, or none for the pot.
+  since_pot: List<CupHeading> = [],  // The cups since the latest [pot]. The last is being filled.
 }
 
 pub fn parse(file: Str, recipe: Recipe) -> Pot {
@@ -37,9 +39,19 @@ pub fn parse(file: Str, recipe: Recipe) -> Pot {
     }
   }
 
+  reader.check_ends_in_pot()
+
   // A cup that nothing went into has no strength, and nothing can have been drawn from it.
   reader.pot.premixes.retain(premix => premix.made() > 0)
   reader.pot
+}
+
+// Under a mistyped or forgotten [pot], the pot's ink would count as a cup's and be asked for again.
+fn Reader.check_ends_in_pot(self) {
+  filled = @since_pot.last_where(heading => @pot.premixes[heading.cup].made() > 0) else return
+  fail filled.line.mistake(
+    "{filled.line.text} is read as a cup, so a [pot] must follow it, above any readings for the pot"
+  )
 }
 
 // A cup with ink in it can't be named a second time, because adding to it would change the strength
@@ -47,7 +59,7 @@ pub fn parse(file: Str, recipe: Recipe) -> Pot {
 fn Reader.start_section(edit self, line: Line, name: Str) {
   key = unicode.name_key(name)
   if key == "pot" {
-    @cup = none
+    @since_pot.clear()
     return
   }
 
@@ -61,7 +73,7 @@ fn Reader.start_section(edit self, line: Line, name: Str) {
     fail line.mistake("{name} is already an ingredient or a premix")
   }
 
-  @cup = @pot.premixes.size
+  @since_pot.push(CupHeading { line, cup: @pot.premixes.size })
   @sources[key] = :premix(@pot.premixes.size)
   @pot.premixes.push(Premix { name, weights: List.filled(@pot.direct.size, 0), drawn: 0 })
 }
@@ -73,12 +85,13 @@ fn Reader.add_reading(edit self, line: Line) {
   source = @sources.get(unicode.name_key(name))
     else fail line.mistake("{name} isn't in the recipe, and isn't a premix listed above")
 
-  held = if @cup is some(cup) { @pot.premixes[cup].made() } else { @pot.total() }
+  filling = @since_pot.last()?.cup
+  held = if filling is some(cup) { @pot.premixes[cup].made() } else { @pot.total() }
   if held + weight > max_weight {
     fail line.mistake("the readings add up to more than 1000000 g")
   }
 
-  match (source, @cup) {
+  match (source, filling) {
     (:ingredient(at), none) => @pot.direct[at] += weight
     (:ingredient(at), some(cup)) => @pot.premixes[cup].weights[at] += weight
     (:premix(_), some(_)) => fail line.mistake("a premix can only go in the pot, under [pot]")

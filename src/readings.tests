@@ -33,7 +33,7 @@ test "a reading that can't be right is refused, with its line" {
 
 test "a pot or a cup may hold a tonne, and no more" {
   full = "{each("[pot]", "[cup]")}\nbase: 999999\nczerń: 1"
-  expect pot_of(full) succeeds
+  expect pot_of("{full}\n[pot]") succeeds
   expect pot_of("{full}\nczerń: 0.000001") fails Mistake { line: 4, .. }
 }
 
@@ -91,7 +91,7 @@ test "a name is free for a new cup just if the pot has no premix of that name" (
     }
   }
 
-  before = pot_of(file)
+  before = pot_of("{file}[pot]")
   name = "cup {next}"
   longer = "{file}[{name}]\nczerń: 2\n[pot]\n{name}: 1"
   if before.premixes.any(premix => premix.name == name) {

@@ -34,7 +34,7 @@ pub fn write(job: Job, plan: Plan) -> Text {
 }
 
 // Says where the readings put all the ink. Under a mistyped or forgotten [pot] they count as a
-// cup's, and only the printer can tell that from a real premix.
+// cup's, and if a [pot] comes later, only the printer can tell that from a real premix.
 fn as_read(lead: Str, job: Job) -> Text {
   in_pot = if job.pot.total() > 0 {
     contents(lead, job.recipe, job.pot)
