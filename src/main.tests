@@ -103,6 +103,7 @@ const poster = """
   """
 const poster_cup = "[premix 1]\nclear base: 9.9 g\nczerń: 0.1 g\n"
 const workshop = "bench: step 1 g capacity 3000 g\nfine: step 0.1 g capacity 300 g\n"
+const fine_only = "fine: step 0.1 g capacity 300 g\n"
 
 fn rescue_of(inks: Str, poured: Str, scales: Str = workshop, batch: Int = 250) -> CommandResult {
   write_file("inks", inks)
@@ -153,6 +154,84 @@ test "the [pot] after a cup may have nothing under it yet" with scenarios {
     """
   with_tool(() => {
     expect rescue_of(poster, "{poster_cup}[pot]\n") == CommandResult { stdout: sheet }
+  })
+}
+
+// The premix is already poured, and 6.2 g of it is left.
+fn poster_with_blue(blue: Str) -> Text {
+  "{poster_cup}[pot]\nclear base: 133.7 g\nżółć: 95 g\npremix 1: 3.8 g\nbłękit: {blue} g\n"
+}
+
+test "a rescue takes a smaller dose, if that leaves a tenth of the cup" with scenarios {
+  sheet = """
+    The pot now has 275 g:
+      ingredient  in the pot     error  allowed
+      clear base   137.462 g    -9.12%       2%
+      żółć              95 g    -9.09%       1%
+      błękit          42.5 g  +121.25%       1%
+      czerń          0.038 g    -7.88%       2%
+
+    Still in the cups, and not counted as in the pot:
+      premix 1  6.2 g
+
+    Weigh each line on its own, on a tared balance.
+
+    Add to the pot:
+      clear base  192.1 g  on fine
+      żółć        136.2 g  on fine
+      premix 1      5.2 g  on fine
+
+    That makes 608.5 g:
+      ingredient  in the pot   error  allowed
+      clear base    334.71 g  +0.01%       2%
+      żółć           231.2 g  -0.01%       1%
+      błękit          42.5 g  -0.01%       1%
+      czerń           0.09 g  -1.40%       2%
+
+    """
+  with_tool(() => {
+    expect rescue_of(poster, poster_with_blue("42.5")) == CommandResult { stdout: sheet }
+  })
+}
+
+test "a rescue makes a new premix, sooner than empty a cup" with scenarios {
+  sheet = """
+    The pot now has 120 g:
+      ingredient  in the pot    error  allowed
+      base           79.95 g  -16.67%       1%
+      red               40 g  +66.67%       1%
+      black           0.05 g  -16.67%       1%
+
+    Still in the cups, and not counted as in the pot:
+      premix 1  0.5 g
+
+    Weigh each line on its own, on a tared balance.
+
+    Make premix 2 in a clean cup, and stir it well:
+      base   0.9 g  on fine
+      black  0.1 g  on fine
+
+    Add to the pot:
+      base      79.5 g  on fine
+      premix 2   0.5 g  on fine
+
+    That makes 200 g:
+      ingredient  in the pot  error  allowed
+      base           159.9 g  0.00%       1%
+      red               40 g  0.00%       1%
+      black            0.1 g  0.00%       1%
+
+    """
+  inks = "base: 79.95 within 1% base\nred: 20 within 1%\nblack: 0.05 within 1%\n"
+  poured =
+    "[premix 1]\nbase: 0.9 g\nblack: 0.1 g\n[pot]\nbase: 79.5 g\npremix 1: 0.5 g\nred: 40 g\n"
+  with_tool(() => {
+    expect rescue_of(inks, poured, fine_only, 100) == CommandResult { stdout: sheet }
+
+    (shown, some(asked)) = rescue_of(poster, poster_with_blue("46.5")).stdout.cut_text("Weigh each")
+      else panic("there's no sheet")
+    expect shown.contains("  premix 1  6.2 g\n")
+    expect asked.contains("Make premix 2 ") and not asked.contains("premix 1")
   })
 }
 
