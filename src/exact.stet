@@ -63,6 +63,15 @@ pub spec fn overdraws_no_cup(pot: Pot) -> Bool {
   every premix in pot.premixes { premix.drawn <= premix.weights.sum() }
 }
 
+// Any cup that more has been drawn from, old or new, still has a tenth of what it was made with.
+pub spec fn scrapes_no_cup(before: Pot, after: Pot) -> Bool {
+  every at, premix in after.premixes {
+    if premix.drawn > (before.premixes.get(at)?.drawn else 0) {
+      10 * premix.drawn <= 9 * premix.weights.sum()
+    }
+  }
+}
+
 // Limits on two fractions add up to limits on their sum.
 pub proof fn limits_add(
   a: Fraction,

@@ -22,6 +22,7 @@ pub fn solve(job: Job) -> Plan {
   }
 
   claim if succeeds { exact.overdraws_no_cup(result.carried_out(job.pot)) }
+  claim if succeeds { exact.scrapes_no_cup(job.pot, result.carried_out(job.pot)) }
   claim if succeeds { result.uses_only(job.balances) }
 
   plan = propose(job)

@@ -207,6 +207,34 @@ test "a rescue draws on what's left of a premix, if that's enough" {
   expect summary(spoiled(gray, "{poured}392")) == "2 18 | 0 9 | 0 0"
 }
 
+// Each 100 g of this batch takes just 1 g of a 1 in 10 premix.
+test "a cup gives a dose just if that leaves a tenth of it, however much was drawn before" {
+  black = each(1, 2, 3)
+  made = 10 * black
+  inks = "black: 0.1 within 0%\nbase: 99.9 within 0% base"
+  for drawn in 0..=made {
+    for dose in 1..=9 {
+      var job = fresh(inks, bench, 100 * (drawn + dose) * gram)
+      file = "[cup]\nblack: {black}\nbase: {made - black}\n[pot]\ncup: {drawn}"
+      job.pot = readings.parse(file, job.recipe)
+      leaves_a_tenth = made - drawn - dose >= black
+      expect amounts(solve(job).doses) == if leaves_a_tenth { "{dose}" } else { "0 {dose}" }
+    }
+  }
+}
+
+test "a tenth that's between two micrograms is left whole" {
+  poured = "[cup]\nblack: 1\nbase: 9.000001\n[pot]\nbase: 291\ncup: "
+  expect summary(spoiled(gray, "{poured}6")) == " | 3 | 0 0"
+  expect summary(spoiled(gray, "{poured}6.000001")) == "1 9 | 0 3 | 0 0"
+}
+
+test "a cup that I've already scraped doesn't stop a rescue that needs none of it" {
+  poured = "[cup]\nblack: 0.3\nbase: 2.7\n[pot]\ncup: 3\nbase: "
+  expect summary(spoiled(gray, "{poured}90")) == " | 0 | 0 7"
+  expect summary(spoiled(gray, "{poured}97")) == " | 0 | 0 0"
+}
+
 test "a premix that was overpoured is used at its real strength" {
   expect summary(spoiled(gray, "[cup]\nblack: 3\nbase: 17\n[pot]")) == " | 2 | 0 98"
 }

@@ -14,6 +14,9 @@ pub data Scale { name: Text, step: Int, capacity: Int }  // In micrograms.
 // A cup or the pot. It has `shares[i] / denominator` micrograms of ink i, and `weight` in all.
 data Vessel { shares: List<Integer>, denominator: Integer, weight: Int = 0, drawn: Int = 0 }
 
+// Ink is stiff, and the last tenth of what went into a cup can't be got out on purpose.
+fn Vessel.within_reach(self) -> Int { @weight * 9 / 10 - @drawn }
+
 pub type Printer {
   inks: List<Ink>,
   scales: List<Scale>,
@@ -90,7 +93,7 @@ pub fn Printer.follow(edit self, sheet: Str, slip: fn(Int) -> Int, stops: Bool =
       var over = slip(@pours)
       if @vessels.get(name) is some(cup) {
         left = cup.weight - cup.drawn
-        expect asked <= left
+        expect asked <= cup.within_reach()
 
         // No more can slip out of a cup than it holds, and there may be none for the next line.
         over = min(over, left - asked)
