@@ -17,8 +17,6 @@
 - **Should there be a limit on a premix's size?** There's none below a tonne. On a 1 g balance,
   0.007 g of black takes a cup with 999 g of base, of which 7 g is used. Two dilutions in a row
   would waste far less, for one more cup.
-- **May a rescue ask for all that's left in a cup?** It may, though some will cling to the cup. It
-  could keep a reserve, as a new cup does, and make a new premix more often.
 - **Should a line such as `#C41 blue: 3 within 1%` be refused?** It's skipped as a comment, so that
   an ink can be commented out. An ink that's really named so, or `# 185 red`, drops out of the
   recipe, and the only sign is that the sheet doesn't list it.
@@ -28,7 +26,8 @@
 2. If I follow the sheet, every ingredient ends within its tolerance, counting the color and the
    base that come in through premixes.
 3. I'm never asked to take ink out.
-4. I'm never asked for more of a premix than is in its cup.
+4. I'm never asked for more of a premix than is in its cup, or for the last tenth of what the cup
+   was made with. Leaving exactly a tenth is fine.
 5. I end with at least the batch that I asked for, and no more than my maximum.
 6. Readings that end inside a cup with ink in it never give me a sheet.
 
@@ -41,8 +40,9 @@
   1 in 2, 5, 10, 20 and so on. A premix is never diluted a second time.
 - A new cup holds at least a quarter more than its dose. What stays in it isn't part of the batch.
 - A rescue draws on an earlier cup, at its real strength, if the cup has just that ingredient and
-  base, and a dose fits, either for all that's missing or for the last fraction of a step.
-  Otherwise it makes a new one, under a name that isn't in use.
+  base, and a dose fits, either for all that's missing or for the last fraction of a step. If the
+  best dose would take some of the cup's last tenth, a smaller one that's within tolerance is used.
+  Otherwise it makes a new premix, under a name that isn't in use.
 - An overpour that's within tolerance at the batch size isn't made up for. A pot that's already big
   enough and within tolerance gets nothing.
 - An amount that's too heavy for the finest balance is rounded to a larger one's step, where the

@@ -96,6 +96,10 @@ A rescue grows the batch until the overpour is back at its share, or as close to
 weighed. If that would pass `--max`, it gives the smallest batch that it finds within tolerance. If
 you slip again, add the new readings and run it again.
 
+Ink clings to a cup, so no sheet asks for the last tenth of what a cup was made with. A rescue takes
+a smaller dose if that's within tolerance, and otherwise makes a new premix. If you did get more
+out, up to the whole cup, write that down. "Still in the cups" shows all that's there.
+
 Weights are in grams, from 0.000001 to 1000000, with a decimal point or comma. The exit code is 1
 if no plan was found, 2 for a mistake in the input, and 3 if the sheet couldn't be written.
 
@@ -114,9 +118,10 @@ if no plan was found, 2 for a mistake in the input, and 3 if the sheet couldn't 
   or a rescue that succeeds has printed all of that sheet, and nothing else.
 
 **Checked on every run,** before anything is printed: each ingredient ends within tolerance, the
-total is between the batch and the maximum, and no premix is overdrawn. It's proved that a plan
-which passes meets these rules in exact fractions. It isn't proved that the search's plan always
-passes. One that didn't would stop the tool with exit code 101, and no sheet.
+total is between the batch and the maximum, no premix is overdrawn, and no dose takes any of the
+last tenth of its cup. It's proved that a plan which passes meets these rules in exact fractions. It
+isn't proved that the search's plan always passes. One that didn't would stop the tool with exit
+code 101, and no sheet.
 
 **Only tested:**
 - Reading the files and the options. The proofs start from the recipe, balances, readings, batch

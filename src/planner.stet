@@ -26,7 +26,9 @@ pub fn solve(job: Job) -> Plan {
   claim if succeeds { result.uses_only(job.balances) }
 
   plan = propose(job)
-  if not job.is_met_by(plan.carried_out(job.pot)) { panic("the plan doesn't meet the job") }
+  finished = plan.carried_out(job.pot)
+  if not job.is_met_by(finished) { panic("the plan doesn't meet the job") }
+  if not finished.leaves_dregs(job.pot) { panic("the plan asks for the last tenth of a cup") }
   plan
 }
 

@@ -19,6 +19,12 @@ pub fn Premix.made(self) -> Int { @weights.sum() }
 
 pub fn Premix.left(self) -> Int { @made() - @drawn }
 
+// Ink is stiff, so no sheet asks for the last tenth of a cup. The readings may still draw on it.
+fn Premix.dregs(self) -> Int { @made().ceil_div(10) }
+
+// How much a sheet may still ask for.
+pub fn Premix.usable(self) -> Int { max(@left() - @dregs(), 0) }
+
 pub fn Premix.delivers(self, at: Size, dose: Weight) -> Span {
   portion(dose, @weights[at], @made())
 }
@@ -72,6 +78,18 @@ pub fn Pot.content(self, at: Size) -> Span {
   }
 
   span
+}
+
+// Whether every cup that's been drawn on since `before` still has its dregs.
+pub fn Pot.leaves_dregs(self, before: Pot) -> Bool {
+  claim result == exact.scrapes_no_cup(before, self)
+
+  for at, premix in @premixes {
+    drawn_before = before.premixes.get(at)?.drawn else 0  // A new cup isn't there yet.
+    if premix.drawn > drawn_before and premix.left() < premix.dregs() { return false }
+  }
+
+  true
 }
 
 // Every ingredient is within its tolerance, whichever way the premixes' fractions are rounded.

@@ -83,7 +83,7 @@ pub fn base_of(job: Job) -> Size {
 
 // Returns the doses that earlier cups could give: first those for all of the ingredient, and then
 // those for the last fraction of a step. A cup will do if it has only this ingredient and the base,
-// and enough of it is left.
+// and enough of it is usable.
 fn leftover_doses(job: Job, target: Target, at: Size, content: Span) -> List<Dose> {
   var doses = List<Dose>()
   for undosed in [content, nearly_enough(job, target, at, content)] {
@@ -92,7 +92,7 @@ fn leftover_doses(job: Job, target: Target, at: Size, content: Span) -> List<Dos
       if ink == 0 or ink + premix.weights[base_of(job)] != premix.made() { continue }
       strength = Strength { ink, whole: premix.made() }
       choice = target.choice(job.recipe, at, undosed, strength) else continue
-      steps = min(choice.best, premix.left() / target.fine.step)
+      steps = min(choice.best, premix.usable() / target.fine.step)
       if steps >= choice.least { doses.push(Dose { ingredient: at, strength, steps, cup }) }
     }
   }

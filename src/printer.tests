@@ -111,13 +111,11 @@ pub fn Printer.follow(edit self, sheet: Str, slip: fn(Int) -> Int, stops: Bool =
   }
 }
 
-// A premix isn't made while another cup has enough of the same mixture.
+// A premix isn't made while another cup has enough of the same mixture within reach.
 fn Printer.expect_needed(self, name: Str) {
   cup = @vessels[name]
   for other_name, other in @vessels {
-    if other_name == name or other_name == "pot" or other.weight - other.drawn < cup.drawn {
-      continue
-    }
+    if other_name == name or other_name == "pot" or other.within_reach() < cup.drawn { continue }
 
     expect cup.shares.map(share => share.mul_int(other.weight))
       != other.shares.map(share => share.mul_int(cup.weight))
