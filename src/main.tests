@@ -305,6 +305,56 @@ test "a mistake in a file is reported with its place" with scenarios {
   })
 }
 
+fn ink_or_comment(place: Str) -> CommandResult {
+  refusal(
+    2,
+    "{place}: this line could be a comment or an entry, so put a space after the # for a comment,"
+      + " or drop the # from a name",
+  )
+}
+
+test "a line that could be an ink or a comment is refused" with scenarios {
+  with_tool(() => {
+    write_file(
+      "inks",
+      "clear base: 60 within 2% base\nyellow: 37 within 1%\n#C41 blue: 3 within 1%\n",
+    )
+    write_file("scales", workshop)
+    expect run_command("plan inks --balances scales --batch 250") == ink_or_comment("inks:3")
+  })
+}
+
+test "a plain comment is skipped, and an ink may be known by its number" with scenarios {
+  inks = """
+    ## Poster: orange
+    #draft
+    clear base: 60 within 2% base
+    yellow: 36 within 1%
+    # C41 blue: 3 within 1%
+    #185 red: 4 within 1%
+    """
+  sheet = """
+    Weigh each line on its own, on a tared balance.
+
+    Add to the pot:
+      clear base  150 g  on fine
+      yellow       90 g  on fine
+      #185 red     10 g  on fine
+
+    That makes 250 g:
+      ingredient  in the pot  error  allowed
+      clear base       150 g  0.00%       2%
+      yellow            90 g  0.00%       1%
+      #185 red          10 g  0.00%       1%
+
+    """
+  with_tool(() => {
+    write_file("inks", inks)
+    write_file("scales", workshop)
+    expect run_command("plan inks --balances scales --batch 250") == CommandResult { stdout: sheet }
+  })
+}
+
 test "a line of any file has one entry, whatever its name and whatever comes between two"
     with scenarios {
   name = each("red", "red 1:2", "PMS: 185", "#185 red", "within capacity")
