@@ -355,6 +355,18 @@ test "a plain comment is skipped, and an ink may be known by its number" with sc
   })
 }
 
+test "no file loses an entry whose name begins with #" with scenarios {
+  name = each("#C41 blue", "#żółć", "#-5", "#(old) red", "#")
+  indent = each("", " \t")
+  with_tool(() => {
+    inks = "red: 5 within 1%\n"
+    odd = "{indent}{name}:"
+    expect rescue_of("{inks}{odd} 1 within 1%", "") == ink_or_comment("inks:2")
+    expect rescue_of(inks, "", "{fine_only}{odd} step 1 capacity 9") == ink_or_comment("scales:2")
+    expect rescue_of(inks, "red: 1\n{odd} 1") == ink_or_comment("poured:2")
+  })
+}
+
 test "a line of any file has one entry, whatever its name and whatever comes between two"
     with scenarios {
   name = each("red", "red 1:2", "PMS: 185", "#185 red", "within capacity")

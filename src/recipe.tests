@@ -42,3 +42,34 @@ test "a wrong ingredient is refused, with its line" {
 test "a remark's figures aren't taken for the ingredient's" {
   expect parse("red: 5 within 1%  # was: 6 within 1%") fails Mistake { line: 1, .. }
 }
+
+const marks: [Char; 11] = ['#', ':', ' ', '\t', '\u{a0}', '\u{200b}', '0', '9', 'C', 'ż', '-']
+
+// Returns every line of up to four marks. None is a whole entry, so one that's read is refused.
+fn short_lines() -> List<Text> {
+  var all: List<Text> = [""]
+  for _ in 0..4 {
+    all = all.flat_map(text => marks.map(mark => "{text}{mark}"))
+    all.push("")
+  }
+
+  all
+}
+
+test "a line is left out just if it's blank or plainly a comment" {
+  for text in short_lines() {
+    is_left_out = match unicode.trim(text).char_list() {
+      [] | ['#', '#' | ' ' | '\t' | '\u{a0}', ..] => true
+      ['#', '0' | '9', ..] => false
+      ['#', ..] => not text.has(':')
+      else => false
+    }
+
+    file = "red: 1 within 1%\n{text}"
+    if is_left_out {
+      expect parse(file).ingredients.size == 1
+    } else {
+      expect parse(file) fails Mistake { line: 2, .. }
+    }
+  }
+}
