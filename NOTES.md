@@ -17,9 +17,6 @@
 - **Should there be a limit on a premix's size?** There's none below a tonne. On a 1 g balance,
   0.007 g of black takes a cup with 999 g of base, of which 7 g is used. Two dilutions in a row
   would waste far less, for one more cup.
-- **Should a line such as `#C41 blue: 3 within 1%` be refused?** It's skipped as a comment, so that
-  an ink can be commented out. An ink that's really named so, or `# 185 red`, drops out of the
-  recipe, and the only sign is that the sheet doesn't list it.
 
 ## Rules that must always hold
 1. Every weight that I'm asked for is a whole number of steps, on a balance that can hold it.
@@ -30,6 +27,7 @@
    was made with. Leaving exactly a tenth is fine.
 5. I end with at least the batch that I asked for, and no more than my maximum.
 6. Readings that end inside a cup with ink in it never give me a sheet.
+7. A line of my files is left out only if it's blank or plainly a comment.
 
 ## Other rules
 - An ingredient is premixed only if no whole number of steps of it is within tolerance. A premix at
@@ -55,8 +53,9 @@
 - A tolerance has up to two decimal places, and is below 100%. Parts have up to six, and add up to
   at most a billion. No pot or cup holds more than a tonne.
 - A number such as 2,500 is refused, since its comma could be a decimal or mark thousands.
-- Names ignore case. A line that begins with # is a comment, unless a digit follows the #. A line
-  has one entry, and a comment can't follow it.
+- Names ignore case. A line has one entry, and a comment can't follow it.
+- A comment may be indented. After a #, only 0 to 9 count as digits. A line that could be an entry
+  or a comment is reported before any other mistake in its file.
 - In the readings, a premix is listed once, above its doses, and can't be drawn on for more than it
   holds. A heading with no ink under it doesn't count. An ingredient that isn't listed hasn't been
   poured. A reading needn't be whole steps.

@@ -103,6 +103,21 @@ out, up to the whole cup, write that down. "Still in the cups" shows all that's 
 Weights are in grams, from 0.000001 to 1000000, with a decimal point or comma. The exit code is 1
 if no plan was found, 2 for a mistake in the input, and 3 if the sheet couldn't be written.
 
+## Comments
+
+In all three files, blank lines are left out. What a line that begins with `#` is depends on what
+comes straight after the `#`:
+
+| After the `#` | Example | The line is |
+|-|-|-|
+| white space or another `#` | `# 185 red: 4 within 1%` | a comment |
+| a digit | `#185 red: 4 within 1%` | an entry, whose name is `#185 red` |
+| anything else, and the line has no colon | `#draft` | a comment |
+| anything else, and the line has a colon | `#C41 blue: 3 within 1%` | a mistake in the input |
+
+The last could be an ink or a comment. Put a space after the `#` for a comment, or drop the `#` from
+the name.
+
 ## How sure it is
 
 **Proved:**

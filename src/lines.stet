@@ -11,16 +11,26 @@ pub data Line { number: Int, text: Text }
 pub fn of(file: Str) -> List<Line> {
   var found = List<Line>()
   for index, raw in file.trim_prefix("\u{feff}").lines() {
-    text = unicode.trim(raw)
-    if text.is_empty() or is_comment(text) { continue }
-    found.push(Line { number: index + 1, text })
+    line = Line { number: index + 1, text: unicode.trim(raw) }
+    if line.text.is_empty() or line.is_comment() { continue }
+    found.push(line)
   }
 
   found
 }
 
-// Inks are often known by number, and "#185 red" mustn't drop out of a recipe unnoticed.
-fn is_comment(text: Str) -> Bool { text.starts_with("#") and text.get(1) is not some('0'..='9') }
+// Inks are often known by a code, and mustn't drop out of a file unnoticed. So "#185 red" is a
+// name, and "#C41 blue: 3", which could be either, is refused.
+fn Line.is_comment(self) -> Bool {
+  rest = @text.strip_prefix("#") else return false
+  next = rest.chars.first() else return true
+  if next.is_digit() { return false }
+  if next.is_space() or next == '#' or not rest.has(':') { return true }
+  fail @mistake(
+    "this line could be a comment or an entry, so put a space after the # for a comment,"
+      + " or drop the # from a name"
+  )
+}
 
 pub fn Line.mistake(self, message: Str) -> Mistake { Mistake { line: @number, message } }
 

@@ -5,7 +5,7 @@ test "comments, blank lines and a byte-order mark are skipped, but still counted
 }
 
 test "a # before a digit begins a name" {
-  expect of("#\n#red: 5\n#185 red: 5") == [Line { number: 3, text: "#185 red: 5" }]
+  expect of("#\n# 185 red: 5\n#185 red: 5") == [Line { number: 3, text: "#185 red: 5" }]
 }
 
 test "a name may have spaces, digits and colons" {
