@@ -367,6 +367,35 @@ test "no file loses an entry whose name begins with #" with scenarios {
   })
 }
 
+test "a comment ends at a carriage return" with scenarios {
+  sheet = """
+    The pot now has 101 g:
+      ingredient  in the pot    error  allowed
+      base              60 g   -0.99%       1%
+      blue               5 g  +23.76%       1%
+      yellow            36 g   -0.99%       1%
+
+    Weigh each line on its own, on a tared balance.
+
+    Add to the pot:
+      base    15 g  on fine
+      yellow   9 g  on fine
+
+    That makes 125 g:
+      ingredient  in the pot  error  allowed
+      base              75 g  0.00%       1%
+      blue               5 g  0.00%       1%
+      yellow            45 g  0.00%       1%
+
+    """
+  inks = "base: 60 within 1% base\r\n# the blue\rblue: 4 within 1%\nyellow: 36 within 1%\n"
+  poured = "# Tuesday\rbase: 60 g\ryellow: 36 g\rblue: 5 g\r"
+  scales = each(fine_only, "# the studio\r{fine_only}")
+  with_tool(() => {
+    expect rescue_of(inks, poured, scales, 100) == CommandResult { stdout: sheet }
+  })
+}
+
 test "a line of any file has one entry, whatever its name and whatever comes between two"
     with scenarios {
   name = each("red", "red 1:2", "PMS: 185", "#185 red", "within capacity")
