@@ -103,10 +103,10 @@ out, up to the whole cup, write that down. "Still in the cups" shows all that's 
 Weights are in grams, from 0.000001 to 1000000, with a decimal point or comma. The exit code is 1
 if no plan was found, 2 for a mistake in the input, and 3 if the sheet couldn't be written.
 
-## Comments
+## Lines and comments
 
-In all three files, blank lines are left out. What a line that begins with `#` is depends on what
-comes straight after the `#`:
+In all three files, a line ends with a line feed, a carriage return, or a carriage return and then a
+line feed. Blank lines are left out. If a line begins with `#`, what comes next decides what it is:
 
 | After the `#` | Example | The line is |
 |-|-|-|

@@ -7,10 +7,11 @@ pub data Mistake { line: Int?, message: Text }
 
 pub data Line { number: Int, text: Text }
 
-// Returns the lines that say something.
+// Returns the lines that say something. A line ends with LF, CR LF or CR alone.
 pub fn of(file: Str) -> List<Line> {
   var found = List<Line>()
-  for index, raw in file.trim_prefix("\u{feff}").lines() {
+  with_line_feeds = file.replace("\r\n", "\n").replace("\r", "\n")
+  for index, raw in with_line_feeds.trim_prefix("\u{feff}").lines() {
     line = Line { number: index + 1, text: unicode.trim(raw) }
     if line.text.is_empty() or line.is_comment() { continue }
     found.push(line)
