@@ -1,22 +1,11 @@
 # Notes
 
 ## Open questions
-- **Is a tolerance relative or in percentage points?** It's taken as relative: 5% on a black that
-  is 0.02% of the recipe allows 0.019% to 0.021%. In points, a trace could be left out altogether.
-- **Does a balance's own error count against the tolerance?** No. A reading is taken as exact, so a
-  plan may ask for a single step. A printer who doesn't trust that should list a coarser step.
-- **How exact is the batch size?** The spec gives it no tolerance. A batch is never short, and a
-  plan may go up to 5% over unless `--max` says otherwise.
-- **What if a recipe has no clear base?** Then it gets no premix, since the base would be an
-  ingredient that the recipe doesn't allow.
-- **Should a trace's dose be moved off its best value to suit the base?** It isn't, so a base whose
-  tolerance is narrower than a step can need a larger batch. On a 1 g balance, 100 g of
-  `black: 0.31 within 5%` and `base: 99.69 within 0% base` is refused, with advice to make 10 kg,
-  though it works with the black `within 1%`. Trying other doses and weaker premixes would find such
-  plans, at the cost of a less exact black or a larger cup.
-- **Should there be a limit on a premix's size?** There's none below a tonne. On a 1 g balance,
-  0.007 g of black takes a cup with 999 g of base, of which 7 g is used. Two dilutions in a row
-  would waste far less, for one more cup.
+- **Should any other character end a line?** Only a line feed and a carriage return do. Some editors
+  also break a line at a form feed, a vertical tab, U+0085, U+2028 or U+2029, and after a comment
+  one of those hides the next entry.
+- **Should a cup named like a comment be refused?** `[# 1]` is accepted, but its dose, `# 1: 3 g`,
+  is then a comment, so that ink is listed as still in the cup. The sheets never give such names.
 
 ## Rules that must always hold
 1. Every weight that I'm asked for is a whole number of steps, on a balance that can hold it.
@@ -30,12 +19,23 @@
 7. A line of my files is left out only if it's blank or plainly a comment.
 
 ## Other rules
+- A tolerance is relative, even for a trace: 5% on a black that is 0.02% of the recipe allows 0.019%
+  to 0.021%.
+- A reading is exact. A balance's own error doesn't count against the tolerance, so a plan may ask
+  for a single step. A printer who doesn't trust that should list a coarser step.
+- A batch is never short, and a plan may be up to 5% over unless `--max` says otherwise.
+- A recipe with no base gets no premix.
 - An ingredient is premixed only if no whole number of steps of it is within tolerance. A premix at
   the batch size is preferred to a larger batch without one.
 - A new premix is the strongest of 1 in 10, 1 in 100 and so on, up to 1 in a million, that can
   bring its ingredient within tolerance, and the dose is the one closest to the recipe. If the other
   amounts then don't fit, as with too little base, only the last fraction of a step is premixed, at
   1 in 2, 5, 10, 20 and so on. A premix is never diluted a second time.
+- A dose isn't moved off its best value to suit the base, so a base whose tolerance is narrower than
+  a step can need a larger batch. On a 1 g balance, 100 g of `black: 0.31 within 5%` and
+  `base: 99.69 within 0% base` is refused, though it works with the black `within 1%`.
+- A premix has no limit below a tonne. On a 1 g balance, 0.007 g of black takes a cup with 999 g of
+  base, of which 7 g is used.
 - A new cup holds at least a quarter more than its dose. What stays in it isn't part of the batch.
 - A rescue draws on an earlier cup, at its real strength, if the cup has just that ingredient and
   base, and a dose fits, either for all that's missing or for the last fraction of a step. If the
