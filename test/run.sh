@@ -50,6 +50,14 @@ for n in $(seq 199); do echo "ink $n: 0.000$n within 0.01%"; done >> many
 expect_exit 0 "$PROGRAM" plan many --balances extremes --batch 1000000
 expect_text out 'That makes 1000000 g'
 
+# The same, rescued from a cup of each ink, in a file whose lines end in carriage returns.
+for n in $(seq 199); do printf '[cup %s]\rink %s: 1\rbase: 9\r' "$n" "$n"; done > cups
+expect_exit 2 "$PROGRAM" rescue many cups --balances extremes --batch 100
+expect_text err 'cups:595: [cup 199] is read as a cup'
+printf '[pot]\r' >> cups
+expect_exit 0 "$PROGRAM" rescue many cups --balances extremes --batch 100
+expect_text out 'That makes 100 g'
+
 # The longest search, where no total up to a tonne works.
 sed 's/ base$//; s/0.01%/0%/' many > impossible
 expect_exit 1 "$PROGRAM" plan impossible --balances extremes --batch 0.000001
