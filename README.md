@@ -140,11 +140,13 @@ code 101, and no sheet.
 
 **Only tested:**
 - Reading the files and the options. The proofs start from the recipe, balances, readings, batch
-  and maximum as they were read.
+  and maximum as they were read. Which lines are left out is tried on some 16,000 short lines, and
+  the line ends and the `[pot]` after a cup on drawn files.
 - The sheet's wording and figures. The proofs end at the plan. A model printer follows the printed
   sheets in exact fractions. It checks each line and table, that a rescue shows all the ink so far,
-  and that no premix is made while enough of it is at hand. Its drawn jobs have any amount of base
-  or none, steps that don't divide each other, a `--max`, and overpours of up to ten batches.
+  and that no premix is made while a cup could give the dose and keep its tenth. Its drawn jobs have
+  any amount of base or none, steps that don't divide each other, a `--max`, and overpours of up to
+  ten batches.
 - That a plan is found, and that the tool doesn't crash. On small jobs the search is compared with
   trying every possibility in whole steps. It isn't exhaustive in general (see NOTES.md), so a
   refusal means that no plan was found.
