@@ -1,28 +1,23 @@
 # Notes
 
 ## Open questions
-- **Should any other character end a line?** Only a line feed and a carriage return do. Some editors
-  also break a line at a form feed, a vertical tab, U+0085, U+2028 or U+2029, and after a comment
-  one of those hides the next entry.
-- **Should a cup named like a comment be refused?** `[# 1]` is accepted, but its dose, `# 1: 3 g`,
-  is then a comment, so that ink is listed as still in the cup. The sheets never give such names.
+None.
 
 ## Rules that must always hold
 1. Every weight that I'm asked for is a whole number of steps, on a balance that can hold it.
-2. If I follow the sheet, every ingredient ends within its tolerance, counting the color and the
-   base that come in through premixes.
+2. If I follow the sheet, and no load is off by more than its balance's error, every ingredient
+   truly ends within its tolerance, counting the color and the base that come in through premixes.
 3. I'm never asked to take ink out.
 4. I'm never asked for more of a premix than is in its cup, or for the last tenth of what the cup
    was made with. Leaving exactly a tenth is fine.
 5. I end with at least the batch that I asked for, and no more than my maximum.
 6. Readings that end inside a cup with ink in it never give me a sheet.
 7. A line of my files is left out only if it's blank or plainly a comment.
+8. Rounding apart, an ingredient's true error is never below its `lowest` or above its `highest`.
 
 ## Other rules
 - A tolerance is relative, even for a trace: 5% on a black that is 0.02% of the recipe allows 0.019%
   to 0.021%.
-- A reading is exact. A balance's own error doesn't count against the tolerance, so a plan may ask
-  for a single step. A printer who doesn't trust that should list a coarser step.
 - A batch is never short, and a plan may be up to 5% over unless `--max` says otherwise.
 - A recipe with no base gets no premix.
 - An ingredient is premixed only if no whole number of steps of it is within tolerance. A premix at
@@ -53,11 +48,28 @@
 - A tolerance has up to two decimal places, and is below 100%. Parts have up to six, and add up to
   at most a billion. No pot or cup holds more than a tonne.
 - A number such as 2,500 is refused, since its comma could be a decimal or mark thousands.
+- Only a line feed and a carriage return end a line.
 - Names ignore case. A line has one entry, and a comment can't follow it.
 - A comment may be indented. After a #, only 0 to 9 count as digits. A line that could be an entry
   or a comment is reported before any other mistake in its file.
 - In the readings, a premix is listed once, above its doses, and can't be drawn on for more than it
   holds. A heading with no ink under it doesn't count. An ingredient that isn't listed hasn't been
   poured. A reading needn't be whole steps.
+- A cup's heading is refused if its name begins with `#` and no digit comes straight after it.
 - Readings with no `[pot]` after their last cup with ink are refused at that cup's heading. An empty
   cup's heading doesn't stand in for the `[pot]`. If a line has a mistake, that's reported first.
+
+### With a balance's error above 0
+- Each load may truly weigh up to its balance's error more or less than shown, never below zero,
+  whatever the other loads do. A dose has its cup's true strength. A reading of 0 g is no load.
+- A pot is safe if every true share is within tolerance however the errors fall, and exactly on the
+  limit is safe. Every sheet ends with a safe pot, even "Add nothing". The batch, the maximum and
+  what's left in a cup go by shown weights.
+- Every reading names its balance, and no load is above that balance's capacity.
+- If the sheet that exact balances would get is safe, its weighings are kept. Otherwise the rules
+  above choose, with "safe" for "within tolerance". Moving an amount to a truer balance comes first,
+  even in more loads, then a premix, and last a larger batch.
+- A new cup is then the lightest that keeps its ingredient safe, of 1 in 2, 5, 10, 20 and so on up
+  to a million, and the stronger on a tie. Its dose is the closest to the recipe.
+- `lowest` and `highest` are the least and the greatest error that an ingredient could truly have.
+- A refusal says that the balances' errors were counted.
