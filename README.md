@@ -116,7 +116,7 @@ line feed. Blank lines are left out. If a line begins with `#`, what comes next 
 | anything else, and the line has a colon | `#C41 blue: 3 within 1%` | a mistake in the input |
 
 The last could be an ink or a comment. Put a space after the `#` for a comment, or drop the `#` from
-the name.
+the name. A cup's name can only begin with `#` if a digit comes next, as in `[#1]`.
 
 ## How sure it is
 

@@ -35,6 +35,11 @@ test "every entry is found under its own number, however each line ends" (
   expect of("{file}{last.text}") == entries
 }
 
+test "no other character ends a line" {
+  other = each("\u{b}", "\u{c}", "\u{85}", "\u{2028}", "\u{2029}")
+  expect of("# inks{other}red: 5\nblue: 1") == [Line { number: 2, text: "blue: 1" }]
+}
+
 test "a # before a digit begins a name" {
   expect of("#\n# 185 red: 5\n#185 red: 5") == [Line { number: 3, text: "#185 red: 5" }]
 }

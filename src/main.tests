@@ -367,6 +367,16 @@ test "no file loses an entry whose name begins with #" with scenarios {
   })
 }
 
+const gray = "clear base: 99.95 within 1% base\nblack: 0.05 within 5%\n"
+
+test "a cup that's named like a comment is refused" with scenarios {
+  poured = "[# 1]\nclear base: 19.8 g\nblack: 0.2 g\n[pot]\n# 1: 10 g\n"
+  with_tool(() => {
+    expect rescue_of(gray, poured, "fine: step 0.1 g capacity 2000 g\n", 200)
+      == refusal(2, "poured:1: a cup's name can only begin with # if a digit comes next")
+  })
+}
+
 test "a comment ends at a carriage return" with scenarios {
   sheet = """
     The pot now has 101 g:

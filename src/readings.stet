@@ -63,6 +63,11 @@ fn Reader.start_section(edit self, line: Line, name: Str) {
     return
   }
 
+  // Its doses would be read as comments, or be refused.
+  if name.strip_prefix("#") is some(rest) and not (rest.chars.first()?.is_digit() else false) {
+    fail line.mistake("a cup's name can only begin with # if a digit comes next")
+  }
+
   is_taken = match @sources.get(key) {
     some(:ingredient(_)) => true
     some(:premix(at)) => @pot.premixes[at].made() > 0

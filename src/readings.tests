@@ -31,6 +31,14 @@ test "a reading that can't be right is refused, with its line" {
   expect pot_of("[cup]\nczerń: 2\n[pot]\ncup: 1\n{wrong}") fails Mistake { line: 5, .. }
 }
 
+test "a cup's name begins with # only if a digit comes next" {
+  name = each("# 1", "#", "##1", "#C41", "#żółć", " # 1", "#٣")
+  expect pot_of("base: 1\n[{name}]\n{each("", "czerń: 2")}\n[pot]") fails Mistake { line: 2, .. }
+
+  allowed = each("#1", "cup # 1")
+  expect pot_of("[{allowed}]\nczerń: 2\n[pot]\n{allowed}: 1").total() == gram
+}
+
 test "a pot or a cup may hold a tonne, and no more" {
   full = "{each("[pot]", "[cup]")}\nbase: 999999\nczerń: 1"
   expect pot_of("{full}\n[pot]") succeeds
