@@ -76,7 +76,7 @@ fn read_job(command: Command) -> Job {
     }
     :rescue(recipe_file, readings_file, options) => {
       job = fresh_job(recipe_file, options, max_weight)
-      pot = load(readings_file, text => readings.parse(text, job.recipe))
+      pot = load(readings_file, text => readings.parse(text, job.recipe, job.balances))
       Job { ..job, pot, is_rescue: true }
     }
   }

@@ -139,7 +139,7 @@ test "a premix can't bring more base than the recipe has" {
 
 fn spoiled(recipe_file: Str, readings_file: Str, max: Int = max_weight) -> Job {
   job = fresh(recipe_file, bench, 100 * gram, max)
-  Job { ..job, pot: readings.parse(readings_file, job.recipe) }
+  Job { ..job, pot: readings.parse(readings_file, job.recipe, job.balances) }
 }
 
 const orange = "red: 20 within 10%\nyellow: 30 within 10%\nbase: 50 within 10% base"
@@ -216,7 +216,7 @@ test "a cup gives a dose just if that leaves a tenth of it, however much was dra
     for dose in 1..=9 {
       var job = fresh(inks, bench, 100 * (drawn + dose) * gram)
       file = "[cup]\nblack: {black}\nbase: {made - black}\n[pot]\ncup: {drawn}"
-      job.pot = readings.parse(file, job.recipe)
+      job.pot = readings.parse(file, job.recipe, job.balances)
       leaves_a_tenth = made - drawn - dose >= black
       expect amounts(solve(job).doses) == if leaves_a_tenth { "{dose}" } else { "0 {dose}" }
     }

@@ -7,8 +7,9 @@
 //
 //     [pot]
 //     premix 1: 3.8 g
-//     yellow: 108.4 g
+//     yellow: 2 x 108.4 g on fine
 import unicode
+import ./balances { Balance }
 import ./lines { Line }
 import ./pot { Pot, Premix }
 import ./quantity { Weight, grams, max_weight }
@@ -22,11 +23,17 @@ data CupHeading { line: Line, cup: Size }
 type Reader {
   pot: Pot,
   sources: Map<Text, Source>,
+  balances: Map<Text, Balance>,
   since_pot: List<CupHeading> = [],  // The cups since the latest [pot]. The last is being filled.
 }
 
-pub fn parse(file: Str, recipe: Recipe) -> Pot {
-  var reader = Reader { pot: Pot.empty(recipe), sources: Map() }
+pub fn parse(file: Str, recipe: Recipe, studio: [Balance]) -> Pot {
+  var reader = Reader {
+    pot: Pot.empty(recipe),
+    sources: Map(),
+    balances: Map.of(studio, balance => (unicode.name_key(balance.name), balance)),
+  }
+
   for at, ingredient in recipe.ingredients {
     reader.sources[unicode.name_key(ingredient.name)] = :ingredient(at)
   }
@@ -83,19 +90,79 @@ fn Reader.start_section(edit self, line: Line, name: Str) {
   @pot.premixes.push(Premix { name, weights: List.filled(@pot.direct.size, 0), drawn: 0 })
 }
 
+// What one line says: `times` loads of `load` each.
+data Reading { name: Text, load: Weight, times: Int, balance: Text? }
+
+fn Reader.reading_on(self, line: Line) -> Reading {
+  on = @find_on(line.text)
+  (name, values) = if on is some(at) {
+    Line { ..line, text: line.text[..at] }.entry()
+  } else {
+    line.entry()
+  }
+
+  (times, word) = match values {
+    [word] => (1, word)
+    [count, "x", word] => (read_count(line, count), word)
+    else => fail line.mistake("expected one reading, as in `red: 31.4 g`")
+  }
+
+  balance = if on is some(at) { line.name(line.text[at + "on".size..]) } else { none }
+  Reading { name, load: line.weight(word), times, balance }
+}
+
+fn read_count(line: Line, word: Str) -> Int {
+  if word.parse_digits(10) is some(count) and count > 0 { return count }
+  fail line.mistake("expected a whole number of loads, from 1 up, but found {word}")
+}
+
+// Finds the "on" before a balance's name. Both names may have colons and that word in them, so the
+// figures are taken to follow the longest name that's known, or else the last colon.
+fn Reader.find_on(self, text: Str) -> Size? {
+  last = try text.find_last(':')
+  if text.find(':') == last { return on_after(text, last) }
+
+  var colon = last
+  while not @sources.has(unicode.name_key(text[..colon])) {
+    colon = text[..colon].find_last(':') else return on_after(text, last)
+  }
+
+  on_after(text, colon)
+}
+
+fn on_after(text: [u8], colon: Size) -> Size? {
+  for at in colon + 1..text.size - "on".size {
+    if text[at - 1].is_space() and text[at..].starts_with("on") and text[at + 2].is_space() {
+      return at
+    }
+  }
+
+  none
+}
+
+fn Reader.check_balance(self, line: Line, reading: Reading) {
+  name = reading.balance else return
+  balance =
+    @balances.get(unicode.name_key(name)) else fail line.mistake("{name} isn't one of the balances")
+  if reading.load > balance.capacity {
+    fail line.mistake("{name} can't hold more than {grams(balance.capacity)} in one load")
+  }
+}
+
 fn Reader.add_reading(edit self, line: Line) {
-  (name, values) = line.entry()
-  [word] = values else fail line.mistake("expected one reading, as in `red: 31.4 g`")
-  weight = line.weight(word)
+  reading = @reading_on(line)
+  name = reading.name
   source = @sources.get(unicode.name_key(name))
     else fail line.mistake("{name} isn't in the recipe, and isn't a premix listed above")
+  @check_balance(line, reading)
 
   filling = @since_pot.last()?.cup
   held = if filling is some(cup) { @pot.premixes[cup].made() } else { @pot.total() }
-  if held + weight > max_weight {
+  if held + i128(reading.load) * reading.times > max_weight {
     fail line.mistake("the readings add up to more than 1000000 g")
   }
 
+  weight = reading.load * reading.times
   match (source, filling) {
     (:ingredient(at), none) => @pot.direct[at] += weight
     (:ingredient(at), some(cup)) => @pot.premixes[cup].weights[at] += weight

@@ -1,13 +1,26 @@
 import ./lines { Mistake }
 import ./quantity { gram }
 
-fn pot_of(file: Str) -> Pot {
-  parse(file, recipe.parse("czerń: 1 within 5%\nbase: 9 within 5% base"))
+fn pot_of(file: Str, studio: Str = "Old Fine: step 0.1 capacity 300") -> Pot {
+  parse(file, recipe.parse("czerń: 1 within 5%\nbase: 9 within 5% base"), balances.parse(studio))
 }
 
 test "readings of one ingredient add up, and one that's left out is zero" {
   expect pot_of("Czerń: 1 g\nCZERŃ: 0,5") == Pot { direct: [1_500_000, 0], premixes: [] }
   expect pot_of("") == Pot { direct: [0, 0], premixes: [] }
+}
+
+test "a reading may repeat a load and name its balance, as a sheet does" {
+  expect pot_of("base: 3 x 300 g on old fine\nbase: 2 x 400\nczerń:\t0,5g\ton\tOld Fine")
+    == pot_of("base: 1700\nczerń: 0.5")
+}
+
+test "an ink and a balance may have any names" {
+  ink = each("red", "red on white", "red: 1 on red", "on")
+  balance = each("g", "on", "red", "shelf:  2 on top", "3 x 5 g")
+  inks = recipe.parse("{ink}: 1 within 1%")
+  studio = balances.parse("{balance}: step 1 capacity 9")
+  expect parse("{ink}: 2 x 3 g on {balance}\n{ink}: 1", inks, studio).total() == 7 * gram
 }
 
 test "a premix has the strength that it was really made at" {
@@ -23,6 +36,18 @@ test "a reading that can't be right is refused, with its line" {
     "base: 1 2",
     "base: 1 kg",
     "base: 999999.5",
+    "base: 0 x 1",
+    "base: 1.5 x 1",
+    "base: x 1",
+    "base: 2 x 2 x 1",
+    "base: 9000000000000000000 x 300",
+    "base: 1 on",
+    "base: on old fine",
+    "base: 1 on bench",
+    "base: 0 on bench",
+    "base: 300.000001 on old fine",
+    "base: 1 on old fine base: 1 on old fine",
+    "cup: 2 x 0.6",
     "cup: 1.000001",
     "[cup]",
     "[base]",
