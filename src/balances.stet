@@ -3,8 +3,11 @@ import unicode
 import ./lines { Line, Mistake }
 import ./quantity { PositiveWeight, Weight }
 
-pub data Balance { name: Text, step: PositiveWeight, capacity: PositiveWeight }
-  where step <= capacity
+// A load may truly weigh up to `error` more or less than the balance shows.
+pub data Balance { name: Text, step: PositiveWeight, capacity: PositiveWeight, error: Weight = 0 }
+  where step <= capacity and error < capacity
+
+pub fn have_errors(balances: [Balance]) -> Bool { balances.any(balance => balance.error > 0) }
 
 // One weight to put on a balance, once or several times over.
 pub type Weighing {
@@ -42,12 +45,18 @@ pub fn parse(file: Str) -> List<Balance> {
 fn parse_balance(line: Line) -> Balance {
   line.check_one_entry("capacity")
   (name, values) = line.entry()
-  ["step", step_text, "capacity", capacity_text] =
-    values else fail line.mistake("expected a line like `bench: step 0.1 g capacity 2000 g`")
+  (step_text, capacity_text, error_text) = match values {
+    ["step", step, "capacity", capacity] => (step, capacity, Text("0"))
+    ["step", step, "capacity", capacity, "error", error] => (step, capacity, error)
+    else => fail line.mistake("expected a line like `bench: step 0.1 g capacity 2000 g`")
+  }
+
   step = line.positive_weight(step_text)
   capacity = line.positive_weight(capacity_text)
   if step > capacity { fail line.mistake("the step is more than the capacity") }
-  Balance { name, step, capacity }
+  error = line.weight(error_text)
+  if error >= capacity { fail line.mistake("the error must be below the capacity") }
+  Balance { name, step, capacity, error }
 }
 
 // Returns the balances whose steps a plan may count in: the finest, and any other whose step isn't

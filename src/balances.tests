@@ -40,6 +40,14 @@ test "any amount is weighed in full" (fine: Balance, others: List<Balance>, want
   }
 }
 
+test "a balance may have an error, of anything below its capacity" {
+  file = "a: step 1 capacity 9\nb: step 1 g capacity 9 g error 0 g"
+  expect not have_errors(parse(file))
+  expect parse("{file}\nc: step 1 capacity 9 error 0,05g\nd: step 1 capacity 9 error 8.999999")
+      .map(balance => balance.error)
+    == [0, 0, 50_000, 8_999_999]
+}
+
 test "a wrong balance is refused, with its line" {
   wrong = each(
     "b: 0.1 200",
@@ -47,6 +55,10 @@ test "a wrong balance is refused, with its line" {
     "b: step 2 capacity 1",
     "b: step 1 kg capacity 5 kg",
     "A: step 1 capacity 9",
+    "b: step 1 capacity 9 error",
+    "b: step 1 capacity 9 error 9",
+    "b: step 1 capacity 9 error -1",
+    "b: step 1 error 1 capacity 9",
   )
   expect parse("a: step 1 capacity 9\n{wrong}") fails Mistake { line: 2, .. }
   expect parse("# none yet") fails Mistake { line: none, .. }

@@ -1,5 +1,6 @@
-// What a pot really holds, in exact fractions, as the claims describe it. It calls none of the code
-// that the search and its check count with, so a slip there can't hide here too. Keep it that way.
+// What a pot holds by its shown weights, in exact fractions, as the claims describe it. It calls
+// none of the code that the search and its check count with, so a slip there can't hide here too.
+// Keep it that way.
 import ./pot { Pot, Premix }
 import ./recipe { Recipe }
 
@@ -19,13 +20,15 @@ pub spec fn Fraction.is_between(self, low: Int, high: Int) -> Bool {
 }
 
 // What the ink in the pot weighs. What stays in a cup isn't part of it.
-pub spec fn weight(pot: Pot) -> Int { pot.direct.sum() + pot.premixes.sum(premix => premix.drawn) }
+pub spec fn weight(pot: Pot) -> Int {
+  pot.direct.sum(each => each.shown) + pot.premixes.sum(premix => premix.drawn.shown)
+}
 
 // How much of an ingredient is in the pot, whether it went straight in or through a premix.
 pub spec fn content(pot: Pot, at: Int) -> Fraction {
   mixed = brought_by(pot.premixes, at)
   Fraction {
-    numerator: (pot.direct.get(at) else 0) * mixed.denominator + mixed.numerator,
+    numerator: (pot.direct.get(at)?.shown else 0) * mixed.denominator + mixed.numerator,
     denominator: mixed.denominator,
   }
 }
@@ -40,8 +43,8 @@ pub spec fn brought_by(premixes: [Premix], at: Int) -> Fraction {
 // A dose has the same proportions as its cup. An empty cup brings nothing.
 pub spec fn in_dose(premix: Premix, at: Int) -> Fraction {
   Fraction {
-    numerator: premix.drawn * (premix.weights.get(at) else 0),
-    denominator: max(premix.weights.sum(), 1),
+    numerator: premix.drawn.shown * (premix.weights.get(at)?.shown else 0),
+    denominator: max(premix.weights.sum(each => each.shown), 1),
   }
 }
 
@@ -60,14 +63,14 @@ pub spec fn is_on_color(pot: Pot, recipe: Recipe) -> Bool {
 }
 
 pub spec fn overdraws_no_cup(pot: Pot) -> Bool {
-  every premix in pot.premixes { premix.drawn <= premix.weights.sum() }
+  every premix in pot.premixes { premix.drawn.shown <= premix.weights.sum(each => each.shown) }
 }
 
 // Any cup that more has been drawn from, old or new, still has a tenth of what it was made with.
 pub spec fn scrapes_no_cup(before: Pot, after: Pot) -> Bool {
   every at, premix in after.premixes {
-    if premix.drawn > (before.premixes.get(at)?.drawn else 0) {
-      10 * premix.drawn <= 9 * premix.weights.sum()
+    if premix.drawn.shown > (before.premixes.get(at)?.drawn.shown else 0) {
+      10 * premix.drawn.shown <= 9 * premix.weights.sum(each => each.shown)
     }
   }
 }
@@ -125,7 +128,7 @@ pub proof fn contents_add_up(pot: Pot) {
   sum_of_multiples(
     inks,
     common,
-    at => pot.direct.get(at) else 0,
+    at => pot.direct.get(at)?.shown else 0,
     1,
     at => brought_by(pot.premixes, at).numerator,
     at => content(pot, at).numerator,
@@ -134,27 +137,28 @@ pub proof fn contents_add_up(pot: Pot) {
 
 pub spec fn common_denominator(premixes: [Premix]) -> Int {
   last = premixes.last() else return 1
-  common_denominator(premixes[..premixes.size - 1]) * max(last.weights.sum(), 1)
+  common_denominator(premixes[..premixes.size - 1]) * max(last.weights.sum(each => each.shown), 1)
 }
 
 proof fn doses_add_up(premixes: [Premix], ink_count: Int) {
   require every premix in premixes {
-    premix.weights.size == ink_count and premix.drawn <= premix.weights.sum()
+    premix.weights.size == ink_count
+      and premix.drawn.shown <= premix.weights.sum(each => each.shown)
   }
 
   spec inks = range_list(0, ink_count)
   claim inks.sum(at => brought_by(premixes, at).numerator)
-    == premixes.sum(premix => premix.drawn) * common_denominator(premixes)
+    == premixes.sum(premix => premix.drawn.shown) * common_denominator(premixes)
 
   if premixes.last() is some(last) {
     earlier = premixes[..premixes.size - 1]
     doses_add_up(earlier, ink_count)
     sum_of_multiples(
       inks,
-      max(last.weights.sum(), 1),
+      max(last.weights.sum(each => each.shown), 1),
       at => brought_by(earlier, at).numerator,
-      last.drawn * common_denominator(earlier),
-      at => last.weights.get(at) else 0,
+      last.drawn.shown * common_denominator(earlier),
+      at => last.weights.get(at)?.shown else 0,
       at => brought_by(premixes, at).numerator,
     )
   }

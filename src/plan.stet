@@ -1,4 +1,5 @@
 // What the printer asks for, what they're told to weigh, and whether the one meets the other.
+import ./amount { Amount }
 import ./balances { Balance, Weighing, total_of }
 import ./pot { Pot, Premix }
 import ./quantity { PositiveWeight, Weight }
@@ -47,48 +48,64 @@ pub fn Plan.nothing(pot: Pot) -> Plan {
   }
 }
 
-pub fn weight_of(loads: Loads) -> Weight {
-  claim result == total_of(loads)
+// `after` is `before` and these loads, each of which counts with its own balance's error.
+spec fn adds_up(before: Amount, loads: [Weighing], after: Amount) -> Bool {
+  after.shown == before.shown + total_of(loads)
+    and after.under
+      == before.under + loads.sum(load => load.times * min(load.balance.error, load.weight))
+    and after.over == before.over + loads.sum(load => load.times * load.balance.error)
+}
 
-  loads.sum(weighing => weighing.weight * weighing.times)
+pub fn amount_of(loads: Loads) -> Amount {
+  claim adds_up(Amount {}, loads, result)
+
+  var amount = Amount {}
+  for load in loads {
+    amount = amount.plus(Amount.of_loads(load.weight, load.times, load.balance.error))
+  }
+
+  amount
 }
 
 // Returns the pot as it is once the printer has followed the plan.
 pub fn Plan.carried_out(self, pot: Pot) -> Pot {
   // Nothing comes out of the pot.
-  claim every at, had in pot.direct { result.direct[at] >= had }
-  claim every at, had in pot.premixes { result.premixes[at].drawn >= had.drawn }
+  claim every at, had in pot.direct { result.direct[at].shown >= had.shown }
+  claim every at, had in pot.premixes { result.premixes[at].drawn.shown >= had.drawn.shown }
 
   // The pot gains just what the plan lists.
   claim result.direct.size == pot.direct.size
-  claim every at, had in pot.direct { result.direct[at] == had + total_of(@direct[at]) }
+  claim every at, had in pot.direct { adds_up(had, @direct[at], result.direct[at]) }
   claim result.premixes.size == pot.premixes.size + @cups.size
   claim every at, had in pot.premixes {
-    result.premixes[at] == Premix { ..had, drawn: had.drawn + weight_of(@doses[at]) }
+    result.premixes[at] == Premix { ..had, drawn: result.premixes[at].drawn }
+      and adds_up(had.drawn, @doses[at], result.premixes[at].drawn)
   }
 
   claim every at, cup in @cups {
-    result.premixes[pot.premixes.size + at].weights == cup.loads.map(loads => weight_of(loads))
-      and result.premixes[pot.premixes.size + at].drawn == total_of(@doses[pot.premixes.size + at])
-      and result.premixes[pot.premixes.size + at].name == cup.name
+    made = result.premixes[pot.premixes.size + at]
+    made.name == cup.name
+      and adds_up(Amount {}, @doses[pot.premixes.size + at], made.drawn)
+      and made.weights.size == cup.loads.size
+      and every ink, loads in cup.loads { adds_up(Amount {}, loads, made.weights[ink]) }
   }
 
   premixes = pot.premixes + @cups.map(cup => cup.made())
   Pot {
-    direct: List.filled_by(pot.direct.size, at => pot.direct[at] + weight_of(@direct[at])),
+    direct: List.filled_by(pot.direct.size, at => pot.direct[at].plus(amount_of(@direct[at]))),
     premixes: List.filled_by(premixes.size, at => {
-      Premix { ..premixes[at], drawn: premixes[at].drawn + weight_of(@doses[at]) }
+      Premix { ..premixes[at], drawn: premixes[at].drawn.plus(amount_of(@doses[at])) }
     }),
   }
 }
 
 fn Cup.made(self) -> Premix {
-  Premix { name: @name, weights: @loads.map(loads => weight_of(loads)), drawn: 0 }
+  Premix { name: @name, weights: @loads.map(loads => amount_of(loads)), drawn: Amount {} }
 }
 
 // Whether the pot is the batch that was asked for.
 pub fn Job.is_met_by(self, pot: Pot) -> Bool {
   @batch <= pot.total() <= @max
-    and pot.premixes.all(premix => premix.drawn <= premix.made())
+    and pot.premixes.all(premix => premix.drawn.shown <= premix.made())
     and pot.is_on_color(@recipe)
 }

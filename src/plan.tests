@@ -1,11 +1,12 @@
 import ./quantity { gram }
+import ./weighed
 
 fn gray_job() -> Job {
   gray = recipe.parse("black: 1 within 5%\nbase: 99 within 1% base")
   Job { recipe: gray, balances: [], pot: Pot.empty(gray), batch: 100 * gram, max: 105 * gram }
 }
 
-fn gray_pot(black: Int, base: Int) -> Pot { Pot { direct: [black, base], premixes: [] } }
+fn gray_pot(black: Int, base: Int) -> Pot { weighed.pot([black, base]) }
 
 test "a job isn't met by a pot that's short, too full or off color" {
   expect gray_job().is_met_by(gray_pot(gram, 99 * gram))
@@ -17,7 +18,7 @@ test "a job isn't met by a pot that's short, too full or off color" {
 
 test "a job isn't met by drawing more than a cup holds" {
   for (half, is_met) in [(gram, true), (gram - 1, false)] {
-    cup = Premix { name: "cup", weights: [half, half], drawn: 2 * gram }
-    expect gray_job().is_met_by(Pot { direct: [0, 98 * gram], premixes: [cup] }) == is_met
+    cup = weighed.cup([half, half], 2 * gram)
+    expect gray_job().is_met_by(weighed.pot([0, 98 * gram], [cup])) == is_met
   }
 }

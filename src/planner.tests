@@ -1,6 +1,7 @@
 import ./pot { Pot }
 import ./quantity { gram }
 import ./readings
+import ./weighed
 
 const bench = "bench: step 1 capacity 5000"
 const studio = "bench: step 1 capacity 5000\nfine: step 0.01 capacity 200"
@@ -17,7 +18,7 @@ fn fresh(recipe_file: Str, balances_file: Str, batch: Int, max: Int = max_weight
 }
 
 fn amounts(loads: [Loads]) -> Text {
-  loads.map(each => quantity.millionths(plan.weight_of(each))).join(" ")
+  loads.map(each => quantity.millionths(plan.amount_of(each).shown)).join(" ")
 }
 
 test "a recipe is scaled, and the largest amount takes up the rounding" {
@@ -182,7 +183,7 @@ test "a total with no room for an ingredient's whole steps is passed over" {
 test "a refusal advises the total that restores the recipe, if no smaller one is found" {
   // The search for the least total strides past this one, and then finds none.
   var job = fresh("a: 1 within 50%\nb: 100002 within 0%", bench, gram, gram)
-  job.pot.direct = [gram, 0]
+  job.pot = weighed.pot([gram, 0])
   expect solve(job) fails NoPlan { smallest: some(100_003_000_000) }
 }
 
@@ -301,7 +302,7 @@ test "without a base, the batch is the smallest that can be weighed" (inks: [Ink
 
 test "a rescue is refused only if no additions would do" (inks: [Ink; 3], poured: [Few; 3]) {
   var job = fresh(file_of(inks), bench, gram)
-  job.pot.direct = poured.map(weight => weight * gram)
+  job.pot = weighed.pot(poured.map(weight => weight * gram))
   var smallest = poured[0] + poured[1] + poured[2]
   while not can_be_weighed(inks, [poured[0], poured[1], poured[2]], smallest) { smallest += 1 }
 
@@ -332,7 +333,7 @@ test "with a base, a rescue never needs more ink than whole steps would" {
       var smallest = batch
       while not pair_can_be_weighed([color, base], [a, b], smallest) { smallest += 1 }
 
-      job.pot.direct = [a * gram, b * gram]
+      job.pot = weighed.pot([a * gram, b * gram])
       job.max = smallest * gram
       expect solve(job) succeeds
     }
@@ -347,7 +348,7 @@ test "no total is a whole step closer than a rescue's to the overpour's exact sh
   var job = fresh(file, bench, gram)
   for a in 0..=3 {
     for b in 2..=40 {
-      job.pot.direct = [a * gram, b * gram]
+      job.pot = weighed.pot([a * gram, b * gram])
       if job.is_met_by(job.pot) { continue }
 
       at_share = max(a * all_parts * gram, (b * all_parts * gram).ceil_div(inks[1].parts))

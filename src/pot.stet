@@ -1,4 +1,5 @@
 // What has been weighed out so far, and whether its color is right.
+import ./amount { Amount }
 import ./exact
 import ./quantity { PositiveWeight, Weight, picograms_per_microgram }
 import ./recipe { Recipe, Span }
@@ -6,18 +7,18 @@ import ./recipe { Recipe, Span }
 // A cup of diluted ink. It's stirred before any is drawn, so every dose has the same strength.
 pub data Premix {
   name: Text,
-  weights: List<Weight>,  // What went into the cup, for each of the recipe's ingredients.
-  drawn: Weight,          // How much of it has gone into the pot.
+  weights: List<Amount>,  // What went into the cup, for each of the recipe's ingredients.
+  drawn: Amount,          // How much of it has gone into the pot.
 }
 
 pub data Pot {
-  direct: List<Weight>,  // What went straight in, for each of the recipe's ingredients.
+  direct: List<Amount>,  // What went straight in, for each of the recipe's ingredients.
   premixes: List<Premix>,
 }
 
-pub fn Premix.made(self) -> Int { @weights.sum() }
+pub fn Premix.made(self) -> Int { @weights.sum(weight => weight.shown) }
 
-pub fn Premix.left(self) -> Int { @made() - @drawn }
+pub fn Premix.left(self) -> Int { @made() - @drawn.shown }
 
 // Ink is stiff, so no sheet asks for the last tenth of a cup. The readings may still draw on it.
 fn Premix.dregs(self) -> Int { @made().ceil_div(10) }
@@ -26,7 +27,7 @@ fn Premix.dregs(self) -> Int { @made().ceil_div(10) }
 pub fn Premix.usable(self) -> Int { max(@left() - @dregs(), 0) }
 
 pub fn Premix.delivers(self, at: Size, dose: Weight) -> Span {
-  portion(dose, @weights[at], @made())
+  portion(dose, @weights[at].shown, @made())
 }
 
 // Returns `part / whole` of a dose in picograms, rounded down and up.
@@ -40,13 +41,13 @@ pub fn portion(dose: Weight, part: Weight, whole: PositiveWeight) -> Span {
 }
 
 pub fn Pot.empty(recipe: Recipe) -> Pot {
-  Pot { direct: List.filled(recipe.ingredients.size, 0), premixes: [] }
+  Pot { direct: List.filled(recipe.ingredients.size, Amount {}), premixes: [] }
 }
 
 pub fn Pot.total(self) -> Int {
   claim result == exact.weight(self)
 
-  @direct.sum() + @premixes.sum(premix => premix.drawn)
+  @direct.sum(weight => weight.shown) + @premixes.sum(premix => premix.drawn.shown)
 }
 
 // Returns the picograms of an ingredient in the pot, with what the premixes brought. The true
@@ -57,7 +58,7 @@ pub fn Pot.content(self, at: Size) -> Span {
   // Each premix widens the span by a picogram at most.
   claim result.high - result.low <= @premixes.size
 
-  direct = @direct[at] * picograms_per_microgram
+  direct = @direct[at].shown * picograms_per_microgram
   var span = Span { low: direct, high: direct }
   for done, premix in @premixes {
     // Apart from what went straight in, the span encloses just what the earlier premixes brought.
@@ -65,7 +66,7 @@ pub fn Pot.content(self, at: Size) -> Span {
       .is_between(span.low - direct, span.high - direct)
     invariant span.high - span.low <= done
 
-    dose = premix.delivers(at, premix.drawn)
+    dose = premix.delivers(at, premix.drawn.shown)
     proof exact.limits_add(
       exact.brought_by(@premixes[..done], at),
       exact.in_dose(premix, at),
@@ -85,8 +86,8 @@ pub fn Pot.leaves_dregs(self, before: Pot) -> Bool {
   claim result == exact.scrapes_no_cup(before, self)
 
   for at, premix in @premixes {
-    drawn_before = before.premixes.get(at)?.drawn else 0  // A new cup isn't there yet.
-    if premix.drawn > drawn_before and premix.left() < premix.dregs() { return false }
+    drawn_before = before.premixes.get(at)?.drawn.shown else 0  // A new cup isn't there yet.
+    if premix.drawn.shown > drawn_before and premix.left() < premix.dregs() { return false }
   }
 
   true

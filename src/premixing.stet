@@ -88,8 +88,8 @@ fn leftover_doses(job: Job, target: Target, at: Size, content: Span) -> List<Dos
   var doses = List<Dose>()
   for undosed in [content, nearly_enough(job, target, at, content)] {
     for cup, premix in job.pot.premixes {
-      ink = premix.weights[at]
-      if ink == 0 or ink + premix.weights[base_of(job)] != premix.made() { continue }
+      ink = premix.weights[at].shown
+      if ink == 0 or ink + premix.weights[base_of(job)].shown != premix.made() { continue }
       strength = Strength { ink, whole: premix.made() }
       choice = target.choice(job.recipe, at, undosed, strength) else continue
       steps = min(choice.best, premix.usable() / target.fine.step)

@@ -9,6 +9,7 @@
 //     premix 1: 3.8 g
 //     yellow: 2 x 108.4 g on fine
 import unicode
+import ./amount { Amount }
 import ./balances { Balance }
 import ./lines { Line }
 import ./pot { Pot, Premix }
@@ -24,6 +25,7 @@ type Reader {
   pot: Pot,
   sources: Map<Text, Source>,
   balances: Map<Text, Balance>,
+  needs_balance: Bool,
   since_pot: List<CupHeading> = [],  // The cups since the latest [pot]. The last is being filled.
 }
 
@@ -32,6 +34,7 @@ pub fn parse(file: Str, recipe: Recipe, studio: [Balance]) -> Pot {
     pot: Pot.empty(recipe),
     sources: Map(),
     balances: Map.of(studio, balance => (unicode.name_key(balance.name), balance)),
+    needs_balance: balances.have_errors(studio),
   }
 
   for at, ingredient in recipe.ingredients {
@@ -87,7 +90,11 @@ fn Reader.start_section(edit self, line: Line, name: Str) {
 
   @since_pot.push(CupHeading { line, cup: @pot.premixes.size })
   @sources[key] = :premix(@pot.premixes.size)
-  @pot.premixes.push(Premix { name, weights: List.filled(@pot.direct.size, 0), drawn: 0 })
+  @pot.premixes.push(Premix {
+    name,
+    weights: List.filled(@pot.direct.size, Amount {}),
+    drawn: Amount {},
+  })
 }
 
 // What one line says: `times` loads of `load` each.
@@ -140,13 +147,20 @@ fn on_after(text: [u8], colon: Size) -> Size? {
   none
 }
 
-fn Reader.check_balance(self, line: Line, reading: Reading) {
-  name = reading.balance else return
+// Returns how far each of a reading's loads may be off.
+fn Reader.error_of(self, line: Line, reading: Reading) -> Weight {
+  name = reading.balance else {
+    if not @needs_balance { return 0 }
+    fail line.mistake("a balance has an error, so name the one used, as in `red: 31.4 g on fine`")
+  }
+
   balance =
     @balances.get(unicode.name_key(name)) else fail line.mistake("{name} isn't one of the balances")
   if reading.load > balance.capacity {
     fail line.mistake("{name} can't hold more than {grams(balance.capacity)} in one load")
   }
+
+  balance.error
 }
 
 fn Reader.add_reading(edit self, line: Line) {
@@ -154,7 +168,7 @@ fn Reader.add_reading(edit self, line: Line) {
   name = reading.name
   source = @sources.get(unicode.name_key(name))
     else fail line.mistake("{name} isn't in the recipe, and isn't a premix listed above")
-  @check_balance(line, reading)
+  error = @error_of(line, reading)
 
   filling = @since_pot.last()?.cup
   held = if filling is some(cup) { @pot.premixes[cup].made() } else { @pot.total() }
@@ -162,18 +176,21 @@ fn Reader.add_reading(edit self, line: Line) {
     fail line.mistake("the readings add up to more than 1000000 g")
   }
 
-  weight = reading.load * reading.times
+  amount = Amount.of_loads(reading.load, reading.times, error)
   match (source, filling) {
-    (:ingredient(at), none) => @pot.direct[at] += weight
-    (:ingredient(at), some(cup)) => @pot.premixes[cup].weights[at] += weight
+    (:ingredient(at), none) => @pot.direct[at] = @pot.direct[at].plus(amount)
+    (:ingredient(at), some(cup)) => {
+      edit weight = @pot.premixes[cup].weights[at]
+      weight = weight.plus(amount)
+    }
     (:premix(_), some(_)) => fail line.mistake("a premix can only go in the pot, under [pot]")
     (:premix(at), none) => {
       edit premix = @pot.premixes[at]
-      if weight > premix.left() {
+      if amount.shown > premix.left() {
         fail line.mistake("only {grams(premix.left())} of {name} was left")
       }
 
-      premix.drawn += weight
+      premix.drawn = premix.drawn.plus(amount)
     }
   }
 }

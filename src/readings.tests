@@ -1,18 +1,40 @@
 import ./lines { Mistake }
 import ./quantity { gram }
+import ./weighed
 
 fn pot_of(file: Str, studio: Str = "Old Fine: step 0.1 capacity 300") -> Pot {
   parse(file, recipe.parse("czerń: 1 within 5%\nbase: 9 within 5% base"), balances.parse(studio))
 }
 
 test "readings of one ingredient add up, and one that's left out is zero" {
-  expect pot_of("Czerń: 1 g\nCZERŃ: 0,5") == Pot { direct: [1_500_000, 0], premixes: [] }
-  expect pot_of("") == Pot { direct: [0, 0], premixes: [] }
+  expect pot_of("Czerń: 1 g\nCZERŃ: 0,5") == weighed.pot([1_500_000, 0])
+  expect pot_of("") == weighed.pot([0, 0])
 }
 
 test "a reading may repeat a load and name its balance, as a sheet does" {
   expect pot_of("base: 3 x 300 g on old fine\nbase: 2 x 400\nczerń:\t0,5g\ton\tOld Fine")
     == pot_of("base: 1700\nczerń: 0.5")
+}
+
+const rough = "bench: step 1 capacity 3000 error 1\nfine: step 0.1 capacity 300"
+
+test "each load brings its balance's error, but can't weigh less than nothing" {
+  file = "base: 3 x 5 on bench\nbase: 0.25 on bench\nbase: 2 on fine\nczerń: 4 x 0 on bench"
+  expect pot_of(file, rough).direct
+    == [Amount {}, Amount { shown: 17_250_000, under: 3_250_000, over: 4 * gram }]
+}
+
+test "a cup's loads and its doses have errors too" {
+  cup = pot_of("[cup]\nbase: 9 on bench\n[pot]\ncup: 2 x 3 on bench", rough).premixes[0]
+  expect cup.weights[1] == Amount { shown: 9 * gram, under: gram, over: gram }
+  expect cup.drawn == Amount { shown: 6 * gram, under: 2 * gram, over: 2 * gram }
+}
+
+test "once any balance has an error, every reading names its balance" {
+  expect pot_of("base: 1 on fine\nbase: {each("1", "0", "2 x 1")}", rough) fails Mistake {
+    line: 2,
+    ..,
+  }
 }
 
 test "an ink and a balance may have any names" {
@@ -25,8 +47,8 @@ test "an ink and a balance may have any names" {
 
 test "a premix has the strength that it was really made at" {
   file = "base: 5\n[cup]\nczerń: 2\nbase: 9\n[empty]\n[Pot]\ncup: 4\nbase: 1\ncup: 7"
-  cup = Premix { name: "cup", weights: [2 * gram, 9 * gram], drawn: 11 * gram }
-  expect pot_of(file) == Pot { direct: [0, 6 * gram], premixes: [cup] }
+  cup = weighed.cup([2 * gram, 9 * gram], 11 * gram)
+  expect pot_of(file) == weighed.pot([0, 6 * gram], [cup])
 }
 
 test "a reading that can't be right is refused, with its line" {
@@ -130,7 +152,6 @@ test "a name is free for a new cup just if the pot has no premix of that name" (
   if before.premixes.any(premix => premix.name == name) {
     expect pot_of(longer) fails Mistake { .. }
   } else {
-    expect pot_of(longer).premixes
-      == before.premixes + [Premix { name, weights: [2 * gram, 0], drawn: gram }]
+    expect pot_of(longer).premixes == before.premixes + [weighed.cup([2 * gram, 0], gram, name)]
   }
 }
