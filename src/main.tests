@@ -684,3 +684,60 @@ test "a damaged file is answered or refused, and never crashes the tool" (
     expect ran.exit_code <= 2 and ran.stdout.is_empty() == (ran.exit_code != 0)
   })
 }
+
+const real_bench = "bench: step 1 g capacity 3000 g error 1 g\n"
+const real_workshop = "{real_bench}fine: step 0.1 g capacity 300 g error 0.05 g\n"
+const purple = "red: 1 within 2%\nblue: 1 within 2%\n"
+
+test "with errors, each table shows how far every ingredient could truly be off" with scenarios {
+  sheet = """
+    The pot now has 1013.8 g:
+      ingredient  in the pot    error   lowest  highest  allowed
+      clear base    549.85 g   -1.39%   -1.49%   -1.29%       2%
+      żółć             380 g   -1.36%   -1.48%   -1.24%       1%
+      błękit          83.8 g  +18.34%  +18.14%  +18.54%       1%
+      czerń           0.15 g   -1.36%   -4.25%   +1.55%       5%
+
+    Still in the cups, and not counted as in the pot:
+      premix 1  185 g
+
+    Weigh each line on its own, on a tared balance.
+
+    Add to the pot:
+      clear base  107.1 g  on fine
+      żółć         75.9 g  on fine
+      premix 1        3 g  on fine
+
+    That makes 1199.8 g:
+      ingredient  in the pot   error  lowest  highest  allowed
+      clear base    659.92 g   0.00%  -0.09%   +0.10%       2%
+      żółć           455.9 g  -0.01%  -0.13%   +0.12%       1%
+      błękit          83.8 g  -0.01%  -0.17%   +0.16%       1%
+      czerń           0.18 g  +0.02%  -3.12%   +3.19%       5%
+
+    """
+  poured = """
+    [premix 1]
+    clear base: 198 g on fine
+    czerń: 2 g on fine
+    [pot]
+    clear base: 535 g on bench
+    żółć: 2 x 190 g on fine
+    błękit: 83.8 g on fine
+    premix 1: 15 g on fine
+    """
+  inks = poster.replace("0.015 within 2%", "0.015 within 5%")
+  with_tool(() => {
+    expect rescue_of(inks, poured, real_workshop, 1000) == CommandResult { stdout: sheet }
+  })
+}
+
+test "a reading with no balance is refused, even if only another one has an error" with scenarios {
+  with_tool(() => {
+    expect rescue_of(purple, "[pot]\nred: 30 g on Fine\nblue: 30 g\n", real_bench + fine_only, 60)
+      == refusal(
+        2,
+        "poured:3: a balance has an error, so name the one used, as in `red: 31.4 g on fine`",
+      )
+  })
+}

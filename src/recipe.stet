@@ -3,7 +3,7 @@ import unicode
 import ./lines { Line, Mistake }
 import ./quantity { Weight, picograms_per_microgram }
 
-const hundred_percent = 10_000
+pub const hundred_percent = 10_000
 const max_parts = 1_000_000_000 * 1_000_000  // It keeps every product within an i128.
 
 // Millionths of a part. Only their ratios matter.

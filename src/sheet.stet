@@ -1,5 +1,7 @@
 // The sheet that the printer follows.
 import unicode
+import ./balances
+import ./extremes { Share }
 import ./plan { Job, Loads, Plan }
 import ./pot { Pot }
 import ./quantity { grams, picograms_per_microgram }
@@ -29,18 +31,14 @@ pub fn write(job: Job, plan: Plan) -> Text {
   var rows = ingredient_rows(job.recipe, plan.direct)
   for at, premix in finished.premixes { rows.append(weighing_rows(premix.name, plan.doses[at])) }
   sections.push(weighings("Add to the pot:", rows))
-  sections.push(contents("That makes", job.recipe, finished))
+  sections.push(contents("That makes", job, finished))
   sections.join("\n")
 }
 
 // Says where the readings put all the ink. Under a mistyped or forgotten [pot] they count as a
 // cup's, and if a [pot] comes later, only the printer can tell that from a real premix.
 fn as_read(lead: Str, job: Job) -> Text {
-  in_pot = if job.pot.total() > 0 {
-    contents(lead, job.recipe, job.pot)
-  } else {
-    "The pot is empty.\n"
-  }
+  in_pot = if job.pot.total() > 0 { contents(lead, job, job.pot) } else { "The pot is empty.\n" }
 
   var rows = List<List<Text>>()
   for premix in job.pot.premixes {
@@ -72,28 +70,42 @@ fn weighing_rows(name: Str, loads: Loads) -> List<List<Text>> {
   rows
 }
 
-fn contents(lead: Str, recipe: Recipe, pot: Pot) -> Text {
+fn contents(lead: Str, job: Job, pot: Pot) -> Text {
   total = pot.total()
-  var rows: List<List<Text>> = [["ingredient", "in the pot", "error", "allowed"]]
-  for at, ingredient in recipe.ingredients {
+  has_errors = balances.have_errors(job.balances)
+  var headings: List<Text> = ["ingredient", "in the pot", "error"]
+  if has_errors { headings.append(["lowest", "highest"]) }
+  headings.push("allowed")
+
+  var rows: List<List<Text>> = [headings]
+  for at, ingredient in job.recipe.ingredients {
     content = pot.content(at).low
-    rows.push([
+    var row: List<Text> = [
       ingredient.name,
       grams((content + picograms_per_microgram / 2) / picograms_per_microgram),
-      share_error(recipe, at, content, total),
-      "{Percent.units(ingredient.tolerance).text().without_trailing_zeros()}%",
-    ])
+      share_error(job.recipe, at, Share.of(content, total * picograms_per_microgram)),
+    ]
+
+    if has_errors {
+      row.push(share_error(job.recipe, at, extremes.lowest(pot, at)))
+      row.push(share_error(job.recipe, at, extremes.highest(pot, at)))
+    }
+
+    row.push("{Percent.units(ingredient.tolerance).text().without_trailing_zeros()}%")
+    rows.push(row)
   }
 
-  section("{lead} {grams(total)}:", rows, [:left, :right, :right, :right])
+  var alignments = List.filled(headings.size, unicode.Align.right)
+  alignments[0] = :left
+  section("{lead} {grams(total)}:", rows, alignments)
 }
 
 // Returns how far an ingredient's share is from the recipe's, relative to the recipe's.
-fn share_error(recipe: Recipe, at: Size, picograms: Int, total: Int) -> Text {
-  wanted = i128(total) * picograms_per_microgram * recipe.ingredients[at].parts
-  excess = i128(picograms) * recipe.total_parts - wanted
-  hundredths = (excess * 10_000).div_round(wanted, :half_even) else panic("the pot is empty")
-  error = Percent.units(Int(hundredths))
+fn share_error(recipe: Recipe, at: Size, share: Share) -> Text {
+  wanted = share.whole.mul_int(recipe.ingredients[at].parts)
+  excess = share.part.mul_int(recipe.total_parts).sub(wanted)
+  hundredths = excess.mul_int(10_000).div_rounded(wanted, :half_even) else panic("the pot is empty")
+  error = Percent.units(hundredths.to_int() else panic("a tonne couldn't dilute this much"))
   if error > 0 { "+{error}%" } else { "{error}%" }
 }
 
