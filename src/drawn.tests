@@ -40,7 +40,16 @@ pub fn DrawnJob.max(self) -> Int? {
   @allowance.map(over => @batch() + @batch() * (over.value() - 1) / 1_000)
 }
 
-pub fn DrawnJob.printer(self) -> Printer {
+// A balance's error, in hundredths of its step. It's cut down to just below the capacity.
+pub table Roughness | hundredths: Int {
+  half_a_step       | 50
+  exact             | 0
+  slight            | 3
+  a_step            | 100
+  many_steps        | 700
+}
+
+pub fn DrawnJob.printer(self, errors: [Roughness; 3] = [:exact; 3]) -> Printer {
   var inks = List<Ink>(), scales = List<Scale>()
   for at, color in @colors {
     inks.push(Ink {
@@ -53,11 +62,9 @@ pub fn DrawnJob.printer(self) -> Printer {
 
   for at, item in @studio {
     step = item.step * 10_000
-    scales.push(Scale {
-      name: "scale{at}",
-      step,
-      capacity: step * item.steps_held.value() + step / 2,
-    })
+    capacity = step * item.steps_held.value() + step / 2
+    error = min(step * errors[at].hundredths / 100, capacity - 1)
+    scales.push(Scale { name: "scale{at}", step, capacity, error })
   }
 
   Printer(inks, scales)

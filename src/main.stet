@@ -99,6 +99,8 @@ fn explain(job: Job, refusal: NoPlan) -> Text {
     message.add(" There is one with {grams(total)}: pass --max {quantity.millionths(total)}.")
   }
 
+  if balances.have_errors(job.balances) { message.add(" The balances' errors were counted.") }
+
   if job.recipe.base is none {
     message.add(" The recipe marks no ingredient as `base`, so nothing could be premixed.")
   }

@@ -1,6 +1,6 @@
 // These tests run the real main on a simulated machine.
 import server/scenarios { CommandResult, run_command, start_command, write_file }
-import ./drawn { DrawnJob, Slips }
+import ./drawn { DrawnJob, Roughness, Slip, Slips }
 import ./printer { Ink, Printer, Scale, in_grams, micrograms, tonne }
 
 const studio = "bench: step 1 g capacity 2000 g\nfine: step 0.1 g capacity 200 g\n"
@@ -574,6 +574,8 @@ fn no_way(printer: Printer, most: Int, advised: Int?) -> CommandResult {
     message.add(" There is one with {in_grams(total)} g: pass --max {in_grams(total)}.")
   }
 
+  if printer.has_errors() { message.add(" The balances' errors were counted.") }
+
   if not printer.has_base() {
     message.add(" The recipe marks no ingredient as `base`, so nothing could be premixed.")
   }
@@ -601,9 +603,22 @@ test "any overpours get a right rescue, or a refusal whose advice gives one" (
   slips: Slips,
 ) with scenarios {
   set_time_limit(120s)
+  plan_and_rescue(job, job.printer(), slips)
+}
+
+test "on balances with errors, every sheet is safe and its figures are right" (
+  job: DrawnJob,
+  errors: [Roughness; 3],
+  slips: Slips?,
+) with scenarios {
+  set_time_limit(120s)
+  plan_and_rescue(job, job.printer(errors), slips else [])
+}
+
+fn plan_and_rescue(job: DrawnJob, fresh: Printer, slips: [Slip]) {
   rescue = "rescue recipe poured"
   with_tool(() => {
-    var printer = job.printer()
+    var printer = copy fresh
     var answer = answer_to("plan recipe", printer, job) else return
     for slip in slips {
       unlucky = printer.pours + slip.pour % max(answer.sheet.count(" g  on "), 1)
@@ -739,5 +754,34 @@ test "a reading with no balance is refused, even if only another one has an erro
         2,
         "poured:3: a balance has an error, so name the one used, as in `red: 31.4 g on fine`",
       )
+  })
+}
+
+// Returns the lines that ask for something to be weighed.
+fn weighings_in(sheet: Str) -> List<Text> {
+  sheet.lines().filter(line => line.contains(" g  on ")).map(line => Text(line))
+}
+
+test "a sheet that was safe already has the same weighings" (job: DrawnJob, errors: [Roughness; 3])
+    with scenarios {
+  set_time_limit(120s)
+  options = sizes(job.batch(), job.max())
+  with_tool(() => {
+    exact = ask("plan recipe", job.printer(), options)
+    if exact.exit_code != 0 { return }
+
+    var printer = job.printer(errors)
+    printer.follow(exact.stdout.cut_text("\n\nThat makes").0, _ => 0)
+    if not printer.has_right_color() { return }
+    expect weighings_in(ask("plan recipe", printer, options).stdout) == weighings_in(exact.stdout)
+  })
+}
+
+test "a pot that only looks right isn't told to add nothing" with scenarios {
+  with_tool(() => {
+    expect rescue_of(purple, "red: 50 on bench\nblue: 50 on bench", real_bench, 60).stdout
+      .starts_with("The pot is within tolerance. Add nothing.")
+    expect not rescue_of(purple, "red: 49 on bench\nblue: 49 on bench", real_bench, 60).stdout
+      .contains("Add nothing")
   })
 }

@@ -1,6 +1,7 @@
 // What the printer asks for, what they're told to weigh, and whether the one meets the other.
 import ./amount { Amount }
 import ./balances { Balance, Weighing, total_of }
+import ./extremes
 import ./pot { Pot, Premix }
 import ./quantity { PositiveWeight, Weight }
 import ./recipe { Recipe }
@@ -103,8 +104,16 @@ fn Cup.made(self) -> Premix {
   Premix { name: @name, weights: @loads.map(loads => amount_of(loads)), drawn: Amount {} }
 }
 
-// Whether the pot is the batch that was asked for.
-pub fn Job.is_met_by(self, pot: Pot) -> Bool {
+// Whether the pot is the batch that was asked for, however the balances' errors fall.
+pub fn Job.is_met_by(self, pot: Pot) -> Bool { @seems_met_by(pot) and @is_safe(pot) }
+
+// With no errors the shown weights are the true ones, and there's nothing more to check.
+pub fn Job.is_safe(self, pot: Pot) -> Bool {
+  not balances.have_errors(@balances) or extremes.is_safe(pot, @recipe)
+}
+
+// Whether it would be, if the shown weights were exact.
+pub fn Job.seems_met_by(self, pot: Pot) -> Bool {
   @batch <= pot.total() <= @max
     and pot.premixes.all(premix => premix.drawn.shown <= premix.made())
     and pot.is_on_color(@recipe)

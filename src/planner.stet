@@ -43,6 +43,7 @@ fn propose(job: Job) -> Plan {
   var too_large = List<Weight>()
   for start in [rescue.to_restore(job, contents), rescue.to_tolerate(job, contents)] {
     found = search(job, contents, start) else continue
+    if not job.is_safe(found.plan.carried_out(job.pot)) { continue }
     if found.total <= job.max { return found.plan }
     too_large.push(found.total)
   }

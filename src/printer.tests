@@ -9,10 +9,22 @@ pub const tonne = 1_000_000_000_000  // In micrograms.
 
 // The tolerance is in hundredths of a percent.
 pub data Ink { name: Text, parts: Int, tolerance: Int, is_base: Bool = false }
-pub data Scale { name: Text, step: Int, capacity: Int }  // In micrograms.
+pub data Scale { name: Text, step: Int, capacity: Int, error: Int = 0 }  // In micrograms.
+
+// One line of a sheet or of the readings.
+data Loads { weight: Int, times: Int, scale: Scale }
+
+// The least and the most that some loads may truly weigh.
+data Truly { least: Int = 0, most: Int = 0 }
 
 // A cup or the pot. It has `shares[i] / denominator` micrograms of ink i, and `weight` in all.
-data Vessel { shares: List<Integer>, denominator: Integer, weight: Int = 0, drawn: Int = 0 }
+data Vessel {
+  shares: List<Integer>,
+  denominator: Integer,
+  weight: Int = 0,
+  drawn: Int = 0,
+  sources: Map<Text, Truly> = Map(),  // What it got of each ink and each cup.
+}
 
 // Ink is stiff, and the last tenth of what went into a cup can't be got out on purpose.
 fn Vessel.within_reach(self) -> Int { @weight * 9 / 10 - @drawn }
@@ -56,8 +68,25 @@ fn Printer.pour(edit self, name: Str, weight: Int) {
 
   into.weight += weight
   @vessels[@current] = into
-  @readings.add("{name}: {Grams.units(weight)}\n")
   @pours += 1
+}
+
+// With errors, an overpour is weighed in loads of its own, on the same balance.
+fn Printer.write_down(edit self, name: Str, asked: Loads, over: Int) {
+  if not @has_errors() {
+    @readings.add("{name}: {Grams.units(asked.weight * asked.times + over)}\n")
+    return
+  }
+
+  scale = asked.scale
+  full = Loads { weight: scale.capacity, times: over / scale.capacity, scale }
+  for loads in [asked, full, Loads { weight: over % scale.capacity, times: 1, scale }] {
+    if loads.weight == 0 or loads.times == 0 { continue }
+    @readings.add("{name}: {loads.times} x {Grams.units(loads.weight)} g on {scale.name}\n")
+    edit truly = @vessels[@current].sources.get_or_insert(name, Truly {})
+    truly.least += loads.times * max(loads.weight - scale.error, 0)
+    truly.most += loads.times * (loads.weight + scale.error)
+  }
 }
 
 // Follows a sheet. `slip` is given the count of earlier pours, and returns what's overpoured. After
@@ -89,7 +118,8 @@ pub fn Printer.follow(edit self, sheet: Str, slip: fn(Int) -> Int, stops: Bool =
 
     for line in lines[1..] {
       name = line.trim().cut_text("  ").0
-      asked = @weight_on(line)
+      loads = @loads_on(line)
+      asked = loads.weight * loads.times
       var over = slip(@pours)
       if @vessels.get(name) is some(cup) {
         left = cup.weight - cup.drawn
@@ -100,6 +130,7 @@ pub fn Printer.follow(edit self, sheet: Str, slip: fn(Int) -> Int, stops: Bool =
       }
 
       @pour(name, asked + over)
+      @write_down(name, loads, over)
       if over > 0 and (stops or @vessels.has(name)) { return }
       has_slipped = has_slipped or over > 0
     }
@@ -116,6 +147,9 @@ fn Printer.expect_needed(self, name: Str) {
   cup = @vessels[name]
   for other_name, other in @vessels {
     if other_name == name or other_name == "pot" or other.within_reach() < cup.drawn { continue }
+
+    // With errors, a cup that was weighed in another way may be too uncertain.
+    if other.sources != cup.sources { continue }
 
     expect cup.shares.map(share => share.mul_int(other.weight))
       != other.shares.map(share => share.mul_int(cup.weight))
@@ -160,7 +194,14 @@ fn Printer.expect_table(self, total: Str, lines: [Str]) {
   cups = @vessels.size - 1
   expect micrograms(total) == pot.weight and lines.size == 1 + @inks.size
   for at, ink in @inks {
-    [name, amount, "g", error, allowed] = lines[1 + at].words().list() else panic("not a row")
+    var words = lines[1 + at].words().list()
+    if @has_errors() {
+      (lowest, highest) = @extreme_errors(at)
+      expect hundredths(words.remove(4)) == lowest.rounded()
+      expect hundredths(words.remove(4)) == highest.rounded()
+    }
+
+    [name, amount, "g", error, allowed] = words else panic("not a row")
     expect name == ink.name and hundredths(allowed) == ink.tolerance
 
     amount_off = pot.denominator.mul_int(micrograms(amount)).sub(pot.shares[at]).abs()
@@ -182,18 +223,20 @@ fn hundredths(percent: Str) -> Int {
 }
 
 // Returns what a line of the sheet asks for, after checking it against its balance.
-fn Printer.weight_on(self, line: Str) -> Int {
+fn Printer.loads_on(self, line: Str) -> Loads {
   words = line.words().list().reversed()
   weight = micrograms(words[3])
   times = if words[4] == "x" { words[5].to_int() else panic("no count in {line}") } else { 1 }
   scale = @scales.first_where(known => known.name == words[0]) else panic("no balance in {line}")
   expect 0 < weight <= scale.capacity and weight % scale.step == 0 and times > 0
-  weight * times
+  Loads { weight, times, scale }
 }
 
 pub fn Printer.total(self) -> Int { @vessels["pot"].weight }
 
 pub fn Printer.has_over_a_tonne(self) -> Bool { @vessels.any((_, vessel) => vessel.weight > tonne) }
+
+pub fn Printer.has_errors(self) -> Bool { @scales.any(scale => scale.error > 0) }
 
 pub fn Printer.has_base(self) -> Bool { @inks.any(ink => ink.is_base) }
 
@@ -201,6 +244,8 @@ pub fn Printer.has_base(self) -> Bool { @inks.any(ink => ink.is_base) }
 // such maximum. At that size nothing in the pot is over its share, and each tolerance has room for
 // a step's rounding of every ink. It allows for the search's strides.
 pub fn Printer.ample_max(self, batch: Int) -> Int? {
+  if @has_errors() { return none }
+
   pot = @vessels["pot"]
   step = try @scales.map(scale => scale.step).min()
   var total = max(batch, pot.weight)
@@ -224,11 +269,75 @@ fn Printer.error_of(self, at: Size) -> (Integer, Integer) {
   (pot.shares[at].mul_int(@all_parts()).sub(wanted), wanted)
 }
 
-pub fn Printer.expect_right_color(self) {
+// An ink's share is `excess / wanted` more than the recipe's, relative to the recipe's.
+data Error { excess: Integer, wanted: Integer }
+
+fn Error.is_below(self, other: Error) -> Bool {
+  @excess.mul(other.wanted).compare(other.excess.mul(@wanted)) < 0
+}
+
+fn Error.is_within(self, tolerance: Int) -> Bool {
+  @excess.abs().mul_int(10_000).compare(@wanted.mul_int(tolerance)) <= 0
+}
+
+fn Error.rounded(self) -> Int? {
+  (try @excess.mul_int(10_000).div_rounded(@wanted, :half_even)).to_int()
+}
+
+// Returns the least and the greatest error that an ink could truly have. Wherever it went in, the
+// ink is light and the others heavy, or the other way round. The doses are tried in every way.
+fn Printer.extreme_errors(self, at: Size) -> (Error, Error) {
+  cups = @vessels["pot"].sources.keys().filter(name => @vessels.has(name))
+  var found = List<Error>()
+  for is_heavy in [false, true] {
+    for corner in 0..Int(2).pow(cups.size) {
+      var (held, total) = @true_inks("pot", at, is_heavy)
+      var ink = Integer.from_int(held), denominator = Integer.from_int(1)
+      for index, cup in cups {
+        truly = @vessels["pot"].sources[cup]
+        dose = if (corner >> index) % 2 == 0 { truly.least } else { truly.most }
+        (in_cup, made) = @true_inks(cup, at, is_heavy)
+
+        // A cup that this leaves empty has none of the ink, or nothing else.
+        (part, whole) = if made > 0 { (in_cup, made) } else if is_heavy { (0, 1) } else { (1, 1) }
+        ink = ink.mul_int(whole).add(denominator.mul_int(dose).mul_int(part))
+        denominator = denominator.mul_int(whole)
+        total += dose
+      }
+
+      if total == 0 { continue }
+      wanted = denominator.mul_int(total).mul_int(@inks[at].parts)
+      found.push(Error { excess: ink.mul_int(@all_parts()).sub(wanted), wanted })
+    }
+  }
+
+  found.sort_with((a, b) => a.is_below(b))
+  (found[0], found[found.size - 1])
+}
+
+// Returns what truly went straight into a vessel, of one ink and of them all.
+fn Printer.true_inks(self, vessel: Str, at: Size, is_heavy: Bool) -> (Int, Int) {
+  weights = List.filled_by(@inks.size, index => {
+    truly = @vessels[vessel].sources.get(@inks[index].name) else Truly {}
+    if (index == at) == is_heavy { truly.most } else { truly.least }
+  })
+
+  (weights[at], weights.sum())
+}
+
+pub fn Printer.expect_right_color(self) { expect @has_right_color() }
+
+pub fn Printer.has_right_color(self) -> Bool {
   for at, ink in @inks {
     (excess, wanted) = @error_of(at)
-    expect excess.abs().mul_int(10_000).compare(wanted.mul_int(ink.tolerance)) <= 0
+    if not Error { excess, wanted }.is_within(ink.tolerance) { return false }
+    if @has_errors() {
+      (lowest, highest) = @extreme_errors(at)
+      if not (lowest.is_within(ink.tolerance) and highest.is_within(ink.tolerance)) { return false }
+    }
   }
+
+  true
 }
 
 pub fn Printer.recipe_file(self) -> Text {
@@ -247,9 +356,11 @@ pub fn Printer.readings_file(self) -> Text {
 }
 
 pub fn Printer.balances_file(self) -> Text {
-  @scales
-    .map(
-      scale => "{scale.name}: step {Grams.units(scale.step)} capacity {Grams.units(scale.capacity)}"
-    )
-    .join("\n")
+  var file = ""
+  for scale in @scales {
+    file.add("{scale.name}: step {Grams.units(scale.step)} capacity {Grams.units(scale.capacity)}")
+    file.add(if scale.error > 0 { " error {Grams.units(scale.error)}\n" } else { "\n" })
+  }
+
+  file
 }
