@@ -7,6 +7,8 @@ import ./quantity { PositiveWeight, Weight }
 pub data Balance { name: Text, step: PositiveWeight, capacity: PositiveWeight, error: Weight = 0 }
   where step <= capacity and error < capacity
 
+pub fn Balance.full_load(self) -> PositiveWeight { @capacity / @step * @step }
+
 pub fn have_errors(balances: [Balance]) -> Bool { balances.any(balance => balance.error > 0) }
 
 // One weight to put on a balance, once or several times over.
@@ -93,18 +95,18 @@ pub fn weigh(amount: Weight, fine: Balance, balances: [Balance]) -> List<Weighin
 fn load_count(weighings: [Weighing]) -> Int { weighings.sum(weighing => weighing.times) }
 
 // Returns the most of `amount` that's a whole number of both steps.
-fn bulk_of(amount: Weight, coarse_step: PositiveWeight, fine_step: PositiveWeight) -> Weight {
+pub fn bulk_of(amount: Weight, coarse_step: PositiveWeight, fine_step: PositiveWeight) -> Weight {
   common = i128(coarse_step / coarse_step.gcd(fine_step)) * fine_step
   Int(amount - amount % common)
 }
 
 // Weighs an amount on one balance, as full loads and then what's left.
-fn loads(amount: Weight, balance: Balance) -> List<Weighing> {
+pub fn loads(amount: Weight, balance: Balance) -> List<Weighing> {
   require amount % balance.step == 0
   claim total_of(result) == amount
   claim every weighing in result { weighing.balance == balance }
 
-  full = balance.capacity / balance.step * balance.step
+  full = balance.full_load()
   var weighings = List<Weighing>()
   if amount >= full {
     weighings.push(Weighing { balance, weight: full, times: amount / full })
