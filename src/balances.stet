@@ -75,6 +75,20 @@ pub fn finest(balances: [Balance]) -> List<Balance> {
   chosen
 }
 
+// With errors, a plan may also count in the steps of a balance that's truer than the finer ones.
+pub fn finest_or_truer(balances: [Balance]) -> List<Balance> {
+  claim every balance in result { balances.has(balance) }
+
+  var chosen = List<Balance>()
+  for balance in balances.sorted_by(balance => (balance.step, balance.error)) {
+    if chosen.all(finer => balance.step % finer.step != 0 or balance.error < finer.error) {
+      chosen.push(balance)
+    }
+  }
+
+  chosen
+}
+
 // Splits an amount into few loads. The bulk may go on any balance, and the rest goes on `fine`.
 // Between equally many loads, it prefers the finer balance.
 pub fn weigh(amount: Weight, fine: Balance, balances: [Balance]) -> List<Weighing> {

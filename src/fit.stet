@@ -55,11 +55,16 @@ pub fn Target.choice(
 }
 
 // Shares out exactly `steps` among the ingredients, or returns none if that can't be done within
-// tolerance. The small additions choose first, so that the largest takes up the rounding.
+// tolerance.
 pub fn Target.share_out(self, job: Job, contents: [Span], steps: Int) -> List<Int>? {
   var choices = List<Choice>()
   for at, content in contents { choices.push(try @choice(job.recipe, at, content)) }
+  share(choices, steps, choice => @handiest(choice, job.balances))
+}
 
+// The small additions choose first, so that the largest takes up the rounding. `pick` is offered
+// only the steps that leave the others enough.
+pub fn share(choices: [Choice], steps: Int, pick: fn(Choice) -> Int) -> List<Int>? {
   var others_least = choices.sum(choice => choice.least)
   var others_most = choices.sum(choice => choice.most)
   if not (others_least <= steps <= others_most) { return none }
@@ -71,13 +76,16 @@ pub fn Target.share_out(self, job: Job, contents: [Span], steps: Int) -> List<In
     others_most -= choice.most
     least = max(choice.least, left - others_most)
     most = min(choice.most, left - others_least)
-    closest = choice.best.clamp(least, most)
-    rounded = @rounded_for_one_balance(closest, job.balances)
-    shares[at] = if least <= rounded <= most { rounded } else { closest }
+    shares[at] = pick(Choice { least, best: choice.best.clamp(least, most), most })
     left -= shares[at]
   }
 
   shares
+}
+
+pub fn Target.handiest(self, choice: Choice, balances: [Balance]) -> Int {
+  rounded = @rounded_for_one_balance(choice.best, balances)
+  if choice.least <= rounded <= choice.most { rounded } else { choice.best }
 }
 
 // Rounds to the finest balance that holds the whole amount, or else to the one that holds most.

@@ -785,3 +785,67 @@ test "a pot that only looks right isn't told to add nothing" with scenarios {
       .contains("Add nothing")
   })
 }
+
+fn plan_of(inks: Str, scales: Str, options: Str) -> CommandResult {
+  write_file("inks", inks)
+  write_file("scales", scales)
+  run_command("plan inks --balances scales {options}")
+}
+
+test "an amount moves to a truer balance, even in more loads" with scenarios {
+  sheet = """
+    Weigh each line on its own, on a tared balance.
+
+    Add to the pot:
+      yellow  2 x 300 g  on fine
+      yellow      100 g  on fine
+      red         100 g  on fine
+
+    That makes 800 g:
+      ingredient  in the pot  error  lowest  highest  allowed
+      yellow           700 g  0.00%  -0.01%   +0.01%     0.1%
+      red              100 g  0.00%  -0.06%   +0.06%     0.1%
+
+    """
+  with_tool(() => {
+    expect plan_of("yellow: 7 within 0.1%\nred: 1 within 0.1%\n", real_workshop, "--batch 800")
+      == CommandResult { stdout: sheet }
+  })
+}
+
+test "a rescue grows a pot until its errors are within tolerance" with scenarios {
+  sheet = """
+    The pot now has 60 g:
+      ingredient  in the pot  error  lowest  highest  allowed
+      red               30 g  0.00%  -3.33%   +3.33%       2%
+      blue              30 g  0.00%  -3.33%   +3.33%       2%
+
+    Weigh each line on its own, on a tared balance.
+
+    Add to the pot:
+      red   70 g  on bench
+      blue  70 g  on bench
+
+    That makes 200 g:
+      ingredient  in the pot  error  lowest  highest  allowed
+      red              100 g  0.00%  -2.00%   +2.00%       2%
+      blue             100 g  0.00%  -2.00%   +2.00%       2%
+
+    """
+  with_tool(() => {
+    expect rescue_of(purple, "[pot]\nred: 30 g on bench\nblue: 30 g on bench\n", real_bench, 60)
+      == CommandResult { stdout: sheet }
+  })
+}
+
+test "a batch that's too small to be safe is refused, and the advice works" with scenarios {
+  with_tool(() => {
+    expect plan_of(purple, real_bench, "--batch 60") == refusal(
+      1,
+      "found no way to meet the tolerances with at most 63 g of ink."
+        + " There is one with 100 g: pass --max 100. The balances' errors were counted."
+        + " The recipe marks no ingredient as `base`, so nothing could be premixed.",
+    )
+    expect plan_of(purple, real_bench, "--batch 60 --max 100").stdout.contains("That makes 100 g")
+  })
+}

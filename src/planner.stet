@@ -4,15 +4,24 @@ import ./balances { Balance }
 import ./exact
 import ./fit { Target }
 import ./plan { Cup, Job, Loads, Plan, all_on }
-import ./premixing { Dose, Style }
+import ./premixing { Dose, Mix, Style }
 import ./quantity { Weight, max_weight }
 import ./recipe { Span }
 import ./rescue { Start }
+import ./rooms { Room }
+import ./safe_mix
+import ./splits
 
 // No plan was found within the job's maximum. `smallest` is a larger total that has one.
 pub data NoPlan { smallest: Weight? }
 
 data Found { total: Weight, plan: Plan }
+
+// Whether a search takes the weights as shown, or keeps within the room that the errors leave.
+type Counting = as_shown | with_errors([Room])
+
+// How an amount is split into loads.
+type Way = fewest_loads | least_error
 
 pub fn solve(job: Job) -> Plan {
   claim if succeeds { result.carried_out(job.pot).matches(job.recipe) }
@@ -33,35 +42,60 @@ pub fn solve(job: Job) -> Plan {
 }
 
 // Aims at the recipe itself. If that takes too much ink, it settles for the least that's within
-// tolerance.
+// tolerance. It only counts the errors in choosing if the plan for exact balances isn't safe.
 fn propose(job: Job) -> Plan {
   claim if succeeds { result.uses_only(job.balances) }
 
   if job.is_met_by(job.pot) { return Plan.nothing(job.pot) }
 
   contents = List.filled_by(job.recipe.ingredients.size, at => job.pot.content(at))
-  var too_large = List<Weight>()
+  var passed_over = List<Found>(), is_first_choice = not job.seems_met_by(job.pot)
   for start in [rescue.to_restore(job, contents), rescue.to_tolerate(job, contents)] {
-    found = search(job, contents, start) else continue
-    if not job.is_safe(found.plan.carried_out(job.pot)) { continue }
-    if found.total <= job.max { return found.plan }
-    too_large.push(found.total)
+    found = search(job, contents, :as_shown, start else continue) else continue
+    fits = found.total <= job.max
+    if job.is_safe(found.plan.carried_out(job.pot)) {
+      if fits and is_first_choice { return found.plan }
+      passed_over.push(found)
+    }
+
+    if fits { is_first_choice = false }
   }
 
-  // Each search skips some totals, so either may have found the smaller.
-  fail NoPlan { smallest: too_large.min() }
+  if balances.have_errors(job.balances) {
+    in_pot = rooms.in_pot(job.pot, job.recipe)
+    for start in rescue.safe_starts(job, contents, in_pot) {
+      found = search(job, contents, :with_errors(in_pot), start) else continue
+      if found.total <= job.max { return found.plan }
+      passed_over.push(found)
+    }
+  }
+
+  // Each search skips some totals, so any may have found the smallest.
+  smallest = passed_over.min_by(found => found.total) else fail NoPlan { smallest: none }
+  if smallest.total > job.max { fail NoPlan { smallest: smallest.total } }
+  smallest.plan
 }
 
 // Returns a plan for the total that's closest to `start`, of those that have one.
-fn search(job: Job, contents: [Span], start: Start?) -> Found? {
+fn search(job: Job, contents: [Span], counting: Counting, start: Start) -> Found? {
   claim if result is some(found) { found.plan.uses_only(job.balances) }
 
-  from = try start
-  found = balances.finest(job.balances).filter_map(fine => search_on(fine, job, contents, from))
-  found.min_by(each => ((each.total - from.total).abs(), each.plan.cups.size))
+  fines = match counting {
+    :as_shown => balances.finest(job.balances)
+    :with_errors(_) => balances.finest_or_truer(job.balances)
+  }
+
+  found = fines.filter_map(fine => search_on(fine, job, contents, counting, start))
+  found.min_by(each => ((each.total - start.total).abs(), each.plan.cups.size))
 }
 
-fn search_on(fine: Balance, job: Job, contents: [Span], start: Start) -> Found? {
+fn search_on(
+  fine: Balance,
+  job: Job,
+  contents: [Span],
+  counting: Counting,
+  start: Start,
+) -> Found? {
   proved require job.balances.has(fine)
   claim if result is some(found) { found.plan.uses_only(job.balances) }
 
@@ -74,9 +108,12 @@ fn search_on(fine: Balance, job: Job, contents: [Span], start: Start) -> Found? 
       if poured + steps * fine.step < max(job.batch, poured) { continue }
       total = try Weight.of(poured + steps * fine.step)
       target = Target { total, steps, aim: total - start.surplus, fine }
-      for style in Style.all {
-        if attempt(job, contents, target, style) is some(plan) { return Found { total, plan } }
+      attempted = match counting {
+        :as_shown => attempt(job, contents, target)
+        :with_errors(in_pot) => attempt_safely(job, contents, in_pot, target)
       }
+
+      if attempted is some(plan) { return Found { total, plan } }
     }
 
     extra += stride(extra)
@@ -91,20 +128,44 @@ fn stride(extra: Int) -> Int {
   size
 }
 
-fn attempt(job: Job, contents: [Span], target: Target, style: Style) -> Plan? {
+fn attempt(job: Job, contents: [Span], target: Target) -> Plan? {
   proved require job.balances.has(target.fine)
   claim if result is some(plan) { plan.uses_only(job.balances) }
 
-  mix = try premixing.choose(job, target, style, contents)
-  fine = target.fine
+  for style in Style.all {
+    mix = premixing.choose(job, target, style, contents) else continue
+    return plan_for(mix, target.fine, :fewest_loads, job)
+  }
+
+  none
+}
+
+// The floats first err towards a fit, so that a pot that's exactly on a limit isn't missed.
+fn attempt_safely(job: Job, contents: [Span], in_pot: [Room], target: Target) -> Plan? {
+  proved require job.balances.has(target.fine)
+  claim if result is some(plan) { plan.uses_only(job.balances) }
+
+  for leeway in [rooms.rounding, -rooms.rounding] {
+    mix = try safe_mix.choose(job, contents, in_pot, target, leeway)
+    plan = plan_for(mix, target.fine, :least_error, job)
+    if job.is_safe(plan.carried_out(job.pot)) { return plan }
+  }
+
+  none
+}
+
+fn plan_for(mix: Mix, fine: Balance, way: Way, job: Job) -> Plan {
+  proved require job.balances.has(fine)
+  claim result.uses_only(job.balances)
+
   var plan = Plan.nothing(job.pot)
-  plan.direct = mix.direct.map(steps => weigh(steps * fine.step, fine, job))
+  plan.direct = mix.direct.map(steps => weigh(steps * fine.step, fine, way, job))
   for dose in mix.doses {
-    loads = weigh(dose.steps * fine.step, fine, job)
+    loads = weigh(dose.steps * fine.step, fine, way, job)
     if dose.cup is some(cup) {
       plan.doses[cup] = loads
     } else {
-      plan.cups.push(cup_for(dose, unused_name(job, plan), fine, job))
+      plan.cups.push(cup_for(dose, unused_name(job, plan), fine, way, job))
       plan.doses.push(loads)
     }
   }
@@ -124,20 +185,23 @@ fn unused_name(job: Job, plan: Plan) -> Text {
   "premix {number}"
 }
 
-fn cup_for(dose: Dose, name: Str, fine: Balance, job: Job) -> Cup {
+fn cup_for(dose: Dose, name: Str, fine: Balance, way: Way, job: Job) -> Cup {
   proved require job.balances.has(fine)
   claim all_on(result.loads, job.balances)
 
   base = premixing.base_of(job)
   var loads = List.filled(job.recipe.ingredients.size, Loads())
-  loads[dose.ingredient] = weigh(dose.strength.ink, fine, job)
-  loads[base] = weigh(dose.strength.whole - dose.strength.ink, fine, job)
+  loads[dose.ingredient] = weigh(dose.strength.ink, fine, way, job)
+  loads[base] = weigh(dose.strength.whole - dose.strength.ink, fine, way, job)
   Cup { name, loads }
 }
 
-fn weigh(amount: Weight, fine: Balance, job: Job) -> Loads {
+fn weigh(amount: Weight, fine: Balance, way: Way, job: Job) -> Loads {
   proved require job.balances.has(fine)
   claim every weighing in result { job.balances.has(weighing.balance) }
 
-  balances.weigh(amount, fine, job.balances)
+  match way {
+    :fewest_loads => balances.weigh(amount, fine, job.balances)
+    :least_error => splits.truest(amount, job.balances).weighings(job.balances)
+  }
 }

@@ -1,7 +1,10 @@
 // How large a batch has to grow around what's already in the pot, since nothing can come out.
+import ./balances
 import ./plan { Job }
 import ./quantity { Weight, picograms_per_microgram }
 import ./recipe { Span }
+import ./rooms { Room, Spread, foreign }
+import ./splits
 
 // Where a search starts. `surplus` is the part of the total that's over the recipe but within
 // tolerance, and that the other ingredients needn't make up for.
@@ -31,4 +34,39 @@ pub fn to_tolerate(job: Job, contents: [Span]) -> Start? {
   }
 
   Start { total }
+}
+
+// Returns those two starts with the errors counted, so that "over" means that it may truly be. At
+// the batch size, the loads that would fill the batch have errors too.
+pub fn safe_starts(job: Job, contents: [Span], in_pot: [Room]) -> List<Start> {
+  step = balances.finest(job.balances)[0].step
+  filling = List.filled_by(contents.size, at => {
+    missing = max(job.recipe.ideal(at, job.batch) - contents[at].low, 0) / picograms_per_microgram
+    Spread.of(splits.truest(missing / step * step, job.balances).amount)
+  })
+
+  all = Spread.sum(filling)
+  filled = List.filled_by(in_pot.size, at => in_pot[at].after(0, all.minus(filling[at]), foreign))
+
+  var starts = List<Start>()
+  if at_worst(contents, filled) is some(worst) and to_restore(job, worst) is some(start) {
+    starts.push(start)
+  }
+
+  if at_worst(contents, in_pot) is some(worst) and to_tolerate(job, worst) is some(start) {
+    starts.push(start)
+  }
+
+  starts
+}
+
+// Raises each content to the room that it takes up, or returns none if one takes up many tonnes.
+fn at_worst(contents: [Span], taken: [Room]) -> List<Span>? {
+  var worst = List<Span>()
+  for at, content in contents {
+    picograms = -taken[at].most * F64(picograms_per_microgram) * (1.0 - rooms.rounding)
+    worst.push(Span { ..content, high: max(content.high, try picograms.to_int()) })
+  }
+
+  worst
 }

@@ -1,0 +1,137 @@
+// One try at a safe pot of one exact total. Every load's error narrows the other ingredients'
+// ranges, so a trial guesses the errors first, and chooses its amounts under that guess. Each
+// amount is taken to be weighed in the truest way.
+import ./fit { Choice, Target }
+import ./plan { Job }
+import ./recipe { Span }
+import ./rooms { Purity, Room, Spread, foreign, pure }
+import ./splits
+
+// Which of an ingredient's safe amounts to take.
+pub type Picking =
+  | closest  // The closest to the recipe, as with exact balances.
+  | truest   // The one with the least error: none at all, full loads, or a truer balance's steps.
+
+pub data Trial {
+  job: read Job,
+  contents: [Span],
+  rooms: [Room],
+  target: Target,
+  leeway: F64,
+  picking: Picking,
+  spreads: List<Spread> = [],  // The guess, for all that goes into the pot for each ingredient.
+  all: Spread = Spread {},     // Their sum.
+}
+
+pub fn Trial.guess(edit self, take spreads: List<Spread>) {
+  @all = Spread.sum(spreads)
+  @spreads = spreads
+}
+
+// The first guess is for the amounts that exact balances would allow.
+pub fn Trial.first_guess(self) -> List<Spread> {
+  List.filled_by(@contents.size, at => {
+    shown = @target.choice(@job.recipe, at, @contents[at]) else return Spread {}
+    @spread_of(@pick(shown, @picking))
+  })
+}
+
+pub fn Trial.spread_of(self, steps: Int) -> Spread {
+  if steps == 0 { return Spread {} }
+  Spread.of(splits.truest(steps * @target.fine.step, @job.balances).amount)
+}
+
+// Returns the room that the other ingredients' errors leave.
+pub fn Trial.room(self, at: Size) -> Room {
+  @rooms[at].in_total(@target.total, @leeway).after(0, @all.minus(@spreads[at]), foreign)
+}
+
+// Narrows the steps that exact balances would allow to those that are safe. It allows for the error
+// of the best of them, and for no less than `expected`.
+pub fn Trial.safe(self, shown: Choice, room: Room, purity: Purity, expected: Spread) -> Choice? {
+  @narrowed(shown, room, purity, expected, @picking)
+    else @narrowed(shown, room, purity, Spread {}, :truest)
+}
+
+fn Trial.narrowed(
+  self,
+  shown: Choice,
+  room: Room,
+  purity: Purity,
+  expected: Spread,
+  picking: Picking,
+) -> Choice? {
+  step = F64(@target.fine.step)
+  var own = expected
+  loop {
+    left = room.after(0, own, purity)
+    needed = if left.least > 0.0 { (left.least / (step * purity.least)).ceil() } else { 0.0 }
+    fitting = (left.most / (step * purity.most)).floor()
+    least = try max(needed, F64(shown.least)).to_int()
+    most = try min(fitting, F64(shown.most)).to_int()
+    if least > most { return none }
+
+    best = @pick(Choice { least, best: shown.best.clamp(least, most), most }, picking)
+    spread = @spread_of(best)
+    if own.covers(spread) { return Choice { least, best, most } }
+    own = own.covering(spread)
+  }
+}
+
+fn Trial.pick(self, choice: Choice, picking: Picking) -> Int {
+  if picking == :closest or choice.least == choice.most { return choice.best }
+
+  var best = choice.best, least_error = @spread_of(choice.best).over
+  for balance in @job.balances {
+    for size in [balance.step, balance.full_load()] {
+      unit = @unit(size)
+      below = choice.best / unit * unit
+      for steps in [below, below + unit, choice.least.round_up(unit)] {
+        if not (choice.least <= steps <= choice.most) { continue }
+        error = @spread_of(steps).over
+        if (error, (steps - choice.best).abs()) < (least_error, (best - choice.best).abs()) {
+          best = steps
+          least_error = error
+        }
+      }
+    }
+  }
+
+  best
+}
+
+// Returns the safe steps of an ingredient that isn't diluted.
+pub fn Trial.undiluted(self, at: Size, content: Span, room: Room) -> Choice? {
+  @safe(try @target.choice(@job.recipe, at, content), room, pure, @spreads[at])
+}
+
+pub fn Trial.share_out(self, choices: [Choice], steps: Int) -> List<Int>? {
+  if @picking == :closest {
+    return fit.share(choices, steps, choice => @target.handiest(choice, @job.balances))
+  }
+
+  // As few ingredients as possible take more loads than their truest amounts do.
+  var held = choices.map(choice => Choice { ..choice, most: @topped_up(choice) })
+  var short = steps - held.sum(choice => choice.most)
+  for at in List.filled_by(held.size, at => at).sorted_by(at => held[at].most - choices[at].most) {
+    if short <= 0 { break }
+    short -= choices[at].most - held[at].most
+    held[at] = choices[at]
+  }
+
+  fit.share(held, steps, choice => @pick(choice, :truest))
+}
+
+// Returns the most steps that have no more error than the best, as when its last load is filled.
+fn Trial.topped_up(self, choice: Choice) -> Int {
+  var top = choice.best
+  for balance in @job.balances {
+    steps = min(choice.best.round_up(@unit(balance.full_load())), choice.most)
+    if @spread_of(steps).over <= @spread_of(choice.best).over { top = max(top, steps) }
+  }
+
+  top
+}
+
+// Returns the fewest steps that are a whole number of this weight.
+fn Trial.unit(self, weight: Int) -> Int { weight / weight.gcd(@target.fine.step) }
