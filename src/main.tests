@@ -849,3 +849,61 @@ test "a batch that's too small to be safe is refused, and the advice works" with
     expect plan_of(purple, real_bench, "--batch 60 --max 100").stdout.contains("That makes 100 g")
   })
 }
+
+const real_fine = "fine: step 0.1 g capacity 2000 g error 0.05 g\n"
+
+test "a new cup is the lightest that keeps its ingredient safe" with scenarios {
+  sheet = """
+    Weigh each line on its own, on a tared balance.
+
+    Make premix 1 in a clean cup, and stir it well:
+      clear base  776.1 g  on fine
+      czerń         3.9 g  on fine
+
+    Add to the pot:
+      clear base   130 g  on fine
+      żółć          95 g  on fine
+      błękit      17.5 g  on fine
+      premix 1     7.5 g  on fine
+
+    That makes 250 g:
+      ingredient  in the pot   error  lowest  highest  allowed
+      clear base  137.4625 g  -0.03%  -0.10%   +0.05%       2%
+      żółć              95 g   0.00%  -0.09%   +0.09%       1%
+      błękit          17.5 g  +0.21%  -0.11%   +0.54%       1%
+      czerń         0.0375 g   0.00%  -1.98%   +2.00%       2%
+
+    """
+  with_tool(() => {
+    expect plan_of(poster, real_fine, "--batch 250") == CommandResult { stdout: sheet }
+  })
+}
+
+test "a cup whose strength is too uncertain isn't drawn on" with scenarios {
+  sheet = """
+    The pot is empty.
+
+    Still in the cups, and not counted as in the pot:
+      premix 1  20 g
+
+    Weigh each line on its own, on a tared balance.
+
+    Make premix 2 in a clean cup, and stir it well:
+      clear base  39.9 g  on fine
+      black        2.1 g  on fine
+
+    Add to the pot:
+      clear base  198 g  on fine
+      premix 2      2 g  on fine
+
+    That makes 200 g:
+      ingredient  in the pot  error  lowest  highest  allowed
+      clear base     199.9 g  0.00%   0.00%    0.00%       1%
+      black            0.1 g  0.00%  -4.82%   +4.94%       5%
+
+    """
+  poured = "[premix 1]\nclear base: 19.8 g on fine\nblack: 0.2 g on fine\n[pot]\n"
+  with_tool(() => {
+    expect rescue_of(gray, poured, real_fine, 200) == CommandResult { stdout: sheet }
+  })
+}

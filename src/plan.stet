@@ -91,7 +91,7 @@ pub fn Plan.carried_out(self, pot: Pot) -> Pot {
       and every ink, loads in cup.loads { adds_up(Amount {}, loads, made.weights[ink]) }
   }
 
-  premixes = pot.premixes + @cups.map(cup => cup.made())
+  premixes = pot.premixes + @cups.map(cup => cup.premix())
   Pot {
     direct: List.filled_by(pot.direct.size, at => pot.direct[at].plus(amount_of(@direct[at]))),
     premixes: List.filled_by(premixes.size, at => {
@@ -100,7 +100,7 @@ pub fn Plan.carried_out(self, pot: Pot) -> Pot {
   }
 }
 
-fn Cup.made(self) -> Premix {
+pub fn Cup.premix(self) -> Premix {
   Premix { name: @name, weights: @loads.map(loads => amount_of(loads)), drawn: Amount {} }
 }
 

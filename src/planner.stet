@@ -86,7 +86,11 @@ fn search(job: Job, contents: [Span], counting: Counting, start: Start) -> Found
   }
 
   found = fines.filter_map(fine => search_on(fine, job, contents, counting, start))
-  found.min_by(each => ((each.total - start.total).abs(), each.plan.cups.size))
+  found.min_by(each => {
+    cups = each.plan.cups
+    weight = if counting is :as_shown { 0 } else { cups.sum(cup => cup.premix().made()) }
+    ((each.total - start.total).abs(), cups.size, weight)
+  })
 }
 
 fn search_on(

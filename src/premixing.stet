@@ -1,9 +1,9 @@
 // Dilutes an ingredient with the base, when no whole number of steps of it is within tolerance.
 import ./fit { Strength, Target }
 import ./plan { Job }
+import ./pot { Premix }
 import ./quantity { max_weight, picograms_per_microgram }
 import ./recipe { Span }
-import ./pot
 
 // The ways to premix, in the order that they're tried.
 pub type Style =
@@ -12,7 +12,7 @@ pub type Style =
   | sparing   // Only the last fraction of a step does, for a recipe with little base to spare.
 
 const tenfold_dilutions: List<Int> = [10, 100, 1_000, 10_000, 100_000, 1_000_000]
-const sparing_dilutions: List<Int> = tenfold_dilutions.flat_map(n => [n / 5, n / 2, n])
+pub const all_dilutions: List<Int> = tenfold_dilutions.flat_map(n => [n / 5, n / 2, n])
 
 // A number of steps of a premix. `cup` is its position among the pot's premixes, or none if it's
 // yet to be made.
@@ -50,7 +50,7 @@ fn doses_in(style: Style, job: Job, target: Target, contents: [Span]) -> List<Do
         else new_dose(job, target, at, content, tenfold_dilutions)
       :tenfold => new_dose(job, target, at, content, tenfold_dilutions)
       :sparing => {
-        new_dose(job, target, at, nearly_enough(job, target, at, content), sparing_dilutions)
+        new_dose(job, target, at, nearly_enough(job, target, at, content), all_dilutions)
       }
     }
 
@@ -65,6 +65,11 @@ fn complete(job: Job, target: Target, contents: [Span], take doses: List<Dose>) 
   steps_left = target.steps - doses.sum(dose => dose.steps)
   if steps_left < 0 { return none }
 
+  dosed = after_doses(job, target, contents, doses)
+  Mix { doses, direct: try target.share_out(job, dosed, steps_left) }
+}
+
+pub fn after_doses(job: Job, target: Target, contents: [Span], doses: [Dose]) -> List<Span> {
   var dosed = copy contents
   for dose in doses {
     weight = dose.steps * target.fine.step
@@ -74,7 +79,7 @@ fn complete(job: Job, target: Target, contents: [Span], take doses: List<Dose>) 
     dosed[base] = dosed[base].plus(pot.portion(weight, whole - ink, whole))
   }
 
-  Mix { doses, direct: try target.share_out(job, dosed, steps_left) }
+  dosed
 }
 
 pub fn base_of(job: Job) -> Size {
@@ -88,9 +93,7 @@ fn leftover_doses(job: Job, target: Target, at: Size, content: Span) -> List<Dos
   var doses = List<Dose>()
   for undosed in [content, nearly_enough(job, target, at, content)] {
     for cup, premix in job.pot.premixes {
-      ink = premix.weights[at].shown
-      if ink == 0 or ink + premix.weights[base_of(job)].shown != premix.made() { continue }
-      strength = Strength { ink, whole: premix.made() }
+      strength = strength_of(premix, at, base_of(job)) else continue
       choice = target.choice(job.recipe, at, undosed, strength) else continue
       steps = min(choice.best, premix.usable() / target.fine.step)
       if steps >= choice.least { doses.push(Dose { ingredient: at, strength, steps, cup }) }
@@ -98,6 +101,13 @@ fn leftover_doses(job: Job, target: Target, at: Size, content: Span) -> List<Dos
   }
 
   doses
+}
+
+// Returns none unless the cup has this ingredient, and nothing else but the base.
+pub fn strength_of(premix: Premix, at: Size, base: Size) -> Strength? {
+  ink = premix.weights[at].shown
+  if ink == 0 or ink + premix.weights[base].shown != premix.made() { return none }
+  Strength { ink, whole: premix.made() }
 }
 
 // Returns the content after as many undiluted steps as stay short of the tolerance. Those steps
@@ -118,8 +128,7 @@ fn new_dose(job: Job, target: Target, at: Size, content: Span, dilutions: [Int])
     // Whole steps would do, if the total had room for them. A premix can't help with that.
     if choice.least == 0 { return none }
 
-    // A quarter more is made than is needed, since ink clings to the cup.
-    ink = (choice.best * 5).ceil_div(4 * dilution) * target.fine.step
+    ink = ink_for(choice.best, dilution) * target.fine.step
     if ink * dilution > max_weight { return none }
     strength = Strength { ink, whole: ink * dilution }
     return Dose { ingredient: at, strength, steps: choice.best }
@@ -127,3 +136,7 @@ fn new_dose(job: Job, target: Target, at: Size, content: Span, dilutions: [Int])
 
   none
 }
+
+// Returns the fewest steps of ink for a new cup. A quarter more is made than the dose, since ink
+// clings to the cup.
+pub fn ink_for(dose_steps: Int, dilution: Int) -> Int { (dose_steps * 5).ceil_div(4 * dilution) }

@@ -47,6 +47,8 @@ pub fn Purity.of(ink: Int, ink_spread: Spread, rest: Int, rest_spread: Spread) -
   }
 }
 
+pub fn Purity.of_the_rest(self) -> Purity { Purity { least: 1.0 - @most, most: 1.0 - @least } }
+
 // An ingredient's share has to stay from `low` to `high`. It does, however the errors fall, if it
 // gets from `least` to `most` more micrograms with no error.
 pub data Room { low: F64, high: F64, least: F64 = 0.0, most: F64 = 0.0 }

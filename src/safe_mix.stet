@@ -3,51 +3,180 @@ import ./fit { Choice, Target }
 import ./plan { Job }
 import ./premixing { Mix }
 import ./recipe { Span }
-import ./rooms { Room, pure }
-import ./trial { Picking, Trial }
+import ./rooms { Room, Spread, pure }
+import ./safe_doses { Offer, Offers }
+import ./trial { Trial }
 
 // A guess is nearly always right by the second round, but two guesses can lead to each other.
 const max_rounds = 4
 
+// The ways to premix, in the order that they're tried.
+type Style =
+  | leftover   // A cup that was made earlier is used where it can be, and otherwise the lightest.
+  | lightest   // All of the ingredient goes through the lightest new cup.
+  | sparing    // Only the last fraction of a step does, for a recipe with little base to spare.
+  | strongest  // Whatever brings the least base is used, however heavy its cup.
+
+// For each ingredient, its undiluted steps and any dose.
+data Draft { direct: List<Int>, dosed: List<Offer?> }
+
 // Returns a mix that brings the pot to the target, and that's safe if it's weighed in the truest
-// way, give or take the leeway.
+// way, give or take the leeway. Amounts only leave the recipe for the sake of their errors if
+// there's no other way, or if that saves a premix.
 pub fn choose(job: Job, contents: [Span], rooms: [Room], target: Target, leeway: F64) -> Mix? {
-  for picking in Picking.all {
-    if settle(Trial { job, contents, rooms, target, leeway, picking }) is some(mix) { return mix }
+  var best: Mix? = none
+  for picking in trial.Picking.all {
+    mix = settle(Trial { job, contents, rooms, target, leeway, picking }) else continue
+    if mix.doses.is_empty() { return mix }
+    if best is not some(known) or premixes_in(mix) < premixes_in(known) { best = mix }
   }
 
-  none
+  best
 }
 
-// Takes each mix's errors as the next guess, until a mix is safe.
-fn settle(take trial: Trial) -> Mix? {
-  trial.guess(trial.first_guess())
+fn premixes_in(mix: Mix) -> (Int, Int) {
+  (mix.doses.count(dose => dose.cup is none), mix.doses.size)
+}
+
+// Takes each draft's errors as the next guess. A draft with doses may be safe before the guess is
+// right, but only then are its cups the lightest.
+fn settle(blank: Trial) -> Mix? {
+  var found: Mix? = none, trial = blank.guessing(blank.first_guess())
   for _ in 0..max_rounds {
-    mix = try mix_for(trial)
-    spreads = mix.direct.map(steps => trial.spread_of(steps))
+    draft = draft_for(trial) else break
+    spreads = List.filled_by(draft.direct.size, at => {
+      trial.spread_of(draft.direct[at]).plus(dose_spread(trial, draft.dosed[at]))
+    })
+
     was_right = spreads == trial.spreads
-    trial.guess(spreads)
-    if is_safe(trial, mix) { return mix }
+    trial = blank.guessing(spreads)
+    if is_safe(trial, draft) {
+      doses = draft.dosed.filter_map(offer => offer?.dose)
+      if doses.is_empty() { return Mix { doses, direct: draft.direct } }
+      found = Mix { doses, direct: draft.direct }
+    }
+
     if was_right { break }
   }
 
+  found
+}
+
+fn draft_for(trial: Trial) -> Draft? {
+  var choices = List<Choice>(), needy = List<Size>()
+  for at, content in trial.contents {
+    if trial.undiluted(at, content, trial.room(at)) is some(choice) {
+      choices.push(choice)
+    } else if at != try trial.job.recipe.base {
+      needy.push(at)
+    }
+  }
+
+  if not needy.is_empty() { return premixed(trial, needy) }
+  if choices.size < trial.contents.size { return none }
+  Draft { direct: try trial.share_out(choices, trial.target.steps), dosed: no_doses(trial) }
+}
+
+fn no_doses(trial: Trial) -> List<Offer?> { List<Offer?>.filled(trial.contents.size, none) }
+
+fn premixed(trial: Trial, needy: [Size]) -> Draft? {
+  var offers = List<Offers>()
+  for at in needy {
+    found = safe_doses.offers(trial, at)
+    if in_order(found).is_empty() { return none }
+    offers.push(found)
+  }
+
+  var tried = List<List<Offer?>>()
+  for style in Style.all {
+    var dosed = no_doses(trial)
+    for index, at in needy { dosed[at] = offer_in(style, offers[index]) }
+    if tried.has(dosed) { continue }
+
+    var draft = complete(trial, dosed) else {
+      tried.push(dosed)
+      continue
+    }
+
+    // One weak cup can spoil a style, so better offers are tried for each ingredient in turn.
+    for index, at in needy {
+      for offer in in_order(offers[index]) {
+        if offer == draft.dosed[at] or (offer.dose.cup is none and style != :strongest) { break }
+        var changed = copy draft.dosed
+        changed[at] = offer
+        draft = complete(trial, changed) else continue
+        break
+      }
+    }
+
+    return draft
+  }
+
   none
 }
 
-fn mix_for(trial: Trial) -> Mix? {
-  var choices = List<Choice>()
-  for at, content in trial.contents {
-    choices.push(try trial.undiluted(at, content, trial.room(at)))
-  }
+// Lists the offers from the best to the worst.
+fn in_order(offers: Offers) -> List<Offer> { offers.leftovers + offers.whole + offers.sparing }
 
-  Mix { doses: [], direct: try trial.share_out(choices, trial.target.steps) }
+fn offer_in(style: Style, offers: Offers) -> Offer? {
+  match style {
+    :leftover => in_order(offers).first()
+    :lightest => offers.whole.first() else in_order(offers).first()
+    :sparing => offers.sparing.first() else offer_in(:lightest, offers)
+    :strongest => in_order(offers).min_by(offer => offer.dose.steps + offer.undiluted)
+  }
 }
 
-// The trial's guess has to be this mix's own errors.
-fn is_safe(trial: Trial, mix: Mix) -> Bool {
-  for at, steps in mix.direct {
-    room = trial.room(at).after(steps * trial.target.fine.step, trial.spreads[at], pure)
-    if not room.is_filled() { return false }
+// Shares out the steps that the doses leave, or returns none if they can't end safe.
+fn complete(undosed: Trial, dosed: [Offer?]) -> Draft? {
+  doses = dosed.filter_map(offer => offer?.dose)
+  steps_left = undosed.target.steps - doses.sum(dose => dose.steps)
+  if steps_left < 0 { return none }
+
+  trial = undosed.guessing(List.filled_by(dosed.size, at => {
+    offer = dosed[at] else return undosed.spreads[at]
+    undosed.spread_of(offer.undiluted).plus(dose_spread(undosed, offer))
+  }))
+
+  var choices = List<Choice>()
+  for at, content in premixing.after_doses(trial.job, trial.target, trial.contents, doses) {
+    if dosed[at] is some(offer) {
+      choices.push(Choice { least: offer.undiluted, best: offer.undiluted, most: offer.undiluted })
+    } else {
+      choices.push(try trial.undiluted(at, content, room_after(trial, dosed, at)))
+    }
+  }
+
+  Draft { direct: try trial.share_out(choices, steps_left), dosed }
+}
+
+fn dose_spread(trial: Trial, offer: Offer?) -> Spread { trial.spread_of(offer?.dose.steps else 0) }
+
+// Returns the room that the doses leave for an ingredient's undiluted steps.
+fn room_after(trial: Trial, dosed: [Offer?], at: Size) -> Room {
+  step = trial.target.fine.step
+  if at != trial.job.recipe.base {
+    offer = dosed[at] else return trial.room(at)
+    return trial.room(at).after(offer.dose.steps * step, dose_spread(trial, offer), offer.purity)
+  }
+
+  spreads = dosed.map(offer => dose_spread(trial, offer))
+  var room = trial.room(at, apart_from: Spread.sum(spreads))
+  for index, each in dosed {
+    offer = each else continue
+    room = room.after(offer.dose.steps * step, spreads[index], offer.purity.of_the_rest())
+  }
+
+  room
+}
+
+// The trial's guess has to be this draft's own errors.
+fn is_safe(trial: Trial, draft: Draft) -> Bool {
+  for at, steps in draft.direct {
+    room = room_after(trial, draft.dosed, at)
+    if not room.after(steps * trial.target.fine.step, trial.spread_of(steps), pure).is_filled() {
+      return false
+    }
   }
 
   true

@@ -23,9 +23,8 @@ pub data Trial {
   all: Spread = Spread {},     // Their sum.
 }
 
-pub fn Trial.guess(edit self, take spreads: List<Spread>) {
-  @all = Spread.sum(spreads)
-  @spreads = spreads
+pub fn Trial.guessing(self, take spreads: List<Spread>) -> Trial {
+  Trial { ..self, all: Spread.sum(spreads), spreads }
 }
 
 // The first guess is for the amounts that exact balances would allow.
@@ -41,9 +40,10 @@ pub fn Trial.spread_of(self, steps: Int) -> Spread {
   Spread.of(splits.truest(steps * @target.fine.step, @job.balances).amount)
 }
 
-// Returns the room that the other ingredients' errors leave.
-pub fn Trial.room(self, at: Size) -> Room {
-  @rooms[at].in_total(@target.total, @leeway).after(0, @all.minus(@spreads[at]), foreign)
+// Returns the room that the other ingredients' errors leave, apart from any that the caller counts.
+pub fn Trial.room(self, at: Size, apart_from: Spread = Spread {}) -> Room {
+  others = @all.minus(@spreads[at]).minus(apart_from)
+  @rooms[at].in_total(@target.total, @leeway).after(0, others, foreign)
 }
 
 // Narrows the steps that exact balances would allow to those that are safe. It allows for the error
@@ -134,4 +134,4 @@ fn Trial.topped_up(self, choice: Choice) -> Int {
 }
 
 // Returns the fewest steps that are a whole number of this weight.
-fn Trial.unit(self, weight: Int) -> Int { weight / weight.gcd(@target.fine.step) }
+pub fn Trial.unit(self, weight: Int) -> Int { weight / weight.gcd(@target.fine.step) }

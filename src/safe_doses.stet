@@ -1,0 +1,158 @@
+// The doses of premix that would keep an ingredient safe, when no whole number of steps of it does.
+import ./fit { Choice, Strength }
+import ./premixing { Dose, all_dilutions }
+import ./quantity { max_weight, picograms_per_microgram }
+import ./recipe { Span }
+import ./rooms { Purity, Room, Spread, pure }
+import ./trial { Trial }
+
+// A dose, and the undiluted steps that go with it.
+pub data Offer { dose: Dose, purity: Purity, undiluted: Int }
+
+// Each list of new cups goes from the lightest to the strongest.
+pub data Offers {
+  leftovers: List<Offer>,
+  whole: List<Offer>,    // New cups for all of the ingredient.
+  sparing: List<Offer>,  // New cups for the last fraction of a step.
+}
+
+// What an ingredient still lacks after some undiluted steps.
+data Need { at: Size, undiluted: Int, content: Span, room: Room }
+
+pub fn offers(trial: Trial, at: Size) -> Offers {
+  all = Need { at, undiluted: 0, content: trial.contents[at], room: trial.room(at) }
+  var found = Offers { leftovers: leftovers(trial, all), whole: new_cups(trial, all), sparing: [] }
+  if last_fraction(trial, all) is some(fraction) {
+    found.leftovers.append(leftovers(trial, fraction))
+    found.sparing = new_cups(trial, fraction)
+  }
+
+  found
+}
+
+// Returns the need after as many undiluted steps as stay short of it, or none if there are none.
+fn last_fraction(trial: Trial, need: Need) -> Need? {
+  step = trial.target.fine.step
+  undiluted = try (need.room.least / F64(step)).to_int()
+  if not (0 < undiluted <= trial.target.steps) { return none }
+
+  added = undiluted * step * picograms_per_microgram
+  Need {
+    at: need.at,
+    undiluted,
+    content: need.content.plus(Span { low: added, high: added }),
+    room: need.room.after(undiluted * step, trial.spread_of(undiluted), pure),
+  }
+}
+
+fn leftovers(trial: Trial, need: Need) -> List<Offer> {
+  var found = List<Offer>()
+  base = premixing.base_of(trial.job)
+  for cup, premix in trial.job.pot.premixes {
+    strength = premixing.strength_of(premix, need.at, base) else continue
+    shown = trial.target.choice(trial.job.recipe, need.at, need.content, strength) else continue
+    most = min(shown.most, premix.usable() / trial.target.fine.step)
+    if most < shown.least { continue }
+
+    (ink, rest) = (premix.weights[need.at], premix.weights[base])
+    purity = Purity.of(ink.shown, Spread.of(ink), rest.shown, Spread.of(rest))
+    usable = Choice { least: shown.least, best: min(shown.best, most), most }
+    safe = trial.safe(usable, need.room, purity, Spread {}) else continue
+    dose = Dose { ingredient: need.at, strength, steps: safe.best, cup }
+    found.push(Offer { dose, purity, undiluted: need.undiluted })
+  }
+
+  found
+}
+
+// A rescue may aim a little under the recipe, to leave an overpour as it is. If no dose is safe
+// there, it aims at the recipe's share of the whole pot.
+fn new_cups(trial: Trial, need: Need) -> List<Offer> {
+  found = cups_aimed_at(trial.target.aim, trial, need)
+  if not found.is_empty() or trial.target.aim == trial.target.total { return found }
+  cups_aimed_at(trial.target.total, trial, need)
+}
+
+// A weaker cup is only offered if it's lighter than every stronger one.
+fn cups_aimed_at(aim: Int, trial: Trial, need: Need) -> List<Offer> {
+  target = fit.Target { ..trial.target, aim }
+  var found = List<Offer>(), heaviest = max_weight
+  for dilution in all_dilutions {
+    diluted = Strength { ink: 1, whole: dilution }
+    shown = target.choice(trial.job.recipe, need.at, need.content, diluted) else continue
+    if shown.best == 0 { continue }
+
+    offer = lightest_cup(trial, need, shown.best, dilution, heaviest) else continue
+    heaviest = offer.dose.strength.whole - 1
+    found.insert(0, offer)
+  }
+
+  found
+}
+
+// More loads have more error, so a heavier cup isn't always safer. But among the multiples of one
+// balance's step, the error only grows. So it can skip to the first cup that would be safe with the
+// error of the last one, and look again there.
+fn lightest_cup(trial: Trial, need: Need, steps: Int, dilution: Int, heaviest: Int) -> Offer? {
+  step = trial.target.fine.step
+  dose_spread = trial.spread_of(steps)
+  var found: Offer? = none, most = heaviest / step / dilution
+  for unit in ink_units(trial, dilution) {
+    var ink = premixing.ink_for(steps, dilution).round_up(unit)
+    while ink <= most {
+      cup = Cup {
+        step,
+        dilution,
+        ink_spread: trial.spread_of(ink),
+        base_spread: trial.spread_of(ink * (dilution - 1)),
+      }
+
+      enough = least_where(ink, most, more => {
+        need.room.after(steps * step, dose_spread, cup.purity(more)).is_filled()
+      }) else break
+
+      if enough == ink {
+        strength = Strength { ink: ink * step, whole: ink * step * dilution }
+        dose = Dose { ingredient: need.at, strength, steps }
+        found = Offer { dose, purity: cup.purity(ink), undiluted: need.undiluted }
+        most = ink - 1
+      }
+
+      ink = enough.round_up(unit)
+    }
+  }
+
+  found
+}
+
+data Cup { step: Int, dilution: Int, ink_spread: Spread, base_spread: Spread }
+
+fn Cup.purity(self, ink_steps: Int) -> Purity {
+  ink = ink_steps * @step
+  Purity.of(ink, @ink_spread, ink * (@dilution - 1), @base_spread)
+}
+
+// Returns the counts of steps whose multiples put a cup's ink, or just its base, on one balance.
+fn ink_units(trial: Trial, dilution: Int) -> List<Int> {
+  var units = List<Int>()
+  for balance in trial.job.balances {
+    unit = trial.unit(balance.step)
+    units.push_unique(unit)
+    units.push_unique(unit / unit.gcd(dilution - 1))
+  }
+
+  units
+}
+
+// Bisects for the first number that passes a test, which all the later ones must pass too.
+fn least_where(first: Int, last: Int, passes: fn(Int) -> Bool) -> Int? {
+  if not passes(last) { return none }
+
+  var low = first, high = last
+  while low < high {
+    middle = low + (high - low) / 2
+    if passes(middle) { high = middle } else { low = middle + 1 }
+  }
+
+  low
+}
