@@ -106,7 +106,7 @@ pub fn weigh(amount: Weight, fine: Balance, balances: [Balance]) -> List<Weighin
   best
 }
 
-fn load_count(weighings: [Weighing]) -> Int { weighings.sum(weighing => weighing.times) }
+pub fn load_count(weighings: [Weighing]) -> Int { weighings.sum(weighing => weighing.times) }
 
 // Returns the most of `amount` that's a whole number of both steps.
 pub fn bulk_of(amount: Weight, coarse_step: PositiveWeight, fine_step: PositiveWeight) -> Weight {

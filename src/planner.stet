@@ -1,6 +1,7 @@
 // Searches for a total at which the job can be weighed.
 import unicode
 import ./balances { Balance }
+import ./easing
 import ./exact
 import ./fit { Target }
 import ./plan { Cup, Job, Loads, Plan, all_on }
@@ -151,8 +152,10 @@ fn attempt_safely(job: Job, contents: [Span], in_pot: [Room], target: Target) ->
 
   for leeway in [rooms.rounding, -rooms.rounding] {
     mix = try safe_mix.choose(job, contents, in_pot, target, leeway)
-    plan = plan_for(mix, target.fine, :least_error, job)
-    if job.is_safe(plan.carried_out(job.pot)) { return plan }
+    truest = plan_for(mix, target.fine, :least_error, job)
+    eased = easing.ease(truest, target.fine, job)
+    if job.is_safe(eased.carried_out(job.pot)) { return eased }
+    if job.is_safe(truest.carried_out(job.pot)) { return truest }
   }
 
   none

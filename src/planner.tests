@@ -535,3 +535,30 @@ test "with errors, a rescue passes over a rough cup for one that's safe" {
   inks = "black: 0.3 within 3%\nbase: 99.7 within 1% base"
   expect summary(rough_rescue(inks, "b: step 0.1 capacity 500 error 0.05", cups)) == " | 0 3 | 0 97"
 }
+
+// Names the balance of each load that goes straight into the pot.
+fn balances_used(job: Job) -> Text {
+  solve(job).direct
+    .map(loads => loads.map(load => "{load.times} {load.balance.name}").join(" + "))
+    .join(", ")
+}
+
+test "only the amounts that have to move to a truer balance do" {
+  scales = "bench: step 1 capacity 3000 error 1\nfine: step 0.1 capacity 300 error 0.05"
+  tight = fresh("a: 6 within 0.1%\nb: 24 within 1%", scales, 3000 * gram)
+  expect balances_used(tight) == "2 fine, 1 bench"
+
+  // The small amount has room for one of the others' errors, so the one with more loads keeps it.
+  crowded = fresh("a: 9 within 1%\nb: 18 within 1%\nc: 3 within 0.06%", scales, 3000 * gram)
+  expect balances_used(crowded) == "3 fine, 1 bench, 1 fine"
+}
+
+test "an amount moves no further than it has to" {
+  scales = """
+    floor: step 10 capacity 50000 error 50
+    bench: step 1 capacity 3000 error 1
+    micro: step 0.001 capacity 1 error 0.0001
+    """
+  job = fresh("a: 1 within 0.1%\nb: 1 within 0.1%", scales, 12_000 * gram)
+  expect balances_used(job) == "2 bench, 2 bench"
+}

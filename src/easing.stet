@@ -1,0 +1,76 @@
+// The search weighs every amount in the truest way, however many loads that takes. This gives back
+// the loads that safety doesn't need.
+import ./balances { Balance }
+import ./plan { Job, Loads, Plan }
+import ./rooms
+import ./splits { Split }
+
+// Where an amount is in a plan.
+type Place = direct(Size) | dose(Size) | in_cup(Size, Size)
+
+fn loads_at(plan: Plan, place: Place) -> edit Loads {
+  match place {
+    :direct(at) => plan.direct[at]
+    :dose(cup) => plan.doses[cup]
+    :in_cup(cup, at) => plan.cups[cup].loads[at]
+  }
+}
+
+// The amounts with the most loads go first, since there may not be room to ease them all.
+pub fn ease(take plan: Plan, fine: Balance, job: Job) -> Plan {
+  proved require job.balances.has(fine) and plan.uses_only(job.balances)
+  claim result.uses_only(job.balances)
+
+  for place in places(plan).sorted_by(place => -balances.load_count(loads_at(plan, place))) {
+    truest = copy loads_at(plan, place)
+    for loads in handiest_first(truest, fine, job.balances) {
+      loads_at(edit plan, place) = loads
+      if loads == truest or seems_safe(plan, job) { break }
+    }
+  }
+
+  plan
+}
+
+fn places(plan: Plan) -> List<Place> {
+  var found = List<Place>()
+  for at, loads in plan.direct {
+    if not loads.is_empty() { found.push(:direct(at)) }
+  }
+
+  for cup, loads in plan.doses {
+    if not loads.is_empty() { found.push(:dose(cup)) }
+  }
+
+  for cup, made in plan.cups {
+    for at, loads in made.loads {
+      if not loads.is_empty() { found.push(:in_cup(cup, at)) }
+    }
+  }
+
+  found
+}
+
+// Lists the way that exact balances would weigh the same amount, any others that save loads, and
+// last the truest way itself.
+fn handiest_first(truest: Loads, fine: Balance, studio: [Balance]) -> List<Loads> {
+  weight = plan.amount_of(truest).shown
+  var shorter = List<Split>()
+  splits.for_each(weight, studio, split => {
+    if split.loads < balances.load_count(truest) { shorter.push(split) }
+  })
+
+  var ways: List<Loads> = [balances.weigh(weight, fine, studio)]
+  for split in shorter.sorted_by(split => (split.loads, split.amount.over)) {
+    ways.push_unique(split.weighings(studio))
+  }
+
+  ways.push(truest)
+  ways
+}
+
+fn seems_safe(plan: Plan, job: Job) -> Bool {
+  pot = plan.carried_out(job.pot)
+  total = pot.total()
+  rooms.in_pot(pot, job.recipe).all(room => room.in_total(total, rooms.rounding).is_filled())
+}
