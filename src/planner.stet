@@ -150,6 +150,10 @@ fn attempt_safely(job: Job, contents: [Span], in_pot: [Room], target: Target) ->
   proved require job.balances.has(target.fine)
   claim if result is some(plan) { plan.uses_only(job.balances) }
 
+  added = target.steps * target.fine.step
+  error = balances.least_relative_error(job.balances)
+  if not rooms.could_fill(in_pot, target.total, added, error) { return none }
+
   for leeway in [rooms.rounding, -rooms.rounding] {
     mix = try safe_mix.choose(job, contents, in_pot, target, leeway)
     truest = plan_for(mix, target.fine, :least_error, job)

@@ -50,11 +50,11 @@ pub fn safe_starts(job: Job, contents: [Span], in_pot: [Room]) -> List<Start> {
 
   var starts = List<Start>()
   if at_worst(contents, filled) is some(worst) and to_restore(job, worst) is some(start) {
-    starts.push(start)
+    starts.push_unique(start)
   }
 
   if at_worst(contents, in_pot) is some(worst) and to_tolerate(job, worst) is some(start) {
-    starts.push(start)
+    starts.push_unique(start)
   }
 
   starts

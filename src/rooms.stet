@@ -11,6 +11,10 @@ pub fn Spread.of(amount: Amount) -> Spread {
   Spread { under: F64(amount.under), over: F64(amount.over) }
 }
 
+pub fn Spread.part_of(weight: Int, error: F64) -> Spread {
+  Spread { under: F64(weight) * error, over: F64(weight) * error }
+}
+
 pub fn Spread.sum(spreads: [Spread]) -> Spread {
   Spread { under: spreads.sum(each => each.under), over: spreads.sum(each => each.over) }
 }
@@ -109,3 +113,21 @@ pub fn Room.after(self, weight: Int, spread: Spread, purity: Purity) -> Room {
 
 // Whether the ingredient is safe with nothing more added.
 pub fn Room.is_filled(self) -> Bool { @least <= 0.0 <= @most }
+
+// Whether any additions could fill every room, if they had no steps and each were off by just this
+// part of its weight. Real loads and premixes do no better, so this rules out most totals quickly.
+pub fn could_fill(rooms: [Room], total: Int, added: Int, error: F64) -> Bool {
+  var all_least = 0.0, all_most = 0.0
+  for each in rooms {
+    room = each.in_total(total, rounding).after(0, Spread.part_of(added, error), foreign)
+
+    // What's added of this ingredient is its own error, and no longer the others'.
+    least = max(room.least / (1.0 - error * (1.0 - 2.0 * room.low)), 0.0)
+    most = room.most / (1.0 + error * (1.0 - 2.0 * room.high))
+    if least > most { return false }
+    all_least += least
+    all_most += most
+  }
+
+  all_least <= F64(added) <= all_most
+}

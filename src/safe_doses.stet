@@ -1,4 +1,5 @@
 // The doses of premix that would keep an ingredient safe, when no whole number of steps of it does.
+import ./balances
 import ./fit { Choice, Strength }
 import ./premixing { Dose, all_dilutions }
 import ./quantity { max_weight, picograms_per_microgram }
@@ -78,6 +79,12 @@ fn cups_aimed_at(aim: Int, trial: Trial, need: Need) -> List<Offer> {
   target = fit.Target { ..trial.target, aim }
   var found = List<Offer>(), heaviest = max_weight
   for dilution in all_dilutions {
+    // From here on, the dose alone would be heavier than the best cup, or than all that's to be
+    // added.
+    if need.room.least * F64(dilution) > F64(min(heaviest, target.steps * target.fine.step)) {
+      break
+    }
+
     diluted = Strength { ink: 1, whole: dilution }
     shown = target.choice(trial.job.recipe, need.at, need.content, diluted) else continue
     if shown.best == 0 { continue }
@@ -96,6 +103,13 @@ fn cups_aimed_at(aim: Int, trial: Trial, need: Need) -> List<Offer> {
 fn lightest_cup(trial: Trial, need: Need, steps: Int, dilution: Int, heaviest: Int) -> Offer? {
   step = trial.target.fine.step
   dose_spread = trial.spread_of(steps)
+
+  // No cup, however heavy, is truer than one that's all full loads.
+  error = balances.least_relative_error(trial.job.balances)
+  rest = dilution - 1
+  purest = Purity.of(1, Spread.part_of(1, error), rest, Spread.part_of(rest, error))
+  if not need.room.after(steps * step, dose_spread, purest).is_filled() { return none }
+
   var found: Offer? = none, most = heaviest / step / dilution
   for unit in ink_units(trial, dilution) {
     var ink = premixing.ink_for(steps, dilution).round_up(unit)

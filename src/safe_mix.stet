@@ -1,7 +1,8 @@
 // Chooses what goes into the pot so that it ends safe, when the balances have errors.
-import ./fit { Choice, Target }
+import ./fit { Choice, Strength, Target }
 import ./plan { Job }
-import ./premixing { Mix }
+import ./pot
+import ./premixing { Dose, Mix }
 import ./recipe { Span }
 import ./rooms { Room, Spread, pure }
 import ./safe_doses { Offer, Offers }
@@ -80,17 +81,11 @@ fn draft_for(trial: Trial) -> Draft? {
 fn no_doses(trial: Trial) -> List<Offer?> { List<Offer?>.filled(trial.contents.size, none) }
 
 fn premixed(trial: Trial, needy: [Size]) -> Draft? {
-  var offers = List<Offers>()
-  for at in needy {
-    found = safe_doses.offers(trial, at)
-    if in_order(found).is_empty() { return none }
-    offers.push(found)
-  }
-
+  offers = try offers_for(trial, needy)
   var tried = List<List<Offer?>>()
   for style in Style.all {
     var dosed = no_doses(trial)
-    for index, at in needy { dosed[at] = offer_in(style, offers[index]) }
+    for index, at in needy { dosed[at] = offer_in(style, trial, offers[index]) }
     if tried.has(dosed) { continue }
 
     var draft = complete(trial, dosed) else {
@@ -115,15 +110,36 @@ fn premixed(trial: Trial, needy: [Size]) -> Draft? {
   none
 }
 
+// Cups take long to work out, so this gives up as soon as they'd bring too much base.
+fn offers_for(trial: Trial, needy: [Size]) -> List<Offers>? {
+  base = premixing.base_of(trial.job)
+  var offers = List<Offers>()
+  var spare = trial.job.recipe.allowed(base, trial.target.total).high - trial.contents[base].low
+  for at in needy {
+    found = safe_doses.offers(trial, at)
+    spare -= try in_order(found).map(offer => base_in(trial, offer.dose)).min()
+    if spare < 0 { return none }
+    offers.push(found)
+  }
+
+  offers
+}
+
+// Returns the picograms of base that a dose brings.
+fn base_in(trial: Trial, dose: Dose) -> Int {
+  Strength { ink, whole } = dose.strength
+  pot.portion(dose.steps * trial.target.fine.step, whole - ink, whole).low
+}
+
 // Lists the offers from the best to the worst.
 fn in_order(offers: Offers) -> List<Offer> { offers.leftovers + offers.whole + offers.sparing }
 
-fn offer_in(style: Style, offers: Offers) -> Offer? {
+fn offer_in(style: Style, trial: Trial, offers: Offers) -> Offer? {
   match style {
     :leftover => in_order(offers).first()
     :lightest => offers.whole.first() else in_order(offers).first()
-    :sparing => offers.sparing.first() else offer_in(:lightest, offers)
-    :strongest => in_order(offers).min_by(offer => offer.dose.steps + offer.undiluted)
+    :sparing => offers.sparing.first() else offer_in(:lightest, trial, offers)
+    :strongest => in_order(offers).min_by(offer => base_in(trial, offer.dose))
   }
 }
 

@@ -10,30 +10,44 @@ data Part { weight: Weight, on: Size }
 // Both parts may be on the same balance, and either may be 0 g.
 pub type Split { bulk: Part, rest: Part, pub readonly amount: Amount, pub readonly loads: Int }
 
-// The bulk is either all that its balance can take, or just its full loads.
+// Visits the splits that use one balance, and then those that use two.
 pub fn for_each(weight: Weight, studio: [Balance], visit: fn(Split)) {
-  for fine, rest_on in studio {
-    if weight % rest_on.step != 0 { continue }
+  for_each_whole(weight, studio, visit)
+  for_each_shared(weight, studio, (_, _) => true, visit)
+}
 
-    for coarse, bulk_on in studio {
-      most = balances.bulk_of(weight, bulk_on.step, rest_on.step)
-      visit(
-        split(Part { weight: most, on: coarse }, Part { weight: weight - most, on: fine }, studio)
-      )
+fn for_each_whole(weight: Weight, studio: [Balance], visit: fn(Split)) {
+  for on, balance in studio {
+    if weight % balance.step == 0 { visit(split(weight, weight, on, on, studio)) }
+  }
+}
 
-      full = most - most % bulk_on.full_load()
-      if coarse != fine and 0 < full < most and full % rest_on.step == 0 {
-        visit(
-          split(Part { weight: full, on: coarse }, Part { weight: weight - full, on: fine }, studio)
-        )
+// The bulk is either all that its balance can take, or just its full loads.
+fn for_each_shared(
+  weight: Weight,
+  studio: [Balance],
+  is_wanted: fn(Balance, Balance) -> Bool,
+  visit: fn(Split),
+) {
+  for rest_on, fine in studio {
+    for bulk_on, coarse in studio {
+      if bulk_on == rest_on or not is_wanted(coarse, fine) or weight % fine.step != 0 { continue }
+
+      most = balances.bulk_of(weight, coarse.step, fine.step)
+      if 0 < most < weight { visit(split(weight, most, bulk_on, rest_on, studio)) }
+
+      full = most - most % coarse.full_load()
+      if 0 < full < most and full % fine.step == 0 {
+        visit(split(weight, full, bulk_on, rest_on, studio))
       }
     }
   }
 }
 
-fn split(bulk: Part, rest: Part, studio: [Balance]) -> Split {
+fn split(weight: Weight, bulk: Weight, bulk_on: Size, rest_on: Size, studio: [Balance]) -> Split {
+  parts = [Part { weight: bulk, on: bulk_on }, Part { weight: weight - bulk, on: rest_on }]
   var amount = Amount {}, loads = 0
-  for part in [bulk, rest] {
+  for part in parts {
     if part.weight == 0 { continue }
     balance = studio[part.on]
     full = balance.full_load()
@@ -43,20 +57,30 @@ fn split(bulk: Part, rest: Part, studio: [Balance]) -> Split {
     loads += part.weight.ceil_div(full)
   }
 
-  Split { bulk, rest, amount, loads }
+  Split { bulk: parts[0], rest: parts[1], amount, loads }
 }
 
 // Returns the split with the least error, and of those the one with the fewest loads.
 pub fn truest(weight: Weight, studio: [Balance]) -> Split {
-  var best: Split? = none
-  for_each(weight, studio, next => {
-    if best is not some(known)
-        or (next.amount.over, next.loads) < (known.amount.over, known.loads) {
-      best = next
-    }
-  })
+  var whole: Split? = none
+  for_each_whole(weight, studio, next => { whole = truer(whole, next) })
+  var best = whole else panic("every amount is whole steps of some balance")
 
-  best else panic("every amount is whole steps of some balance")
+  // Two balances have at least one load's error each.
+  to_beat = best.amount.over
+  for_each_shared(
+    weight,
+    studio,
+    (coarse, fine) => coarse.error + fine.error <= to_beat,
+    next => { best = truer(best, next) },
+  )
+
+  best
+}
+
+fn truer(known: Split?, next: Split) -> Split {
+  best = known else return next
+  if (next.amount.over, next.loads) < (best.amount.over, best.loads) { next } else { best }
 }
 
 pub fn Split.weighings(self, studio: [Balance]) -> List<Weighing> {

@@ -62,3 +62,27 @@ expect_text out 'That makes 100 g'
 sed 's/ base$//; s/0.01%/0%/' many > impossible
 expect_exit 1 "$PROGRAM" plan impossible --balances extremes --batch 0.000001
 expect_text err 'found no way'
+
+# The extremes again, with errors: 199 new cups, and then a rescue that has drawn on 199.
+printf 'fine: step 0.01 capacity 300 error 0.005\nbench: step 1 capacity 3000 error 1\n' > real
+sed 's/0.01%/2%/; s/900000.000001/90/' many > loose
+expect_exit 0 "$PROGRAM" plan loose --balances real --batch 1000
+expect_text out 'That makes 1000 g'
+for n in $(seq 199); do
+  printf '[cup %s]\nink %s: 1 on fine\nbase: 99 on fine\n[pot]\ncup %s: 0.01 on fine\n' "$n" "$n" "$n"
+done > drawn
+expect_exit 0 "$PROGRAM" rescue loose drawn --balances real --batch 5000
+expect_text out 'That makes 5000 g'
+
+# A tonne in steps of a microgram, and the longest search, with errors.
+printf 'micro: step 0.000001 capacity 1 error 0.000001\nfloor: step 1 capacity 1000000 error 1\n' > rough
+expect_exit 0 "$PROGRAM" plan many --balances rough --batch 1000000
+expect_text out 'That makes 1000000 g'
+expect_exit 1 "$PROGRAM" plan impossible --balances rough --batch 0.000001
+expect_text err 'errors were counted'
+
+# A million million loads on the roughest balance there can be.
+echo 'worst: step 0.000001 capacity 1000000 error 999999' > worst
+echo 'red: 1000000000000 x 0.000001 on worst' > specks
+expect_exit 1 "$PROGRAM" rescue orange specks --balances worst --batch 1
+expect_text err 'found no way'
