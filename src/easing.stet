@@ -22,8 +22,12 @@ pub fn ease(take plan: Plan, fine: Balance, job: Job) -> Plan {
   claim result.uses_only(job.balances)
 
   for place in places(plan).sorted_by(place => -balances.load_count(loads_at(plan, place))) {
+    invariant plan.uses_only(job.balances)
+
     truest = copy loads_at(plan, place)
     for loads in handiest_first(truest, fine, job.balances) {
+      invariant plan.uses_only(job.balances)
+
       loads_at(edit plan, place) = loads
       if loads == truest or seems_safe(plan, job) { break }
     }
@@ -54,6 +58,9 @@ fn places(plan: Plan) -> List<Place> {
 // Lists the way that exact balances would weigh the same amount, any others that save loads, and
 // last the truest way itself.
 fn handiest_first(truest: Loads, fine: Balance, studio: [Balance]) -> List<Loads> {
+  proved require studio.has(fine) and every weighing in truest { studio.has(weighing.balance) }
+  claim plan.all_on(result, studio)
+
   weight = plan.amount_of(truest).shown
   var shorter = List<Split>()
   splits.for_each(weight, studio, split => {

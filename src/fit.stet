@@ -47,6 +47,11 @@ pub fn Target.choice(
   room = i128(allowed.high - content.high) * strength.whole
   least = max((missing + per_step - 1).floor_div(per_step), 0)
   most = min(room.floor_div(per_step), @steps)
+  prove every steps: Int {
+    (steps <= room.floor_div(per_step)) == (steps * per_step <= room)
+      and (steps >= (missing + per_step - 1).floor_div(per_step)) == (steps * per_step >= missing)
+  }
+
   if least > most { return none }
 
   wanted = i128(recipe.ideal(at, @aim) - content.low) * strength.whole

@@ -12,6 +12,7 @@ import ./rescue { Start }
 import ./rooms { Room }
 import ./safe_mix
 import ./splits
+import ./truth
 
 // No plan was found within the job's maximum. `smallest` is a larger total that has one.
 pub data NoPlan { smallest: Weight? }
@@ -27,6 +28,10 @@ type Way = fewest_loads | least_error
 pub fn solve(job: Job) -> Plan {
   claim if succeeds { result.carried_out(job.pot).matches(job.recipe) }
   claim if succeeds { exact.is_on_color(result.carried_out(job.pot), job.recipe) }
+  claim if succeeds and job.balances.any(balance => balance.error > 0) {
+    truth.is_safe(result.carried_out(job.pot), job.recipe)
+  }
+
   claim if succeeds {
     job.batch <= exact.weight(result.carried_out(job.pot)) <= job.max
   }
@@ -86,12 +91,24 @@ fn search(job: Job, contents: [Span], counting: Counting, start: Start) -> Found
     :with_errors(_) => balances.finest_or_truer(job.balances)
   }
 
-  found = fines.filter_map(fine => search_on(fine, job, contents, counting, start))
-  found.min_by(each => {
-    cups = each.plan.cups
-    weight = if counting is :as_shown { 0 } else { cups.sum(cup => cup.premix().made()) }
-    ((each.total - start.total).abs(), cups.size, weight)
-  })
+  var best: Found? = none
+  for fine in fines {
+    invariant if best is some(found) { found.plan.uses_only(job.balances) }
+
+    found = search_on(fine, job, contents, counting, start) else continue
+    if best is not some(known) or found.rank(counting, start) < known.rank(counting, start) {
+      best = found
+    }
+  }
+
+  best
+}
+
+// Between equally close totals the fewest cups win, and with errors then the lightest.
+fn Found.rank(self, counting: Counting, start: Start) -> (Int, Int, Int) {
+  cups = @plan.cups
+  weight = if counting is :as_shown { 0 } else { cups.sum(cup => cup.premix().made()) }
+  ((@total - start.total).abs(), cups.size, weight)
 }
 
 fn search_on(
