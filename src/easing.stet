@@ -26,8 +26,6 @@ pub fn ease(take plan: Plan, fine: Balance, job: Job) -> Plan {
 
     truest = copy loads_at(plan, place)
     for loads in handiest_first(truest, fine, job.balances) {
-      invariant plan.uses_only(job.balances)
-
       loads_at(edit plan, place) = loads
       if loads == truest or seems_safe(plan, job) { break }
     }

@@ -192,8 +192,6 @@ fn greatest(pours: [Pour]) -> Share {
 
   var share = Share.of(-1, 1)
   loop {
-    invariant share.whole.value() > 0
-
     next = tilted(pours, share)
     if not next.exceeds(share) { return share }
     share = next

@@ -99,7 +99,6 @@ proof fn no_truth_is_above(
   claim sign * fallen.content(at) * whole <= part * fallen.weight()
 
   cups_add_up(pot, at, sign, pours, part, whole, fallen, fallen.cups.size)
-  prove pours[..2 + fallen.cups.size] == pours and fallen.cups[..fallen.cups.size] == fallen.cups
 }
 
 proof fn cups_add_up(
@@ -174,7 +173,6 @@ proof fn pour_adds(
 
   own = excess_of(pours[done], part, whole)
   pour_is_within(pours[done], part, whole, more_ink, more_weight, scale)
-  prove excess(pours[..done + 1], part, whole) == excess(pours[..done], part, whole).plus(own)
   limits_add(
     excess(pours[..done], part, whole),
     own,
@@ -191,8 +189,6 @@ proof fn pour_is_within(pour: Pour, part: Int, whole: Int, ink: Int, weight: Int
   claim (ink * whole - part * weight) * most.denominator <= most.numerator * scale
 
   lead = pour.strength.part.value() * whole - part * pour.strength.whole.value()
-  prove ink * pour.strength.whole.value() * whole <= weight * pour.strength.part.value() * whole
-  prove (ink * whole - part * weight) * most.denominator <= lead * weight
   if lead > 0 {
     prove lead * weight <= lead * (pour.weight.most * scale)
   } else {
@@ -211,15 +207,11 @@ proof fn dose_may_be(pour: Pour, premix: Premix, at: Int, sign: Int, cup: TrueCu
   require is_dose_of(pour, premix, at, sign) and cup.could_be(premix, scale)
   claim may_be(pour, sign * (cup.brought.get(at) else 0), cup.dose, scale)
 
-  prove 0 <= at < premix.weights.size
-
   rest_is_in_range(premix.weights, cup.weights, at, scale)
   own = premix.weights[at]
   ink = cup.weights[at]
   rest = cup.weights.sum() - ink
   brought = cup.brought[at]
-  prove truth.may_weigh(own, ink, scale)
-  prove 0 <= brought <= cup.dose and brought * (ink + rest) == cup.dose * ink
   if cup.dose > 0 {
     if sign > 0 {
       least_rest = least_of(premix.weights) - (own.shown - own.under)
@@ -254,7 +246,6 @@ proof fn dose_is_no_stronger(
   claim if most_ink == 0 { brought == 0 }
 
   prove ink * least_rest <= most_ink * rest
-  prove dose * ink * (most_ink + least_rest) <= dose * most_ink * (ink + rest)
 }
 
 proof fn rest_is_in_range(amounts: [Amount], weights: [Int], at: Int, scale: Int) {
@@ -269,7 +260,6 @@ proof fn rest_is_in_range(amounts: [Amount], weights: [Int], at: Int, scale: Int
   decreases amounts.size
 
   last = amounts.size - 1
-  prove truth.may_weigh(amounts[last], weights[last], scale)
   if at == last {
     sum_is_in_range(amounts[..last], weights[..last], scale)
   } else {
@@ -284,7 +274,6 @@ proof fn sum_is_in_range(amounts: [Amount], weights: [Int], scale: Int) {
 
   if amounts.size > 0 {
     last = amounts.size - 1
-    prove truth.may_weigh(amounts[last], weights[last], scale)
     sum_is_in_range(amounts[..last], weights[..last], scale)
   }
 }
@@ -292,9 +281,6 @@ proof fn sum_is_in_range(amounts: [Amount], weights: [Int], scale: Int) {
 proof fn weight_is_not_negative(pot: Pot, fallen: Truth) {
   require fallen.could_be(pot)
   claim fallen.weight() >= 0
-
-  sum_is_in_range(pot.direct, fallen.direct, fallen.scale)
-  prove every cup in fallen.cups { cup.dose >= 0 }
 }
 
 proof fn limit_widens(

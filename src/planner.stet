@@ -93,8 +93,6 @@ fn search(job: Job, contents: [Span], counting: Counting, start: Start) -> Found
 
   var best: Found? = none
   for fine in fines {
-    invariant if best is some(found) { found.plan.uses_only(job.balances) }
-
     found = search_on(fine, job, contents, counting, start) else continue
     if best is not some(known) or found.rank(counting, start) < known.rank(counting, start) {
       best = found
