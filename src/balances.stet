@@ -91,12 +91,17 @@ pub fn finest_or_truer(balances: [Balance]) -> List<Balance> {
 
   var chosen = List<Balance>()
   for balance in balances.sorted_by(balance => (balance.step, balance.error)) {
-    if chosen.all(finer => balance.step % finer.step != 0 or balance.error < finer.error) {
+    if chosen.all(finer => balance.step % finer.step != 0 or balance.can_be_truer_than(finer)) {
       chosen.push(balance)
     }
   }
 
   chosen
+}
+
+// It has less error in one load, or in a heavy amount.
+fn Balance.can_be_truer_than(self, other: Balance) -> Bool {
+  @error < other.error or i128(@error) * other.capacity < i128(other.error) * @capacity
 }
 
 // Splits an amount into few loads. The bulk may go on any balance, and the rest goes on `fine`.

@@ -562,3 +562,10 @@ test "an amount moves no further than it has to" {
   job = fresh("a: 1 within 0.1%\nb: 1 within 0.1%", scales, 12_000 * gram)
   expect balances_used(job) == "2 bench, 2 bench"
 }
+
+test "a finer balance with as much error doesn't make the batch larger" {
+  inks = "a: 31 within 2%\nb: 0.099 within 0.5%\nc: 0.046 within 1%\nd: 0.03 within 5%"
+  rough = "bench: step 1 capacity 3000 error 1"
+  expect summary(fresh(inks, "{rough}\nfine: step 0.5 capacity 1500 error 1", 100 * gram))
+    == summary(fresh(inks, rough, 100 * gram))
+}
