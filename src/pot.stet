@@ -27,6 +27,8 @@ fn Premix.dregs(self) -> Int { @made().ceil_div(10) }
 pub fn Premix.usable(self) -> Int { max(@left() - @dregs(), 0) }
 
 pub fn Premix.delivers(self, at: Size, dose: Weight) -> Span {
+  // Most cups have none of a given ingredient, and adding up a cup isn't free.
+  if @weights[at].shown == 0 { return Span { low: 0, high: 0 } }
   portion(dose, @weights[at].shown, @made())
 }
 

@@ -108,14 +108,14 @@ fn Reader.reading_on(self, line: Line) -> Reading {
     line.entry()
   }
 
-  (times, word) = match values {
-    [word] => (1, word)
-    [count, "x", word] => (read_count(line, count), word)
+  (times, load) = match values {
+    [word] => (1, line.weight(word))
+    [count, "x", word] => (read_count(line, count), line.weight(word))
     else => fail line.mistake("expected one reading, as in `red: 31.4 g`")
   }
 
   balance = if on is some(at) { line.name(line.text[at + "on".size..]) } else { none }
-  Reading { name, load: line.weight(word), times, balance }
+  Reading { name, load, times, balance }
 }
 
 fn read_count(line: Line, word: Str) -> Int {
@@ -126,9 +126,10 @@ fn read_count(line: Line, word: Str) -> Int {
 // Finds the "on" before a balance's name. Both names may have colons and that word in them, so the
 // figures are taken to follow the longest name that's known, or else the last colon.
 fn Reader.find_on(self, text: Str) -> Size? {
-  last = try text.find_last(':')
-  if text.find(':') == last { return on_after(text, last) }
+  first = try text.find(':')
+  if not text[first + 1..].has(':') { return on_after(text, first) }
 
+  last = try text.find_last(':')
   var colon = last
   while not @sources.has(unicode.name_key(text[..colon])) {
     colon = text[..colon].find_last(':') else return on_after(text, last)
