@@ -1,4 +1,3 @@
-import arrays
 import random
 import ./pot { Pot }
 import ./quantity { gram }
@@ -404,14 +403,18 @@ fn least_safe_total(inks: [Ink; 3], balance: Rough, poured: [Int; 3], most: Int)
   none
 }
 
+fn any_ink(edit rng: random.Rng) -> Ink {
+  Ink { parts: 1 + rng.below(12), percent: 5 + rng.below(26) }
+}
+
 // The search isn't exhaustive, and misses the least total of about one such job in 4,000. So these
 // are the same jobs on every run.
 test "with errors, small jobs are refused only if no additions would be safe" {
   set_time_limit(120s)
   var rng = random.new(1)
   for _ in 0..400 {
-    inks = arrays.map([0; 3], _ => Ink { parts: 1 + rng.below(12), percent: 5 + rng.below(26) })
-    poured = if rng.below(2) == 0 { arrays.map([0; 3], _ => rng.below(12)) } else { [0; 3] }
+    inks = [any_ink(edit rng), any_ink(edit rng), any_ink(edit rng)]
+    poured = if rng.below(2) == 0 { [rng.below(12), rng.below(12), rng.below(12)] } else { [0; 3] }
     balance = Rough { capacity: 2 + rng.below(39), error: 1 + rng.below(15) }
     smallest = least_safe_total(inks, balance, poured, 120) else continue
     expect total_with(inks, balance, poured, smallest) == smallest * gram
