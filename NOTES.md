@@ -1,7 +1,11 @@
 # Notes
 
 ## Open questions
-None.
+- **Should a lighter cup be worth more loads in the pot?** A new cup is the lightest that's safe
+  with every amount on its truest balance. That leaves its ingredient almost no room, so large
+  amounts often move to the fine balance too, where a cup a few steps heavier would let them stay.
+- **Should a cup have room to spare for a rescue?** The lightest cup is only just safe for its own
+  dose, so a rescue often can't draw on it, and makes another.
 
 ## Rules that must always hold
 1. Every weight that I'm asked for is a whole number of steps, on a balance that can hold it.
@@ -55,6 +59,8 @@ None.
 - In the readings, a premix is listed once, above its doses, and can't be drawn on for more than it
   holds. A heading with no ink under it doesn't count. An ingredient that isn't listed hasn't been
   poured. A reading needn't be whole steps.
+- A reading's count of loads is a whole number from 1 up. If it names a balance, that has to be one
+  of the studio's, and hold the load, even if no balance has an error.
 - A cup's heading is refused if its name begins with `#` and no digit comes straight after it.
 - Readings with no `[pot]` after their last cup with ink are refused at that cup's heading. An empty
   cup's heading doesn't stand in for the `[pot]`. If a line has a mistake, that's reported first.
@@ -65,11 +71,23 @@ None.
 - A pot is safe if every true share is within tolerance however the errors fall, and exactly on the
   limit is safe. Every sheet ends with a safe pot, even "Add nothing". The batch, the maximum and
   what's left in a cup go by shown weights.
-- Every reading names its balance, and no load is above that balance's capacity.
+- Every reading names its balance, even a reading of 0 g.
 - If the sheet that exact balances would get is safe, its weighings are kept. Otherwise the rules
   above choose, with "safe" for "within tolerance". Moving an amount to a truer balance comes first,
   even in more loads, then a premix, and last a larger batch.
 - A new cup is then the lightest that keeps its ingredient safe, of 1 in 2, 5, 10, 20 and so on up
-  to a million, and the stronger on a tie. Its dose is the closest to the recipe.
+  to a million, and the stronger on a tie. Its dose is the closest to the recipe, and the larger if
+  two are as close. If the recipe has too little base for that dose, only the last fraction of a
+  step is premixed, and failing that, a stronger and heavier cup is made.
+- An amount stays in its fewest loads if the pot is safe that way. If only some can, those that
+  would take the most loads do. One that moves is shared between two balances at most.
+- An amount may leave its closest value to save a load's error, as with 300 g for 300.4 g, but only
+  if that saves a premix or a larger batch.
+- A plan may count in a coarser balance's steps, if that balance is truer.
+- An overpour that may truly be over its tolerance at the batch size is brought back to its share.
+- Where a single load decides it, the search can miss the least safe total, and give a larger one.
+  On small jobs with very rough balances, that's about one in 4,000.
+- A dose's error doesn't depend on how much its cup truly holds. If the errors could leave a pot or
+  a cup with nothing at all in it, that outcome has no shares, and doesn't count.
 - `lowest` and `highest` are the least and the greatest error that an ingredient could truly have.
 - A refusal says that the balances' errors were counted.

@@ -103,10 +103,95 @@ out, up to the whole cup, write that down. "Still in the cups" shows all that's 
 Weights are in grams, from 0.000001 to 1000000, with a decimal point or comma. The exit code is 1
 if no plan was found, 2 for a mistake in the input, and 3 if the sheet couldn't be written.
 
+## Counting each balance's error
+
+The sheets above take every weighing as exact. No real one is: in practice a balance's error is at
+least half its step, since it rounds what it shows. So end each balance's line with its error, as in
+examples/real-balances.txt. It must be below the capacity, and is 0 if it's left out.
+
+    bench: step 1 g capacity 3000 g error 1 g
+    fine: step 0.1 g capacity 300 g error 0.05 g
+
+Each load may then truly weigh up to that much more or less than shown, and `2 x 300 g` is two
+loads. A pot is *safe* if every ingredient is within tolerance however the errors fall, and every
+sheet ends with a safe pot. `lowest` and `highest` are the least and the greatest error that an
+ingredient could truly have. The batch, the maximum and what's left in a cup go by shown weights.
+
+    $ tmp/inkweigh plan examples/green.txt --balances examples/real-balances.txt --batch 250
+    Weigh each line on its own, on a tared balance.
+
+    Make premix 1 in a clean cup, and stir it well:
+      clear base  2 x 300 g  on fine
+      clear base      196 g  on fine
+      czerń             4 g  on fine
+
+    Add to the pot:
+      clear base   130 g  on fine
+      żółć          95 g  on fine
+      błękit      17.5 g  on fine
+      premix 1     7.5 g  on fine
+
+    That makes 250 g:
+      ingredient  in the pot   error  lowest  highest  allowed
+      clear base  137.4625 g  -0.03%  -0.10%   +0.05%       2%
+      żółć              95 g   0.00%  -0.09%   +0.09%       1%
+      błękit          17.5 g  +0.21%  -0.11%   +0.54%       1%
+      czerń         0.0375 g   0.00%  -1.96%   +1.98%       2%
+
+If the sheet for exact balances is safe, you get its weighings. Otherwise an amount moves to a truer
+balance, even in more loads. If that isn't enough, an ingredient is premixed, in the lightest cup
+that keeps it safe, and only then does the batch grow.
+
+A reading may repeat a load and name its balance, as a sheet does. Once any balance has an error,
+every reading must name one, as in examples/real-readings.txt. Write each load as you weighed it,
+since each has its own error. A rescue only draws on an earlier cup if the result is safe. Here
+the first cup's strength is too uncertain.
+
+    [premix 1]
+    clear base: 2 x 300 g on fine
+    clear base: 196 g on fine
+    czerń: 4 g on fine
+
+    [pot]
+    clear base: 130 g on fine
+    żółć: 95 g on fine
+    błękit: 21 g on fine
+
+    $ tmp/inkweigh rescue examples/green.txt examples/real-readings.txt --balances examples/real-balances.txt --batch 250
+    The pot now has 246 g:
+      ingredient  in the pot     error    lowest   highest  allowed
+      clear base       130 g    -3.92%    -3.97%    -3.86%       2%
+      żółć              95 g    +1.63%    +1.55%    +1.70%       1%
+      błękit            21 g   +22.21%   +21.90%   +22.53%       1%
+      czerń              0 g  -100.00%  -100.00%  -100.00%       2%
+
+    Still in the cups, and not counted as in the pot:
+      premix 1  800 g
+
+    Weigh each line on its own, on a tared balance.
+
+    Make premix 2 in a clean cup, and stir it well:
+      clear base  2 x 300 g  on fine
+      clear base    241.5 g  on fine
+      czerń           8.5 g  on fine
+
+    Add to the pot:
+      clear base  30.9 g  on fine
+      żółć        19.3 g  on fine
+      premix 2     4.5 g  on fine
+
+    That makes 300.7 g:
+      ingredient  in the pot   error  lowest  highest  allowed
+      clear base   165.355 g  -0.02%  -0.11%   +0.07%       2%
+      żółć           114.3 g  +0.03%  -0.09%   +0.15%       1%
+      błękit            21 g  -0.02%  -0.32%   +0.29%       1%
+      czerń          0.045 g  -0.23%  -2.00%   +1.55%       2%
+
 ## Lines and comments
 
 In all three files, a line ends with a line feed, a carriage return, or a carriage return and then a
-line feed. Blank lines are left out. If a line begins with `#`, what comes next decides what it is:
+line feed. No other character ends one. Blank lines are left out. If a line begins with `#`, what
+comes next decides what it is:
 
 | After the `#` | Example | The line is |
 |-|-|-|
@@ -124,32 +209,40 @@ the name. A cup's name can only begin with `#` if a digit comes next, as in `[#1
 - Every weighing in a plan is on one of the studio's balances, is a whole number of its steps, and
   is within its capacity.
 - Every weighing is above zero, so no plan takes ink out. Carrying out a plan adds just what it
-  lists, and when an amount is split into loads, they add up to it exactly.
-- The count of what's in a pot is right, with the color and the base that premixes bring. The
-  weight is exact, and each ingredient is known to within a picogram for each premix. That's proved
-  against exact fractions (src/exact.stet), which share no code with the count, and in which the
-  ingredients add up to the pot's weight.
+  lists, with each load's error, and when an amount is split into loads, they add up to it exactly.
+- The count of what's in a pot, by its shown weights, is right, with the color and the base that
+  premixes bring. The weight is exact, and each ingredient is known to within a picogram for each
+  premix. That's proved against exact fractions (src/exact.stet), which share no code with the
+  count, and in which the ingredients add up to the pot's weight.
+- However the errors fall, an ingredient's true share is never outside the two exact fractions that
+  `lowest` and `highest` are written from. That's proved against a description of the true weights
+  (src/truth.stet), which shares no code with them.
 - A sheet is only written for a plan that passed the check below, for the job that was read. A plan
   or a rescue that succeeds has printed all of that sheet, and nothing else.
 
-**Checked on every run,** before anything is printed: each ingredient ends within tolerance, the
-total is between the batch and the maximum, no premix is overdrawn, and no dose takes any of the
-last tenth of its cup. It's proved that a plan which passes meets these rules in exact fractions. It
-isn't proved that the search's plan always passes. One that didn't would stop the tool with exit
-code 101, and no sheet.
+**Checked on every run,** before anything is printed: each ingredient ends within tolerance however
+the errors fall, the total is between the batch and the maximum, no premix is overdrawn, and no dose
+takes any of the last tenth of its cup. It's proved that a plan which passes meets these rules in
+exact fractions. It isn't proved that the search's plan always passes. One that didn't would stop
+the tool with exit code 101, and no sheet.
 
 **Only tested:**
 - Reading the files and the options. The proofs start from the recipe, balances, readings, batch
-  and maximum as they were read. Which lines are left out is tried on some 16,000 short lines, and
-  the line ends and the `[pot]` after a cup on drawn files.
+  and maximum as they were read, so adding up the readings' errors is only tested too. Which lines
+  are left out is tried on some 16,000 short lines, and the line ends and the `[pot]` after a cup on
+  drawn files.
+- That `lowest` and `highest` are no looser than they have to be. On small pots they're compared
+  with every way of making each load light or heavy.
 - The sheet's wording and figures. The proofs end at the plan. A model printer follows the printed
   sheets in exact fractions. It checks each line and table, that a rescue shows all the ink so far,
-  and that no premix is made while a cup could give the dose and keep its tenth. Its drawn jobs have
-  any amount of base or none, steps that don't divide each other, a `--max`, and overpours of up to
-  ten batches.
+  and that no premix is made while a cup could give the dose and keep its tenth (with errors, one
+  that was weighed in the same loads). Its drawn jobs have any amount of base or none, steps that
+  don't divide each other, a `--max`, overpours of up to ten batches, and errors of up to seven
+  steps.
 - That a plan is found, and that the tool doesn't crash. On small jobs the search is compared with
-  trying every possibility in whole steps. It isn't exhaustive in general (see NOTES.md), so a
-  refusal means that no plan was found.
+  trying every possibility in whole steps, and with errors, every cup. It isn't exhaustive in
+  general (see NOTES.md), so a refusal means that no plan was found.
 - A refusal's advice. On the drawn jobs, the advised `--max` gives a right sheet of just that size,
   and a microgram less is refused.
-- Which of the right plans is chosen, as the "Other rules" in NOTES.md describe.
+- Which of the right plans is chosen, as the "Other rules" in NOTES.md describe, and that a sheet
+  that was safe already keeps its weighings.
