@@ -87,6 +87,7 @@
 - An overpour that may truly be over its tolerance at the batch size is brought back to its share.
 - Where a single load decides it, the search can miss the least safe total, and give a larger one.
   On small jobs with very rough balances, that's about one in 4,000.
+- A cup that takes hundreds of loads may be heavier than the lightest.
 - A dose's error doesn't depend on how much its cup truly holds. If the errors could leave a pot or
   a cup with nothing at all in it, that outcome has no shares, and doesn't count.
 - `lowest` and `highest` are the least and the greatest error that an ingredient could truly have.

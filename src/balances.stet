@@ -11,11 +11,11 @@ pub fn Balance.full_load(self) -> PositiveWeight { @capacity / @step * @step }
 
 pub fn have_errors(balances: [Balance]) -> Bool { balances.any(balance => balance.error > 0) }
 
-// However an amount is weighed, it may be off by at least this part of itself, which is below 1.
+// However an amount is weighed, it may be off by at least this part of itself, up to all of it.
 pub fn least_relative_error(balances: [Balance]) -> F64 {
   var least = 1.0
   for balance in balances {
-    least = min(least, F64(balance.error) / F64(balance.capacity))
+    least = min(least, F64(balance.error) / F64(balance.full_load()))
   }
 
   least

@@ -7,6 +7,10 @@ import ./recipe { Span }
 import ./rooms { Purity, Room, Spread, pure }
 import ./trial { Trial }
 
+// Where a cup's error grows about as fast as the cup, each look gains only a few loads. After this
+// many, the cup is doubled at each look, so that the search ends.
+const close_looks = 200
+
 // A dose, and the undiluted steps that go with it.
 pub data Offer { dose: Dose, purity: Purity, undiluted: Int }
 
@@ -112,7 +116,7 @@ fn lightest_cup(trial: Trial, need: Need, steps: Int, dilution: Int, heaviest: I
 
   var found: Offer? = none, most = heaviest / step / dilution
   for unit in ink_units(trial, dilution) {
-    var ink = premixing.ink_for(steps, dilution).round_up(unit)
+    var ink = premixing.ink_for(steps, dilution).round_up(unit), looks = 0
     while ink <= most {
       cup = Cup {
         step,
@@ -132,7 +136,8 @@ fn lightest_cup(trial: Trial, need: Need, steps: Int, dilution: Int, heaviest: I
         most = ink - 1
       }
 
-      ink = enough.round_up(unit)
+      looks += 1
+      ink = (if looks < close_looks { enough } else { max(enough, 2 * ink) }).round_up(unit)
     }
   }
 

@@ -12,6 +12,10 @@ pub type Picking =
   | closest  // The closest to the recipe, as with exact balances.
   | truest   // The one with the least error: none at all, full loads, or a truer balance's steps.
 
+// Allowing for an amount's error can add a load, with more error. That settles at once, unless the
+// error is a large part of a load.
+const max_looks = 16
+
 pub data Trial {
   job: read Job,
   contents: [Span],
@@ -63,7 +67,7 @@ fn Trial.narrowed(
 ) -> Choice? {
   step = F64(@target.fine.step)
   var own = expected
-  loop {
+  for _ in 0..max_looks {
     left = room.after(0, own, purity)
     needed = if left.least > 0.0 { (left.least / (step * purity.least)).ceil() } else { 0.0 }
     fitting = (left.most / (step * purity.most)).floor()
@@ -76,6 +80,8 @@ fn Trial.narrowed(
     if own.covers(spread) { return Choice { least, best, most } }
     own = own.covering(spread)
   }
+
+  none
 }
 
 fn Trial.pick(self, choice: Choice, picking: Picking) -> Int {

@@ -86,3 +86,10 @@ echo 'worst: step 0.000001 capacity 1000000 error 999999' > worst
 echo 'red: 1000000000000 x 0.000001 on worst' > specks
 expect_exit 1 "$PROGRAM" rescue orange specks --balances worst --batch 1
 expect_text err 'found no way'
+
+# Errors that are most of a load, where each load that's added to allow for them needs another.
+echo 'speck: step 0.000007 capacity 0.001 error 0.000999' > speck
+printf 'a: 1 within 99.99%%\nb: 1 within 99.99%%\n' > lax
+echo 'b: 1000 x 0.001 on speck' > specks
+expect_exit 1 "$PROGRAM" rescue lax specks --balances speck --batch 1
+expect_text err 'found no way'
