@@ -1,11 +1,9 @@
 # Notes
 
 ## Open questions
-- **Should a lighter cup be worth more loads in the pot?** A new cup is the lightest that's safe
-  with every amount on its truest balance. That leaves its ingredient almost no room, so large
-  amounts often move to the fine balance too, where a cup a few steps heavier would let them stay.
-- **Should a cup have room to spare for a rescue?** The lightest cup is only just safe for its own
-  dose, so a rescue often can't draw on it, and makes another.
+- **If a rescue's cup can't be made to fit, would a slightly smaller batch be better than a larger
+  one?** The ticket says larger, so a rescue of 151 g can grow to 273 g although 150 g is within
+  tolerance. The smaller one is only given if no larger one is found within `--max`.
 
 ## Rules that must always hold
 1. Every weight that I'm asked for is a whole number of steps, on a balance that can hold it.
@@ -18,6 +16,8 @@
 6. Readings that end inside a cup with ink in it never give me a sheet.
 7. A line of my files is left out only if it's blank or plainly a comment.
 8. Rounding apart, an ingredient's true error is never below its `lowest` or above its `highest`.
+9. No sheet asks me to make a premix that's heavier than `--cup`, by shown weights.
+10. An advised `--max` gives me a sheet, with the same `--cup`.
 
 ## Other rules
 - A tolerance is relative, even for a trace: 5% on a black that is 0.02% of the recipe allows 0.019%
@@ -33,9 +33,10 @@
 - A dose isn't moved off its best value to suit the base, so a base whose tolerance is narrower than
   a step can need a larger batch. On a 1 g balance, 100 g of `black: 0.31 within 5%` and
   `base: 99.69 within 0% base` is refused, though it works with the black `within 1%`.
-- A premix has no limit below a tonne. On a 1 g balance, 0.007 g of black takes a cup with 999 g of
-  base, of which 7 g is used.
-- A new cup holds at least a quarter more than its dose. What stays in it isn't part of the batch.
+- Without `--cup`, a premix has no limit below a tonne. On a 1 g balance, 0.007 g of black takes a
+  cup with 999 g of base, of which 7 g is used.
+- A new cup holds at least a quarter more than its dose, unless it's cut down to `--cup`. It gets no
+  room to spare for a rescue. What stays in it isn't part of the batch.
 - A rescue draws on an earlier cup, at its real strength, if the cup has just that ingredient and
   base, and a dose fits, either for all that's missing or for the last fraction of a step. If the
   best dose would take some of the cup's last tenth, a smaller one that's within tolerance is used.
@@ -79,6 +80,8 @@
   to a million, and the stronger on a tie. Its dose is the closest to the recipe, and the larger if
   two are as close. If the recipe has too little base for that dose, only the last fraction of a
   step is premixed, and failing that, a stronger and heavier cup is made.
+- The lightest cup wins even if the pot then takes more loads. It's only just safe for its own dose,
+  so a rescue often can't draw on it, and makes another.
 - An amount stays in its fewest loads if the pot is safe that way. If only some can, those that
   would take the most loads do. One that moves is shared between two balances at most.
 - An amount may leave its closest value to save a load's error, as with 300 g for 300.4 g, but only
@@ -92,3 +95,18 @@
   a cup with nothing at all in it, that outcome has no shares, and doesn't count.
 - `lowest` and `highest` are the least and the greatest error that an ingredient could truly have.
 - A refusal says that the balances' errors were counted.
+
+### With `--cup`
+- It's the most that each new premix may weigh, and exactly that much fits. A cup in the readings
+  may be any size.
+- If all the new cups on the usual sheet, the one without `--cup`, fit, I get that sheet. A cup
+  that's too heavy takes the first of these that will do:
+  1. It keeps its strength and its dose, and is cut down to the heaviest size that fits, in whole
+     steps. The rest of the sheet stays as it is.
+  2. It takes another strength, of 1 in 2, 5, 10, 20 and so on, with the dose closest to the recipe.
+     Each is sized as usual, and cut down if it's too heavy. The lightest wins, and then the
+     stronger.
+  3. Only the last fraction of a step is premixed, in a cup that's chosen in the same way.
+  4. The batch grows, to the next total whose usual sheet fits, or can be made to in these ways.
+- A cup that's cut down still keeps its last tenth (rule 4), and the pot is still safe (rule 2).
+- A refusal says what the cups were limited to.
