@@ -30,12 +30,16 @@ data Options {
   batch: Grams,        // the least ink to end with
   // the most ink to end with (by default, a plan may be 5% over and a rescue any size)
   max: Grams?,
+  cup: Grams?,  // the most that each new premix may weigh
 } where max is not some(most) or batch.weight <= most.weight, "--max is less than --batch"
 
 Command is cli.Cli
 
 Options is cli.Cli {
-  balances as "--balances FILE", batch as "--batch GRAMS", max as "--max GRAMS"
+  balances as "--balances FILE",
+  batch as "--batch GRAMS",
+  max as "--max GRAMS",
+  cup as "--cup GRAMS"
 }
 
 data Grams { weight: PositiveWeight }
@@ -90,6 +94,7 @@ fn fresh_job(recipe_file: cli.File, options: Options, default_max: Weight) -> Jo
     pot: Pot.empty(wanted),
     batch: options.batch.weight,
     max: options.max?.weight else default_max,
+    cup: options.cup?.weight,
   }
 }
 
@@ -104,6 +109,8 @@ fn explain(job: Job, refusal: NoPlan) -> Text {
   if job.recipe.base is none {
     message.add(" The recipe marks no ingredient as `base`, so nothing could be premixed.")
   }
+
+  if job.cup is some(most) { message.add(" The cups were limited to {grams(most)}.") }
 
   message
 }

@@ -105,11 +105,17 @@ const poster_cup = "[premix 1]\nclear base: 9.9 g\nczerń: 0.1 g\n"
 const workshop = "bench: step 1 g capacity 3000 g\nfine: step 0.1 g capacity 300 g\n"
 const fine_only = "fine: step 0.1 g capacity 300 g\n"
 
-fn rescue_of(inks: Str, poured: Str, scales: Str = workshop, batch: Int = 250) -> CommandResult {
+fn rescue_of(
+  inks: Str,
+  poured: Str,
+  scales: Str = workshop,
+  batch: Int = 250,
+  options: Str = "",
+) -> CommandResult {
   write_file("inks", inks)
   write_file("poured", poured)
   write_file("scales", scales)
-  run_command("rescue inks poured --balances scales --batch {batch}")
+  run_command("rescue inks poured --balances scales --batch {batch} {options}")
 }
 
 fn no_pot_after(cup: Str, line: Int) -> CommandResult {
@@ -905,5 +911,111 @@ test "a cup whose strength is too uncertain isn't drawn on" with scenarios {
   poured = "[premix 1]\nclear base: 19.8 g on fine\nblack: 0.2 g on fine\n[pot]\n"
   with_tool(() => {
     expect rescue_of(gray, poured, real_fine, 200) == CommandResult { stdout: sheet }
+  })
+}
+
+const bench_only = "bench: step 1 g capacity 3000 g\n"
+const pink = "base: 59.94 within 2% base\nred: 40 within 2%\nblack: 0.06 within 5%\n"
+const faint_pink = "base: 59.993 within 2% base\nred: 40 within 2%\nblack: 0.007 within 5%\n"
+
+test "a wrong size of cup is refused" with scenarios {
+  size = each("0", "-1", "1,000", "1000001", "0.0000001", "big", "")
+  with_tool(() => {
+    refused = plan_of(pink, bench_only, "--batch 100 --cup {size}")
+    expect refused.exit_code == 2 and refused.stdout == "" and refused.stderr.contains("--cup")
+  })
+}
+
+test "a cup of exactly the limit fits" with scenarios {
+  sheet = """
+    Weigh each line on its own, on a tared balance.
+
+    Make premix 1 in a clean cup, and stir it well:
+      clear base  2 x 300 g  on fine
+      clear base      196 g  on fine
+      czerń             4 g  on fine
+
+    Add to the pot:
+      clear base   130 g  on fine
+      żółć          95 g  on fine
+      błękit      17.5 g  on fine
+      premix 1     7.5 g  on fine
+
+    That makes 250 g:
+      ingredient  in the pot   error  lowest  highest  allowed
+      clear base  137.4625 g  -0.03%  -0.10%   +0.05%       2%
+      żółć              95 g   0.00%  -0.09%   +0.09%       1%
+      błękit          17.5 g  +0.21%  -0.11%   +0.54%       1%
+      czerń         0.0375 g   0.00%  -1.96%   +1.98%       2%
+
+    """
+  with_tool(() => {
+    expect plan_of(poster, real_workshop, "--batch 250 --cup 800")
+      == CommandResult { stdout: sheet }
+    expect plan_of(poster, real_workshop, "--batch 250 --cup 799,999999g").stdout != sheet
+  })
+}
+
+test "a cup in the readings may be heavier than the limit" with scenarios {
+  sheet = """
+    The pot now has 250 g:
+      ingredient  in the pot     error  allowed
+      clear base     133.7 g    -2.76%       2%
+      żółć              95 g     0.00%       1%
+      błękit          21.3 g   +21.98%       1%
+      czerń              0 g  -100.00%       2%
+
+    Still in the cups, and not counted as in the pot:
+      premix 1  10 g
+
+    Weigh each line on its own, on a tared balance.
+
+    Add to the pot:
+      clear base  29.5 g  on fine
+      żółć        20.9 g  on fine
+      premix 1     4.6 g  on fine
+
+    That makes 305 g:
+      ingredient  in the pot   error  allowed
+      clear base   167.754 g   0.00%       2%
+      żółć           115.9 g   0.00%       1%
+      błękit          21.3 g  -0.02%       1%
+      czerń          0.046 g  +0.55%       2%
+
+    """
+  poured = "{poster_cup}\n[pot]\nclear base: 133.7 g\nżółć: 95 g\nbłękit: 21.3 g\n"
+  with_tool(() => {
+    expect rescue_of(poster, poured, options: "--cup 2") == CommandResult { stdout: sheet }
+  })
+}
+
+test "a batch grows until its cup fits, and a refusal says what the limit was" with scenarios {
+  sheet = """
+    Weigh each line on its own, on a tared balance.
+
+    Make premix 1 in a clean cup, and stir it well:
+      base   99 g  on bench
+      black   1 g  on bench
+
+    Add to the pot:
+      base      81 g  on bench
+      red       55 g  on bench
+      premix 1   1 g  on bench
+
+    That makes 137 g:
+      ingredient  in the pot   error  allowed
+      base           81.99 g  -0.24%       2%
+      red               55 g  +0.36%       2%
+      black           0.01 g  +4.28%       5%
+
+    """
+  with_tool(() => {
+    expect plan_of(faint_pink, bench_only, "--batch 100 --cup 200") == refusal(
+      1,
+      "found no way to meet the tolerances with at most 105 g of ink."
+        + " There is one with 137 g: pass --max 137. The cups were limited to 200 g.",
+    )
+    expect plan_of(faint_pink, bench_only, "--batch 100 --cup 200 --max {each(137, 150)}")
+      == CommandResult { stdout: sheet }
   })
 }

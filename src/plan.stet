@@ -11,9 +11,10 @@ pub data Job {
   recipe: Recipe,
   balances: List<Balance>,
   pot: Pot,
-  batch: PositiveWeight,    // The least ink to end with.
-  max: Weight,              // The most.
-  is_rescue: Bool = false,  // The pot came from readings, even if they leave it empty.
+  batch: PositiveWeight,        // The least ink to end with.
+  max: Weight,                  // The most.
+  cup: PositiveWeight? = none,  // The most that a new premix may weigh.
+  is_rescue: Bool = false,      // The pot came from readings, even if they leave it empty.
 }
 
 // The weighings that make up one amount. It's empty if there's nothing to add.
@@ -102,6 +103,11 @@ pub fn Plan.carried_out(self, pot: Pot) -> Pot {
 
 pub fn Cup.premix(self) -> Premix {
   Premix { name: @name, weights: @loads.map(loads => amount_of(loads)), drawn: Amount {} }
+}
+
+pub fn Plan.fits_cups(self, job: Job) -> Bool {
+  limit = job.cup else return true
+  @cups.all(cup => cup.loads.sum(loads => amount_of(loads).shown) <= limit)
 }
 
 // Whether the pot is the batch that was asked for, however the balances' errors fall.

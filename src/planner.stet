@@ -22,6 +22,9 @@ data Found { total: Weight, plan: Plan }
 // Whether a search takes the weights as shown, or keeps within the room that the errors leave.
 type Counting = as_shown | with_errors([Room])
 
+// Whether a search heeds the job's limit on new cups.
+type Cups = usual | limited
+
 // How an amount is split into loads.
 type Way = fewest_loads | least_error
 
@@ -44,23 +47,40 @@ pub fn solve(job: Job) -> Plan {
   finished = plan.carried_out(job.pot)
   if not job.is_met_by(finished) { panic("the plan doesn't meet the job") }
   if not finished.leaves_dregs(job.pot) { panic("the plan asks for the last tenth of a cup") }
+  if not plan.fits_cups(job) { panic("the plan asks for a cup that's too heavy") }
   plan
 }
 
-// Aims at the recipe itself. If that takes too much ink, it settles for the least that's within
-// tolerance. It only counts the errors in choosing if the plan for exact balances isn't safe.
+// The usual plan is the one for cups of any size. A refusal's advice comes from the last search
+// alone, which finds the same totals whatever the maximum is, so taking the advice gives a plan.
 fn propose(job: Job) -> Plan {
   claim if succeeds { result.uses_only(job.balances) }
 
   if job.is_met_by(job.pot) { return Plan.nothing(job.pot) }
 
   contents = List.filled_by(job.recipe.ingredients.size, at => job.pot.content(at))
+  var found = choose(job, contents, :usual) else fail NoPlan { smallest: none }
+  if job.cup is not none {
+    if found.total <= job.max and found.plan.fits_cups(job) { return found.plan }
+    found = choose(job, contents, :limited) else fail NoPlan { smallest: none }
+  }
+
+  if found.total > job.max { fail NoPlan { smallest: found.total } }
+  found.plan
+}
+
+// Aims at the recipe itself. If that takes too much ink, it settles for the least that's within
+// tolerance. It only counts the errors in choosing if the plan for exact balances isn't safe.
+// If no plan is within the maximum, it returns the smallest.
+fn choose(job: Job, contents: [Span], cups: Cups) -> Found? {
+  claim if result is some(found) { found.plan.uses_only(job.balances) }
+
   var passed_over = List<Found>(), is_first_choice = not job.seems_met_by(job.pot)
   for start in [rescue.to_restore(job, contents), rescue.to_tolerate(job, contents)] {
-    found = search(job, contents, :as_shown, start else continue) else continue
+    found = search(job, contents, :as_shown, cups, start else continue) else continue
     fits = found.total <= job.max
     if job.is_safe(found.plan.carried_out(job.pot)) {
-      if fits and is_first_choice { return found.plan }
+      if fits and is_first_choice { return found }
       passed_over.push(found)
     }
 
@@ -70,20 +90,18 @@ fn propose(job: Job) -> Plan {
   if balances.have_errors(job.balances) {
     in_pot = rooms.in_pot(job.pot, job.recipe)
     for start in rescue.safe_starts(job, contents, in_pot) {
-      found = search(job, contents, :with_errors(in_pot), start) else continue
-      if found.total <= job.max { return found.plan }
+      found = search(job, contents, :with_errors(in_pot), cups, start) else continue
+      if found.total <= job.max { return found }
       passed_over.push(found)
     }
   }
 
   // Each search skips some totals, so any may have found the smallest.
-  smallest = passed_over.min_by(found => found.total) else fail NoPlan { smallest: none }
-  if smallest.total > job.max { fail NoPlan { smallest: smallest.total } }
-  smallest.plan
+  passed_over.min_by(found => found.total)
 }
 
 // Returns a plan for the total that's closest to `start`, of those that have one.
-fn search(job: Job, contents: [Span], counting: Counting, start: Start) -> Found? {
+fn search(job: Job, contents: [Span], counting: Counting, cups: Cups, start: Start) -> Found? {
   claim if result is some(found) { found.plan.uses_only(job.balances) }
 
   fines = match counting {
@@ -93,7 +111,7 @@ fn search(job: Job, contents: [Span], counting: Counting, start: Start) -> Found
 
   var best: Found? = none
   for fine in fines {
-    found = search_on(fine, job, contents, counting, start) else continue
+    found = search_on(fine, job, contents, counting, cups, start) else continue
     if best is not some(known) or found.rank(counting, start) < known.rank(counting, start) {
       best = found
     }
@@ -114,6 +132,7 @@ fn search_on(
   job: Job,
   contents: [Span],
   counting: Counting,
+  cups: Cups,
   start: Start,
 ) -> Found? {
   proved require job.balances.has(fine)
@@ -121,11 +140,12 @@ fn search_on(
 
   poured = job.pot.total()
   first = (start.total - poured).ceil_div(fine.step)
-  var extra = 0
+  var extra = 0, must_grow = false
   loop {
     // It looks below the start too, since the next total above that works may be far larger.
     for steps in [first + extra, first - 1 - extra] {
       if poured + steps * fine.step < max(job.batch, poured) { continue }
+      if must_grow and steps < first { continue }
       total = try Weight.of(poured + steps * fine.step)
       target = Target { total, steps, aim: total - start.surplus, fine }
       attempted = match counting {
@@ -133,7 +153,9 @@ fn search_on(
         :with_errors(in_pot) => attempt_safely(job, contents, in_pot, target)
       }
 
-      if attempted is some(plan) { return Found { total, plan } }
+      plan = attempted else continue
+      if cups == :usual or plan.fits_cups(job) { return Found { total, plan } }
+      must_grow = true
     }
 
     extra += stride(extra)

@@ -572,3 +572,12 @@ test "a finer balance with as much error doesn't make the batch larger" {
   expect summary(fresh(inks, "{rough}\nfine: step 0.5 capacity 1500 error 1", 100 * gram))
     == summary(fresh(inks, rough, 100 * gram))
 }
+
+fn limited(job: Job, grams: Int) -> Job { Job { ..job, cup: grams * gram } }
+
+test "a rescue whose cup can't fit grows, and only shrinks to keep within the maximum" {
+  inks = "black: 0.007 within 5%\nred: 40 within 2%\nbase: 59.993 within 2% base"
+  expect summary(spoiled(inks, "red: 60.4")) == "1 0 999 | 11 | 0 0 80"
+  expect summary(limited(spoiled(inks, "red: 60.4"), 100)) == "1 0 99 | 2 | 0 49 161"
+  expect summary(limited(spoiled(inks, "red: 60.4", 200 * gram), 100)) == "1 0 99 | 1 | 0 0 87"
+}
