@@ -1019,3 +1019,35 @@ test "a batch grows until its cup fits, and a refusal says what the limit was" w
       == CommandResult { stdout: sheet }
   })
 }
+
+test "a heavy cup is cut down, and the rest of the sheet stays" with scenarios {
+  sheet = """
+    Weigh each line on its own, on a tared balance.
+
+    Make premix 1 in a clean cup, and stir it well:
+      base  45 g  on bench
+      blue   5 g  on bench
+
+    Make premix 2 in a clean cup, and stir it well:
+      base   9 g  on bench
+      black  1 g  on bench
+
+    Add to the pot:
+      base      23 g  on bench
+      red       30 g  on bench
+      premix 1  42 g  on bench
+      premix 2   5 g  on bench
+
+    That makes 100 g:
+      ingredient  in the pot  error  allowed
+      base            65.3 g  0.00%       2%
+      red               30 g  0.00%       2%
+      blue             4.2 g  0.00%       2%
+      black            0.5 g  0.00%       5%
+
+    """
+  inks = "base: 65.3 within 2% base\nred: 30 within 2%\nblue: 4.2 within 2%\nblack: 0.5 within 5%\n"
+  with_tool(() => {
+    expect plan_of(inks, bench_only, "--batch 100 --cup 55") == CommandResult { stdout: sheet }
+  })
+}

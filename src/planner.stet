@@ -1,6 +1,7 @@
 // Searches for a total at which the job can be weighed.
 import unicode
 import ./balances { Balance }
+import ./downsizing
 import ./easing
 import ./exact
 import ./fit { Target }
@@ -17,7 +18,14 @@ import ./truth
 // No plan was found within the job's maximum. `smallest` is a larger total that has one.
 pub data NoPlan { smallest: Weight? }
 
-data Found { total: Weight, plan: Plan }
+// A plan, and what it was made from. Its cups are those of the mix's new doses, in order.
+data Found { target: Target, mix: Mix, plan: Plan }
+
+fn Found.total(self) -> Weight { @target.total }
+
+spec fn Found.is_for(self, job: Job) -> Bool {
+  job.balances.has(@target.fine) and @plan.uses_only(job.balances)
+}
 
 // Whether a search takes the weights as shown, or keeps within the room that the errors leave.
 type Counting = as_shown | with_errors([Room])
@@ -61,11 +69,16 @@ fn propose(job: Job) -> Plan {
   contents = List.filled_by(job.recipe.ingredients.size, at => job.pot.content(at))
   var found = choose(job, contents, :usual) else fail NoPlan { smallest: none }
   if job.cup is not none {
-    if found.total <= job.max and found.plan.fits_cups(job) { return found.plan }
+    if found.total() <= job.max
+        and fit_cups(job, found) is some(fitted)
+        and job.is_safe(fitted.plan.carried_out(job.pot)) {
+      return fitted.plan
+    }
+
     found = choose(job, contents, :limited) else fail NoPlan { smallest: none }
   }
 
-  if found.total > job.max { fail NoPlan { smallest: found.total } }
+  if found.total() > job.max { fail NoPlan { smallest: found.total() } }
   found.plan
 }
 
@@ -73,12 +86,12 @@ fn propose(job: Job) -> Plan {
 // tolerance. It only counts the errors in choosing if the plan for exact balances isn't safe.
 // If no plan is within the maximum, it returns the smallest.
 fn choose(job: Job, contents: [Span], cups: Cups) -> Found? {
-  claim if result is some(found) { found.plan.uses_only(job.balances) }
+  claim if result is some(found) { found.is_for(job) }
 
   var passed_over = List<Found>(), is_first_choice = not job.seems_met_by(job.pot)
   for start in [rescue.to_restore(job, contents), rescue.to_tolerate(job, contents)] {
     found = search(job, contents, :as_shown, cups, start else continue) else continue
-    fits = found.total <= job.max
+    fits = found.total() <= job.max
     if job.is_safe(found.plan.carried_out(job.pot)) {
       if fits and is_first_choice { return found }
       passed_over.push(found)
@@ -91,18 +104,18 @@ fn choose(job: Job, contents: [Span], cups: Cups) -> Found? {
     in_pot = rooms.in_pot(job.pot, job.recipe)
     for start in rescue.safe_starts(job, contents, in_pot) {
       found = search(job, contents, :with_errors(in_pot), cups, start) else continue
-      if found.total <= job.max { return found }
+      if found.total() <= job.max { return found }
       passed_over.push(found)
     }
   }
 
   // Each search skips some totals, so any may have found the smallest.
-  passed_over.min_by(found => found.total)
+  passed_over.min_by(found => found.total())
 }
 
 // Returns a plan for the total that's closest to `start`, of those that have one.
 fn search(job: Job, contents: [Span], counting: Counting, cups: Cups, start: Start) -> Found? {
-  claim if result is some(found) { found.plan.uses_only(job.balances) }
+  claim if result is some(found) { found.is_for(job) }
 
   fines = match counting {
     :as_shown => balances.finest(job.balances)
@@ -124,7 +137,7 @@ fn search(job: Job, contents: [Span], counting: Counting, cups: Cups, start: Sta
 fn Found.rank(self, counting: Counting, start: Start) -> (Int, Int, Int) {
   cups = @plan.cups
   weight = if counting is :as_shown { 0 } else { cups.sum(cup => cup.premix().made()) }
-  ((@total - start.total).abs(), cups.size, weight)
+  ((@total() - start.total).abs(), cups.size, weight)
 }
 
 fn search_on(
@@ -136,7 +149,7 @@ fn search_on(
   start: Start,
 ) -> Found? {
   proved require job.balances.has(fine)
-  claim if result is some(found) { found.plan.uses_only(job.balances) }
+  claim if result is some(found) { found.is_for(job) }
 
   poured = job.pot.total()
   first = (start.total - poured).ceil_div(fine.step)
@@ -153,8 +166,13 @@ fn search_on(
         :with_errors(in_pot) => attempt_safely(job, contents, in_pot, target)
       }
 
-      plan = attempted else continue
-      if cups == :usual or plan.fits_cups(job) { return Found { total, plan } }
+      usual = attempted else continue
+      if cups == :usual { return usual }
+      if fit_cups(job, usual) is some(fitted)
+          and (counting is :as_shown or job.is_safe(fitted.plan.carried_out(job.pot))) {
+        return fitted
+      }
+
       must_grow = true
     }
 
@@ -170,22 +188,22 @@ fn stride(extra: Int) -> Int {
   size
 }
 
-fn attempt(job: Job, contents: [Span], target: Target) -> Plan? {
+fn attempt(job: Job, contents: [Span], target: Target) -> Found? {
   proved require job.balances.has(target.fine)
-  claim if result is some(plan) { plan.uses_only(job.balances) }
+  claim if result is some(found) { found.is_for(job) }
 
   for style in Style.all {
     mix = premixing.choose(job, target, style, contents) else continue
-    return plan_for(mix, target.fine, :fewest_loads, job)
+    return Found { target, mix, plan: plan_for(mix, target.fine, :fewest_loads, job) }
   }
 
   none
 }
 
 // The floats first err towards a fit, so that a pot that's exactly on a limit isn't missed.
-fn attempt_safely(job: Job, contents: [Span], in_pot: [Room], target: Target) -> Plan? {
+fn attempt_safely(job: Job, contents: [Span], in_pot: [Room], target: Target) -> Found? {
   proved require job.balances.has(target.fine)
-  claim if result is some(plan) { plan.uses_only(job.balances) }
+  claim if result is some(found) { found.is_for(job) }
 
   added = target.steps * target.fine.step
   error = balances.least_relative_error(job.balances)
@@ -195,11 +213,21 @@ fn attempt_safely(job: Job, contents: [Span], in_pot: [Room], target: Target) ->
     mix = try safe_mix.choose(job, contents, in_pot, target, leeway)
     truest = plan_for(mix, target.fine, :least_error, job)
     eased = easing.ease(truest, target.fine, job)
-    if job.is_safe(eased.carried_out(job.pot)) { return eased }
-    if job.is_safe(truest.carried_out(job.pot)) { return truest }
+    if job.is_safe(eased.carried_out(job.pot)) { return Found { target, mix, plan: eased } }
+    if job.is_safe(truest.carried_out(job.pot)) { return Found { target, mix, plan: truest } }
   }
 
   none
+}
+
+// Returns a plan for the same total whose new cups fit.
+fn fit_cups(job: Job, usual: Found) -> Found? {
+  proved require usual.is_for(job)
+  claim if result is some(found) { found.is_for(job) }
+
+  if usual.plan.fits_cups(job) { return usual }
+  mix = try downsizing.refit(usual.mix, usual.target, try job.cup)
+  Found { target: usual.target, mix, plan: plan_for(mix, usual.target.fine, :fewest_loads, job) }
 }
 
 fn plan_for(mix: Mix, fine: Balance, way: Way, job: Job) -> Plan {

@@ -581,3 +581,16 @@ test "a rescue whose cup can't fit grows, and only shrinks to keep within the ma
   expect summary(limited(spoiled(inks, "red: 60.4"), 100)) == "1 0 99 | 2 | 0 49 161"
   expect summary(limited(spoiled(inks, "red: 60.4", 200 * gram), 100)) == "1 0 99 | 1 | 0 0 87"
 }
+
+// A batch of 100 g that has this much black, and otherwise base.
+fn with_black(grams: Str, percent: Int = 1) -> Job {
+  black = quantity.read_weight(grams) else panic("not grams")
+  base = quantity.millionths(100 * gram - black)
+  fresh("black: {grams} within {percent}%\nbase: {base} within 2% base", bench, 100 * gram)
+}
+
+test "a cup is cut down as far as its last tenth, and no further" {
+  expect summary(limited(with_black("4.5"), 60)) == "6 54 | 45 | 0 55"
+  expect summary(limited(with_black("4.5"), each(50, 59))) == "5 45 | 45 | 0 55"
+  expect summary(limited(with_black("4.6"), 59)) != "5 45 | 46 | 0 54"
+}

@@ -18,6 +18,9 @@ pub const all_dilutions: List<Int> = tenfold_dilutions.flat_map(n => [n / 5, n /
 // yet to be made.
 pub data Dose { ingredient: Size, strength: Strength, steps: Int, cup: Size? = none }
 
+// A new cup is always 1 in a whole number.
+pub fn Dose.dilution(self) -> Int { @strength.whole / @strength.ink }
+
 // All that goes into the pot: the doses, and the undiluted steps of each ingredient.
 pub data Mix { doses: List<Dose>, direct: List<Int> }
 
