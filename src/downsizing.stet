@@ -1,13 +1,92 @@
 // Replaces the new cups that are too heavy, at the same total.
 import ./fit { Strength, Target }
-import ./premixing { Dose, Mix }
+import ./plan { Job }
+import ./premixing { Dose, Mix, all_dilutions }
 import ./quantity { PositiveWeight }
+import ./recipe { Span }
 
-// Returns a mix whose new cups all fit.
-pub fn refit(usual: Mix, target: Target, limit: PositiveWeight) -> Mix? {
+// The first choices nearly always go together, unless the base's tolerance is very narrow. With
+// many cups, there are too many combinations to try them all.
+const max_combinations = 1_000
+
+// Returns a mix whose new cups all fit. The earlier ingredients get their first choices first.
+pub fn refit(
+  job: Job,
+  target: Target,
+  contents: [Span],
+  usual: Mix,
+  limit: PositiveWeight,
+) -> Mix? {
+  var choices = List<List<Dose>>()
+  for dose in usual.doses {
+    at = dose.ingredient
+    choices.push(match cut_down(dose, target.fine.step, limit) {
+      some(kept) => [kept]
+      none => replacements(job, target, at, contents[at], limit)
+    })
+  }
+
+  if choices.any(doses => doses.is_empty()) { return none }
+
+  var picks = List.filled(choices.size, 0)
+  for _ in 0..max_combinations {
+    doses = List.filled_by(picks.size, index => choices[index][picks[index]])
+    if premixing.complete(job, target, contents, doses) is some(mix) { return mix }
+
+    var index = picks.size - 1
+    while index >= 0 and picks[index] == choices[index].size - 1 {
+      picks[index] = 0
+      index -= 1
+    }
+
+    if index < 0 { break }
+    picks[index] += 1
+  }
+
+  none
+}
+
+// Lists an ingredient's doses from the best to the worst. An earlier cup that brought too much base
+// may do once another cup is stronger.
+fn replacements(
+  job: Job,
+  target: Target,
+  at: Size,
+  content: Span,
+  limit: PositiveWeight,
+) -> List<Dose> {
+  premixing.leftover_doses(job, target, at, content)
+    + new_doses(job, target, at, content, limit)
+    + new_doses(job, target, at, premixing.nearly_enough(job, target, at, content), limit)
+}
+
+// Lists a dose for each strength whose cup can fit, from the lightest cup. The sort is stable, so
+// the stronger comes first on a tie.
+fn new_doses(
+  job: Job,
+  target: Target,
+  at: Size,
+  content: Span,
+  limit: PositiveWeight,
+) -> List<Dose> {
+  step = target.fine.step
   var doses = List<Dose>()
-  for dose in usual.doses { doses.push(try cut_down(dose, target.fine.step, limit)) }
-  Mix { doses, direct: usual.direct }
+  for dilution in all_dilutions {
+    if dilution > limit / step { break }
+    choice =
+      target.choice(job.recipe, at, content, Strength { ink: 1, whole: dilution }) else continue
+    if choice.best == 0 { continue }
+
+    heaviest = heaviest_cup(choice.best, dilution, step, limit) else continue
+    ink = min(premixing.ink_for(choice.best, dilution) * step, heaviest.ink)
+    doses.push(Dose {
+      ingredient: at,
+      strength: Strength { ink, whole: ink * dilution },
+      steps: choice.best,
+    })
+  }
+
+  doses.sorted_by(dose => dose.strength.whole)
 }
 
 // A cup in the readings may be any size.

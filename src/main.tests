@@ -1051,3 +1051,59 @@ test "a heavy cup is cut down, and the rest of the sheet stays" with scenarios {
     expect plan_of(inks, bench_only, "--batch 100 --cup 55") == CommandResult { stdout: sheet }
   })
 }
+
+test "a cup that can't be cut down takes another strength" with scenarios {
+  sheet = """
+    Weigh each line on its own, on a tared balance.
+
+    Make premix 1 in a clean cup, and stir it well:
+      base   49 g  on bench
+      black   1 g  on bench
+
+    Add to the pot:
+      base      57 g  on bench
+      red       40 g  on bench
+      premix 1   3 g  on bench
+
+    That makes 100 g:
+      ingredient  in the pot  error  allowed
+      base           59.94 g  0.00%       2%
+      red               40 g  0.00%       2%
+      black           0.06 g  0.00%       5%
+
+    """
+  with_tool(() => {
+    expect plan_of(pink, bench_only, "--batch 100 --cup 60") == CommandResult { stdout: sheet }
+  })
+}
+
+test "a rescue's new cup keeps to the limit too" with scenarios {
+  sheet = """
+    The pot now has 134 g:
+      ingredient  in the pot     error  allowed
+      base              54 g   -32.77%       2%
+      red               80 g   +49.25%       2%
+      black              0 g  -100.00%       5%
+
+    Weigh each line on its own, on a tared balance.
+
+    Make premix 1 in a clean cup, and stir it well:
+      base   49 g  on bench
+      black   1 g  on bench
+
+    Add to the pot:
+      base      60 g  on bench
+      premix 1   6 g  on bench
+
+    That makes 200 g:
+      ingredient  in the pot  error  allowed
+      base          119.88 g  0.00%       2%
+      red               80 g  0.00%       2%
+      black           0.12 g  0.00%       5%
+
+    """
+  with_tool(() => {
+    expect rescue_of(pink, "[pot]\nbase: 54 g\nred: 80 g\n", bench_only, 100, "--cup 50")
+      == CommandResult { stdout: sheet }
+  })
+}

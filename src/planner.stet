@@ -70,7 +70,7 @@ fn propose(job: Job) -> Plan {
   var found = choose(job, contents, :usual) else fail NoPlan { smallest: none }
   if job.cup is not none {
     if found.total() <= job.max
-        and fit_cups(job, found) is some(fitted)
+        and fit_cups(job, contents, found) is some(fitted)
         and job.is_safe(fitted.plan.carried_out(job.pot)) {
       return fitted.plan
     }
@@ -168,7 +168,7 @@ fn search_on(
 
       usual = attempted else continue
       if cups == :usual { return usual }
-      if fit_cups(job, usual) is some(fitted)
+      if fit_cups(job, contents, usual) is some(fitted)
           and (counting is :as_shown or job.is_safe(fitted.plan.carried_out(job.pot))) {
         return fitted
       }
@@ -221,12 +221,12 @@ fn attempt_safely(job: Job, contents: [Span], in_pot: [Room], target: Target) ->
 }
 
 // Returns a plan for the same total whose new cups fit.
-fn fit_cups(job: Job, usual: Found) -> Found? {
+fn fit_cups(job: Job, contents: [Span], usual: Found) -> Found? {
   proved require usual.is_for(job)
   claim if result is some(found) { found.is_for(job) }
 
   if usual.plan.fits_cups(job) { return usual }
-  mix = try downsizing.refit(usual.mix, usual.target, try job.cup)
+  mix = try downsizing.refit(job, usual.target, contents, usual.mix, try job.cup)
   Found { target: usual.target, mix, plan: plan_for(mix, usual.target.fine, :fewest_loads, job) }
 }
 

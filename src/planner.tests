@@ -592,5 +592,36 @@ fn with_black(grams: Str, percent: Int = 1) -> Job {
 test "a cup is cut down as far as its last tenth, and no further" {
   expect summary(limited(with_black("4.5"), 60)) == "6 54 | 45 | 0 55"
   expect summary(limited(with_black("4.5"), each(50, 59))) == "5 45 | 45 | 0 55"
-  expect summary(limited(with_black("4.6"), 59)) != "5 45 | 46 | 0 54"
+  expect summary(limited(with_black("4.6"), 59)) == "6 24 | 23 | 0 77"
+}
+
+test "of the other strengths the lightest wins, and is cut down if it has to be" {
+  expect summary(limited(with_black("4.5"), 49)) == "6 6 | 9 | 0 91"
+  expect summary(limited(with_black("4.5"), 11)) == "5 5 | 9 | 0 91"
+}
+
+test "the last fraction of a step is only premixed if no cup for all of it fits" {
+  expect summary(limited(with_black("4.6"), 30)) == "6 24 | 23 | 0 77"
+  expect summary(limited(with_black("4.6"), 29)) == "1 4 | 3 | 4 93"
+}
+
+test "only the cups that can't be cut down change their strength" {
+  inks = "a: 0.5 within 1%\nb: 1.8 within 1%\nc: 2.5 within 1%\nbase: 95.2 within 1% base"
+  expect summary(limited(fresh(inks, bench, 100 * gram), 20))
+    == "1 0 0 9, 0 2 0 18, 0 0 4 4 | 5 18 5 | 0 0 0 72"
+}
+
+test "two cups change together, where the base allows neither to change alone" {
+  inks = "a: 2.4 within 5%\nb: 2.6 within 5%\nbase: 95 within 0% base"
+  expect summary(limited(fresh(inks, bench, 100 * gram), 20)) == "4 0 4, 0 4 4 | 5 5 | 0 0 90"
+}
+
+test "a strength that puts the base out of tolerance is passed over" {
+  inks = "black: 2.4 within 5%\nbase: 97.6 within 0.05% base"
+  expect summary(limited(fresh(inks, bench, 100 * gram), 20)) == "3 12 | 12 | 0 88"
+}
+
+test "of two cups that weigh the same, the stronger wins" {
+  // A 1 in 20 cup, cut down, would weigh 20 g too.
+  expect summary(limited(with_black("4.9"), 25)) == "2 18 | 9 | 4 87"
 }

@@ -64,7 +64,7 @@ fn doses_in(style: Style, job: Job, target: Target, contents: [Span]) -> List<Do
 }
 
 // Shares out the steps that the doses leave, or returns none if they can't end within tolerance.
-fn complete(job: Job, target: Target, contents: [Span], take doses: List<Dose>) -> Mix? {
+pub fn complete(job: Job, target: Target, contents: [Span], take doses: List<Dose>) -> Mix? {
   steps_left = target.steps - doses.sum(dose => dose.steps)
   if steps_left < 0 { return none }
 
@@ -92,7 +92,7 @@ pub fn base_of(job: Job) -> Size {
 // Returns the doses that earlier cups could give: first those for all of the ingredient, and then
 // those for the last fraction of a step. A cup will do if it has only this ingredient and the base,
 // and enough of it is usable.
-fn leftover_doses(job: Job, target: Target, at: Size, content: Span) -> List<Dose> {
+pub fn leftover_doses(job: Job, target: Target, at: Size, content: Span) -> List<Dose> {
   var doses = List<Dose>()
   for undosed in [content, nearly_enough(job, target, at, content)] {
     for cup, premix in job.pot.premixes {
@@ -115,7 +115,7 @@ pub fn strength_of(premix: Premix, at: Size, base: Size) -> Strength? {
 
 // Returns the content after as many undiluted steps as stay short of the tolerance. Those steps
 // are chosen again when the total is shared out.
-fn nearly_enough(job: Job, target: Target, at: Size, content: Span) -> Span {
+pub fn nearly_enough(job: Job, target: Target, at: Size, content: Span) -> Span {
   step = target.fine.step * picograms_per_microgram
   missing = max(job.recipe.allowed(at, target.total).low - content.low, 0)
   direct = missing - missing % step
