@@ -108,5 +108,10 @@
      stronger.
   3. Only the last fraction of a step is premixed, in a cup that's chosen in the same way.
   4. The batch grows, to the next total whose usual sheet fits, or can be made to in these ways.
+- If several cups can't be cut down, those earlier in the recipe get their first choice first. At
+  most 1,000 combinations are tried for a total, which only a very narrow base can use up.
 - A cup that's cut down still keeps its last tenth (rule 4), and the pot is still safe (rule 2).
+- With errors, a cup that fits only changes if another's change leaves it unsafe, or leaves it too
+  little base. If nothing else will do at that total, a heavy cup is cut down and other amounts move
+  to a truer balance for it.
 - A refusal says what the cups were limited to.

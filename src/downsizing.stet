@@ -90,19 +90,19 @@ fn new_doses(
 }
 
 // A cup in the readings may be any size.
-fn fits(dose: Dose, limit: PositiveWeight) -> Bool {
+pub fn fits(dose: Dose, limit: PositiveWeight) -> Bool {
   dose.cup is not none or dose.strength.whole <= limit
 }
 
 // Returns the same dose of the same strength, from a cup that fits.
-fn cut_down(dose: Dose, step: PositiveWeight, limit: PositiveWeight) -> Dose? {
+pub fn cut_down(dose: Dose, step: PositiveWeight, limit: PositiveWeight) -> Dose? {
   if fits(dose, limit) { return dose }
   Dose { ..dose, strength: try heaviest_cup(dose.steps, dose.dilution(), step, limit) }
 }
 
 // Returns the heaviest cup of this dilution that fits, or none if the dose would take some of its
 // last tenth.
-fn heaviest_cup(
+pub fn heaviest_cup(
   dose_steps: Int,
   dilution: Int,
   step: PositiveWeight,

@@ -6,7 +6,7 @@ import ./rooms
 import ./splits { Split }
 
 // Where an amount is in a plan.
-type Place = direct(Size) | dose(Size) | in_cup(Size, Size)
+pub type Place = direct(Size) | dose(Size) | in_cup(Size, Size)
 
 fn loads_at(plan: Plan, place: Place) -> edit Loads {
   match place {
@@ -17,11 +17,11 @@ fn loads_at(plan: Plan, place: Place) -> edit Loads {
 }
 
 // The amounts with the most loads go first, since there may not be room to ease them all.
-pub fn ease(take plan: Plan, fine: Balance, job: Job) -> Plan {
+pub fn ease(take plan: Plan, movable: [Place], fine: Balance, job: Job) -> Plan {
   proved require job.balances.has(fine) and plan.uses_only(job.balances)
   claim result.uses_only(job.balances)
 
-  for place in places(plan).sorted_by(place => -balances.load_count(loads_at(plan, place))) {
+  for place in movable.sorted_by(place => -balances.load_count(loads_at(plan, place))) {
     invariant plan.uses_only(job.balances)
 
     truest = copy loads_at(plan, place)
@@ -34,7 +34,7 @@ pub fn ease(take plan: Plan, fine: Balance, job: Job) -> Plan {
   plan
 }
 
-fn places(plan: Plan) -> List<Place> {
+pub fn places(plan: Plan) -> List<Place> {
   var found = List<Place>()
   for at, loads in plan.direct {
     if not loads.is_empty() { found.push(:direct(at)) }
@@ -74,7 +74,7 @@ fn handiest_first(truest: Loads, fine: Balance, studio: [Balance]) -> List<Loads
   ways
 }
 
-fn seems_safe(plan: Plan, job: Job) -> Bool {
+pub fn seems_safe(plan: Plan, job: Job) -> Bool {
   pot = plan.carried_out(job.pot)
   total = pot.total()
   rooms.in_pot(pot, job.recipe).all(room => room.in_total(total, rooms.rounding).is_filled())

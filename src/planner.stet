@@ -7,12 +7,13 @@ import ./exact
 import ./fit { Target }
 import ./plan { Cup, Job, Loads, Plan, all_on }
 import ./premixing { Dose, Mix, Style }
-import ./quantity { Weight, max_weight }
+import ./quantity { PositiveWeight, Weight, max_weight }
 import ./recipe { Span }
 import ./rescue { Start }
 import ./rooms { Room }
 import ./safe_mix
 import ./splits
+import ./trial { Limit }
 import ./truth
 
 // No plan was found within the job's maximum. `smallest` is a larger total that has one.
@@ -69,9 +70,14 @@ fn propose(job: Job) -> Plan {
   contents = List.filled_by(job.recipe.ingredients.size, at => job.pot.content(at))
   var found = choose(job, contents, :usual) else fail NoPlan { smallest: none }
   if job.cup is not none {
-    if found.total() <= job.max
-        and fit_cups(job, contents, found) is some(fitted)
-        and job.is_safe(fitted.plan.carried_out(job.pot)) {
+    in_pot = rooms.in_pot(job.pot, job.recipe)
+    counting: Counting = if balances.have_errors(job.balances) {
+      :with_errors(in_pot)
+    } else {
+      :as_shown
+    }
+
+    if found.total() <= job.max and fit_cups(job, contents, counting, found) is some(fitted) {
       return fitted.plan
     }
 
@@ -168,11 +174,7 @@ fn search_on(
 
       usual = attempted else continue
       if cups == :usual { return usual }
-      if fit_cups(job, contents, usual) is some(fitted)
-          and (counting is :as_shown or job.is_safe(fitted.plan.carried_out(job.pot))) {
-        return fitted
-      }
-
+      if fit_cups(job, contents, counting, usual) is some(fitted) { return fitted }
       must_grow = true
     }
 
@@ -201,7 +203,13 @@ fn attempt(job: Job, contents: [Span], target: Target) -> Found? {
 }
 
 // The floats first err towards a fit, so that a pot that's exactly on a limit isn't missed.
-fn attempt_safely(job: Job, contents: [Span], in_pot: [Room], target: Target) -> Found? {
+fn attempt_safely(
+  job: Job,
+  contents: [Span],
+  in_pot: [Room],
+  target: Target,
+  limit: Limit? = none,
+) -> Found? {
   proved require job.balances.has(target.fine)
   claim if result is some(found) { found.is_for(job) }
 
@@ -210,24 +218,79 @@ fn attempt_safely(job: Job, contents: [Span], in_pot: [Room], target: Target) ->
   if not rooms.could_fill(in_pot, target.total, added, error) { return none }
 
   for leeway in [rooms.rounding, -rooms.rounding] {
-    mix = try safe_mix.choose(job, contents, in_pot, target, leeway)
+    mix = try safe_mix.choose(job, contents, in_pot, target, limit, leeway)
     truest = plan_for(mix, target.fine, :least_error, job)
-    eased = easing.ease(truest, target.fine, job)
-    if job.is_safe(eased.carried_out(job.pot)) { return Found { target, mix, plan: eased } }
-    if job.is_safe(truest.carried_out(job.pot)) { return Found { target, mix, plan: truest } }
+    plan = eased(truest, easing.places(truest), target.fine, job) else continue
+    return Found { target, mix, plan }
   }
 
   none
 }
 
+// Returns the plan with these amounts in as few loads as are safe, or none if it can't be safe.
+fn eased(truest: Plan, movable: [easing.Place], fine: Balance, job: Job) -> Plan? {
+  proved require job.balances.has(fine) and truest.uses_only(job.balances)
+  claim if result is some(plan) { plan.uses_only(job.balances) }
+
+  handier = easing.ease(truest, movable, fine, job)
+  if job.is_safe(handier.carried_out(job.pot)) { return handier }
+  if job.is_safe(truest.carried_out(job.pot)) { return truest }
+  none
+}
+
 // Returns a plan for the same total whose new cups fit.
-fn fit_cups(job: Job, contents: [Span], usual: Found) -> Found? {
+fn fit_cups(job: Job, contents: [Span], counting: Counting, usual: Found) -> Found? {
   proved require usual.is_for(job)
   claim if result is some(found) { found.is_for(job) }
 
   if usual.plan.fits_cups(job) { return usual }
-  mix = try downsizing.refit(job, usual.target, contents, usual.mix, try job.cup)
+  limit = try job.cup
+  :with_errors(in_pot) = counting else return refit(job, contents, usual, limit)
+
+  cut = cut_safely(job, usual, limit) else usual
+  if cut.plan.fits_cups(job) { return cut }
+  if refit(job, contents, usual, limit) is some(found)
+      and job.is_safe(found.plan.carried_out(job.pot)) {
+    return found
+  }
+
+  // The last try may cut a cup down and move other amounts for it, which saves a larger batch.
+  attempt_safely(job, contents, in_pot, usual.target, Limit { cup: limit, usual: cut.mix })
+    else attempt_safely(job, contents, in_pot, usual.target, Limit { cup: limit })
+}
+
+// Returns the plan that exact balances would get.
+fn refit(job: Job, contents: [Span], usual: Found, limit: PositiveWeight) -> Found? {
+  proved require usual.is_for(job)
+  claim if result is some(found) { found.is_for(job) }
+
+  mix = try downsizing.refit(job, usual.target, contents, usual.mix, limit)
   Found { target: usual.target, mix, plan: plan_for(mix, usual.target.fine, :fewest_loads, job) }
+}
+
+// Cuts down each heavy cup that's safe with the rest of the plan left as it is.
+fn cut_safely(job: Job, usual: Found, limit: PositiveWeight) -> Found? {
+  proved require usual.is_for(job)
+  claim if result is some(found) { found.is_for(job) }
+
+  fine = usual.target.fine
+  var mix = copy usual.mix, plan = copy usual.plan, changed = List<easing.Place>()
+  for index, dose in usual.mix.doses {
+    invariant plan.uses_only(job.balances)
+
+    if downsizing.fits(dose, limit) { continue }
+    cut = downsizing.cut_down(dose, fine.step, limit) else continue
+    cup = usual.mix.doses[..index].count(earlier => earlier.cup is none)
+    var tried = copy plan
+    tried.cups[cup] = cup_for(cut, plan.cups[cup].name, fine, :least_error, job)
+    if not easing.seems_safe(tried, job) { continue }
+
+    plan = tried
+    mix.doses[index] = cut
+    changed.append([:in_cup(cup, dose.ingredient), :in_cup(cup, premixing.base_of(job))])
+  }
+
+  Found { target: usual.target, mix, plan: try eased(plan, changed, fine, job) }
 }
 
 fn plan_for(mix: Mix, fine: Balance, way: Way, job: Job) -> Plan {

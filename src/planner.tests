@@ -625,3 +625,41 @@ test "of two cups that weigh the same, the stronger wins" {
   // A 1 in 20 cup, cut down, would weigh 20 g too.
   expect summary(limited(with_black("4.9"), 25)) == "2 18 | 9 | 4 87"
 }
+
+fn on_rough(inks: Str, capacity: Int, error: Str, others: Str = "") -> Job {
+  fresh(inks, "b: step 1 capacity {capacity} error {error}\n{others}", 100 * gram, 100 * gram)
+}
+
+test "with errors, a cup is only cut down if the pot stays safe" {
+  loose = on_rough("black: 5.4 within 3%\nbase: 94.6 within 2% base", 50, "0.05")
+  expect summary(limited(loose, 69)) == "6 54 | 54 | 0 46"
+  tight = on_rough("black: 5.4 within 1%\nbase: 94.6 within 2% base", 50, "0.05")
+  expect summary(tight) == "7 63 | 54 | 0 46"
+  expect summary(limited(tight, 69)) == "7 28 | 27 | 0 73"
+}
+
+test "with errors, one cup may be cut down while another changes its strength" {
+  job = on_rough("a: 4.8 within 3%\nb: 4.4 within 2%\nbase: 90.8 within 2% base", 50, "0.03")
+  expect summary(job) == "6 0 54, 0 6 54 | 48 44 | 0 0 8"
+  expect summary(limited(job, 59)) == "6 0 24, 0 5 45 | 24 44 | 0 0 32"
+}
+
+test "with errors, a cup that fits stays, although a lighter one would be safe" {
+  inks = "a: 0.5 within 20%\nb: 3.4 within 1%\nbase: 96.1 within 2% base"
+  job = on_rough(inks, 50, "0.04")
+  expect summary(job) == "1 0 9, 0 5 45 | 5 34 | 0 0 61"
+  expect summary(limited(job, 49)) == "1 0 9, 0 6 24 | 5 17 | 0 0 78"
+}
+
+test "with errors, the last fraction of a step is premixed if no other cup is safe and fits" {
+  job = on_rough("black: 5.4 within 1%\nbase: 94.6 within 2% base", 50, "0.02")
+  expect summary(limited(job, 20)) == "1 4 | 2 | 5 93"
+}
+
+test "amounts move to a truer balance for a cup that's cut down, sooner than the batch grows" {
+  inks = "black: 0.9 within 3%\nbase: 99.1 within 2% base"
+  job = on_rough(inks, 50, "0.02", "c: step 1 capacity 500 error 1")
+  expect summary(job) == "2 18 | 9 | 0 91" and balances_used(job) == ", 1 c"
+  expect summary(limited(job, 19)) == "1 9 | 9 | 0 91"
+  expect balances_used(limited(job, 19)) == ", 1 b + 1 b"
+}

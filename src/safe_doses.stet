@@ -1,5 +1,6 @@
 // The doses of premix that would keep an ingredient safe, when no whole number of steps of it does.
 import ./balances
+import ./downsizing
 import ./fit { Choice, Strength }
 import ./premixing { Dose, all_dilutions }
 import ./quantity { max_weight, picograms_per_microgram }
@@ -32,7 +33,28 @@ pub fn offers(trial: Trial, at: Size) -> Offers {
     found.sparing = new_cups(trial, fraction)
   }
 
+  if kept(trial, all) is some(offer) { found.whole.insert(0, offer) }
   found
+}
+
+// Returns the usual mix's new cup for this ingredient, if it fits and is still safe.
+fn kept(trial: Trial, need: Need) -> Offer? {
+  limit = try trial.limit
+  usual = try limit.usual
+  dose = try usual.doses.first_where(each => each.ingredient == need.at and each.cup is none)
+  if not downsizing.fits(dose, limit.cup) { return none }
+  if_safe(trial, need.after(trial, usual.direct[need.at]), dose)
+}
+
+fn if_safe(trial: Trial, need: Need, dose: Dose) -> Offer? {
+  step = trial.target.fine.step
+  ink = dose.strength.ink / step
+  purity = Cup.of(trial, ink, dose.dilution()).purity(ink)
+  if not need.room.after(dose.steps * step, trial.spread_of(dose.steps), purity).is_filled() {
+    return none
+  }
+
+  Offer { dose, purity, undiluted: need.undiluted }
 }
 
 // Returns the need after as many undiluted steps as stay short of it, or none if there are none.
@@ -40,13 +62,17 @@ fn last_fraction(trial: Trial, need: Need) -> Need? {
   step = trial.target.fine.step
   undiluted = try (need.room.least / F64(step)).to_int()
   if not (0 < undiluted <= trial.target.steps) { return none }
+  need.after(trial, undiluted)
+}
 
+fn Need.after(self, trial: Trial, undiluted: Int) -> Need {
+  step = trial.target.fine.step
   added = undiluted * step * picograms_per_microgram
   Need {
-    at: need.at,
+    at: @at,
     undiluted,
-    content: need.content.plus(Span { low: added, high: added }),
-    room: need.room.after(undiluted * step, trial.spread_of(undiluted), pure),
+    content: @content.plus(Span { low: added, high: added }),
+    room: @room.after(undiluted * step, trial.spread_of(undiluted), pure),
   }
 }
 
@@ -81,7 +107,7 @@ fn new_cups(trial: Trial, need: Need) -> List<Offer> {
 // A weaker cup is only offered if it's lighter than every stronger one.
 fn cups_aimed_at(aim: Int, trial: Trial, need: Need) -> List<Offer> {
   target = fit.Target { ..trial.target, aim }
-  var found = List<Offer>(), heaviest = max_weight
+  var found = List<Offer>(), heaviest: Int = trial.limit?.cup else max_weight
   for dilution in all_dilutions {
     // From here on, the dose alone would be heavier than the best cup, or than all that's to be
     // added.
@@ -93,12 +119,29 @@ fn cups_aimed_at(aim: Int, trial: Trial, need: Need) -> List<Offer> {
     shown = target.choice(trial.job.recipe, need.at, need.content, diluted) else continue
     if shown.best == 0 { continue }
 
-    offer = lightest_cup(trial, need, shown.best, dilution, heaviest) else continue
+    offer = lightest_cup(trial, need, shown.best, dilution, heaviest)
+      else cut_cup(trial, need, shown.best, dilution, heaviest)
+      else continue
     heaviest = offer.dose.strength.whole - 1
     found.insert(0, offer)
   }
 
   found
+}
+
+// Returns the cup that's cut down to the limit. The usual cup has had that chance already.
+fn cut_cup(trial: Trial, need: Need, steps: Int, dilution: Int, heaviest: Int) -> Offer? {
+  limit = try trial.limit
+  if limit.usual is some(usual) and usual.doses.any(dose => {
+    (dose.ingredient, dose.steps, dose.dilution()) == (need.at, steps, dilution)
+      and not downsizing.fits(dose, limit.cup)
+  }) {
+    return none
+  }
+
+  strength = try downsizing.heaviest_cup(steps, dilution, trial.target.fine.step, limit.cup)
+  if strength.whole > heaviest { return none }
+  if_safe(trial, need, Dose { ingredient: need.at, strength, steps })
 }
 
 // More loads have more error, so a heavier cup isn't always safer. But among the multiples of one
@@ -118,13 +161,7 @@ fn lightest_cup(trial: Trial, need: Need, steps: Int, dilution: Int, heaviest: I
   for unit in ink_units(trial, dilution) {
     var ink = premixing.ink_for(steps, dilution).round_up(unit), looks = 0
     while ink <= most {
-      cup = Cup {
-        step,
-        dilution,
-        ink_spread: trial.spread_of(ink),
-        base_spread: trial.spread_of(ink * (dilution - 1)),
-      }
-
+      cup = Cup.of(trial, ink, dilution)
       enough = least_where(ink, most, more => {
         need.room.after(steps * step, dose_spread, cup.purity(more)).is_filled()
       }) else break
@@ -145,6 +182,15 @@ fn lightest_cup(trial: Trial, need: Need, steps: Int, dilution: Int, heaviest: I
 }
 
 data Cup { step: Int, dilution: Int, ink_spread: Spread, base_spread: Spread }
+
+fn Cup.of(trial: Trial, ink_steps: Int, dilution: Int) -> Cup {
+  Cup {
+    step: trial.target.fine.step,
+    dilution,
+    ink_spread: trial.spread_of(ink_steps),
+    base_spread: trial.spread_of(ink_steps * (dilution - 1)),
+  }
+}
 
 fn Cup.purity(self, ink_steps: Int) -> Purity {
   ink = ink_steps * @step

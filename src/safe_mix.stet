@@ -6,7 +6,7 @@ import ./premixing { Dose, Mix }
 import ./recipe { Span }
 import ./rooms { Room, Spread, pure }
 import ./safe_doses { Offer, Offers }
-import ./trial { Trial }
+import ./trial { Limit, Trial }
 
 // A guess is nearly always right by the second round, but two guesses can lead to each other.
 const max_rounds = 4
@@ -24,10 +24,17 @@ data Draft { direct: List<Int>, dosed: List<Offer?> }
 // Returns a mix that brings the pot to the target, and that's safe if it's weighed in the truest
 // way, give or take the leeway. Amounts only leave the recipe for the sake of their errors if
 // there's no other way, or if that saves a premix.
-pub fn choose(job: Job, contents: [Span], rooms: [Room], target: Target, leeway: F64) -> Mix? {
+pub fn choose(
+  job: Job,
+  contents: [Span],
+  rooms: [Room],
+  target: Target,
+  limit: Limit?,
+  leeway: F64,
+) -> Mix? {
   var best: Mix? = none
   for picking in trial.Picking.all {
-    mix = settle(Trial { job, contents, rooms, target, leeway, picking }) else continue
+    mix = settle(Trial { job, contents, rooms, target, limit, leeway, picking }) else continue
     if mix.doses.is_empty() { return mix }
     if best is not some(known) or premixes_in(mix) < premixes_in(known) { best = mix }
   }

@@ -3,6 +3,8 @@
 // amount is taken to be weighed in the truest way.
 import ./fit { Choice, Target }
 import ./plan { Job }
+import ./premixing { Mix }
+import ./quantity { PositiveWeight }
 import ./recipe { Span }
 import ./rooms { Purity, Room, Spread, foreign, pure }
 import ./splits
@@ -16,11 +18,16 @@ pub type Picking =
 // error is a large part of a load.
 const max_looks = 16
 
+// The most that a new cup may weigh. If there's a usual mix for this total, its cups that fit are
+// kept, and the others take another strength.
+pub data Limit { cup: PositiveWeight, usual: Mix? = none }
+
 pub data Trial {
   job: read Job,
   contents: [Span],
   rooms: [Room],
   target: Target,
+  limit: read Limit?,
   leeway: F64,
   picking: Picking,
   spreads: List<Spread> = [],  // The guess, for all that goes into the pot for each ingredient.
