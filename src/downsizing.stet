@@ -46,6 +46,16 @@ pub fn refit(
   none
 }
 
+// Whether every ingredient has whole steps, or some dose that fits.
+pub fn could_fit(job: Job, target: Target, contents: [Span], limit: PositiveWeight) -> Bool {
+  for at, content in contents {
+    if at == job.recipe.base or target.choice(job.recipe, at, content) is not none { continue }
+    if replacements(job, target, at, content, limit).is_empty() { return false }
+  }
+
+  true
+}
+
 // Lists an ingredient's doses from the best to the worst. An earlier cup that brought too much base
 // may do once another cup is stronger.
 fn replacements(

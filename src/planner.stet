@@ -167,6 +167,8 @@ fn search_on(
       if must_grow and steps < first { continue }
       total = try Weight.of(poured + steps * fine.step)
       target = Target { total, steps, aim: total - start.surplus, fine }
+      if must_grow and not could_fit(job, contents, counting, target) { continue }
+
       attempted = match counting {
         :as_shown => attempt(job, contents, target)
         :with_errors(in_pot) => attempt_safely(job, contents, in_pot, target)
@@ -236,6 +238,16 @@ fn eased(truest: Plan, movable: [easing.Place], fine: Balance, job: Job) -> Plan
   if job.is_safe(handier.carried_out(job.pot)) { return handier }
   if job.is_safe(truest.carried_out(job.pot)) { return truest }
   none
+}
+
+// Rules out most totals without working out their usual plan, which is slow if it has many cups.
+fn could_fit(job: Job, contents: [Span], counting: Counting, target: Target) -> Bool {
+  proved require job.balances.has(target.fine)
+
+  limit = job.cup else return true
+  if not downsizing.could_fit(job, target, contents, limit) { return false }
+  :with_errors(in_pot) = counting else return true
+  attempt_safely(job, contents, in_pot, target, Limit { cup: limit }) is not none
 }
 
 // Returns a plan for the same total whose new cups fit.

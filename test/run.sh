@@ -74,6 +74,16 @@ done > drawn
 expect_exit 0 "$PROGRAM" rescue loose drawn --balances real --batch 5000
 expect_text out 'That makes 5000 g'
 
+# The same 199 cups under a limit: where some have to change, and where the batch has to grow.
+sed 's/ error.*//' real > exact
+expect_exit 0 "$PROGRAM" plan loose --balances exact --batch 100 --cup 30
+expect_text out 'That makes 100 g'
+expect_exit 1 "$PROGRAM" plan loose --balances real --batch 1000 --cup 1
+expect_text err 'pass --max 274600.'
+expect_text err 'The cups were limited to 1 g.'
+expect_exit 0 "$PROGRAM" plan loose --balances real --batch 1000 --cup 1 --max 274600
+expect_text out 'That makes 274600 g'
+
 # A tonne in steps of a microgram, and the longest search, with errors.
 printf 'micro: step 0.000001 capacity 1 error 0.000001\nfloor: step 1 capacity 1000000 error 1\n' > rough
 expect_exit 0 "$PROGRAM" plan many --balances rough --batch 1000000
