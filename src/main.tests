@@ -490,7 +490,8 @@ fn ask(command: Str, printer: Printer, options: Str) -> CommandResult {
   write_file("recipe", printer.recipe_file())
   write_file("scales", printer.balances_file())
   write_file("poured", printer.readings_file())
-  run_command("{command} --balances scales {options}")
+  cup = printer.cup_size.map(size => "--cup {in_grams(size)}") else ""
+  run_command("{command} --balances scales {options} {cup}")
 }
 
 fn sheet_for(command: Str, printer: Printer, batch: Int) -> Text {
@@ -585,6 +586,8 @@ fn no_way(printer: Printer, most: Int, advised: Int?) -> CommandResult {
   if not printer.has_base() {
     message.add(" The recipe marks no ingredient as `base`, so nothing could be premixed.")
   }
+
+  if printer.cup_size is some(size) { message.add(" The cups were limited to {in_grams(size)} g.") }
 
   refusal(1, message)
 }
@@ -1105,5 +1108,63 @@ test "a rescue's new cup keeps to the limit too" with scenarios {
   with_tool(() => {
     expect rescue_of(pink, "[pot]\nbase: 54 g\nred: 80 g\n", bench_only, 100, "--cup 50")
       == CommandResult { stdout: sheet }
+  })
+}
+
+// Returns the weight of the heaviest cup that a sheet asks for, or 0 if it has none.
+fn heaviest_cup_in(sheet: Str) -> Int {
+  var heaviest = 0
+  for section in sheet.split_text("\n\n") {
+    if not section.starts_with("Make") { continue }
+    made = section.lines()[1..].sum(line => {
+      words = line.words().list().reversed()
+      times = if words[4] == "x" { words[5].to_int() else panic("no count in {line}") } else { 1 }
+      times * micrograms(words[3])
+    })
+
+    heaviest = max(heaviest, made)
+  }
+
+  heaviest
+}
+
+// The limit is a part of the heaviest usual cup, so that it's in the way.
+test "with small cups, every sheet is right and keeps to them, and advice gives a sheet" (
+  job: DrawnJob,
+  errors: [Roughness; 3]?,
+  slips: Slips?,
+  percent: Count,
+) with scenarios {
+  set_time_limit(120s)
+  var printer = job.printer(errors else [:exact; 3]), heaviest = 0
+  with_tool(() => {
+    heaviest = heaviest_cup_in(ask("plan recipe", printer, sizes(job.batch(), tonne)).stdout)
+  })
+
+  printer.cup_size = max(heaviest, job.batch() / 10) * (100 - percent) / 100
+  plan_and_rescue(job, printer, slips else [])
+}
+
+test "a sheet whose cups all fit is the same with --cup" (
+  job: DrawnJob,
+  errors: [Roughness; 3]?,
+  slip: Slip?,
+) with scenarios {
+  set_time_limit(120s)
+  options = sizes(job.batch(), job.max())
+  with_tool(() => {
+    var printer = job.printer(errors else [:exact; 3]), command = "plan recipe"
+    if slip is some(over) {
+      sheet = ask(command, printer, options).stdout
+      if sheet.is_empty() { return }
+      unlucky = over.pour % sheet.count(" g  on ")
+      printer.follow(sheet, pours => if pours == unlucky { over.weight(job.batch()) } else { 0 })
+      command = "rescue recipe poured"
+    }
+
+    usual = ask(command, printer, options)
+    if usual.exit_code != 0 { return }
+    printer.cup_size = max(heaviest_cup_in(usual.stdout), 1)
+    expect ask(command, printer, options) == usual
   })
 }

@@ -663,3 +663,62 @@ test "amounts move to a truer balance for a cup that's cut down, sooner than the
   expect summary(limited(job, 19)) == "1 9 | 9 | 0 91"
   expect balances_used(limited(job, 19)) == ", 1 b + 1 b"
 }
+
+data Black { parts: Int, percent: Int }
+
+// A cup of black, in whole grams, and the black that goes in beside its dose.
+data BlackCup { ink: Int, dilution: Int, dose: Int, undiluted: Int }
+
+// Sizes a cup for the dose that's closest to the black, which is in thousandths of the batch. It
+// tries every dose, and returns none if none is within tolerance.
+fn usual_cup(black: Black, total: Int, dilution: Int, undiluted: Int) -> BlackCup? {
+  wanted = total * black.parts * dilution
+  doses = List.filled_by(total - undiluted, less => total - undiluted - less)
+  dose = try doses.min_by(each => (1_000 * (undiluted * dilution + each) - wanted).abs())
+  off = (1_000 * (undiluted * dilution + dose) - wanted).abs()
+  if off * 100 > wanted * black.percent { return none }
+
+  var ink = 1
+  while 4 * ink * dilution < 5 * dose { ink += 1 }
+  BlackCup { ink, dilution, dose, undiluted }
+}
+
+fn cut_to(limit: Int, take cup: BlackCup) -> BlackCup? {
+  while cup.ink * cup.dilution > limit { cup.ink -= 1 }
+  if 10 * cup.dose <= 9 * cup.ink * cup.dilution { cup } else { none }
+}
+
+// Goes through the list in NOTES.md, for one total. It returns the plan's summary.
+fn black_plan(black: Black, total: Int, limit: Int) -> Text? {
+  whole = (total * black.parts + 500) / 1_000
+  if (1_000 * whole - total * black.parts).abs() * 100 <= total * black.parts * black.percent {
+    return " |  | {whole} {total - whole}"
+  }
+
+  usual = try [10, 100, 1_000].filter_map(dilution => usual_cup(black, total, dilution, 0)).first()
+  var found = cut_to(limit, usual)
+  for undiluted in [0, total * black.parts / 1_000] {
+    found = found
+      else [2, 5, 10, 20, 50, 100, 200]
+        .filter_map(dilution => cut_to(limit, try usual_cup(black, total, dilution, undiluted)))
+        .min_by(cup => cup.ink * cup.dilution)
+  }
+
+  BlackCup { ink, dilution, dose, undiluted } = try found
+  "{ink} {ink * (dilution - 1)} | {dose} | {undiluted} {total - dose - undiluted}"
+}
+
+test "a cup takes the first way to fit that will do, at the least total that has one" {
+  set_time_limit(120s)
+  percent = each(5, 8)
+  batch = each(100, 133)
+  for parts in 1..=70 {
+    inks = "black: {parts} within {percent}%\nbase: {1_000 - parts} within 5% base"
+    for limit in [1, 2, 4, 5, 9, 10, 19, 20, 25, 39, 49, 50, 59, 99, 100] {
+      var total = batch
+      while black_plan(Black { parts, percent }, total, limit) is none { total += 1 }
+      expect summary(limited(fresh(inks, bench, batch * gram), limit))
+        == black_plan(Black { parts, percent }, total, limit)
+    }
+  }
+}

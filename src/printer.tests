@@ -32,6 +32,7 @@ fn Vessel.within_reach(self) -> Int { @weight * 9 / 10 - @drawn }
 pub type Printer {
   inks: List<Ink>,
   scales: List<Scale>,
+  pub cup_size: Int? = none,  // The most that the printer's cups hold.
   vessels: Map<Text, Vessel> = Map(),
   current: Text = "pot",
   pub readonly readings: Text = "",  // All that was weighed, under its headings.
@@ -109,6 +110,8 @@ pub fn Printer.follow(edit self, sheet: Str, slip: fn(Int) -> Int, stops: Bool =
       }
       ["Make", "premix", number, ..] => {
         expect @has_base() and not @vessels.has("premix {number}")
+        asked = lines[1..].map(line => @loads_on(line)).sum(loads => loads.weight * loads.times)
+        expect asked <= (@cup_size else tonne)
         new_cups.push("premix {number}")
         @turn_to("premix {number}")
       }
@@ -137,7 +140,10 @@ pub fn Printer.follow(edit self, sheet: Str, slip: fn(Int) -> Int, stops: Bool =
   }
 
   for name in new_cups {
-    expect 4 * @vessels[name].weight >= 5 * @vessels[name].drawn
+    // A cup that's cut down is the heaviest of its strength that fits, so twice as much wouldn't.
+    cup = @vessels[name]
+    may_be_cut = @cup_size is some(size) and 2 * cup.weight > size
+    expect may_be_cut or 4 * cup.weight >= 5 * cup.drawn
     if not has_slipped { @expect_needed(name) }
   }
 }
