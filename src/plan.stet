@@ -105,7 +105,14 @@ pub fn Cup.premix(self) -> Premix {
   Premix { name: @name, weights: @loads.map(loads => amount_of(loads)), drawn: Amount {} }
 }
 
+// The weighings that the printer is asked to put in any one new cup add up to no more than this.
+pub spec fn Plan.makes_no_cup_over(self, limit: Int) -> Bool {
+  every cup in @cups { cup.loads.sum(loads => total_of(loads)) <= limit }
+}
+
 pub fn Plan.fits_cups(self, job: Job) -> Bool {
+  claim result == (job.cup is not some(most) or @makes_no_cup_over(most))
+
   limit = job.cup else return true
   @cups.all(cup => cup.loads.sum(loads => amount_of(loads).shown) <= limit)
 }

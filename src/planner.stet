@@ -51,6 +51,7 @@ pub fn solve(job: Job) -> Plan {
   claim if succeeds { exact.overdraws_no_cup(result.carried_out(job.pot)) }
   claim if succeeds { exact.scrapes_no_cup(job.pot, result.carried_out(job.pot)) }
   claim if succeeds { result.uses_only(job.balances) }
+  claim if succeeds and job.cup is some(limit) { result.makes_no_cup_over(limit) }
 
   plan = propose(job)
   finished = plan.carried_out(job.pot)
