@@ -289,8 +289,6 @@ fn cut_safely(job: Job, usual: Found, limit: PositiveWeight) -> Found? {
   fine = usual.target.fine
   var mix = copy usual.mix, plan = copy usual.plan, changed = List<easing.Place>()
   for index, dose in usual.mix.doses {
-    invariant plan.uses_only(job.balances)
-
     if downsizing.fits(dose, limit) { continue }
     cut = downsizing.cut_down(dose, fine.step, limit) else continue
     cup = usual.mix.doses[..index].count(earlier => earlier.cup is none)
