@@ -111,7 +111,8 @@
 - If several cups can't be cut down, those earlier in the recipe get their first choice first. At
   most 1,000 combinations are tried for a total, which only a very narrow base can use up.
 - A cup that's cut down still keeps its last tenth (rule 4), and the pot is still safe (rule 2).
-- With errors, a cup that fits only changes if another's change leaves it unsafe, or leaves it too
-  little base. If nothing else will do at that total, a heavy cup is cut down and other amounts move
-  to a truer balance for it.
+- A total that has no usual sheet is passed over, even if another strength would suit its base.
+- With errors, a cup that fits only changes if it's no longer safe, or the base no longer allows it,
+  once another has changed. If nothing else will do at that total, a heavy cup is cut down and other
+  amounts move to a truer balance for it, sooner than the batch grows.
 - A refusal says what the cups were limited to.

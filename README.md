@@ -187,6 +187,42 @@ the first cup's strength is too uncertain.
       błękit            21 g  -0.02%  -0.32%   +0.29%       1%
       czerń          0.045 g  -0.23%  -2.00%   +1.55%       2%
 
+## Keeping a premix to the size of your cups
+
+`plan` and `rescue` take `--cup GRAMS`, the most that each new premix may weigh, by shown weights.
+A cup in the readings may be any size. The first plan above makes 10 g of premix, and with a limit:
+
+    $ tmp/inkweigh plan examples/green.txt --balances examples/balances.txt --batch 250 --cup 5
+    Weigh each line on its own, on a tared balance.
+
+    Make premix 1 in a clean cup, and stir it well:
+      clear base  4.9 g  on fine
+      czerń       0.1 g  on fine
+
+    Add to the pot:
+      clear base  135.6 g  on fine
+      żółć           95 g  on fine
+      błękit       17.5 g  on fine
+      premix 1      1.9 g  on fine
+
+    That makes 250 g:
+      ingredient  in the pot   error  allowed
+      clear base   137.462 g  -0.03%       2%
+      żółć              95 g   0.00%       1%
+      błękit          17.5 g  +0.21%       1%
+      czerń          0.038 g  +1.33%       2%
+
+If all the new cups fit anyway, the sheet is the same as without `--cup`. A cup that's too heavy
+takes the first of these that will do:
+
+1. It's cut down, at the same strength and dose, and the rest of the sheet stays as it is.
+2. It takes another strength, as above, and the lightest cup wins.
+3. Only the last fraction of a step is premixed.
+4. The batch grows, up to the maximum.
+
+A cup still keeps its last tenth, and with errors the pot is still safe. A refusal says what the
+cups were limited to, and the `--max` that it advises works with the same `--cup`.
+
 ## Lines and comments
 
 In all three files, a line ends with a line feed, a carriage return, or a carriage return and then a
@@ -221,28 +257,31 @@ the name. A cup's name can only begin with `#` if a digit comes next, as in `[#1
   or a rescue that succeeds has printed all of that sheet, and nothing else.
 
 **Checked on every run,** before anything is printed: each ingredient ends within tolerance however
-the errors fall, the total is between the batch and the maximum, no premix is overdrawn, and no dose
-takes any of the last tenth of its cup. It's proved that a plan which passes meets these rules in
-exact fractions. It isn't proved that the search's plan always passes. One that didn't would stop
-the tool with exit code 101, and no sheet.
+the errors fall, the total is between the batch and the maximum, no premix is overdrawn, no dose
+takes any of the last tenth of its cup, and no new cup is heavier than `--cup`. It's proved that a
+plan which passes meets these rules in exact fractions. It isn't proved that the search's plan
+always passes. One that didn't would stop the tool with exit code 101, and no sheet.
 
 **Only tested:**
-- Reading the files and the options. The proofs start from the recipe, balances, readings, batch
-  and maximum as they were read, so adding up the readings' errors is only tested too. Which lines
-  are left out is tried on some 16,000 short lines, and the line ends and the `[pot]` after a cup on
-  drawn files.
+- Reading the files and the options. The proofs start from the recipe, balances, readings, batch,
+  maximum and cup size as they were read, so adding up the readings' errors is only tested too.
+  Which lines are left out is tried on some 16,000 short lines, and the line ends and the `[pot]`
+  after a cup on drawn files.
 - That `lowest` and `highest` are no looser than they have to be. On small pots they're compared
   with every way of making each load light or heavy.
 - The sheet's wording and figures. The proofs end at the plan. A model printer follows the printed
   sheets in exact fractions. It checks each line and table, that a rescue shows all the ink so far,
   and that no premix is made while a cup could give the dose and keep its tenth (with errors, one
   that was weighed in the same loads). Its drawn jobs have any amount of base or none, steps that
-  don't divide each other, a `--max`, overpours of up to ten batches, and errors of up to seven
-  steps.
+  don't divide each other, a `--max`, a `--cup`, overpours of up to ten batches, and errors of up to
+  seven steps.
 - That a plan is found, and that the tool doesn't crash. On small jobs the search is compared with
   trying every possibility in whole steps, and with errors, every cup. It isn't exhaustive in
   general (see NOTES.md), so a refusal means that no plan was found.
 - A refusal's advice. On the drawn jobs, the advised `--max` gives a right sheet of just that size,
-  and a microgram less is refused.
+  with the same `--cup`, and a microgram less is refused.
 - Which of the right plans is chosen, as the "Other rules" in NOTES.md describe, and that a sheet
   that was safe already keeps its weighings.
+- That a sheet whose cups fit is the same with `--cup`, on drawn jobs. Which way a heavy cup is made
+  to fit is compared with a slow model for one trace on an exact balance. With several cups, or with
+  errors, it's tested on examples.
