@@ -241,35 +241,38 @@ the name. A cup's name can only begin with `#` if a digit comes next, as in `[#1
 
 ## How sure it is
 
+Here a *plan* is the list of weighings behind a sheet, for a fresh batch or for a rescue. The proofs
+start from the files and options as they were read, and end at the plan. They count only the errors
+that you list, so a balance with no `error` is taken as exact.
+
 **Proved:**
 - Every weighing in a plan is on one of the studio's balances, is a whole number of its steps, and
   is within its capacity.
-- Every weighing is above zero, so no plan takes ink out. Carrying out a plan adds just what it
-  lists, with each load's error, and when an amount is split into loads, they add up to it exactly.
-- The count of what's in a pot, by its shown weights, is right, with the color and the base that
-  premixes bring. The weight is exact, and each ingredient is known to within a picogram for each
-  premix. That's proved against exact fractions (src/exact.stet), which share no code with the
-  count, and in which the ingredients add up to the pot's weight.
-- However the errors fall, an ingredient's true share is never outside the two exact fractions that
-  `lowest` and `highest` are written from. That's proved against a description of the true weights
-  (src/truth.stet), which shares no code with them.
-- A sheet is only written for a plan that passed the check below, for the job that was read. A plan
-  or a rescue that succeeds has printed all of that sheet, and nothing else.
+- No plan takes ink out of the pot.
+- The count of what's in the pot is right, with the color and the base that premixes bring. It takes
+  in every load of the plan, and that load's error. By shown weights, the total is exact, and each
+  ingredient is right to a picogram for each premix (src/exact.stet).
+- However the errors fall, an ingredient is never truly below its `lowest` or above its `highest`,
+  before those are rounded for the sheet (src/truth.stet).
+- A sheet is only written for a plan that passed the check below. A run that succeeds has printed
+  all of that sheet, and nothing else.
 
-**Checked on every run,** before anything is printed: each ingredient ends within tolerance however
-the errors fall, the total is between the batch and the maximum, no premix is overdrawn, no dose
-takes any of the last tenth of its cup, and no new cup is heavier than `--cup`. It's proved that a
-plan which passes meets these rules in exact fractions. It isn't proved that the search's plan
-always passes. One that didn't would stop the tool with exit code 101, and no sheet.
+**Checked on every run,** before anything is printed:
+- Each ingredient ends within tolerance, however the errors fall.
+- The total is between the batch and the maximum.
+- No dose takes more than its cup holds, or any of the cup's last tenth.
+- No new cup is heavier than `--cup`.
+
+It's proved that a plan which passes the check meets these rules. It isn't proved that the search's
+plan always passes. One that didn't would stop the tool with exit code 101, and no sheet.
 
 **Only tested:**
-- Reading the files and the options. The proofs start from the recipe, balances, readings, batch,
-  maximum and cup size as they were read, so adding up the readings' errors is only tested too.
-  Which lines are left out is tried on some 16,000 short lines, and the line ends and the `[pot]`
-  after a cup on drawn files.
+- Reading the files and the options, and adding up the readings and their errors. Which lines are
+  left out is tried on some 16,000 short lines, and the line ends and the `[pot]` after a cup on
+  drawn files.
 - That `lowest` and `highest` are no looser than they have to be. On small pots they're compared
   with every way of making each load light or heavy.
-- The sheet's wording and figures. The proofs end at the plan. A model printer follows the printed
+- The sheet's wording and figures, including the weights that it prints. A model printer follows the
   sheets in exact fractions. It checks each line and table, that a rescue shows all the ink so far,
   and that no premix is made while a cup could give the dose and keep its tenth (with errors, one
   that was weighed in the same loads). Its drawn jobs have any amount of base or none, steps that
@@ -277,7 +280,7 @@ always passes. One that didn't would stop the tool with exit code 101, and no sh
   seven steps.
 - That a plan is found, and that the tool doesn't crash. On small jobs the search is compared with
   trying every possibility in whole steps, and with errors, every cup. It isn't exhaustive in
-  general (see NOTES.md), so a refusal means that no plan was found.
+  general (see NOTES.md), so there may be a plan even after a refusal.
 - A refusal's advice. On the drawn jobs, the advised `--max` gives a right sheet of just that size,
   with the same `--cup`, and a microgram less is refused.
 - Which of the right plans is chosen, as the "Other rules" in NOTES.md describe, and that a sheet
