@@ -412,6 +412,43 @@ test "a comment ends at a carriage return" with scenarios {
   })
 }
 
+test "a reading that begins and ends with a bracket is counted" with scenarios {
+  sheet = """
+    The pot now has 253.8 g:
+      ingredient  in the pot    error   lowest  highest  allowed
+      base           137.5 g   -1.50%   -1.55%   -1.44%       2%
+      yellow            95 g   -1.50%   -1.57%   -1.43%       1%
+      [C41] blue      21.3 g  +19.89%  +19.59%  +20.20%       1%
+
+    Weigh each line on its own, on a tared balance.
+
+    Add to the pot:
+      base    29.9 g  on fine [2]
+      yellow  20.6 g  on fine [2]
+
+    That makes 304.3 g:
+      ingredient  in the pot   error  lowest  highest  allowed
+      base           167.4 g  +0.02%  -0.06%   +0.10%       2%
+      yellow         115.6 g  -0.03%  -0.13%   +0.07%       1%
+      [C41] blue      21.3 g   0.00%  -0.29%   +0.28%       1%
+
+    """
+  inks = "base: 55 within 2% base\nyellow: 38 within 1%\n[C41] blue: 7 within 1%\n"
+  poured = "base: 137.5 g on fine [2]\nyellow: 95 g on fine [2]\n[C41] blue: 21.3 g on fine [2]\n"
+  with_tool(() => {
+    expect rescue_of(inks, poured, "fine [2]: step 0.1 g capacity 300 g error 0.05 g\n")
+      == CommandResult { stdout: sheet }
+  })
+}
+
+test "a reading in brackets is refused at its line" with scenarios {
+  with_tool(() => {
+    refused = rescue_of(poster, "[pot]\nclear base: 133.7 g\nżółć: 95 g\n[błękit: 21.3 g]\n")
+    expect refused.exit_code == 2 and refused.stdout == ""
+    expect refused.stderr.starts_with("inkweigh: poured:4: ")
+  })
+}
+
 test "a line of any file has one entry, whatever its name and whatever comes between two"
     with scenarios {
   name = each("red", "red 1:2", "PMS: 185", "#185 red", "within capacity")
