@@ -45,6 +45,34 @@ test "an ink and a balance may have any names" {
   expect parse("{ink}: 2 x 3 g on {balance}\n{ink}: 1", inks, studio).total() == 7 * gram
 }
 
+const marks: List<Text> = ["", "[", "]", "#", " ", ":", "1", "(", "pot"]
+
+// The marks go before the ink's name and after the balance's, whose files may have them or not.
+test "a line with a colon is counted or refused at that line, unless it's plainly a comment" {
+  heading = each("[pot]", "[cup]")
+  are_names = each(true, false)
+  pairs = marks.flat_map(first => marks.map(second => first + second))
+  for before in pairs {
+    for after in pairs {
+      (ink, balance) = if are_names { ("{before}red", "fine{after}") } else { ("red", "fine") }
+      inks = recipe.parse("{ink}: 1 within 1%") catch _ { continue }
+      line = "{before}red: 7 on fine{after}"
+      read_in = parse(
+        "{heading}\n{line}\n[pot]",
+        inks,
+        balances.parse("{balance}: step 1 capacity 9"),
+      ) catch mistake {
+        expect mistake.line == 2
+        continue
+      }
+
+      is_comment = line.trim().starts_with("# ") or line.trim().starts_with("##")
+      counted = read_in.total() + read_in.premixes.sum(premix => premix.made())
+      expect counted == if is_comment { 0 } else { 7 * gram }
+    }
+  }
+}
+
 test "a premix has the strength that it was really made at" {
   file = "base: 5\n[cup]\nczerń: 2\nbase: 9\n[empty]\n[Pot]\ncup: 4\nbase: 1\ncup: 7"
   cup = weighed.cup([2 * gram, 9 * gram], 11 * gram)
