@@ -14,7 +14,8 @@
    was made with. Leaving exactly a tenth is fine.
 5. I end with at least the batch that I asked for, and no more than my maximum.
 6. Readings that end inside a cup with ink in it never give me a sheet.
-7. A line of my files is left out only if it's blank or plainly a comment.
+7. A line of my files is left out only if it's blank or plainly a comment. Any other line of my
+   readings that has a colon is counted or refused.
 8. Rounding apart, an ingredient's true error is never below its `lowest` or above its `highest`.
 9. No sheet asks me to make a premix that's heavier than `--cup`, by shown weights.
 10. An advised `--max` gives me a sheet, with the same `--cup`.

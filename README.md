@@ -239,6 +239,10 @@ comes next decides what it is:
 The last could be an ink or a comment. Put a space after the `#` for a comment, or drop the `#` from
 the name. A cup's name can only begin with `#` if a digit comes next, as in `[#1]`.
 
+In the readings, a line with a colon is never a heading. It's a reading, or a mistake in the input.
+So `[C41] blue: 21.3 g on fine [2]` is counted, `[błękit: 21.3 g]` is refused, and a cup's name
+can't have a colon.
+
 ## How sure it is
 
 Here a *plan* is the list of weighings behind a sheet, for a fresh batch or for a rescue. The proofs

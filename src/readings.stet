@@ -42,10 +42,14 @@ pub fn parse(file: Str, recipe: Recipe, studio: [Balance]) -> Pot {
   }
 
   for line in lines.of(file) {
-    if line.text.strip_prefix("[")?.strip_suffix("]") is some(heading) {
-      reader.start_section(line, line.name(heading))
-    } else {
-      reader.add_reading(line)
+    match line.text.strip_prefix("[")?.strip_suffix("]") {
+      none => reader.add_reading(line)
+      some(heading) if not heading.has(':') => reader.start_section(line, line.name(heading))
+
+      // Names may have brackets, so this can be a reading, as in `[C41] blue: 2 g on fine [2]`.
+      some(_) => reader.add_reading(line) catch mistake {
+        fail line.mistake("a line with a colon isn't a heading: {mistake.message}")
+      }
     }
   }
 

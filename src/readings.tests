@@ -106,6 +106,13 @@ test "a reading that can't be right is refused, with its line" {
   expect pot_of("[cup]\nczerń: 2\n[pot]\ncup: 1\n{wrong}") fails Mistake { line: 5, .. }
 }
 
+test "a heading can't have a colon, and the refusal says so" {
+  expect pot_of("[gray: 1 in 10]\nbase: 9\n[pot]") fails Mistake {
+    line: 1,
+    message: "a line with a colon isn't a heading: expected one reading, as in `red: 31.4 g`",
+  }
+}
+
 test "a cup's name begins with # only if a digit comes next" {
   name = each("# 1", "#", "##1", "#C41", "#żółć", " # 1", "#٣")
   expect pot_of("base: 1\n[{name}]\n{each("", "czerń: 2")}\n[pot]") fails Mistake { line: 2, .. }
