@@ -1205,3 +1205,72 @@ test "a sheet whose cups all fit is the same with --cup" (
     expect ask(command, printer, options) == usual
   })
 }
+
+test "a pot that I began is finished from its own cup" with scenarios {
+  sheet = """
+    The pot now has 20 g:
+      ingredient  in the pot     error    lowest   highest  allowed
+      clear base      5.97 g   -45.73%   -46.18%   -45.27%       2%
+      żółć               0 g  -100.00%  -100.00%  -100.00%       1%
+      błękit            14 g  +902.15%  +898.57%  +905.73%       1%
+      czerń           0.03 g  +900.00%  +880.73%  +919.46%       2%
+
+    Still in the cups, and not counted as in the pot:
+      premix 1  914 g
+
+    Weigh each line on its own, on a tared balance.
+
+    Add to the pot:
+      clear base  104 g  on fine
+      żółć         76 g  on fine
+
+    That makes 200 g:
+      ingredient  in the pot   error  lowest  highest  allowed
+      clear base    109.97 g  -0.03%  -0.12%   +0.06%       2%
+      żółć              76 g   0.00%  -0.12%   +0.12%       1%
+      błękit            14 g  +0.21%  -0.19%   +0.62%       1%
+      czerń           0.03 g   0.00%  -1.98%   +2.00%       2%
+
+    """
+  poured = """
+    [premix 1]
+    clear base: 3 x 300 g on fine
+    clear base: 15.4 g on fine
+    czerń: 4.6 g on fine
+    [pot]
+    błękit: 14 g on fine
+    premix 1: 6 g on fine
+    """
+  with_tool(() => {
+    expect rescue_of(poster, poured, real_workshop, 200, each("", "--cup 1000"))
+      == CommandResult { stdout: sheet }
+  })
+}
+
+test "a pot that whole steps would finish gets no cup" with scenarios {
+  sheet = """
+    The pot now has 117 g:
+      ingredient  in the pot     error  allowed
+      base             117 g   +28.57%       2%
+      red                0 g  -100.00%       1%
+
+    Weigh each line on its own, on a tared balance.
+
+    Add to the pot:
+      red  33 g  on bench
+
+    That makes 150 g:
+      ingredient  in the pot   error  allowed
+      base             117 g  +0.29%       2%
+      red               33 g  -1.00%       1%
+
+    """
+  with_tool(() => {
+    expect rescue_of(
+      "base: 70 within 2% base\nred: 20 within 1%\n",
+      "base: 117 g\n",
+      bench_only,
+      150,
+    ) == CommandResult { stdout: sheet }
+  })
+}
