@@ -1274,3 +1274,84 @@ test "a pot that whole steps would finish gets no cup" with scenarios {
     ) == CommandResult { stdout: sheet }
   })
 }
+
+test "the last dose of a sheet isn't refused" with scenarios {
+  sheet = """
+    The pot now has 32.5 g:
+      ingredient  in the pot     error    lowest   highest  allowed
+      clear base   13.4925 g   -24.52%   -24.96%   -24.07%       2%
+      żółć              19 g   +53.85%   +53.21%   +54.49%       1%
+      błękit             0 g  -100.00%  -100.00%  -100.00%       1%
+      czerń         0.0075 g   +53.85%   +50.89%   +56.84%       2%
+
+    Still in the cups, and not counted as in the pot:
+      premix 1      85 g
+      premix 2  4592.5 g
+
+    Weigh each line on its own, on a tared balance.
+
+    Add to the pot:
+      premix 1  17.5 g  on fine
+
+    That makes 50 g:
+      ingredient  in the pot   error  lowest  highest  allowed
+      clear base   27.4925 g  -0.03%  -0.37%   +0.32%       2%
+      żółć              19 g   0.00%  -0.46%   +0.46%       1%
+      błękit           3.5 g  +0.21%  -0.56%   +1.00%       1%
+      czerń         0.0075 g   0.00%  -1.97%   +1.99%       2%
+
+    """
+  poured = """
+    [premix 1]
+    clear base: 68 g on fine
+    błękit: 17 g on fine
+    [premix 2]
+    clear base: 3000 g on bench
+    clear base: 5 x 300 g on fine
+    clear base: 95.4 g on fine
+    czerń: 4.6 g on fine
+    [pot]
+    clear base: 6 g on fine
+    żółć: 19 g on fine
+    premix 2: 7.5 g on fine
+    """
+  with_tool(() => {
+    expect rescue_of(poster, poured, real_workshop, 50, each("--max 52.5", ""))
+      == CommandResult { stdout: sheet }
+  })
+}
+
+test "a dose that brings all the missing base finishes the pot" with scenarios {
+  sheet = """
+    The pot now has 52 g:
+      ingredient  in the pot     error    lowest   highest  allowed
+      base              52 g   +15.00%   +15.00%   +15.00%       2%
+      red                0 g  -100.00%  -100.00%  -100.00%       3%
+
+    Still in the cups, and not counted as in the pot:
+      premix 1  1320 g
+
+    Weigh each line on its own, on a tared balance.
+
+    Add to the pot:
+      premix 1  98 g  on post
+
+    That makes 150 g:
+      ingredient  in the pot   error  lowest  highest  allowed
+      base           130.4 g  -0.03%  -0.45%   +0.39%       2%
+      red             19.6 g  +0.18%  -2.61%   +3.00%       3%
+
+    """
+  poured = """
+    [premix 1]
+    base: 1056 g on post
+    red: 264 g on post
+    [pot]
+    base: 52 g on post
+    """
+  inks = "base: 40 within 2% base\nred: 6 within 3%\n"
+  with_tool(() => {
+    expect rescue_of(inks, poured, "post: step 2 g capacity 5000 g error 2 g\n", 150)
+      == CommandResult { stdout: sheet }
+  })
+}
