@@ -1355,3 +1355,47 @@ test "a dose that brings all the missing base finishes the pot" with scenarios {
       == CommandResult { stdout: sheet }
   })
 }
+
+// Returns the weighings of a sheet, with all of its cups and some of the pot's loads. Each line
+// takes the next of `done`, as a count of loads.
+fn begun(sheet: Str, done: [u8]) -> Text {
+  (cups, some(pot)) =
+    sheet.cut_text("\n\nThat makes").0.cut_text("Add to the pot:\n") else panic("there's no plan")
+  var kept = "{cups}Add to the pot:"
+  for at, line in pot.lines() {
+    words = line.words().list().reversed()
+    times = if words[4] == "x" { words[5].to_int() else panic("no count in {line}") } else { 1 }
+    poured = Int(done[at % done.size]) % (times + 1)
+    if poured > 0 { kept.add("\n{line.replace(" {times} x ", " {poured} x ")}") }
+  }
+
+  kept
+}
+
+// A plan that came out larger than its batch is rescued with its own total, as README.md says.
+test "a printer who stops partway through a plan finishes it with no new cup" (
+  job: DrawnJob,
+  errors: [Roughness; 3]?,
+  cup_percent: Count?,
+  stops: [[u8; 7]; 3],
+) with scenarios {
+  set_time_limit(120s)
+  with_tool(() => {
+    var fresh = job.printer(errors else [:exact; 3])
+    var planned = ask("plan recipe", fresh, sizes(job.batch(), tonne)).stdout
+    if cup_percent is some(percent) and heaviest_cup_in(planned) > 0 {
+      fresh.cup_size = heaviest_cup_in(planned) * percent / 100
+      planned = ask("plan recipe", fresh, sizes(job.batch(), tonne)).stdout
+    }
+
+    total = micrograms(planned.cut_text("That makes ").1?.words().first() else return)
+    for done in stops {
+      var printer = copy fresh
+      printer.follow(begun(planned, done), _ => 0)
+      most = if done[0] % 2 == 0 { total } else { tonne }
+      rescued = ask("rescue recipe poured", printer, sizes(total, most))
+      expect rescued.exit_code == 0 and heaviest_cup_in(rescued.stdout) == 0
+      follow_exactly(edit printer, Answer { sheet: rescued.stdout, least: total, most })
+    }
+  })
+}
