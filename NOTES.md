@@ -19,6 +19,8 @@
 8. Rounding apart, an ingredient's true error is never below its `lowest` or above its `highest`.
 9. No sheet asks me to make a premix that's heavier than `--cup`, by shown weights.
 10. An advised `--max` gives me a sheet, with the same `--cup`.
+11. If I stop partway through a plan for exactly the batch, with its cups made and no slip, a rescue
+    with the same options finishes the pot with no new cup.
 
 ## Other rules
 - A tolerance is relative, even for a trace: 5% on a black that is 0.02% of the recipe allows 0.019%
@@ -42,13 +44,20 @@
   base, and a dose fits, either for all that's missing or for the last fraction of a step. If the
   best dose would take some of the cup's last tenth, a smaller one that's within tolerance is used.
   Otherwise it makes a new premix, under a name that isn't in use.
+- Where those rules would make a new cup or refuse, a rescue first looks for a finish at exactly the
+  batch with no new cup. It takes the usual amounts for that total, or else the rest of the plan
+  that I began, or else any others. Those may come from any cups, even of several colors. A rescue
+  that needs no new cup stays as it is, even if it ends above the batch.
+- The search for those other amounts gives up after 20,000 looks, which takes many cups and narrow
+  tolerances.
 - An overpour that's within tolerance at the batch size isn't made up for. A pot that's already big
   enough and within tolerance gets nothing.
 - An amount that's too heavy for the finest balance is rounded to a larger one's step, where the
   tolerances allow. The largest addition takes up the rounding, and may need two balances. An
   amount above a capacity is weighed in several loads.
 - All of a plan's amounts are multiples of one balance's step. So with steps of 0.2 g and 0.5 g, it
-  won't find a plan that needs both 0.2 g and 0.5 g.
+  won't find a plan that needs both 0.2 g and 0.5 g. Nor will a rescue, unless that's the rest of a
+  plan that I began.
 - The search tries each of the first 10,000 steps on each side of its starting total, and then
   strides of up to 0.1% of the distance. With a tolerance of 0%, it can miss a total that works.
 - A tolerance has up to two decimal places, and is below 100%. Parts have up to six, and add up to

@@ -4,12 +4,15 @@ import ./balances { Balance }
 import ./downsizing
 import ./easing
 import ./exact
+import ./finishing { Finish }
 import ./fit { Target }
 import ./plan { Cup, Job, Loads, Plan, all_on }
+import ./pot { Pot }
 import ./premixing { Dose, Mix, Style }
 import ./quantity { PositiveWeight, Weight, max_weight }
 import ./recipe { Span }
 import ./rescue { Start }
+import ./resuming
 import ./rooms { Room }
 import ./safe_mix
 import ./splits
@@ -68,8 +71,12 @@ fn propose(job: Job) -> Plan {
 
   if job.is_met_by(job.pot) { return Plan.nothing(job.pot) }
 
-  contents = List.filled_by(job.recipe.ingredients.size, at => job.pot.content(at))
-  var found = choose(job, contents, :usual) else fail NoPlan { smallest: none }
+  contents = job.contents()
+  usual = choose(job, contents, :usual)
+  needs_no_cup = usual is some(known) and known.total() <= job.max and known.plan.cups.is_empty()
+  if job.is_rescue and not needs_no_cup and finish(job) is some(plan) { return plan }
+
+  var found = usual else fail NoPlan { smallest: none }
   if job.cup is not none {
     in_pot = rooms.in_pot(job.pot, job.recipe)
     counting: Counting = if balances.have_errors(job.balances) {
@@ -87,6 +94,74 @@ fn propose(job: Job) -> Plan {
 
   if found.total() > job.max { fail NoPlan { smallest: found.total() } }
   found.plan
+}
+
+// Returns a plan that ends at exactly the batch, with no new cup: the usual one for that total,
+// the rest of the plan that the printer began, or else any other.
+fn finish(job: Job) -> Plan? {
+  claim if result is some(plan) { plan.uses_only(job.balances) }
+
+  if job.pot.total() >= job.batch { return none }
+
+  for plan in plans_at_batch(Job { ..job, cup: none }) {
+    if finishes(plan, job) { return plan }
+  }
+
+  for fresh in plans_at_batch(Job { ..job, pot: Pot.empty(job.recipe) }) {
+    rest = resuming.rest_of(fresh, job.pot) else continue
+    if finishes(rest, job) { return rest }
+  }
+
+  for fine in balances.finest_or_truer(job.balances) {
+    target = batch_target(job, fine) else continue
+    found = finishing.first_where(job, target, each => finishes(plan_of(each, fine, job), job))
+    truest = plan_of(found else continue, fine, job)
+    return eased(truest, easing.places(truest), fine, job)
+  }
+
+  none
+}
+
+fn finishes(plan: Plan, job: Job) -> Bool {
+  plan.cups.is_empty() and job.is_met_by(plan.carried_out(job.pot))
+}
+
+fn batch_target(job: Job, fine: Balance) -> Target? {
+  added = job.batch - job.pot.total()
+  if added % fine.step != 0 { return none }
+  Target { total: job.batch, steps: added / fine.step, aim: job.batch, fine }
+}
+
+// Lists every plan that a search could choose for exactly the batch. Some may not be safe.
+fn plans_at_batch(job: Job) -> List<Plan> {
+  claim every plan in result { plan.uses_only(job.balances) }
+
+  contents = job.contents()
+  in_pot = rooms.in_pot(job.pot, job.recipe)
+  var countings: List<Counting> = [:as_shown], plans = List<Plan>()
+  if balances.have_errors(job.balances) { countings.push(:with_errors(in_pot)) }
+
+  for counting in countings {
+    for fine in fines_for(job, counting) {
+      usual = usual_at(job, contents, counting, batch_target(job, fine) else continue) else continue
+      for fitting in countings {
+        if fit_cups(job, contents, fitting, usual) is some(found) { plans.push_unique(found.plan) }
+      }
+    }
+  }
+
+  plans
+}
+
+fn plan_of(finish: Finish, fine: Balance, job: Job) -> Plan {
+  proved require job.balances.has(fine)
+  claim result.uses_only(job.balances)
+
+  Plan {
+    cups: [],
+    doses: finish.doses.map(steps => weigh(steps * fine.step, fine, :least_error, job)),
+    direct: finish.direct.map(steps => weigh(steps * fine.step, fine, :least_error, job)),
+  }
 }
 
 // Aims at the recipe itself. If that takes too much ink, it settles for the least that's within
@@ -124,13 +199,8 @@ fn choose(job: Job, contents: [Span], cups: Cups) -> Found? {
 fn search(job: Job, contents: [Span], counting: Counting, cups: Cups, start: Start) -> Found? {
   claim if result is some(found) { found.is_for(job) }
 
-  fines = match counting {
-    :as_shown => balances.finest(job.balances)
-    :with_errors(_) => balances.finest_or_truer(job.balances)
-  }
-
   var best: Found? = none
-  for fine in fines {
+  for fine in fines_for(job, counting) {
     found = search_on(fine, job, contents, counting, cups, start) else continue
     if best is not some(known) or found.rank(counting, start) < known.rank(counting, start) {
       best = found
@@ -138,6 +208,15 @@ fn search(job: Job, contents: [Span], counting: Counting, cups: Cups, start: Sta
   }
 
   best
+}
+
+fn fines_for(job: Job, counting: Counting) -> List<Balance> {
+  claim every fine in result { job.balances.has(fine) }
+
+  match counting {
+    :as_shown => balances.finest(job.balances)
+    :with_errors(_) => balances.finest_or_truer(job.balances)
+  }
 }
 
 // Between equally close totals the fewest cups win, and with errors then the lightest.
@@ -170,12 +249,7 @@ fn search_on(
       target = Target { total, steps, aim: total - start.surplus, fine }
       if must_grow and not could_fit(job, contents, counting, target) { continue }
 
-      attempted = match counting {
-        :as_shown => attempt(job, contents, target)
-        :with_errors(in_pot) => attempt_safely(job, contents, in_pot, target)
-      }
-
-      usual = attempted else continue
+      usual = usual_at(job, contents, counting, target) else continue
       if cups == :usual { return usual }
       if fit_cups(job, contents, counting, usual) is some(fitted) { return fitted }
       must_grow = true
@@ -191,6 +265,16 @@ fn stride(extra: Int) -> Int {
   var size = 1
   while extra / size >= 10_000 { size *= 10 }
   size
+}
+
+fn usual_at(job: Job, contents: [Span], counting: Counting, target: Target) -> Found? {
+  proved require job.balances.has(target.fine)
+  claim if result is some(found) { found.is_for(job) }
+
+  match counting {
+    :as_shown => attempt(job, contents, target)
+    :with_errors(in_pot) => attempt_safely(job, contents, in_pot, target)
+  }
 }
 
 fn attempt(job: Job, contents: [Span], target: Target) -> Found? {

@@ -1,5 +1,4 @@
 import random
-import ./pot { Pot }
 import ./quantity { gram }
 import ./readings
 import ./weighed

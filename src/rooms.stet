@@ -1,7 +1,7 @@
 // How much of an ingredient a pot needs, and has room for, if it's to end safe. This only guides
 // the search, so it counts in floats. The plan that's found is checked in exact fractions.
 import ./amount { Amount }
-import ./pot { Pot }
+import ./pot { Pot, Premix }
 import ./recipe { Recipe, hundred_percent }
 
 // How many micrograms lighter or heavier than shown some loads may be.
@@ -51,6 +51,8 @@ pub fn Purity.of(ink: Int, ink_spread: Spread, rest: Int, rest_spread: Spread) -
   }
 }
 
+pub fn Purity.middle(self) -> F64 { (@least + @most) / 2.0 }
+
 pub fn Purity.of_the_rest(self) -> Purity { Purity { least: 1.0 - @most, most: 1.0 - @least } }
 
 // An ingredient's share has to stay from `low` to `high`. It does, however the errors fall, if it
@@ -74,16 +76,22 @@ pub fn in_pot(pot: Pot, recipe: Recipe) -> List<Room> {
   }
 
   for premix in pot.premixes {
-    made = premix.made()
-    in_cup = Spread.sum(premix.weights.map(amount => Spread.of(amount)))
-    for at, amount in premix.weights {
-      own = Spread.of(amount)
-      purity = Purity.of(amount.shown, own, made - amount.shown, in_cup.minus(own))
+    for at, purity in purities_in(premix) {
       rooms[at] = rooms[at].after(premix.drawn.shown, Spread.of(premix.drawn), purity)
     }
   }
 
   rooms
+}
+
+// Returns how much of a cup may truly be each ingredient.
+pub fn purities_in(premix: Premix) -> List<Purity> {
+  made = premix.made()
+  in_cup = Spread.sum(premix.weights.map(amount => Spread.of(amount)))
+  premix.weights.map(amount => {
+    own = Spread.of(amount)
+    Purity.of(amount.shown, own, made - amount.shown, in_cup.minus(own))
+  })
 }
 
 // Far more than the floats' rounding, as a part of an ingredient's amount.

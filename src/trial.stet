@@ -34,6 +34,27 @@ pub data Trial {
   all: Spread = Spread {},     // Their sum.
 }
 
+// Guesses that nothing more has any error, so whatever is unsafe in this trial is unsafe in all.
+pub fn Trial.hopeful(
+  job: Job,
+  contents: [Span],
+  in_pot: [Room],
+  target: Target,
+  limit: read Limit? = none,
+) -> Trial {
+  spreads = List.filled(contents.size, Spread {})
+  Trial {
+    job,
+    contents,
+    rooms: in_pot,
+    target,
+    limit,
+    leeway: rooms.rounding,
+    picking: :truest,
+    spreads,
+  }
+}
+
 pub fn Trial.guessing(self, take spreads: List<Spread>) -> Trial {
   Trial { ..self, all: Spread.sum(spreads), spreads }
 }
@@ -49,6 +70,11 @@ pub fn Trial.first_guess(self) -> List<Spread> {
 pub fn Trial.spread_of(self, steps: Int) -> Spread {
   if steps == 0 { return Spread {} }
   Spread.of(splits.truest(steps * @target.fine.step, @job.balances).amount)
+}
+
+// Returns the least error of any amount in a range of steps.
+pub fn Trial.least_spread(self, least: Int, most: Int) -> Spread {
+  @spread_of(@pick(Choice { least, best: least, most }, :truest))
 }
 
 // Returns the room that the other ingredients' errors leave, apart from any that the caller counts.
