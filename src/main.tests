@@ -1399,3 +1399,32 @@ test "a printer who stops partway through a plan finishes it with no new cup" (
     }
   })
 }
+
+test "a batch grows no further than a total whose usual sheet fits" with scenarios {
+  sheet = """
+    Weigh each line on its own, on a tared balance.
+
+    Make premix 1 in a clean cup, and stir it well:
+      base  796 g  on bench
+      red   199 g  on bench
+
+    Make premix 2 in a clean cup, and stir it well:
+      base   268 g  on bench
+      black   67 g  on bench
+
+    Add to the pot:
+      premix 1  203 g  on bench
+      premix 2   29 g  on bench
+
+    That makes 232 g:
+      ingredient  in the pot  error  lowest  highest  allowed
+      base           185.6 g  0.00%  -0.16%   +0.16%       5%
+      red             40.6 g  0.00%  -0.99%   +1.00%       1%
+      black            5.8 g  0.00%  -4.89%   +4.99%       5%
+
+    """
+  inks = "base: 80 within 5% base\nred: 17.5 within 1%\nblack: 2.5 within 5%\n"
+  with_tool(() => {
+    expect plan_of(inks, real_bench, "--batch 225 --cup 1000") == CommandResult { stdout: sheet }
+  })
+}
