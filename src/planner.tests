@@ -807,3 +807,38 @@ test "a small rescue makes a new cup, or is refused, only if nothing finishes th
 
   expect finished >= 20
 }
+
+// Some base, a red and a black of up to 5%, with a --cup that's a part of their heaviest usual one.
+fn any_tight_job(edit rng: random.Rng) -> Job? {
+  (base, black) = (50 * (1 + rng.below(18)), 1 + rng.below(50))
+  percents = List.filled_by(3, _ => [1, 2, 5][rng.below(3)])
+  inks =
+    "base: {base} within {percents[0]}% base\nred: {1_000 - base - black} within {percents[1]}%"
+      + "\nblack: {black} within {percents[2]}%"
+  scales = "b: step 1 capacity 3000 error {["1", "0.5", "0.05"][rng.below(3)]}"
+  job = fresh(inks, scales, (100 + rng.below(400)) * gram, 600 * gram)
+  usual = solve(job) catch _ { return none }
+  heaviest = try usual.cups.map(cup => cup.premix().made() / gram).max()
+  limited(job, max(heaviest * (20 + rng.below(80)) / 100, 1))
+}
+
+// Returns the usual plan for exactly this total, if there is one.
+fn usual_plan_at(job: Job, total: Int) -> Plan? {
+  solve(Job { ..job, batch: total, max: total, cup: none }) catch _ { none }
+}
+
+test "with errors, a batch never grows past a total whose usual cups fit" {
+  set_time_limit(120s)
+  var rng = random.new(each(0..4)), grown = 0
+  for _ in 0..100 {
+    job = any_tight_job(edit rng) else continue
+    total = solve(job).carried_out(job.pot).total() catch _ { job.max + gram }
+    if total > job.batch { grown += 1 }
+    for passed in max(job.batch, total - 30 * gram)..total by gram {
+      usual = usual_plan_at(job, passed) else continue
+      expect not usual.fits_cups(job)
+    }
+  }
+
+  expect grown >= 10
+}
