@@ -21,6 +21,7 @@
 10. An advised `--max` gives me a sheet, with the same `--cup`.
 11. If I stop partway through a plan for exactly the batch, with its cups made and no slip, a rescue
     with the same options finishes the pot with no new cup.
+12. With `--cup`, a total that the search tries is never passed over if its usual sheet fits.
 
 ## Other rules
 - A tolerance is relative, even for a trace: 5% on a black that is 0.02% of the recipe allows 0.019%

@@ -14,9 +14,10 @@ import ./recipe { Span }
 import ./rescue { Start }
 import ./resuming
 import ./rooms { Room }
+import ./safe_doses
 import ./safe_mix
 import ./splits
-import ./trial { Limit }
+import ./trial { Limit, Trial }
 import ./truth
 
 // No plan was found within the job's maximum. `smallest` is a larger total that has one.
@@ -143,7 +144,8 @@ fn plans_at_batch(job: Job) -> List<Plan> {
 
   for counting in countings {
     for fine in fines_for(job, counting) {
-      usual = usual_at(job, contents, counting, batch_target(job, fine) else continue) else continue
+      target = batch_target(job, fine) else continue
+      usual = usuals_at(job, contents, counting, :usual, target).first() else continue
       for fitting in countings {
         if fit_cups(job, contents, fitting, usual) is some(found) { plans.push_unique(found.plan) }
       }
@@ -171,11 +173,12 @@ fn choose(job: Job, contents: [Span], cups: Cups) -> Found? {
   claim if result is some(found) { found.is_for(job) }
 
   var passed_over = List<Found>(), is_first_choice = not job.seems_met_by(job.pot)
-  for start in [rescue.to_restore(job, contents), rescue.to_tolerate(job, contents)] {
-    found = search(job, contents, :as_shown, cups, start else continue) else continue
+  for each in [rescue.to_restore(job, contents), rescue.to_tolerate(job, contents)] {
+    start = each else continue
+    found = search(job, contents, :as_shown, cups, start) else continue
     fits = found.total() <= job.max
     if job.is_safe(found.plan.carried_out(job.pot)) {
-      if fits and is_first_choice { return found }
+      if fits and is_first_choice { return sooner(job, contents, cups, start, found) else found }
       passed_over.push(found)
     }
 
@@ -193,6 +196,18 @@ fn choose(job: Job, contents: [Span], cups: Cups) -> Found? {
 
   // Each search skips some totals, so any may have found the smallest.
   passed_over.min_by(found => found.total())
+}
+
+// A search that grew for its cups as if the balances were exact may have passed a total whose
+// usual plan, with the errors counted, has other cups.
+fn sooner(job: Job, contents: [Span], cups: Cups, start: Start, grown: Found) -> Found? {
+  claim if result is some(found) { found.is_for(job) }
+
+  if cups == :usual or not balances.have_errors(job.balances) { return none }
+
+  in_pot = rooms.in_pot(job.pot, job.recipe)
+  found = try search(job, contents, :with_errors(in_pot), cups, start)
+  if start.total <= found.total() < grown.total() { found } else { none }
 }
 
 // Returns a plan for the total that's closest to `start`, of those that have one.
@@ -249,10 +264,15 @@ fn search_on(
       target = Target { total, steps, aim: total - start.surplus, fine }
       if must_grow and not could_fit(job, contents, counting, target) { continue }
 
-      usual = usual_at(job, contents, counting, target) else continue
-      if cups == :usual { return usual }
-      if fit_cups(job, contents, counting, usual) is some(fitted) { return fitted }
-      must_grow = true
+      usuals = usuals_at(job, contents, counting, cups, target)
+      for usual in usuals {
+        if cups == :usual or usual.plan.fits_cups(job) { return usual }
+      }
+
+      for usual in usuals {
+        if fit_cups(job, contents, counting, usual) is some(fitted) { return fitted }
+        must_grow = true
+      }
     }
 
     extra += stride(extra)
@@ -267,14 +287,37 @@ fn stride(extra: Int) -> Int {
   size
 }
 
-fn usual_at(job: Job, contents: [Span], counting: Counting, target: Target) -> Found? {
+// Returns the plans for one total, with cups of any size. With errors, the plan for exact balances
+// is the usual one if it's safe, so a search that grows for its cups has to look at that too.
+fn usuals_at(
+  job: Job,
+  contents: [Span],
+  counting: Counting,
+  cups: Cups,
+  target: Target,
+) -> List<Found> {
   proved require job.balances.has(target.fine)
-  claim if result is some(found) { found.is_for(job) }
+  claim every found in result { found.is_for(job) }
 
-  match counting {
-    :as_shown => attempt(job, contents, target)
-    :with_errors(in_pot) => attempt_safely(job, contents, in_pot, target)
+  var usuals = List<Found>()
+  :with_errors(in_pot) = counting else {
+    if attempt(job, contents, target) is some(found) { usuals.push(found) }
+    return usuals
   }
+
+  if cups == :limited
+      and attempt(job, contents, target) is some(found)
+      and is_safe(found.plan, job) {
+    usuals.push(found)
+  }
+
+  if attempt_safely(job, contents, in_pot, target) is some(found) { usuals.push(found) }
+  usuals
+}
+
+// The floats are much quicker, and rule out most plans.
+fn is_safe(plan: Plan, job: Job) -> Bool {
+  easing.seems_safe(plan, job) and job.is_safe(plan.carried_out(job.pot))
 }
 
 fn attempt(job: Job, contents: [Span], target: Target) -> Found? {
@@ -300,9 +343,7 @@ fn attempt_safely(
   proved require job.balances.has(target.fine)
   claim if result is some(found) { found.is_for(job) }
 
-  added = target.steps * target.fine.step
-  error = balances.least_relative_error(job.balances)
-  if not rooms.could_fill(in_pot, target.total, added, error) { return none }
+  if not could_fill(job, in_pot, target) { return none }
 
   for leeway in [rooms.rounding, -rooms.rounding] {
     mix = try safe_mix.choose(job, contents, in_pot, target, limit, leeway)
@@ -312,6 +353,11 @@ fn attempt_safely(
   }
 
   none
+}
+
+fn could_fill(job: Job, in_pot: [Room], target: Target) -> Bool {
+  added = target.steps * target.fine.step
+  rooms.could_fill(in_pot, target.total, added, balances.least_relative_error(job.balances))
 }
 
 // Returns the plan with these amounts in as few loads as are safe, or none if it can't be safe.
@@ -326,13 +372,18 @@ fn eased(truest: Plan, movable: [easing.Place], fine: Balance, job: Job) -> Plan
 }
 
 // Rules out most totals without working out their usual plan, which is slow if it has many cups.
+// It may only rule out a total where no plan could fit, so it mustn't lean on a search's guesses.
 fn could_fit(job: Job, contents: [Span], counting: Counting, target: Target) -> Bool {
   proved require job.balances.has(target.fine)
 
   limit = job.cup else return true
   if not downsizing.could_fit(job, target, contents, limit) { return false }
   :with_errors(in_pot) = counting else return true
-  attempt_safely(job, contents, in_pot, target, Limit { cup: limit }) is not none
+  if not could_fill(job, in_pot, target) { return false }
+
+  cups = Limit { cup: limit }
+  blank = Trial.hopeful(job, contents, in_pot, target, cups)
+  safe_doses.could_fit(blank.guessing(blank.least_guess()))
 }
 
 // Returns a plan for the same total whose new cups fit.

@@ -22,6 +22,9 @@ pub data Offers {
   sparing: List<Offer>,  // New cups for the last fraction of a step.
 }
 
+// Lists the offers from the best to the worst.
+pub fn Offers.in_order(self) -> List<Offer> { @leftovers + @whole + @sparing }
+
 // What an ingredient still lacks after some undiluted steps.
 data Need { at: Size, undiluted: Int, content: Span, room: Room }
 
@@ -35,6 +38,24 @@ pub fn offers(trial: Trial, at: Size) -> Offers {
 
   if kept(trial, all) is some(offer) { found.whole.insert(0, offer) }
   found
+}
+
+// Whether each ingredient, taken alone, has room for whole steps or has a safe dose. The steps may
+// be too few once their own error counts, since a dose for the last fraction could follow them.
+pub fn could_fit(trial: Trial) -> Bool {
+  step = F64(trial.target.fine.step)
+  for at, content in trial.contents {
+    if at == trial.job.recipe.base { continue }
+    if trial.target.choice(trial.job.recipe, at, content) is some(shown) {
+      room = trial.room(at)
+      left = room.after(0, trial.least_spread(shown.least, shown.most), pure)
+      if max(left.least, (room.least / step).ceil() * step) <= left.most { continue }
+    }
+
+    if offers(trial, at).in_order().is_empty() { return false }
+  }
+
+  true
 }
 
 // Returns the usual mix's new cup for this ingredient, if it fits and is still safe.

@@ -102,7 +102,7 @@ fn premixed(trial: Trial, needy: [Size]) -> Draft? {
 
     // One weak cup can spoil a style, so better offers are tried for each ingredient in turn.
     for index, at in needy {
-      for offer in in_order(offers[index]) {
+      for offer in offers[index].in_order() {
         if offer == draft.dosed[at] or (offer.dose.cup is none and style != :strongest) { break }
         var changed = copy draft.dosed
         changed[at] = offer
@@ -124,7 +124,7 @@ fn offers_for(trial: Trial, needy: [Size]) -> List<Offers>? {
   var spare = trial.job.recipe.allowed(base, trial.target.total).high - trial.contents[base].low
   for at in needy {
     found = safe_doses.offers(trial, at)
-    spare -= try in_order(found).map(offer => base_in(trial, offer.dose)).min()
+    spare -= try found.in_order().map(offer => base_in(trial, offer.dose)).min()
     if spare < 0 { return none }
     offers.push(found)
   }
@@ -138,15 +138,12 @@ fn base_in(trial: Trial, dose: Dose) -> Int {
   pot.portion(dose.steps * trial.target.fine.step, whole - ink, whole).low
 }
 
-// Lists the offers from the best to the worst.
-fn in_order(offers: Offers) -> List<Offer> { offers.leftovers + offers.whole + offers.sparing }
-
 fn offer_in(style: Style, trial: Trial, offers: Offers) -> Offer? {
   match style {
-    :leftover => in_order(offers).first()
-    :lightest => offers.whole.first() else in_order(offers).first()
+    :leftover => offers.in_order().first()
+    :lightest => offers.whole.first() else offers.in_order().first()
     :sparing => offers.sparing.first() else offer_in(:lightest, trial, offers)
-    :strongest => in_order(offers).min_by(offer => base_in(trial, offer.dose))
+    :strongest => offers.in_order().min_by(offer => base_in(trial, offer.dose))
   }
 }
 

@@ -4,7 +4,7 @@
 import ./fit { Choice, Target }
 import ./plan { Job }
 import ./premixing { Mix }
-import ./quantity { PositiveWeight }
+import ./quantity { PositiveWeight, max_weight, picograms_per_microgram }
 import ./recipe { Span }
 import ./rooms { Purity, Room, Spread, foreign, pure }
 import ./splits
@@ -64,6 +64,19 @@ pub fn Trial.first_guess(self) -> List<Spread> {
   List.filled_by(@contents.size, at => {
     shown = @target.choice(@job.recipe, at, @contents[at]) else return Spread {}
     @spread_of(@pick(shown, @picking))
+  })
+}
+
+// No mix has less error than this guess. Each ingredient's pours weigh at least what it lacks,
+// except that the base also comes with the others' doses.
+pub fn Trial.least_guess(self) -> List<Spread> {
+  in_cups =
+    @job.pot.premixes.sum(cup => cup.usable()) + @contents.size * (@limit?.cup else max_weight)
+  List.filled_by(@contents.size, at => {
+    lacking =
+      (@job.recipe.allowed(at, @target.total).low - @contents[at].high) / picograms_per_microgram
+    poured = if at == @job.recipe.base { lacking - in_cups } else { lacking }
+    @least_spread((poured / @target.fine.step).clamp(0, @target.steps), @target.steps)
   })
 }
 
