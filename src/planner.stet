@@ -305,19 +305,22 @@ fn usuals_at(
     return usuals
   }
 
-  if cups == :limited
-      and attempt(job, contents, target) is some(found)
-      and is_safe(found.plan, job) {
-    usuals.push(found)
-  }
-
+  if cups == :limited and safe_as_shown(job, contents, target) is some(found) { usuals.push(found) }
   if attempt_safely(job, contents, in_pot, target) is some(found) { usuals.push(found) }
   usuals
 }
 
-// The floats are much quicker, and rule out most plans.
-fn is_safe(plan: Plan, job: Job) -> Bool {
-  easing.seems_safe(plan, job) and job.is_safe(plan.carried_out(job.pot))
+// Returns the plan that exact balances would get for this total, if it's safe.
+fn safe_as_shown(job: Job, contents: [Span], target: Target) -> Found? {
+  claim if result is some(found) { found.is_for(job) }
+
+  fines = fines_for(job, :as_shown)
+  fine = try fines.first_where(balance => balance.step == target.fine.step)
+  found = try attempt(job, contents, Target { ..target, fine })
+
+  // The floats are much quicker, and rule out most plans.
+  if not easing.seems_safe(found.plan, job) { return none }
+  if job.is_safe(found.plan.carried_out(job.pot)) { found } else { none }
 }
 
 fn attempt(job: Job, contents: [Span], target: Target) -> Found? {
