@@ -1428,3 +1428,30 @@ test "a batch grows no further than a total whose usual sheet fits" with scenari
     expect plan_of(inks, real_bench, "--batch 225 --cup 1000") == CommandResult { stdout: sheet }
   })
 }
+
+test "another strength comes in the lightest cup that keeps the base safe too" with scenarios {
+  sheet = """
+    Weigh each line on its own, on a tared balance.
+
+    Make premix 1 in a clean cup, and stir it well:
+      base   28 g  on fine
+      black   7 g  on fine
+
+    Add to the pot:
+      base       4.4 g  on fine
+      red       34.1 g  on fine
+      premix 1   5.5 g  on fine
+
+    That makes 44 g:
+      ingredient  in the pot  error  lowest  highest  allowed
+      base             8.8 g  0.00%  -2.00%   +2.00%       2%
+      red             34.1 g  0.00%  -0.52%   +0.52%       1%
+      black            1.1 g  0.00%  -3.44%   +3.51%       5%
+
+    """
+  inks = "base: 20 within 2% base\nred: 77.5 within 1%\nblack: 2.5 within 5%\n"
+  with_tool(() => {
+    expect plan_of(inks, "fine: step 0.1 g capacity 500 g error 0.1 g\n", "--batch 44 --cup 50")
+      == CommandResult { stdout: sheet }
+  })
+}
