@@ -842,3 +842,69 @@ test "with errors, a batch never grows past a total whose usual cups fit" {
 
   expect grown >= 10
 }
+
+// Whether any whole grams of red and base make a safe batch, beside a cup for all of the black. The
+// cup is the heaviest of its dilution up to `most` grams, and so the truest, since it has two
+// loads.
+fn has_safe_cup(job: Job, dilution: Int, most: Int, is_cut: Bool) -> Bool {
+  (total, ink) = (job.batch / gram, most / dilution)
+  parts = job.recipe.ingredients.map(each => each.parts / 1_000_000)
+  dose = (total * parts[2] * dilution + 500) / 1_000
+  has_spare = if is_cut { 9 * ink * dilution >= 10 * dose } else { 4 * ink * dilution >= 5 * dose }
+  if dose == 0 or not has_spare { return false }
+
+  for red in total * parts[1] * 95 / 100_000..=min(total * parts[1] * 105 / 100_000, total - dose) {
+    [in_cup, doses, direct] = [
+      [ink * (dilution - 1), 0, ink],
+      [dose, 0, 0],
+      [total - dose - red, red, 0],
+    ].map(weights => weights.map(weight => balances.loads(weight * gram, job.balances[0])))
+      else panic("there are three")
+    tried = Plan { cups: [Cup { name: "cup", loads: in_cup }], doses: doses[..1], direct }
+    if job.is_met_by(tried.carried_out(job.pot)) { return true }
+  }
+
+  false
+}
+
+test "with errors, another strength is the lightest cup that leaves the whole pot safe" {
+  set_time_limit(120s)
+  dilutions = [2, 5, 10, 20, 50, 100, 200, 500, 1_000]
+  var rng = random.new(each(0..4)), changed = 0
+  for _ in 0..500 {
+    drawn = any_tight_job(edit rng) else continue
+    unlimited = solve(Job { ..drawn, cup: none })
+    total = unlimited.carried_out(drawn.pot).total()
+    job = Job { ..drawn, batch: total, max: total }
+    limit = (try job.cup) / gram
+    if unlimited.cups.size > 1 or unlimited.cups[0].loads[2].is_empty() or limit > 3_000 {
+      continue
+    }
+
+    safe = dilutions.filter(dilution => has_safe_cup(job, dilution, limit, true))
+    if safe.is_empty() { continue }
+
+    // Cutting the usual cup down comes first, and only that keeps its strength and its dose.
+    fitted = solve(job)
+    if safe == [dilution_of(unlimited)] { continue }
+    if (dilution_of(fitted), fitted.doses) == (dilution_of(unlimited), unlimited.doses) { continue }
+
+    changed += 1
+    lighter = fitted.cups[0].premix().made() / gram - 1
+    expect fitted.direct[2].is_empty()
+    expect not dilutions.any(dilution => has_safe_cup(job, dilution, lighter, false))
+  }
+
+  expect changed >= 3
+}
+
+fn dilution_of(made: Plan) -> Int {
+  cup = made.cups[0].premix()
+  cup.made() / cup.weights[2].shown
+}
+
+test "with errors, two cups share the room that the base has" {
+  inks = "base: 200 within 2% base\nred: 722 within 2%\na: 40 within 3%\nb: 38 within 3%"
+  job = fresh(inks, "b: step 1 capacity 3000 error 1", 539 * gram, 539 * gram)
+  expect summary(limited(job, 1_849)) == "660 0 165 0, 897 0 0 897 | 108 41 | 0 390 0 0"
+}
