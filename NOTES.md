@@ -119,6 +119,8 @@
      stronger.
   3. Only the last fraction of a step is premixed, in a cup that's chosen in the same way.
   4. The batch grows, to the next total whose usual sheet fits, or can be made to in these ways.
+- With errors, "the lightest" in 2 and 3 is the lightest cup that leaves the whole pot safe, the base
+  included.
 - If several cups can't be cut down, those earlier in the recipe get their first choice first. At
   most 1,000 combinations are tried for a total, which only a very narrow base can use up.
 - A cup that's cut down still keeps its last tenth (rule 4), and the pot is still safe (rule 2).

@@ -26,12 +26,17 @@ pub fn refit(
     })
   }
 
-  if choices.any(doses => doses.is_empty()) { return none }
+  first_combination(choices, doses => premixing.complete(job, target, contents, doses))
+}
+
+// Tries one item from each list, in order, and returns the first result.
+pub fn first_combination<T: Copy, R: Owned>(choices: [List<T>], attempt: fn([T]) -> R?) -> R? {
+  if choices.any(items => items.is_empty()) { return none }
 
   var picks = List.filled(choices.size, 0)
   for _ in 0..max_combinations {
-    doses = List.filled_by(picks.size, index => choices[index][picks[index]])
-    if premixing.complete(job, target, contents, doses) is some(mix) { return mix }
+    picked = List.filled_by(picks.size, index => choices[index][picks[index]])
+    if attempt(picked) is some(found) { return found }
 
     var index = picks.size - 1
     while index >= 0 and picks[index] == choices[index].size - 1 {

@@ -1,11 +1,11 @@
 // The doses of premix that would keep an ingredient safe, when no whole number of steps of it does.
 import ./balances
 import ./downsizing
-import ./fit { Choice, Strength }
+import ./fit { Choice, Strength, Target }
 import ./premixing { Dose, all_dilutions }
-import ./quantity { max_weight, picograms_per_microgram }
+import ./quantity { PositiveWeight, max_weight, picograms_per_microgram }
 import ./recipe { Span }
-import ./rooms { Purity, Room, Spread, pure }
+import ./rooms { Purity, Room, Spread, foreign, pure }
 import ./trial { Trial }
 
 // Where a cup's error grows about as fast as the cup, each look gains only a few loads. After this
@@ -28,16 +28,64 @@ pub fn Offers.in_order(self) -> List<Offer> { @leftovers + @whole + @sparing }
 // What an ingredient still lacks after some undiluted steps.
 data Need { at: Size, undiluted: Int, content: Span, room: Room }
 
-pub fn offers(trial: Trial, at: Size) -> Offers {
-  all = Need { at, undiluted: 0, content: trial.contents[at], room: trial.room(at) }
-  var found = Offers { leftovers: leftovers(trial, all), whole: new_cups(trial, all), sparing: [] }
-  if last_fraction(trial, all) is some(fraction) {
-    found.leftovers.append(leftovers(trial, fraction))
-    found.sparing = new_cups(trial, fraction)
+fn Need.of(trial: Trial, at: Size) -> Need {
+  Need { at, undiluted: 0, content: trial.contents[at], room: trial.room(at) }
+}
+
+pub fn offers(trial: Trial, at: Size) -> Offers { offers_beside(trial, at, _ => Spread {}) }
+
+// Returns the offers that leave the rest of the pot safe too. `beside` is none for one that
+// doesn't, and otherwise says how much more error the other pours would have than the trial
+// guessed.
+pub fn offers_beside(trial: Trial, at: Size, beside: fn(Offer) -> Spread?) -> Offers {
+  all = Need.of(trial, at)
+  var found = Offers {
+    leftovers: leftovers(trial, all),
+    whole: new_cups(trial, all, beside),
+    sparing: [],
   }
 
-  if kept(trial, all) is some(offer) { found.whole.insert(0, offer) }
+  if last_fraction(trial, all) is some(fraction) {
+    found.leftovers.append(leftovers(trial, fraction))
+    found.sparing = new_cups(trial, fraction, beside)
+  }
+
+  found.leftovers.retain(offer => beside(offer) is not none)
+  if kept(trial, all) is some(offer) and beside(offer) is not none { found.whole.insert(0, offer) }
   found
+}
+
+// Lists the safe cups that are as heavy as the limit allows, of every strength.
+pub fn heaviest_offers(trial: Trial, at: Size, limit: PositiveWeight) -> List<Offer> {
+  all = Need.of(trial, at)
+  var found = List<Offer>()
+  for each in [some(all), last_fraction(trial, all)] {
+    need = each else continue
+    for dilution in all_dilutions {
+      steps = closest_dose(trial.target, trial, need, dilution) else continue
+      strength =
+        downsizing.heaviest_cup(steps, dilution, trial.target.fine.step, limit) else continue
+      if if_safe(trial, need, Dose { ingredient: at, strength, steps }) is some(offer) {
+        found.push(offer)
+      }
+    }
+  }
+
+  found
+}
+
+// Returns a mix's dose as an offer.
+pub fn Offer.of(trial: Trial, dose: Dose, undiluted: Int) -> Offer {
+  if dose.cup is some(cup) {
+    return Offer {
+      dose,
+      purity: rooms.purities_in(trial.job.pot.premixes[cup])[dose.ingredient],
+      undiluted,
+    }
+  }
+
+  ink = dose.strength.ink / trial.target.fine.step
+  Offer { dose, purity: Cup.of(trial, ink, dose.dilution()).purity(ink), undiluted }
 }
 
 // Whether each ingredient, taken alone, has room for whole steps or has a safe dose. The steps may
@@ -68,14 +116,13 @@ fn kept(trial: Trial, need: Need) -> Offer? {
 }
 
 fn if_safe(trial: Trial, need: Need, dose: Dose) -> Offer? {
-  step = trial.target.fine.step
-  ink = dose.strength.ink / step
-  purity = Cup.of(trial, ink, dose.dilution()).purity(ink)
-  if not need.room.after(dose.steps * step, trial.spread_of(dose.steps), purity).is_filled() {
-    return none
+  offer = Offer.of(trial, dose, need.undiluted)
+  weight = dose.steps * trial.target.fine.step
+  if need.room.after(weight, trial.spread_of(dose.steps), offer.purity).is_filled() {
+    offer
+  } else {
+    none
   }
-
-  Offer { dose, purity, undiluted: need.undiluted }
 }
 
 // Returns the need after as many undiluted steps as stay short of it, or none if there are none.
@@ -119,15 +166,15 @@ fn leftovers(trial: Trial, need: Need) -> List<Offer> {
 
 // A rescue may aim a little under the recipe, to leave an overpour as it is. If no dose is safe
 // there, it aims at the recipe's share of the whole pot.
-fn new_cups(trial: Trial, need: Need) -> List<Offer> {
-  found = cups_aimed_at(trial.target.aim, trial, need)
+fn new_cups(trial: Trial, need: Need, beside: fn(Offer) -> Spread?) -> List<Offer> {
+  found = cups_aimed_at(trial.target.aim, trial, need, beside)
   if not found.is_empty() or trial.target.aim == trial.target.total { return found }
-  cups_aimed_at(trial.target.total, trial, need)
+  cups_aimed_at(trial.target.total, trial, need, beside)
 }
 
 // A weaker cup is only offered if it's lighter than every stronger one.
-fn cups_aimed_at(aim: Int, trial: Trial, need: Need) -> List<Offer> {
-  target = fit.Target { ..trial.target, aim }
+fn cups_aimed_at(aim: Int, trial: Trial, need: Need, beside: fn(Offer) -> Spread?) -> List<Offer> {
+  target = Target { ..trial.target, aim }
   var found = List<Offer>(), heaviest: Int = trial.limit?.cup else max_weight
   for dilution in all_dilutions {
     // From here on, the dose alone would be heavier than the best cup, or than all that's to be
@@ -136,12 +183,9 @@ fn cups_aimed_at(aim: Int, trial: Trial, need: Need) -> List<Offer> {
       break
     }
 
-    diluted = Strength { ink: 1, whole: dilution }
-    shown = target.choice(trial.job.recipe, need.at, need.content, diluted) else continue
-    if shown.best == 0 { continue }
-
-    offer = lightest_cup(trial, need, shown.best, dilution, heaviest)
-      else cut_cup(trial, need, shown.best, dilution, heaviest)
+    steps = closest_dose(target, trial, need, dilution) else continue
+    offer = lightest_cup(trial, need, steps, dilution, heaviest, beside)
+      else cut_cup(trial, need, steps, dilution, heaviest, beside)
       else continue
     heaviest = offer.dose.strength.whole - 1
     found.insert(0, offer)
@@ -150,8 +194,21 @@ fn cups_aimed_at(aim: Int, trial: Trial, need: Need) -> List<Offer> {
   found
 }
 
+fn closest_dose(target: Target, trial: Trial, need: Need, dilution: Int) -> Int? {
+  diluted = Strength { ink: 1, whole: dilution }
+  shown = try target.choice(trial.job.recipe, need.at, need.content, diluted)
+  if shown.best > 0 { shown.best } else { none }
+}
+
 // Returns the cup that's cut down to the limit. The usual cup has had that chance already.
-fn cut_cup(trial: Trial, need: Need, steps: Int, dilution: Int, heaviest: Int) -> Offer? {
+fn cut_cup(
+  trial: Trial,
+  need: Need,
+  steps: Int,
+  dilution: Int,
+  heaviest: Int,
+  beside: fn(Offer) -> Spread?,
+) -> Offer? {
   limit = try trial.limit
   if limit.usual is some(usual) and usual.doses.any(dose => {
     (dose.ingredient, dose.steps, dose.dilution()) == (need.at, steps, dilution)
@@ -162,13 +219,21 @@ fn cut_cup(trial: Trial, need: Need, steps: Int, dilution: Int, heaviest: Int) -
 
   strength = try downsizing.heaviest_cup(steps, dilution, trial.target.fine.step, limit.cup)
   if strength.whole > heaviest { return none }
-  if_safe(trial, need, Dose { ingredient: need.at, strength, steps })
+  offer = try if_safe(trial, need, Dose { ingredient: need.at, strength, steps })
+  if beside(offer) is not none { offer } else { none }
 }
 
 // More loads have more error, so a heavier cup isn't always safer. But among the multiples of one
 // balance's step, the error only grows. So it can skip to the first cup that would be safe with the
 // error of the last one, and look again there.
-fn lightest_cup(trial: Trial, need: Need, steps: Int, dilution: Int, heaviest: Int) -> Offer? {
+fn lightest_cup(
+  trial: Trial,
+  need: Need,
+  steps: Int,
+  dilution: Int,
+  heaviest: Int,
+  beside: fn(Offer) -> Spread?,
+) -> Offer? {
   step = trial.target.fine.step
   dose_spread = trial.spread_of(steps)
 
@@ -178,19 +243,27 @@ fn lightest_cup(trial: Trial, need: Need, steps: Int, dilution: Int, heaviest: I
   purest = Purity.of(1, Spread.part_of(1, error), rest, Spread.part_of(rest, error))
   if not need.room.after(steps * step, dose_spread, purest).is_filled() { return none }
 
+  dose = Dose { ingredient: need.at, strength: Strength { ink: 1, whole: dilution }, steps }
+  unguessed = try beside(Offer { dose, purity: purest, undiluted: need.undiluted })
+  room = need.room.after(0, unguessed, foreign)
+
   var found: Offer? = none, most = heaviest / step / dilution
   for unit in ink_units(trial, dilution) {
     var ink = premixing.ink_for(steps, dilution).round_up(unit), looks = 0
     while ink <= most {
       cup = Cup.of(trial, ink, dilution)
-      enough = least_where(ink, most, more => {
-        need.room.after(steps * step, dose_spread, cup.purity(more)).is_filled()
+      var enough = least_where(ink, most, more => {
+        room.after(steps * step, dose_spread, cup.purity(more)).is_filled()
       }) else break
 
+      // The rest of the pot takes far longer to judge, so it only sees cups that are safe so far.
+      if enough == ink and beside(cup.offer(need, steps, ink)) is none {
+        enough = least_where(ink, most, more => beside(cup.offer(need, steps, more)) is not none)
+          else break
+      }
+
       if enough == ink {
-        strength = Strength { ink: ink * step, whole: ink * step * dilution }
-        dose = Dose { ingredient: need.at, strength, steps }
-        found = Offer { dose, purity: cup.purity(ink), undiluted: need.undiluted }
+        found = cup.offer(need, steps, ink)
         most = ink - 1
       }
 
@@ -216,6 +289,13 @@ fn Cup.of(trial: Trial, ink_steps: Int, dilution: Int) -> Cup {
 fn Cup.purity(self, ink_steps: Int) -> Purity {
   ink = ink_steps * @step
   Purity.of(ink, @ink_spread, ink * (@dilution - 1), @base_spread)
+}
+
+fn Cup.offer(self, need: Need, dose_steps: Int, ink_steps: Int) -> Offer {
+  ink = ink_steps * @step
+  strength = Strength { ink, whole: ink * @dilution }
+  dose = Dose { ingredient: need.at, strength, steps: dose_steps }
+  Offer { dose, purity: @purity(ink_steps), undiluted: need.undiluted }
 }
 
 // Returns the counts of steps whose multiples put a cup's ink, or just its base, on one balance.

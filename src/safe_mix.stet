@@ -1,4 +1,5 @@
 // Chooses what goes into the pot so that it ends safe, when the balances have errors.
+import ./downsizing
 import ./fit { Choice, Strength, Target }
 import ./plan { Job }
 import ./pot
@@ -21,6 +22,8 @@ type Style =
 // For each ingredient, its undiluted steps and any dose.
 data Draft { direct: List<Int>, dosed: List<Offer?> }
 
+fn Draft.doses(self) -> List<Dose> { @dosed.filter_map(offer => offer?.dose) }
+
 // Returns a mix that brings the pot to the target, and that's safe if it's weighed in the truest
 // way, give or take the leeway. Amounts only leave the recipe for the sake of their errors if
 // there's no other way, or if that saves a premix.
@@ -34,7 +37,15 @@ pub fn choose(
 ) -> Mix? {
   var best: Mix? = none
   for picking in trial.Picking.all {
-    mix = settle(Trial { job, contents, rooms, target, limit, leeway, picking }) else continue
+    blank = Trial { job, contents, rooms, target, limit, leeway, picking }
+    settled = settle(blank.guessing(blank.first_guess()), trial => draft_for(trial))
+    draft = (if limit?.usual is some(usual) {
+      with_other_strengths(blank, usual, settled)
+    } else {
+      settled
+    }) else continue
+
+    mix = Mix { doses: draft.doses(), direct: draft.direct }
     if mix.doses.is_empty() { return mix }
     if best is not some(known) or premixes_in(mix) < premixes_in(known) { best = mix }
   }
@@ -48,26 +59,84 @@ fn premixes_in(mix: Mix) -> (Int, Int) {
 
 // Takes each draft's errors as the next guess. A draft with doses may be safe before the guess is
 // right, but only then are its cups the lightest.
-fn settle(blank: Trial) -> Mix? {
-  var found: Mix? = none, trial = blank.guessing(blank.first_guess())
+fn settle(first: Trial, drafting: fn(Trial) -> Draft?) -> Draft? {
+  var found: Draft? = none, trial = copy first
   for _ in 0..max_rounds {
-    draft = draft_for(trial) else break
-    spreads = List.filled_by(draft.direct.size, at => {
-      trial.spread_of(draft.direct[at]).plus(dose_spread(trial, draft.dosed[at]))
-    })
-
+    draft = drafting(trial) else break
+    spreads = spreads_of(trial, draft)
     was_right = spreads == trial.spreads
-    trial = blank.guessing(spreads)
+    trial = first.guessing(spreads)
     if is_safe(trial, draft) {
-      doses = draft.dosed.filter_map(offer => offer?.dose)
-      if doses.is_empty() { return Mix { doses, direct: draft.direct } }
-      found = Mix { doses, direct: draft.direct }
+      if draft.doses().is_empty() { return draft }
+      found = draft
     }
 
     if was_right { break }
   }
 
   found
+}
+
+fn spreads_of(trial: Trial, draft: Draft) -> List<Spread> {
+  List.filled_by(draft.direct.size, at => {
+    trial.spread_of(draft.direct[at]).plus(dose_spread(trial, draft.dosed[at]))
+  })
+}
+
+// The cups in a draft are each sized for their own ingredient, which may leave the base unsafe, or
+// lead to a heavier strength than it needs. So each cup that replaces a usual one is chosen again,
+// as the lightest that leaves the whole pot safe. The earlier ingredients choose first.
+fn with_other_strengths(blank: Trial, usual: Mix, settled: Draft?) -> Draft? {
+  hopeful = blank.guessing(blank.least_guess())
+  var draft = settled else try replace_heavy(hopeful, usual)
+  for at, dosed in copy draft.dosed {
+    offer = dosed else continue
+    if offer.dose.cup is not none or usual.doses.has(offer.dose) { continue }
+    best = suited(hopeful, draft.dosed, at).min_by(each => rank(each)) else continue
+    if rank(best) < rank(offer) { draft = try with_offers(hopeful, draft.dosed, [best]) }
+  }
+
+  draft
+}
+
+// An earlier cup is best, and then a cup for all of the ingredient, the lightest and the strongest.
+fn rank(offer: Offer) -> (Bool, Bool, Int, Int) {
+  (offer.dose.cup is none, offer.undiluted > 0, offer.dose.strength.whole, offer.dose.dilution())
+}
+
+// Returns the usual mix with any cups that fit in place of its heavy ones. One light cup can use up
+// all the room that the base has, so the heaviest cups that fit are tried too.
+fn replace_heavy(hopeful: Trial, usual: Mix) -> Draft? {
+  limit = (try hopeful.limit).cup
+  var dosed = no_doses(hopeful)
+  for dose in usual.doses {
+    dosed[dose.ingredient] = Offer.of(hopeful, dose, usual.direct[dose.ingredient])
+  }
+
+  heavy = usual.doses.filter(dose => not downsizing.fits(dose, limit))
+  choices = heavy.map(dose => {
+    suited(hopeful, dosed, dose.ingredient)
+      + safe_doses.heaviest_offers(hopeful, dose.ingredient, limit)
+  })
+
+  downsizing.first_combination(choices, offers => with_offers(hopeful, dosed, offers))
+}
+
+// Lists an ingredient's offers that leave the whole pot safe, beside the other doses.
+fn suited(hopeful: Trial, dosed: [Offer?], at: Size) -> List<Offer> {
+  found = safe_doses.offers_beside(hopeful, at, offer => {
+    real = hopeful.guessing(spreads_of(hopeful, try with_offers(hopeful, dosed, [offer])))
+    real.others(at).minus(hopeful.others(at))
+  })
+
+  found.in_order()
+}
+
+// Returns a safe draft with these offers in place of their ingredients' doses.
+fn with_offers(hopeful: Trial, dosed: [Offer?], offers: [Offer]) -> Draft? {
+  var changed = copy dosed
+  for offer in offers { changed[offer.dose.ingredient] = offer }
+  settle(hopeful, trial => complete(trial, changed))
 }
 
 fn draft_for(trial: Trial) -> Draft? {

@@ -90,9 +90,12 @@ pub fn Trial.least_spread(self, least: Int, most: Int) -> Spread {
   @spread_of(@pick(Choice { least, best: least, most }, :truest))
 }
 
+// Returns the guess for all the other ingredients' pours.
+pub fn Trial.others(self, at: Size) -> Spread { @all.minus(@spreads[at]) }
+
 // Returns the room that the other ingredients' errors leave, apart from any that the caller counts.
 pub fn Trial.room(self, at: Size, apart_from: Spread = Spread {}) -> Room {
-  others = @all.minus(@spreads[at]).minus(apart_from)
+  others = @others(at).minus(apart_from)
   @rooms[at].in_total(@target.total, @leeway).after(0, others, foreign)
 }
 
