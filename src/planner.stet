@@ -109,7 +109,7 @@ fn finish(job: Job) -> Plan? {
   }
 
   for fresh in plans_at_batch(Job { ..job, pot: Pot.empty(job.recipe) }) {
-    rest = resuming.rest_of(fresh, job.pot) else continue
+    rest = resuming.rest_of(fresh, job) else continue
     if finishes(rest, job) { return rest }
   }
 
