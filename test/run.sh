@@ -74,7 +74,18 @@ done > drawn
 expect_exit 0 "$PROGRAM" rescue loose drawn --balances real --batch 5000
 expect_text out 'That makes 5000 g'
 
-# The same 199 cups under a limit: where some have to change, and where the batch has to grow.
+# Each ink's 0.05 g takes a dose from both of its cups, which only the search of all doses finds.
+{ echo 'base: 19801 within 1% base'; for n in $(seq 199); do echo "ink $n: 1 within 2%"; done; } > even
+for n in $(seq 199); do
+  printf '[%s %s]\nink %s: 0.04 on fine\nbase: 0.36 on fine\n' left "$n" "$n" right "$n" "$n"
+done > halves
+echo '[pot]' >> halves
+echo 'fine: step 0.1 capacity 3000 error 0.0001' > slight
+expect_exit 0 "$PROGRAM" rescue even halves --balances slight --batch 1000
+expect_text out 'That makes 1000 g'
+if grep '^Make ' out; then echo 'expected no new cup'; exit 1; fi
+
+# The 199 new cups under a limit: where some have to change, and where the batch has to grow.
 sed 's/ error.*//' real > exact
 expect_exit 0 "$PROGRAM" plan loose --balances exact --batch 100 --cup 30
 expect_text out 'That makes 100 g'
