@@ -1,9 +1,10 @@
 # Notes
 
 ## Open questions
-- **If a rescue's cup can't be made to fit, would a slightly smaller batch be better than a larger
-  one?** The ticket says larger, so a rescue of 151 g can grow to 273 g although 150 g is within
-  tolerance. The smaller one is only given if no larger one is found within `--max`.
+- **Should a rescue look as hard for a way with no new cup at totals above the batch?** The ticket
+  asks for that at exactly the batch. After a real overpour, with errors, the search can still miss
+  a dose from an earlier cup that's only just safe, mostly where the dose brings all the missing
+  base. It then makes a new cup or a larger batch.
 
 ## Rules that must always hold
 1. Every weight that I'm asked for is a whole number of steps, on a balance that can hold it.
@@ -60,7 +61,8 @@
   won't find a plan that needs both 0.2 g and 0.5 g. Nor will a rescue, unless that's the rest of a
   plan that I began.
 - The search tries each of the first 10,000 steps on each side of its starting total, and then
-  strides of up to 0.1% of the distance. With a tolerance of 0%, it can miss a total that works.
+  strides of up to 0.1% of the distance. So at any tolerance, it can miss a total that works.
+- An ink within 0% that came partly from a cup can be refused, even where an exact finish exists.
 - A tolerance has up to two decimal places, and is below 100%. Parts have up to six, and add up to
   at most a billion. No pot or cup holds more than a tonne.
 - A number such as 2,500 is refused, since its comma could be a decimal or mark thousands.
@@ -108,8 +110,8 @@
 - A refusal says that the balances' errors were counted.
 
 ### With `--cup`
-- It's the most that each new premix may weigh, and exactly that much fits. A cup in the readings
-  may be any size.
+- It has no default. It's the most that each new premix may weigh, and exactly that much fits. A cup
+  in the readings may be any size.
 - If all the new cups on the usual sheet, the one without `--cup`, fit, I get that sheet. A cup
   that's too heavy takes the first of these that will do:
   1. It keeps its strength and its dose, and is cut down to the heaviest size that fits, in whole
@@ -119,8 +121,13 @@
      stronger.
   3. Only the last fraction of a step is premixed, in a cup that's chosen in the same way.
   4. The batch grows, to the next total whose usual sheet fits, or can be made to in these ways.
-- With errors, "the lightest" in 2 and 3 is the lightest cup that leaves the whole pot safe, the base
-  included.
+- With errors, "the lightest" in 2 and 3 is the lightest cup that leaves the whole pot safe, the
+  base included. Another amount doesn't leave its closest value to save a load for a lighter cup.
+- A rescue whose cup can't fit grows, sooner than end a little smaller. So one of 151 g can grow to
+  273 g although 150 g, with a cup that fits, is within tolerance. The smaller one is only given if
+  no larger one is found within `--max`.
+- A rescue that's finished at the batch without `--cup` gets the same finish with it.
+- Rarely, a larger `--cup` gives a larger batch.
 - If several cups can't be cut down, those earlier in the recipe get their first choice first. At
   most 1,000 combinations are tried for a total, which only a very narrow base can use up.
 - A cup that's cut down still keeps its last tenth (rule 4), and the pot is still safe (rule 2).

@@ -96,6 +96,12 @@ A rescue grows the batch until the overpour is back at its share, or as close to
 weighed. If that would pass `--max`, it gives the smallest batch that it finds within tolerance. If
 you slip again, add the new readings and run it again.
 
+A rescue also finishes a pot that you stopped partway through. Give it the plan's options. If the
+plan came out larger than your batch, give that plan's total as `--batch`, or what you poured may
+count as an overpour. Before a rescue makes a new cup or refuses, it looks for a way to end at
+exactly the batch with the cups that you have. If you made the plan's cups and didn't slip, it needs
+no new one.
+
 Ink clings to a cup, so no sheet asks for the last tenth of what a cup was made with. A rescue takes
 a smaller dose if that's within tolerance, and otherwise makes a new premix. If you did get more
 out, up to the whole cup, write that down. "Still in the cups" shows all that's there.
@@ -190,7 +196,13 @@ the first cup's strength is too uncertain.
 ## Keeping a premix to the size of your cups
 
 `plan` and `rescue` take `--cup GRAMS`, the most that each new premix may weigh, by shown weights.
-A cup in the readings may be any size. The first plan above makes 10 g of premix, and with a limit:
+A cup in the readings may be any size.
+
+There's no default, so **pass `--cup` whenever your balances have errors.** A cup is only just safe
+for its own dose. On the plan with errors above, 0.1 g too much premix can otherwise ask for a new
+cup of 501,500 g.
+
+The first plan above makes 10 g of premix, and with a limit:
 
     $ tmp/inkweigh plan examples/green.txt --balances examples/balances.txt --batch 250 --cup 5
     Weigh each line on its own, on a tared balance.
@@ -216,7 +228,8 @@ If all the new cups fit anyway, the sheet is the same as without `--cup`. A cup 
 takes the first of these that will do:
 
 1. It's cut down, at the same strength and dose, and the rest of the sheet stays as it is.
-2. It takes another strength, as above, and the lightest cup wins.
+2. It takes another strength, as above. The lightest cup wins, of those that leave the whole pot
+   safe, the base included.
 3. Only the last fraction of a step is premixed.
 4. The batch grows, up to the maximum.
 
@@ -272,8 +285,8 @@ plan always passes. One that didn't would stop the tool with exit code 101, and 
 
 **Only tested:**
 - Reading the files and the options, and adding up the readings and their errors. Which lines are
-  left out is tried on some 16,000 short lines, and the line ends and the `[pot]` after a cup on
-  drawn files.
+  left out is tried on some 16,000 short lines, and on readings with brackets and other marks around
+  them. The line ends and the `[pot]` after a cup are tried on drawn files.
 - That `lowest` and `highest` are no looser than they have to be. On small pots they're compared
   with every way of making each load light or heavy.
 - The sheet's wording and figures, including the weights that it prints. A model printer follows the
@@ -285,10 +298,14 @@ plan always passes. One that didn't would stop the tool with exit code 101, and 
 - That a plan is found, and that the tool doesn't crash. On small jobs the search is compared with
   trying every possibility in whole steps, and with errors, every cup. It isn't exhaustive in
   general (see NOTES.md), so there may be a plan even after a refusal.
+- That a pot is finished with no new cup. Plans are stopped after every choice of their first six
+  lines, and drawn jobs after some of their loads. Small rescues are compared with every way of
+  filling the pot from its cups.
 - A refusal's advice. On the drawn jobs, the advised `--max` gives a right sheet of just that size,
   with the same `--cup`, and a microgram less is refused.
 - Which of the right plans is chosen, as the "Other rules" in NOTES.md describe, and that a sheet
   that was safe already keeps its weighings.
 - That a sheet whose cups fit is the same with `--cup`, on drawn jobs. Which way a heavy cup is made
-  to fit is compared with a slow model for one trace on an exact balance. With several cups, or with
-  errors, it's tested on examples.
+  to fit is compared with a slow model for one trace on an exact balance. With errors, one cup is
+  compared with every other strength on drawn jobs, and the totals that a batch grew past are each
+  planned on their own. Several cups are tested on examples.

@@ -1,5 +1,7 @@
 # Reviews
 
+Bugs 1 to 5 below have since been mended. NOTES.md and README.md say what holds today.
+
 ## 2027-01-07, at fe5f944
 
 I ran some 45,000 drawn jobs through the built program: plans and rescues, on one to four balances,
