@@ -1,11 +1,5 @@
 # Notes
 
-## Open questions
-- **Should a rescue look as hard for a way with no new cup at totals above the batch?** The ticket
-  asks for that at exactly the batch. After a real overpour, with errors, the search can still miss
-  a dose from an earlier cup that's only just safe, mostly where the dose brings all the missing
-  base. It then makes a new cup or a larger batch.
-
 ## Rules that must always hold
 1. Every weight that I'm asked for is a whole number of steps, on a balance that can hold it.
 2. If I follow the sheet, and no load is off by more than its balance's error, every ingredient
@@ -86,9 +80,14 @@
   limit is safe. Every sheet ends with a safe pot, even "Add nothing". The batch, the maximum and
   what's left in a cup go by shown weights.
 - Every reading names its balance, even a reading of 0 g.
-- If the sheet that exact balances would get is safe, its weighings are kept. Otherwise the rules
-  above choose, with "safe" for "within tolerance". Moving an amount to a truer balance comes first,
-  even in more loads, then a premix, and last a larger batch.
+- If the sheet that exact balances would get is safe, a plan keeps its weighings. Otherwise the
+  rules above choose, with "safe" for "within tolerance". Moving an amount to a truer balance comes
+  first, even in more loads, then a premix, and last a larger batch.
+- A rescue keeps them too, unless they came from the search for a finish at the batch. With errors,
+  that search only runs if the rescue would still make a new cup or refuse. So a pot that exact
+  balances finish at 500 g, and safely, can end at 500.2 g.
+- Above the batch, a rescue may miss a dose from an earlier cup that's only just safe, mostly where
+  the dose brings all the missing base. It then makes a new cup or a larger batch.
 - A new cup is then the lightest that keeps its ingredient safe, of 1 in 2, 5, 10, 20 and so on up
   to a million, and the stronger on a tie. Its dose is the closest to the recipe, and the larger if
   two are as close. If the recipe has too little base for that dose, only the last fraction of a

@@ -144,9 +144,10 @@ ingredient could truly have. The batch, the maximum and what's left in a cup go 
       błękit          17.5 g  +0.21%  -0.11%   +0.54%       1%
       czerń         0.0375 g   0.00%  -1.96%   +1.98%       2%
 
-If the sheet for exact balances is safe, you get its weighings. Otherwise an amount moves to a truer
+If the plan for exact balances is safe, you get its weighings. Otherwise an amount moves to a truer
 balance, even in more loads. If that isn't enough, an ingredient is premixed, in the lightest cup
-that keeps it safe, and only then does the batch grow.
+that keeps it safe, and only then does the batch grow. A rescue chooses in the same order, but it
+may end a little above the batch where exact balances would finish at the batch, and safely.
 
 A reading may repeat a load and name its balance, as a sheet does. Once any balance has an error,
 every reading must name one, as in examples/real-readings.txt. Write each load as you weighed it,
