@@ -1455,3 +1455,231 @@ test "another strength comes in the lightest cup that keeps the base safe too" w
       == CommandResult { stdout: sheet }
   })
 }
+
+test "a pot that's within tolerance and big enough gets nothing" with scenarios {
+  sheet = """
+    The pot is within tolerance. Add nothing.
+
+    It has 101 g:
+      ingredient  in the pot   error  allowed
+      red               21 g  +3.96%      10%
+      yellow            30 g  -0.99%      10%
+      base              50 g  -0.99%      10%
+
+    """
+  inks = "red: 20 within 10%\nyellow: 30 within 10%\nbase: 50 within 10% base\n"
+  poured = "red: 21 g\nyellow: 30 g\nbase: 50 g\n"
+  with_tool(() => {
+    expect rescue_of(inks, poured, bench_only, 100) == CommandResult { stdout: sheet }
+  })
+}
+
+test "under a maximum, a rescue ends at the least total that's within tolerance" with scenarios {
+  sheet = """
+    The pot now has 30 g:
+      ingredient  in the pot     error  allowed
+      red               30 g  +400.00%       5%
+      yellow             0 g  -100.00%       5%
+      base               0 g  -100.00%       5%
+
+    Weigh each line on its own, on a tared balance.
+
+    Add to the pot:
+      yellow  43 g  on bench
+      base    70 g  on bench
+
+    That makes 143 g:
+      ingredient  in the pot   error  allowed
+      red               30 g  +4.90%       5%
+      yellow            43 g  +0.23%       5%
+      base              70 g  -2.10%       5%
+
+    """
+  inks = "red: 20 within 5%\nyellow: 30 within 5%\nbase: 50 within 5% base\n"
+  poured = "red: 30 g\n"
+  with_tool(() => {
+    expect rescue_of(inks, poured, bench_only, 100, "--max 145") == CommandResult { stdout: sheet }
+  })
+}
+
+test "with little base, a premix brings just the last fraction of a step" with scenarios {
+  sheet = """
+    Weigh each line on its own, on a tared balance.
+
+    Make premix 1 in a clean cup, and stir it well:
+      black  1 g  on bench
+      base   1 g  on bench
+
+    Add to the pot:
+      black      3 g  on bench
+      base       2 g  on bench
+      red       94 g  on bench
+      premix 1   1 g  on bench
+
+    That makes 100 g:
+      ingredient  in the pot  error  allowed
+      black            3.5 g  0.00%       1%
+      base             2.5 g  0.00%       1%
+      red               94 g  0.00%       1%
+
+    """
+  inks = "black: 3.5 within 1%\nbase: 2.5 within 1% base\nred: 94 within 1%\n"
+  with_tool(() => {
+    expect plan_of(inks, bench_only, "--batch 100") == CommandResult { stdout: sheet }
+  })
+}
+
+test "a plan counts in the step of the balance that needs no premix" with scenarios {
+  sheet = """
+    Weigh each line on its own, on a tared balance.
+
+    Add to the pot:
+      black   0.5 g  on right
+      base   99.5 g  on right
+
+    That makes 100 g:
+      ingredient  in the pot  error  allowed
+      black            0.5 g  0.00%       1%
+      base            99.5 g  0.00%       1%
+
+    """
+  inks = "black: 0.5 within 1%\nbase: 99.5 within 1% base\n"
+  scales = "left: step 0.2 g capacity 200 g\nright: step 0.5 g capacity 200 g\n"
+  with_tool(() => {
+    expect plan_of(inks, scales, "--batch 100") == CommandResult { stdout: sheet }
+  })
+}
+
+test "a pot is finished from a cup of several colors" with scenarios {
+  sheet = """
+    The pot now has 60 g:
+      ingredient  in the pot     error  allowed
+      base              60 g    +1.01%       1%
+      blue               0 g  -100.00%       2%
+      black              0 g  -100.00%       2%
+
+    Still in the cups, and not counted as in the pot:
+      navy  50 g
+
+    Weigh each line on its own, on a tared balance.
+
+    Add to the pot:
+      base  30 g  on bench
+      navy  10 g  on bench
+
+    That makes 100 g:
+      ingredient  in the pot  error  allowed
+      base              99 g  0.00%       1%
+      blue             0.6 g  0.00%       2%
+      black            0.4 g  0.00%       2%
+
+    """
+  inks = "base: 99 within 1% base\nblue: 0.6 within 2%\nblack: 0.4 within 2%\n"
+  poured = "[navy]\nbase: 45 g\nblue: 3 g\nblack: 2 g\n[pot]\nbase: 60 g\n"
+  with_tool(() => {
+    expect rescue_of(inks, poured, bench_only, 100) == CommandResult { stdout: sheet }
+  })
+}
+
+test "a pot is finished from two cups of one color" with scenarios {
+  sheet = """
+    The pot now has 50 g:
+      ingredient  in the pot     error  allowed
+      base              50 g    +0.50%       1%
+      black              0 g  -100.00%       2%
+
+    Still in the cups, and not counted as in the pot:
+      left   4 g
+      right  3 g
+
+    Weigh each line on its own, on a tared balance.
+
+    Add to the pot:
+      base   45 g  on bench
+      left    3 g  on bench
+      right   2 g  on bench
+
+    That makes 100 g:
+      ingredient  in the pot  error  allowed
+      base            99.5 g  0.00%       1%
+      black            0.5 g  0.00%       2%
+
+    """
+  inks = "base: 99.5 within 1% base\nblack: 0.5 within 2%\n"
+  poured = """
+    [left]
+    base: 3.6 g
+    black: 0.4 g
+    [right]
+    base: 2.7 g
+    black: 0.3 g
+    [pot]
+    base: 50 g
+    """
+  with_tool(() => {
+    expect rescue_of(inks, poured, bench_only, 100) == CommandResult { stdout: sheet }
+  })
+}
+
+test "readings that draw more than a cup had left are refused" with scenarios {
+  inks = "base: 99.5 within 1% base\nblack: 0.5 within 2%\n"
+  poured = "[premix 1]\nbase: 9 g\nblack: 1 g\n[pot]\npremix 1: 5 g\npremix 1: 6 g\n"
+  with_tool(() => {
+    expect rescue_of(inks, poured, bench_only, 100)
+      == refusal(2, "poured:6: only 5 g of premix 1 was left")
+  })
+}
+
+test "with errors, a rescue that needs no new cup may end above the batch" with scenarios {
+  sheet = """
+    The pot now has 498.6 g:
+      ingredient  in the pot     error    lowest   highest  allowed
+      base          466.62 g    +0.26%    +0.26%    +0.26%       2%
+      blue            7.58 g    +0.55%    +0.55%    +0.55%     0.5%
+      yellow          24.4 g    +0.15%    +0.15%    +0.15%       2%
+      black              0 g  -100.00%  -100.00%  -100.00%       5%
+
+    Still in the cups, and not counted as in the pot:
+      premix 1  20.2 g
+      premix 2    78 g
+
+    Weigh each line on its own, on a tared balance.
+
+    Add to the pot:
+      premix 2  1.6 g  on fine
+
+    That makes 500.2 g:
+      ingredient    in the pot   error  lowest  highest  allowed
+      base        466.952308 g  +0.01%  +0.01%   +0.01%       2%
+      blue              7.58 g  +0.23%  +0.23%   +0.23%     0.5%
+      yellow            24.4 g  -0.17%  -0.17%   -0.17%       2%
+      black         1.267692 g  -1.81%  -1.81%   -1.81%       5%
+
+    """
+  inks = """
+    base: 839 within 2% base
+    blue: 13.59 within 0.5%
+    yellow: 43.92 within 2%
+    black: 2.32 within 5%
+    """
+  scales = "bench: step 0.5 g capacity 3000 g error 0.25 g\nfine: step 0.2 g capacity 200 g\n"
+  poured = """
+    [premix 1]
+    base: 86.4 g on fine
+    blue: 9.6 g on fine
+    [premix 2]
+    base: 16.2 g on fine
+    black: 61.8 g on fine
+    [pot]
+    base: 200 g on fine
+    base: 198.4 g on fine
+    yellow: 24.4 g on fine
+    premix 1: 75.8 g on fine
+    """
+  with_tool(() => {
+    expect rescue_of(inks, poured, scales, 500, "--max 551") == CommandResult { stdout: sheet }
+
+    exact = rescue_of(inks, poured, scales.replace(" error 0.25 g", ""), 500, "--max 551")
+    expect exact.stdout.contains("That makes 500 g")
+  })
+}
