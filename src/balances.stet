@@ -104,17 +104,19 @@ fn Balance.can_be_truer_than(self, other: Balance) -> Bool {
   @error < other.error or i128(@error) * other.capacity < i128(other.error) * @capacity
 }
 
-// Splits an amount into few loads. The bulk may go on any balance, and the rest goes on `fine`.
-// Between equally many loads, it prefers the finer balance.
-pub fn weigh(amount: Weight, fine: Balance, balances: [Balance]) -> List<Weighing> {
-  require amount % fine.step == 0
+// Splits an amount into few loads. The bulk may go on any balance, and the rest goes on the one
+// whose steps it's counted in. Between equally many loads, it prefers the finer balance.
+pub fn weigh(amount: Weight, step_balance: Balance, balances: [Balance]) -> List<Weighing> {
+  require amount % step_balance.step == 0
   claim total_of(result) == amount
-  claim every weighing in result { weighing.balance == fine or balances.has(weighing.balance) }
+  claim every weighing in result {
+    weighing.balance == step_balance or balances.has(weighing.balance)
+  }
 
-  var best = loads(amount, fine)
-  for coarse in balances.sorted_by(balance => balance.step) {
-    bulk = bulk_of(amount, coarse.step, fine.step)
-    split = loads(bulk, coarse) + loads(amount - bulk, fine)
+  var best = loads(amount, step_balance)
+  for bulk_balance in balances.sorted_by(balance => balance.step) {
+    bulk = bulk_of(amount, bulk_balance.step, step_balance.step)
+    split = loads(bulk, bulk_balance) + loads(amount - bulk, step_balance)
     if load_count(split) < load_count(best) { best = split }
   }
 
@@ -124,8 +126,8 @@ pub fn weigh(amount: Weight, fine: Balance, balances: [Balance]) -> List<Weighin
 pub fn load_count(weighings: [Weighing]) -> Int { weighings.sum(weighing => weighing.times) }
 
 // Returns the most of `amount` that's a whole number of both steps.
-pub fn bulk_of(amount: Weight, coarse_step: PositiveWeight, fine_step: PositiveWeight) -> Weight {
-  common = i128(coarse_step / coarse_step.gcd(fine_step)) * fine_step
+pub fn bulk_of(amount: Weight, bulk_step: PositiveWeight, rest_step: PositiveWeight) -> Weight {
+  common = i128(bulk_step / bulk_step.gcd(rest_step)) * rest_step
   Int(amount - amount % common)
 }
 

@@ -26,14 +26,18 @@ test "steps that don't divide each other" {
   expect weighed("50.6", file) == "1 x 50 g a, 1 x 0.6 g b"
 }
 
-test "of two balances with one step, the larger is counted as the fine one" {
+test "of two balances with one step, the larger is the one that a plan counts in" {
   file = "small: step 1 capacity 1\nlarge: step 1 capacity 9"
   expect finest(parse(file)).map(balance => balance.name) == ["large"]
 }
 
-test "any amount is weighed in full" (fine: Balance, others: List<Balance>, wanted: Weight) {
-  amount = wanted - wanted % fine.step
-  weighings = weigh(amount, fine, others)
+test "any amount is weighed in full" (
+  step_balance: Balance,
+  others: List<Balance>,
+  wanted: Weight,
+) {
+  amount = wanted - wanted % step_balance.step
+  weighings = weigh(amount, step_balance, others)
   expect weighings.sum(load => load.weight * load.times) == amount
   for load in weighings {
     expect 0 < load.weight <= load.balance.capacity and load.weight % load.balance.step == 0

@@ -20,7 +20,7 @@ pub fn refit(
   var choices = List<List<Dose>>()
   for dose in usual.doses {
     at = dose.ingredient
-    choices.push(match cut_down(dose, target.fine.step, limit) {
+    choices.push(match cut_down(dose, target.step(), limit) {
       some(kept) => [kept]
       none => replacements(job, target, at, contents[at], limit)
     })
@@ -84,7 +84,7 @@ fn new_doses(
   content: Span,
   limit: PositiveWeight,
 ) -> List<Dose> {
-  step = target.fine.step
+  step = target.step()
   var doses = List<Dose>()
   for dilution in all_dilutions {
     if dilution > limit / step { break }

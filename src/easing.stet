@@ -17,15 +17,15 @@ fn loads_at(plan: Plan, place: Place) -> edit Loads {
 }
 
 // The amounts with the most loads go first, since there may not be room to ease them all.
-pub fn ease(take plan: Plan, movable: [Place], fine: Balance, job: Job) -> Plan {
-  proved require job.balances.has(fine) and plan.uses_only(job.balances)
+pub fn ease(take plan: Plan, movable: [Place], step_balance: Balance, job: Job) -> Plan {
+  proved require job.balances.has(step_balance) and plan.uses_only(job.balances)
   claim result.uses_only(job.balances)
 
   for place in movable.sorted_by(place => -balances.load_count(loads_at(plan, place))) {
     invariant plan.uses_only(job.balances)
 
     truest = copy loads_at(plan, place)
-    for loads in handiest_first(truest, fine, job.balances) {
+    for loads in handiest_first(truest, step_balance, job.balances) {
       loads_at(edit plan, place) = loads
       if loads == truest or seems_safe(plan, job) { break }
     }
@@ -55,8 +55,9 @@ pub fn places(plan: Plan) -> List<Place> {
 
 // Lists the way that exact balances would weigh the same amount, any others that save loads, and
 // last the truest way itself.
-fn handiest_first(truest: Loads, fine: Balance, studio: [Balance]) -> List<Loads> {
-  proved require studio.has(fine) and every weighing in truest { studio.has(weighing.balance) }
+fn handiest_first(truest: Loads, step_balance: Balance, studio: [Balance]) -> List<Loads> {
+  proved require studio.has(step_balance)
+    and every weighing in truest { studio.has(weighing.balance) }
   claim plan.all_on(result, studio)
 
   weight = plan.amount_of(truest).shown
@@ -65,7 +66,7 @@ fn handiest_first(truest: Loads, fine: Balance, studio: [Balance]) -> List<Loads
     if split.loads < balances.load_count(truest) { shorter.push(split) }
   })
 
-  var ways: List<Loads> = [balances.weigh(weight, fine, studio)]
+  var ways: List<Loads> = [balances.weigh(weight, step_balance, studio)]
   for split in shorter.sorted_by(split => (split.loads, split.amount.over)) {
     ways.push_unique(split.weighings(studio))
   }

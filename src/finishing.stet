@@ -36,7 +36,7 @@ pub fn first_where(job: Job, target: Target, passes: fn(Finish) -> Bool) -> Fini
   }
 
   steps = target.steps
-  usable = cups.map(cup => Range { least: 0, most: min(cup.usable() / target.fine.step, steps) })
+  usable = cups.map(cup => Range { least: 0, most: min(cup.usable() / target.step(), steps) })
   var waiting: List<List<Range>> = [usable + List.filled(count, Range { least: 0, most: steps })]
   for _ in 0..max_looks {
     wider = try waiting.pop()
@@ -63,7 +63,7 @@ pub fn first_where(job: Job, target: Target, passes: fn(Finish) -> Bool) -> Fini
 // least error of any amount in its range.
 fn Search.narrowed(self, take ranges: List<Range>) -> List<Range>? {
   target = @trial.target
-  (step, steps) = (F64(target.fine.step), F64(target.steps))
+  (step, steps) = (F64(target.step()), F64(target.steps))
   spreads = ranges.map(range => @trial.least_spread(range.least, range.most))
   for at, purities in @purities {
     var room = @trial.room(at)
@@ -142,7 +142,7 @@ fn Search.closest(self, ranges: [Range], pour: Size) -> Int {
   for at, purities in @purities {
     if purities[pour].most == 0.0 { continue }
     lacking = @trial.job.recipe.ideal(at, target.total) - @trial.contents[at].low
-    var left = F64(lacking) / F64(picograms_per_microgram) / F64(target.fine.step)
+    var left = F64(lacking) / F64(picograms_per_microgram) / F64(target.step())
     for other, purity in purities {
       if other != pour { left -= F64(ranges[other].least) * purity.middle() }
     }

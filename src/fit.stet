@@ -7,10 +7,12 @@ import ./recipe { Recipe, Span }
 
 pub data Target {
   total: Weight,  // What the pot will weigh.
-  steps: Int,     // How many steps are to be added to get there.
-  aim: Weight,    // The size of the perfect batch that each ingredient should come close to.
-  fine: Balance,  // Every addition is a whole number of its steps.
+  steps: Int,  // How many steps are to be added to get there.
+  aim: Weight,  // The size of the perfect batch that each ingredient should come close to.
+  step_balance: Balance,  // Every addition is a whole number of its steps.
 }
+
+pub fn Target.step(self) -> PositiveWeight { @step_balance.step }
 
 // How many steps may be added, and how many come closest to the recipe.
 pub data Choice { least: Int, best: Int, most: Int } where 0 <= least <= best <= most
@@ -32,7 +34,7 @@ pub fn Target.choice(
   // rounded, and no other.
   spec limits = recipe.allowed(at, @total)
   claim every steps: Int {
-    added = steps * @fine.step * picograms_per_microgram * strength.ink
+    added = steps * @step_balance.step * picograms_per_microgram * strength.ink
     is_offered = result is some(choice) and choice.least <= steps <= choice.most
     is_offered
       == (0 <= steps <= @steps
@@ -41,7 +43,7 @@ pub fn Target.choice(
   }
 
   // A step brings `per_step / strength.whole` picograms.
-  per_step = i128(@fine.step) * picograms_per_microgram * strength.ink
+  per_step = i128(@step()) * picograms_per_microgram * strength.ink
   allowed = recipe.allowed(at, @total)
   missing = i128(allowed.low - content.low) * strength.whole
   room = i128(allowed.high - content.high) * strength.whole
@@ -96,10 +98,10 @@ pub fn Target.handiest(self, choice: Choice, balances: [Balance]) -> Int {
 // Rounds to the finest balance that holds the whole amount, or else to the one that holds most.
 // That saves a trip to a second balance.
 fn Target.rounded_for_one_balance(self, steps: Int, balances: [Balance]) -> Int {
-  amount = steps * @fine.step
-  usable = balances.filter(balance => balance.step % @fine.step == 0)
+  amount = steps * @step()
+  usable = balances.filter(balance => balance.step % @step() == 0)
   holder = usable.min_by(balance => (max(amount - balance.capacity, 0), balance.step))
-    else panic("the fine balance is one of them")
-  unit = holder.step / @fine.step
+    else panic("the step balance is one of them")
+  unit = holder.step / @step()
   (steps + unit / 2) / unit * unit
 }

@@ -11,7 +11,7 @@ import ./pot { Pot }
 import ./premixing { Dose, Mix, Style }
 import ./quantity { PositiveWeight, Weight, max_weight }
 import ./recipe { Span }
-import ./rescue { Start }
+import ./starts { Start }
 import ./resuming
 import ./rooms { Room }
 import ./safe_doses
@@ -29,7 +29,7 @@ data Found { target: Target, mix: Mix, plan: Plan }
 fn Found.total(self) -> Weight { @target.total }
 
 spec fn Found.is_for(self, job: Job) -> Bool {
-  job.balances.has(@target.fine) and @plan.uses_only(job.balances)
+  job.balances.has(@target.step_balance) and @plan.uses_only(job.balances)
 }
 
 // Whether a search takes the weights as shown, or keeps within the room that the errors leave.
@@ -113,11 +113,12 @@ fn finish(job: Job) -> Plan? {
     if finishes(rest, job) { return rest }
   }
 
-  for fine in balances.finest_or_truer(job.balances) {
-    target = batch_target(job, fine) else continue
-    found = finishing.first_where(job, target, each => finishes(plan_of(each, fine, job), job))
-    truest = plan_of(found else continue, fine, job)
-    return eased(truest, easing.places(truest), fine, job)
+  for step_balance in balances.finest_or_truer(job.balances) {
+    target = batch_target(job, step_balance) else continue
+    found =
+      finishing.first_where(job, target, each => finishes(plan_of(each, step_balance, job), job))
+    truest = plan_of(found else continue, step_balance, job)
+    return eased(truest, easing.places(truest), step_balance, job)
   }
 
   none
@@ -127,10 +128,10 @@ fn finishes(plan: Plan, job: Job) -> Bool {
   plan.cups.is_empty() and job.is_met_by(plan.carried_out(job.pot))
 }
 
-fn batch_target(job: Job, fine: Balance) -> Target? {
+fn batch_target(job: Job, step_balance: Balance) -> Target? {
   added = job.batch - job.pot.total()
-  if added % fine.step != 0 { return none }
-  Target { total: job.batch, steps: added / fine.step, aim: job.batch, fine }
+  if added % step_balance.step != 0 { return none }
+  Target { total: job.batch, steps: added / step_balance.step, aim: job.batch, step_balance }
 }
 
 // Lists every plan that a search could choose for exactly the batch. Some may not be safe.
@@ -143,8 +144,8 @@ fn plans_at_batch(job: Job) -> List<Plan> {
   if balances.have_errors(job.balances) { countings.push(:with_errors(in_pot)) }
 
   for counting in countings {
-    for fine in fines_for(job, counting) {
-      target = batch_target(job, fine) else continue
+    for step_balance in step_balances(job, counting) {
+      target = batch_target(job, step_balance) else continue
       usual = usuals_at(job, contents, counting, :usual, target).first() else continue
       for fitting in countings {
         if fit_cups(job, contents, fitting, usual) is some(found) { plans.push_unique(found.plan) }
@@ -155,14 +156,18 @@ fn plans_at_batch(job: Job) -> List<Plan> {
   plans
 }
 
-fn plan_of(finish: Finish, fine: Balance, job: Job) -> Plan {
-  proved require job.balances.has(fine)
+fn plan_of(finish: Finish, step_balance: Balance, job: Job) -> Plan {
+  proved require job.balances.has(step_balance)
   claim result.uses_only(job.balances)
 
   Plan {
     cups: [],
-    doses: finish.doses.map(steps => weigh(steps * fine.step, fine, :least_error, job)),
-    direct: finish.direct.map(steps => weigh(steps * fine.step, fine, :least_error, job)),
+    doses: finish.doses.map(
+      steps => weigh(steps * step_balance.step, step_balance, :least_error, job)
+    ),
+    direct: finish.direct.map(
+      steps => weigh(steps * step_balance.step, step_balance, :least_error, job)
+    ),
   }
 }
 
@@ -173,7 +178,7 @@ fn choose(job: Job, contents: [Span], cups: Cups) -> Found? {
   claim if result is some(found) { found.is_for(job) }
 
   var passed_over = List<Found>(), is_first_choice = not job.seems_met_by(job.pot)
-  for each in [rescue.to_restore(job, contents), rescue.to_tolerate(job, contents)] {
+  for each in [starts.to_restore(job, contents), starts.to_tolerate(job, contents)] {
     start = each else continue
     found = search(job, contents, :as_shown, cups, start) else continue
     fits = found.total() <= job.max
@@ -187,7 +192,7 @@ fn choose(job: Job, contents: [Span], cups: Cups) -> Found? {
 
   if balances.have_errors(job.balances) {
     in_pot = rooms.in_pot(job.pot, job.recipe)
-    for start in rescue.safe_starts(job, contents, in_pot) {
+    for start in starts.safe_starts(job, contents, in_pot) {
       found = search(job, contents, :with_errors(in_pot), cups, start) else continue
       if found.total() <= job.max { return found }
       passed_over.push(found)
@@ -215,8 +220,8 @@ fn search(job: Job, contents: [Span], counting: Counting, cups: Cups, start: Sta
   claim if result is some(found) { found.is_for(job) }
 
   var best: Found? = none
-  for fine in fines_for(job, counting) {
-    found = search_on(fine, job, contents, counting, cups, start) else continue
+  for step_balance in step_balances(job, counting) {
+    found = search_on(step_balance, job, contents, counting, cups, start) else continue
     if best is not some(known) or found.rank(counting, start) < known.rank(counting, start) {
       best = found
     }
@@ -225,8 +230,8 @@ fn search(job: Job, contents: [Span], counting: Counting, cups: Cups, start: Sta
   best
 }
 
-fn fines_for(job: Job, counting: Counting) -> List<Balance> {
-  claim every fine in result { job.balances.has(fine) }
+fn step_balances(job: Job, counting: Counting) -> List<Balance> {
+  claim every step_balance in result { job.balances.has(step_balance) }
 
   match counting {
     :as_shown => balances.finest(job.balances)
@@ -242,26 +247,26 @@ fn Found.rank(self, counting: Counting, start: Start) -> (Int, Int, Int) {
 }
 
 fn search_on(
-  fine: Balance,
+  step_balance: Balance,
   job: Job,
   contents: [Span],
   counting: Counting,
   cups: Cups,
   start: Start,
 ) -> Found? {
-  proved require job.balances.has(fine)
+  proved require job.balances.has(step_balance)
   claim if result is some(found) { found.is_for(job) }
 
   poured = job.pot.total()
-  first = (start.total - poured).ceil_div(fine.step)
+  first = (start.total - poured).ceil_div(step_balance.step)
   var extra = 0, must_grow = false
   loop {
     // It looks below the start too, since the next total above that works may be far larger.
     for steps in [first + extra, first - 1 - extra] {
-      if poured + steps * fine.step < max(job.batch, poured) { continue }
+      if poured + steps * step_balance.step < max(job.batch, poured) { continue }
       if must_grow and steps < first { continue }
-      total = try Weight.of(poured + steps * fine.step)
-      target = Target { total, steps, aim: total - start.surplus, fine }
+      total = try Weight.of(poured + steps * step_balance.step)
+      target = Target { total, steps, aim: total - start.surplus, step_balance }
       if must_grow and not could_fit(job, contents, counting, target) { continue }
 
       usuals = usuals_at(job, contents, counting, cups, target)
@@ -296,7 +301,7 @@ fn usuals_at(
   cups: Cups,
   target: Target,
 ) -> List<Found> {
-  proved require job.balances.has(target.fine)
+  proved require job.balances.has(target.step_balance)
   claim every found in result { found.is_for(job) }
 
   var usuals = List<Found>()
@@ -314,9 +319,9 @@ fn usuals_at(
 fn safe_as_shown(job: Job, contents: [Span], target: Target) -> Found? {
   claim if result is some(found) { found.is_for(job) }
 
-  fines = fines_for(job, :as_shown)
-  fine = try fines.first_where(balance => balance.step == target.fine.step)
-  found = try attempt(job, contents, Target { ..target, fine })
+  finest = step_balances(job, :as_shown)
+  step_balance = try finest.first_where(balance => balance.step == target.step())
+  found = try attempt(job, contents, Target { ..target, step_balance })
 
   // The floats are much quicker, and rule out most plans.
   if not easing.seems_safe(found.plan, job) { return none }
@@ -324,12 +329,12 @@ fn safe_as_shown(job: Job, contents: [Span], target: Target) -> Found? {
 }
 
 fn attempt(job: Job, contents: [Span], target: Target) -> Found? {
-  proved require job.balances.has(target.fine)
+  proved require job.balances.has(target.step_balance)
   claim if result is some(found) { found.is_for(job) }
 
   for style in Style.all {
     mix = premixing.choose(job, target, style, contents) else continue
-    return Found { target, mix, plan: plan_for(mix, target.fine, :fewest_loads, job) }
+    return Found { target, mix, plan: plan_for(mix, target.step_balance, :fewest_loads, job) }
   }
 
   none
@@ -343,15 +348,15 @@ fn attempt_safely(
   target: Target,
   limit: Limit? = none,
 ) -> Found? {
-  proved require job.balances.has(target.fine)
+  proved require job.balances.has(target.step_balance)
   claim if result is some(found) { found.is_for(job) }
 
   if not could_fill(job, in_pot, target) { return none }
 
   for leeway in [rooms.rounding, -rooms.rounding] {
     mix = try safe_mix.choose(job, contents, in_pot, target, limit, leeway)
-    truest = plan_for(mix, target.fine, :least_error, job)
-    plan = eased(truest, easing.places(truest), target.fine, job) else continue
+    truest = plan_for(mix, target.step_balance, :least_error, job)
+    plan = eased(truest, easing.places(truest), target.step_balance, job) else continue
     return Found { target, mix, plan }
   }
 
@@ -359,16 +364,16 @@ fn attempt_safely(
 }
 
 fn could_fill(job: Job, in_pot: [Room], target: Target) -> Bool {
-  added = target.steps * target.fine.step
+  added = target.steps * target.step()
   rooms.could_fill(in_pot, target.total, added, balances.least_relative_error(job.balances))
 }
 
 // Returns the plan with these amounts in as few loads as are safe, or none if it can't be safe.
-fn eased(truest: Plan, movable: [easing.Place], fine: Balance, job: Job) -> Plan? {
-  proved require job.balances.has(fine) and truest.uses_only(job.balances)
+fn eased(truest: Plan, movable: [easing.Place], step_balance: Balance, job: Job) -> Plan? {
+  proved require job.balances.has(step_balance) and truest.uses_only(job.balances)
   claim if result is some(plan) { plan.uses_only(job.balances) }
 
-  handier = easing.ease(truest, movable, fine, job)
+  handier = easing.ease(truest, movable, step_balance, job)
   if job.is_safe(handier.carried_out(job.pot)) { return handier }
   if job.is_safe(truest.carried_out(job.pot)) { return truest }
   none
@@ -377,7 +382,7 @@ fn eased(truest: Plan, movable: [easing.Place], fine: Balance, job: Job) -> Plan
 // Rules out most totals without working out their usual plan, which is slow if it has many cups.
 // It may only rule out a total where no plan could fit, so it mustn't lean on a search's guesses.
 fn could_fit(job: Job, contents: [Span], counting: Counting, target: Target) -> Bool {
-  proved require job.balances.has(target.fine)
+  proved require job.balances.has(target.step_balance)
 
   limit = job.cup else return true
   if not downsizing.could_fit(job, target, contents, limit) { return false }
@@ -416,7 +421,11 @@ fn refit(job: Job, contents: [Span], usual: Found, limit: PositiveWeight) -> Fou
   claim if result is some(found) { found.is_for(job) }
 
   mix = try downsizing.refit(job, usual.target, contents, usual.mix, limit)
-  Found { target: usual.target, mix, plan: plan_for(mix, usual.target.fine, :fewest_loads, job) }
+  Found {
+    target: usual.target,
+    mix,
+    plan: plan_for(mix, usual.target.step_balance, :fewest_loads, job),
+  }
 }
 
 // Cuts down each heavy cup that's safe with the rest of the plan left as it is.
@@ -424,14 +433,14 @@ fn cut_safely(job: Job, usual: Found, limit: PositiveWeight) -> Found? {
   proved require usual.is_for(job)
   claim if result is some(found) { found.is_for(job) }
 
-  fine = usual.target.fine
+  step_balance = usual.target.step_balance
   var mix = copy usual.mix, plan = copy usual.plan, changed = List<easing.Place>()
   for index, dose in usual.mix.doses {
     if downsizing.fits(dose, limit) { continue }
-    cut = downsizing.cut_down(dose, fine.step, limit) else continue
+    cut = downsizing.cut_down(dose, step_balance.step, limit) else continue
     cup = usual.mix.doses[..index].count(earlier => earlier.cup is none)
     var tried = copy plan
-    tried.cups[cup] = cup_for(cut, plan.cups[cup].name, fine, :least_error, job)
+    tried.cups[cup] = cup_for(cut, plan.cups[cup].name, step_balance, :least_error, job)
     if not easing.seems_safe(tried, job) { continue }
 
     plan = tried
@@ -439,21 +448,21 @@ fn cut_safely(job: Job, usual: Found, limit: PositiveWeight) -> Found? {
     changed.append([:in_cup(cup, dose.ingredient), :in_cup(cup, premixing.base_of(job))])
   }
 
-  Found { target: usual.target, mix, plan: try eased(plan, changed, fine, job) }
+  Found { target: usual.target, mix, plan: try eased(plan, changed, step_balance, job) }
 }
 
-fn plan_for(mix: Mix, fine: Balance, way: Way, job: Job) -> Plan {
-  proved require job.balances.has(fine)
+fn plan_for(mix: Mix, step_balance: Balance, way: Way, job: Job) -> Plan {
+  proved require job.balances.has(step_balance)
   claim result.uses_only(job.balances)
 
   var plan = Plan.nothing(job.pot)
-  plan.direct = mix.direct.map(steps => weigh(steps * fine.step, fine, way, job))
+  plan.direct = mix.direct.map(steps => weigh(steps * step_balance.step, step_balance, way, job))
   for dose in mix.doses {
-    loads = weigh(dose.steps * fine.step, fine, way, job)
+    loads = weigh(dose.steps * step_balance.step, step_balance, way, job)
     if dose.cup is some(cup) {
       plan.doses[cup] = loads
     } else {
-      plan.cups.push(cup_for(dose, unused_name(job, plan), fine, way, job))
+      plan.cups.push(cup_for(dose, unused_name(job, plan), step_balance, way, job))
       plan.doses.push(loads)
     }
   }
@@ -473,23 +482,23 @@ fn unused_name(job: Job, plan: Plan) -> Text {
   "premix {number}"
 }
 
-fn cup_for(dose: Dose, name: Str, fine: Balance, way: Way, job: Job) -> Cup {
-  proved require job.balances.has(fine)
+fn cup_for(dose: Dose, name: Str, step_balance: Balance, way: Way, job: Job) -> Cup {
+  proved require job.balances.has(step_balance)
   claim all_on(result.loads, job.balances)
 
   base = premixing.base_of(job)
   var loads = List.filled(job.recipe.ingredients.size, Loads())
-  loads[dose.ingredient] = weigh(dose.strength.ink, fine, way, job)
-  loads[base] = weigh(dose.strength.whole - dose.strength.ink, fine, way, job)
+  loads[dose.ingredient] = weigh(dose.strength.ink, step_balance, way, job)
+  loads[base] = weigh(dose.strength.whole - dose.strength.ink, step_balance, way, job)
   Cup { name, loads }
 }
 
-fn weigh(amount: Weight, fine: Balance, way: Way, job: Job) -> Loads {
-  proved require job.balances.has(fine)
+fn weigh(amount: Weight, step_balance: Balance, way: Way, job: Job) -> Loads {
+  proved require job.balances.has(step_balance)
   claim every weighing in result { job.balances.has(weighing.balance) }
 
   match way {
-    :fewest_loads => balances.weigh(amount, fine, job.balances)
+    :fewest_loads => balances.weigh(amount, step_balance, job.balances)
     :least_error => splits.truest(amount, job.balances).weighings(job.balances)
   }
 }

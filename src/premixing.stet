@@ -75,7 +75,7 @@ pub fn complete(job: Job, target: Target, contents: [Span], take doses: List<Dos
 pub fn after_doses(job: Job, target: Target, contents: [Span], doses: [Dose]) -> List<Span> {
   var dosed = copy contents
   for dose in doses {
-    weight = dose.steps * target.fine.step
+    weight = dose.steps * target.step()
     Strength { ink, whole } = dose.strength
     base = base_of(job)
     dosed[dose.ingredient] = dosed[dose.ingredient].plus(pot.portion(weight, ink, whole))
@@ -98,7 +98,7 @@ pub fn leftover_doses(job: Job, target: Target, at: Size, content: Span) -> List
     for cup, premix in job.pot.premixes {
       strength = strength_of(premix, at, base_of(job)) else continue
       choice = target.choice(job.recipe, at, undosed, strength) else continue
-      steps = min(choice.best, premix.usable() / target.fine.step)
+      steps = min(choice.best, premix.usable() / target.step())
       if steps >= choice.least { doses.push(Dose { ingredient: at, strength, steps, cup }) }
     }
   }
@@ -116,7 +116,7 @@ pub fn strength_of(premix: Premix, at: Size, base: Size) -> Strength? {
 // Returns the content after as many undiluted steps as stay short of the tolerance. Those steps
 // are chosen again when the total is shared out.
 pub fn nearly_enough(job: Job, target: Target, at: Size, content: Span) -> Span {
-  step = target.fine.step * picograms_per_microgram
+  step = target.step() * picograms_per_microgram
   missing = max(job.recipe.allowed(at, target.total).low - content.low, 0)
   direct = missing - missing % step
   content.plus(Span { low: direct, high: direct })
@@ -131,7 +131,7 @@ fn new_dose(job: Job, target: Target, at: Size, content: Span, dilutions: [Int])
     // Whole steps would do, if the total had room for them. A premix can't help with that.
     if choice.least == 0 { return none }
 
-    ink = ink_for(choice.best, dilution) * target.fine.step
+    ink = ink_for(choice.best, dilution) * target.step()
     if ink * dilution > max_weight { return none }
     strength = Strength { ink, whole: ink * dilution }
     return Dose { ingredient: at, strength, steps: choice.best }

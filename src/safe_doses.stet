@@ -63,8 +63,7 @@ pub fn heaviest_offers(trial: Trial, at: Size, limit: PositiveWeight) -> List<Of
     need = each else continue
     for dilution in all_dilutions {
       steps = closest_dose(trial.target, trial, need, dilution) else continue
-      strength =
-        downsizing.heaviest_cup(steps, dilution, trial.target.fine.step, limit) else continue
+      strength = downsizing.heaviest_cup(steps, dilution, trial.target.step(), limit) else continue
       if if_safe(trial, need, Dose { ingredient: at, strength, steps }) is some(offer) {
         found.push(offer)
       }
@@ -84,14 +83,14 @@ pub fn Offer.of(trial: Trial, dose: Dose, undiluted: Int) -> Offer {
     }
   }
 
-  ink = dose.strength.ink / trial.target.fine.step
+  ink = dose.strength.ink / trial.target.step()
   Offer { dose, purity: Cup.of(trial, ink, dose.dilution()).purity(ink), undiluted }
 }
 
 // Whether each ingredient, taken alone, has room for whole steps or has a safe dose. The steps may
 // be too few once their own error counts, since a dose for the last fraction could follow them.
 pub fn could_fit(trial: Trial) -> Bool {
-  step = F64(trial.target.fine.step)
+  step = F64(trial.target.step())
   for at, content in trial.contents {
     if at == trial.job.recipe.base { continue }
     if trial.target.choice(trial.job.recipe, at, content) is some(shown) {
@@ -117,7 +116,7 @@ fn kept(trial: Trial, need: Need) -> Offer? {
 
 fn if_safe(trial: Trial, need: Need, dose: Dose) -> Offer? {
   offer = Offer.of(trial, dose, need.undiluted)
-  weight = dose.steps * trial.target.fine.step
+  weight = dose.steps * trial.target.step()
   if need.room.after(weight, trial.spread_of(dose.steps), offer.purity).is_filled() {
     offer
   } else {
@@ -127,14 +126,14 @@ fn if_safe(trial: Trial, need: Need, dose: Dose) -> Offer? {
 
 // Returns the need after as many undiluted steps as stay short of it, or none if there are none.
 fn last_fraction(trial: Trial, need: Need) -> Need? {
-  step = trial.target.fine.step
+  step = trial.target.step()
   undiluted = try (need.room.least / F64(step)).to_int()
   if not (0 < undiluted <= trial.target.steps) { return none }
   need.after(trial, undiluted)
 }
 
 fn Need.after(self, trial: Trial, undiluted: Int) -> Need {
-  step = trial.target.fine.step
+  step = trial.target.step()
   added = undiluted * step * picograms_per_microgram
   Need {
     at: @at,
@@ -150,7 +149,7 @@ fn leftovers(trial: Trial, need: Need) -> List<Offer> {
   for cup, premix in trial.job.pot.premixes {
     strength = premixing.strength_of(premix, need.at, base) else continue
     shown = trial.target.choice(trial.job.recipe, need.at, need.content, strength) else continue
-    most = min(shown.most, premix.usable() / trial.target.fine.step)
+    most = min(shown.most, premix.usable() / trial.target.step())
     if most < shown.least { continue }
 
     (ink, rest) = (premix.weights[need.at], premix.weights[base])
@@ -179,9 +178,7 @@ fn cups_aimed_at(aim: Int, trial: Trial, need: Need, beside: fn(Offer) -> Spread
   for dilution in all_dilutions {
     // From here on, the dose alone would be heavier than the best cup, or than all that's to be
     // added.
-    if need.room.least * F64(dilution) > F64(min(heaviest, target.steps * target.fine.step)) {
-      break
-    }
+    if need.room.least * F64(dilution) > F64(min(heaviest, target.steps * target.step())) { break }
 
     steps = closest_dose(target, trial, need, dilution) else continue
     offer = lightest_cup(trial, need, steps, dilution, heaviest, beside)
@@ -217,7 +214,7 @@ fn cut_cup(
     return none
   }
 
-  strength = try downsizing.heaviest_cup(steps, dilution, trial.target.fine.step, limit.cup)
+  strength = try downsizing.heaviest_cup(steps, dilution, trial.target.step(), limit.cup)
   if strength.whole > heaviest { return none }
   offer = try if_safe(trial, need, Dose { ingredient: need.at, strength, steps })
   if beside(offer) is not none { offer } else { none }
@@ -234,7 +231,7 @@ fn lightest_cup(
   heaviest: Int,
   beside: fn(Offer) -> Spread?,
 ) -> Offer? {
-  step = trial.target.fine.step
+  step = trial.target.step()
   dose_spread = trial.spread_of(steps)
 
   // No cup, however heavy, is truer than one that's all full loads.
@@ -279,7 +276,7 @@ data Cup { step: Int, dilution: Int, ink_spread: Spread, base_spread: Spread }
 
 fn Cup.of(trial: Trial, ink_steps: Int, dilution: Int) -> Cup {
   Cup {
-    step: trial.target.fine.step,
+    step: trial.target.step(),
     dilution,
     ink_spread: trial.spread_of(ink_steps),
     base_spread: trial.spread_of(ink_steps * (dilution - 1)),

@@ -204,7 +204,7 @@ fn offers_for(trial: Trial, needy: [Size]) -> List<Offers>? {
 // Returns the picograms of base that a dose brings.
 fn base_in(trial: Trial, dose: Dose) -> Int {
   Strength { ink, whole } = dose.strength
-  pot.portion(dose.steps * trial.target.fine.step, whole - ink, whole).low
+  pot.portion(dose.steps * trial.target.step(), whole - ink, whole).low
 }
 
 fn offer_in(style: Style, trial: Trial, offers: Offers) -> Offer? {
@@ -243,7 +243,7 @@ fn dose_spread(trial: Trial, offer: Offer?) -> Spread { trial.spread_of(offer?.d
 
 // Returns the room that the doses leave for an ingredient's undiluted steps.
 fn room_after(trial: Trial, dosed: [Offer?], at: Size) -> Room {
-  step = trial.target.fine.step
+  step = trial.target.step()
   if at != trial.job.recipe.base {
     offer = dosed[at] else return trial.room(at)
     return trial.room(at).after(offer.dose.steps * step, dose_spread(trial, offer), offer.purity)
@@ -263,7 +263,7 @@ fn room_after(trial: Trial, dosed: [Offer?], at: Size) -> Room {
 fn is_safe(trial: Trial, draft: Draft) -> Bool {
   for at, steps in draft.direct {
     room = room_after(trial, draft.dosed, at)
-    if not room.after(steps * trial.target.fine.step, trial.spread_of(steps), pure).is_filled() {
+    if not room.after(steps * trial.target.step(), trial.spread_of(steps), pure).is_filled() {
       return false
     }
   }

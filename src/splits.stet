@@ -29,15 +29,19 @@ fn for_each_shared(
   is_wanted: fn(Balance, Balance) -> Bool,
   visit: fn(Split),
 ) {
-  for rest_on, fine in studio {
-    for bulk_on, coarse in studio {
-      if bulk_on == rest_on or not is_wanted(coarse, fine) or weight % fine.step != 0 { continue }
+  for rest_on, rest_balance in studio {
+    for bulk_on, bulk_balance in studio {
+      if bulk_on == rest_on
+          or not is_wanted(bulk_balance, rest_balance)
+          or weight % rest_balance.step != 0 {
+        continue
+      }
 
-      most = balances.bulk_of(weight, coarse.step, fine.step)
+      most = balances.bulk_of(weight, bulk_balance.step, rest_balance.step)
       if 0 < most < weight { visit(split(weight, most, bulk_on, rest_on, studio)) }
 
-      full = most - most % coarse.full_load()
-      if 0 < full < most and full % fine.step == 0 {
+      full = most - most % bulk_balance.full_load()
+      if 0 < full < most and full % rest_balance.step == 0 {
         visit(split(weight, full, bulk_on, rest_on, studio))
       }
     }
@@ -71,7 +75,7 @@ pub fn truest(weight: Weight, studio: [Balance]) -> Split {
   for_each_shared(
     weight,
     studio,
-    (coarse, fine) => coarse.error + fine.error <= to_beat,
+    (bulk_balance, rest_balance) => bulk_balance.error + rest_balance.error <= to_beat,
     next => { best = truer(best, next) },
   )
 

@@ -23,12 +23,12 @@ test "enough loads make the larger balance the truer one" {
 }
 
 test "every split weighs the whole amount, with the error of its loads" (
-  fine: Balance,
+  step_balance: Balance,
   others: [Balance; 2],
   wanted: Weight,
 ) {
-  studio = [others[0], fine, others[1]]
-  weight = wanted - wanted % fine.step
+  studio = [others[0], step_balance, others[1]]
+  weight = wanted - wanted % step_balance.step
   for_each(weight, studio, split => {
     weighings = split.weighings(studio)
     expect split.amount.shown == weight and split.amount == plan.amount_of(weighings)
@@ -37,5 +37,5 @@ test "every split weighs the whole amount, with the error of its loads" (
 
   // It's never less true than the way with the fewest loads.
   expect truest(weight, studio).amount.over
-    <= plan.amount_of(balances.weigh(weight, fine, studio)).over
+    <= plan.amount_of(balances.weigh(weight, step_balance, studio)).over
 }

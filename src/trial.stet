@@ -76,13 +76,13 @@ pub fn Trial.least_guess(self) -> List<Spread> {
     lacking =
       (@job.recipe.allowed(at, @target.total).low - @contents[at].high) / picograms_per_microgram
     poured = if at == @job.recipe.base { lacking - in_cups } else { lacking }
-    @least_spread((poured / @target.fine.step).clamp(0, @target.steps), @target.steps)
+    @least_spread((poured / @target.step()).clamp(0, @target.steps), @target.steps)
   })
 }
 
 pub fn Trial.spread_of(self, steps: Int) -> Spread {
   if steps == 0 { return Spread {} }
-  Spread.of(splits.truest(steps * @target.fine.step, @job.balances).amount)
+  Spread.of(splits.truest(steps * @target.step(), @job.balances).amount)
 }
 
 // Returns the least error of any amount in a range of steps.
@@ -114,7 +114,7 @@ fn Trial.narrowed(
   expected: Spread,
   picking: Picking,
 ) -> Choice? {
-  step = F64(@target.fine.step)
+  step = F64(@target.step())
   var own = expected
   for _ in 0..max_looks {
     left = room.after(0, own, purity)
@@ -189,4 +189,4 @@ fn Trial.topped_up(self, choice: Choice) -> Int {
 }
 
 // Returns the fewest steps that are a whole number of this weight.
-pub fn Trial.unit(self, weight: Int) -> Int { weight / weight.gcd(@target.fine.step) }
+pub fn Trial.unit(self, weight: Int) -> Int { weight / weight.gcd(@target.step()) }

@@ -1,4 +1,5 @@
-// How large a batch has to grow around what's already in the pot, since nothing can come out.
+// The totals that a search starts from. For a fresh plan that's the batch. A rescue may have to
+// grow around what's already in the pot, since nothing can come out.
 import ./balances
 import ./plan { Job }
 import ./quantity { Weight, picograms_per_microgram }
@@ -48,16 +49,16 @@ pub fn safe_starts(job: Job, contents: [Span], in_pot: [Room]) -> List<Start> {
   all = Spread.sum(filling)
   filled = List.filled_by(in_pot.size, at => in_pot[at].after(0, all.minus(filling[at]), foreign))
 
-  var starts = List<Start>()
+  var found = List<Start>()
   if at_worst(contents, filled) is some(worst) and to_restore(job, worst) is some(start) {
-    starts.push_unique(start)
+    found.push_unique(start)
   }
 
   if at_worst(contents, in_pot) is some(worst) and to_tolerate(job, worst) is some(start) {
-    starts.push_unique(start)
+    found.push_unique(start)
   }
 
-  starts
+  found
 }
 
 // Raises each content to the room that it takes up, or returns none if one takes up many tonnes.
