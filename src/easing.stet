@@ -16,8 +16,19 @@ fn loads_at(plan: Plan, place: Place) -> edit Loads {
   }
 }
 
+// Returns the plan with these amounts in as few loads as are safe, or none if it can't be safe.
+pub fn eased(truest: Plan, movable: [Place], step_balance: Balance, job: Job) -> Plan? {
+  proved require job.balances.has(step_balance) and truest.uses_only(job.balances)
+  claim if result is some(plan) { plan.uses_only(job.balances) }
+
+  handier = fewer_loads(truest, movable, step_balance, job)
+  if job.is_safe(handier.carried_out(job.pot)) { return handier }
+  if job.is_safe(truest.carried_out(job.pot)) { return truest }
+  none
+}
+
 // The amounts with the most loads go first, since there may not be room to ease them all.
-pub fn ease(take plan: Plan, movable: [Place], step_balance: Balance, job: Job) -> Plan {
+fn fewer_loads(take plan: Plan, movable: [Place], step_balance: Balance, job: Job) -> Plan {
   proved require job.balances.has(step_balance) and plan.uses_only(job.balances)
   claim result.uses_only(job.balances)
 

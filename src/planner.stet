@@ -1,22 +1,21 @@
 // Searches for a total at which the job can be weighed.
-import unicode
 import ./balances { Balance }
 import ./downsizing
 import ./easing
 import ./exact
 import ./finishing { Finish }
 import ./fit { Target }
-import ./plan { Cup, Job, Loads, Plan, all_on }
+import ./loading
+import ./plan { Job, Plan }
 import ./pot { Pot }
-import ./premixing { Dose, Mix, Style }
-import ./quantity { PositiveWeight, Weight, max_weight }
+import ./premixing { Mix, Style }
+import ./quantity { PositiveWeight, Weight }
 import ./recipe { Span }
-import ./starts { Start }
 import ./resuming
 import ./rooms { Room }
 import ./safe_doses
 import ./safe_mix
-import ./splits
+import ./starts { Start }
 import ./trial { Limit, Trial }
 import ./truth
 
@@ -37,9 +36,6 @@ type Counting = as_shown | with_errors([Room])
 
 // Whether a search heeds the job's limit on new cups.
 type Cups = usual | limited
-
-// How an amount is split into loads.
-type Way = fewest_loads | least_error
 
 pub fn solve(job: Job) -> Plan {
   claim if succeeds { result.carried_out(job.pot).matches(job.recipe) }
@@ -118,7 +114,7 @@ fn finish(job: Job) -> Plan? {
     found =
       finishing.first_where(job, target, each => finishes(plan_of(each, step_balance, job), job))
     truest = plan_of(found else continue, step_balance, job)
-    return eased(truest, easing.places(truest), step_balance, job)
+    return easing.eased(truest, easing.places(truest), step_balance, job)
   }
 
   none
@@ -163,10 +159,10 @@ fn plan_of(finish: Finish, step_balance: Balance, job: Job) -> Plan {
   Plan {
     cups: [],
     doses: finish.doses.map(
-      steps => weigh(steps * step_balance.step, step_balance, :least_error, job)
+      steps => loading.weigh(steps * step_balance.step, step_balance, :least_error, job)
     ),
     direct: finish.direct.map(
-      steps => weigh(steps * step_balance.step, step_balance, :least_error, job)
+      steps => loading.weigh(steps * step_balance.step, step_balance, :least_error, job)
     ),
   }
 }
@@ -334,7 +330,11 @@ fn attempt(job: Job, contents: [Span], target: Target) -> Found? {
 
   for style in Style.all {
     mix = premixing.choose(job, target, style, contents) else continue
-    return Found { target, mix, plan: plan_for(mix, target.step_balance, :fewest_loads, job) }
+    return Found {
+      target,
+      mix,
+      plan: loading.plan_for(mix, target.step_balance, :fewest_loads, job),
+    }
   }
 
   none
@@ -355,8 +355,8 @@ fn attempt_safely(
 
   for leeway in [rooms.rounding, -rooms.rounding] {
     mix = try safe_mix.choose(job, contents, in_pot, target, limit, leeway)
-    truest = plan_for(mix, target.step_balance, :least_error, job)
-    plan = eased(truest, easing.places(truest), target.step_balance, job) else continue
+    truest = loading.plan_for(mix, target.step_balance, :least_error, job)
+    plan = easing.eased(truest, easing.places(truest), target.step_balance, job) else continue
     return Found { target, mix, plan }
   }
 
@@ -366,17 +366,6 @@ fn attempt_safely(
 fn could_fill(job: Job, in_pot: [Room], target: Target) -> Bool {
   added = target.steps * target.step()
   rooms.could_fill(in_pot, target.total, added, balances.least_relative_error(job.balances))
-}
-
-// Returns the plan with these amounts in as few loads as are safe, or none if it can't be safe.
-fn eased(truest: Plan, movable: [easing.Place], step_balance: Balance, job: Job) -> Plan? {
-  proved require job.balances.has(step_balance) and truest.uses_only(job.balances)
-  claim if result is some(plan) { plan.uses_only(job.balances) }
-
-  handier = easing.ease(truest, movable, step_balance, job)
-  if job.is_safe(handier.carried_out(job.pot)) { return handier }
-  if job.is_safe(truest.carried_out(job.pot)) { return truest }
-  none
 }
 
 // Rules out most totals without working out their usual plan, which is slow if it has many cups.
@@ -424,7 +413,7 @@ fn refit(job: Job, contents: [Span], usual: Found, limit: PositiveWeight) -> Fou
   Found {
     target: usual.target,
     mix,
-    plan: plan_for(mix, usual.target.step_balance, :fewest_loads, job),
+    plan: loading.plan_for(mix, usual.target.step_balance, :fewest_loads, job),
   }
 }
 
@@ -440,7 +429,7 @@ fn cut_safely(job: Job, usual: Found, limit: PositiveWeight) -> Found? {
     cut = downsizing.cut_down(dose, step_balance.step, limit) else continue
     cup = usual.mix.doses[..index].count(earlier => earlier.cup is none)
     var tried = copy plan
-    tried.cups[cup] = cup_for(cut, plan.cups[cup].name, step_balance, :least_error, job)
+    tried.cups[cup] = loading.cup_for(cut, plan.cups[cup].name, step_balance, :least_error, job)
     if not easing.seems_safe(tried, job) { continue }
 
     plan = tried
@@ -448,57 +437,5 @@ fn cut_safely(job: Job, usual: Found, limit: PositiveWeight) -> Found? {
     changed.append([:in_cup(cup, dose.ingredient), :in_cup(cup, premixing.base_of(job))])
   }
 
-  Found { target: usual.target, mix, plan: try eased(plan, changed, step_balance, job) }
-}
-
-fn plan_for(mix: Mix, step_balance: Balance, way: Way, job: Job) -> Plan {
-  proved require job.balances.has(step_balance)
-  claim result.uses_only(job.balances)
-
-  var plan = Plan.nothing(job.pot)
-  plan.direct = mix.direct.map(steps => weigh(steps * step_balance.step, step_balance, way, job))
-  for dose in mix.doses {
-    loads = weigh(dose.steps * step_balance.step, step_balance, way, job)
-    if dose.cup is some(cup) {
-      plan.doses[cup] = loads
-    } else {
-      plan.cups.push(cup_for(dose, unused_name(job, plan), step_balance, way, job))
-      plan.doses.push(loads)
-    }
-  }
-
-  plan
-}
-
-// Names a new premix, so that it can't be taken for anything else in the next readings.
-fn unused_name(job: Job, plan: Plan) -> Text {
-  var taken = Set<Text>()
-  for ingredient in job.recipe.ingredients { taken.add(unicode.name_key(ingredient.name)) }
-  for premix in job.pot.premixes { taken.add(unicode.name_key(premix.name)) }
-  for cup in plan.cups { taken.add(cup.name) }
-
-  var number = 1
-  while taken.has("premix {number}") { number += 1 }
-  "premix {number}"
-}
-
-fn cup_for(dose: Dose, name: Str, step_balance: Balance, way: Way, job: Job) -> Cup {
-  proved require job.balances.has(step_balance)
-  claim all_on(result.loads, job.balances)
-
-  base = premixing.base_of(job)
-  var loads = List.filled(job.recipe.ingredients.size, Loads())
-  loads[dose.ingredient] = weigh(dose.strength.ink, step_balance, way, job)
-  loads[base] = weigh(dose.strength.whole - dose.strength.ink, step_balance, way, job)
-  Cup { name, loads }
-}
-
-fn weigh(amount: Weight, step_balance: Balance, way: Way, job: Job) -> Loads {
-  proved require job.balances.has(step_balance)
-  claim every weighing in result { job.balances.has(weighing.balance) }
-
-  match way {
-    :fewest_loads => balances.weigh(amount, step_balance, job.balances)
-    :least_error => splits.truest(amount, job.balances).weighings(job.balances)
-  }
+  Found { target: usual.target, mix, plan: try easing.eased(plan, changed, step_balance, job) }
 }

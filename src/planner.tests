@@ -1,5 +1,6 @@
 import random
-import ./quantity { gram }
+import ./plan { Cup, Loads }
+import ./quantity { gram, max_weight }
 import ./readings
 import ./weighed
 
