@@ -2,6 +2,7 @@
 import ./fit { Strength, Target }
 import ./plan { Job }
 import ./premixing { Dose, Mix, all_dilutions }
+import ./problem { Problem }
 import ./quantity { PositiveWeight }
 import ./recipe { Span }
 
@@ -10,23 +11,16 @@ import ./recipe { Span }
 const max_combinations = 1_000
 
 // Returns a mix whose new cups all fit. The earlier ingredients get their first choices first.
-pub fn refit(
-  job: Job,
-  target: Target,
-  contents: [Span],
-  usual: Mix,
-  limit: PositiveWeight,
-) -> Mix? {
+pub fn refit(problem: Problem, target: Target, usual: Mix, limit: PositiveWeight) -> Mix? {
   var choices = List<List<Dose>>()
   for dose in usual.doses {
-    at = dose.ingredient
     choices.push(match cut_down(dose, target.step(), limit) {
       some(kept) => [kept]
-      none => replacements(job, target, at, contents[at], limit)
+      none => replacements(problem, target, dose.ingredient, limit)
     })
   }
 
-  first_combination(choices, doses => premixing.complete(job, target, contents, doses))
+  first_combination(choices, doses => premixing.complete(problem, target, doses))
 }
 
 // Tries one item from each list, in order, and returns the first result.
@@ -52,10 +46,11 @@ pub fn first_combination<T: Copy, R: Owned>(choices: [List<T>], attempt: fn([T])
 }
 
 // Whether every ingredient has whole steps, or some dose that fits.
-pub fn could_fit(job: Job, target: Target, contents: [Span], limit: PositiveWeight) -> Bool {
-  for at, content in contents {
-    if at == job.recipe.base or target.choice(job.recipe, at, content) is not none { continue }
-    if replacements(job, target, at, content, limit).is_empty() { return false }
+pub fn could_fit(problem: Problem, target: Target, limit: PositiveWeight) -> Bool {
+  recipe = problem.job.recipe
+  for at, content in problem.contents {
+    if at == recipe.base or target.choice(recipe, at, content) is not none { continue }
+    if replacements(problem, target, at, limit).is_empty() { return false }
   }
 
   true
@@ -63,16 +58,10 @@ pub fn could_fit(job: Job, target: Target, contents: [Span], limit: PositiveWeig
 
 // Lists an ingredient's doses from the best to the worst. An earlier cup that brought too much base
 // may do once another cup is stronger.
-fn replacements(
-  job: Job,
-  target: Target,
-  at: Size,
-  content: Span,
-  limit: PositiveWeight,
-) -> List<Dose> {
-  premixing.leftover_doses(job, target, at, content)
-    + new_doses(job, target, at, content, limit)
-    + new_doses(job, target, at, premixing.nearly_enough(job, target, at, content), limit)
+fn replacements(problem: Problem, target: Target, at: Size, limit: PositiveWeight) -> List<Dose> {
+  premixing.leftover_doses(problem, target, at)
+    + new_doses(problem.job, target, at, problem.contents[at], limit)
+    + new_doses(problem.job, target, at, premixing.nearly_enough(problem, target, at), limit)
 }
 
 // Lists a dose for each strength whose cup can fit, from the lightest cup. The sort is stable, so

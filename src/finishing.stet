@@ -2,7 +2,7 @@
 // and each earlier cup gets a range of steps. It narrows the ranges to what could be safe, and then
 // splits one, until each is a single count.
 import ./fit { Target }
-import ./plan { Job }
+import ./problem { Problem }
 import ./quantity { picograms_per_microgram }
 import ./rooms { Purity, foreign, pure }
 import ./trial { Trial }
@@ -21,12 +21,11 @@ data Search { trial: Trial, purities: List<List<Purity>> }
 
 // Returns the first finish that passes a check, of those that seem safe when weighed in the truest
 // way. It draws on as few cups as it can, and keeps close to the recipe.
-pub fn first_where(job: Job, target: Target, passes: fn(Finish) -> Bool) -> Finish? {
-  (contents, in_pot) = (job.contents(), rooms.in_pot(job.pot, job.recipe))
-  trial = Trial.hopeful(job, contents, in_pot, target)
-  cups = job.pot.premixes
+pub fn first_where(problem: Problem, target: Target, passes: fn(Finish) -> Bool) -> Finish? {
+  trial = Trial.hopeful(problem, target)
+  cups = problem.job.pot.premixes
   in_cups = cups.map(cup => rooms.purities_in(cup))
-  count = contents.size
+  count = problem.contents.size
   search = Search {
     trial,
     purities: List.filled_by(count, at => {
@@ -73,7 +72,7 @@ fn Search.narrowed(self, take ranges: List<Range>) -> List<Range>? {
     try keep_to(edit ranges, -room.least / step, pour => -purities[pour].least)
 
     // All that's added and isn't base has to fit too, which ties the doses to each other.
-    if at == @trial.job.recipe.base {
+    if at == @trial.problem.job.recipe.base {
       try keep_to(edit ranges, steps - room.least / step, pour => 1.0 - purities[pour].least)
       try keep_to(edit ranges, room.most / step - steps, pour => purities[pour].most - 1.0)
     }
@@ -117,7 +116,7 @@ fn Search.next_to_split(self, ranges: [Range]) -> Size? {
     .min_by(pour => (not @is_dose(pour), ranges[pour].most))
 }
 
-fn Search.is_dose(self, pour: Size) -> Bool { pour < @trial.job.pot.premixes.size }
+fn Search.is_dose(self, pour: Size) -> Bool { pour < @trial.problem.job.pot.premixes.size }
 
 // Splits a pour's range, and lists the pieces from the best to the worst.
 fn Search.pieces(self, ranges: [Range], pour: Size) -> List<Range> {
@@ -141,7 +140,7 @@ fn Search.closest(self, ranges: [Range], pour: Size) -> Int {
   var steps = F64(target.steps)
   for at, purities in @purities {
     if purities[pour].most == 0.0 { continue }
-    lacking = @trial.job.recipe.ideal(at, target.total) - @trial.contents[at].low
+    lacking = @trial.problem.job.recipe.ideal(at, target.total) - @trial.problem.contents[at].low
     var left = F64(lacking) / F64(picograms_per_microgram) / F64(target.step())
     for other, purity in purities {
       if other != pour { left -= F64(ranges[other].least) * purity.middle() }

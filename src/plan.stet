@@ -4,7 +4,7 @@ import ./balances { Balance, Weighing, total_of }
 import ./extremes
 import ./pot { Pot, Premix }
 import ./quantity { PositiveWeight, Weight }
-import ./recipe { Recipe, Span }
+import ./recipe { Recipe }
 
 // A fresh batch is a job with an empty pot.
 pub data Job {
@@ -15,11 +15,6 @@ pub data Job {
   max: Weight,                  // The most.
   cup: PositiveWeight? = none,  // The most that a new premix may weigh.
   is_rescue: Bool = false,      // The pot came from readings, even if they leave it empty.
-}
-
-// Returns what the pot has of each ingredient.
-pub fn Job.contents(self) -> List<Span> {
-  List.filled_by(@recipe.ingredients.size, at => @pot.content(at))
 }
 
 // The weighings that make up one amount. It's empty if there's nothing to add.

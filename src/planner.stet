@@ -9,10 +9,10 @@ import ./loading
 import ./plan { Job, Plan }
 import ./pot { Pot }
 import ./premixing { Mix, Style }
+import ./problem { Problem }
 import ./quantity { PositiveWeight, Weight }
-import ./recipe { Span }
 import ./resuming
-import ./rooms { Room }
+import ./rooms
 import ./safe_doses
 import ./safe_mix
 import ./starts { Start }
@@ -32,10 +32,7 @@ spec fn Found.is_for(self, job: Job) -> Bool {
 }
 
 // Whether a search takes the weights as shown, or keeps within the room that the errors leave.
-type Counting = as_shown | with_errors([Room])
-
-// Whether a search heeds the job's limit on new cups.
-type Cups = usual | limited
+type Counting = as_shown | with_errors
 
 pub fn solve(job: Job) -> Plan {
   claim if succeeds { result.carried_out(job.pot).matches(job.recipe) }
@@ -68,25 +65,19 @@ fn propose(job: Job) -> Plan {
 
   if job.is_met_by(job.pot) { return Plan.nothing(job.pot) }
 
-  contents = job.contents()
-  usual = choose(job, contents, :usual)
+  problem = Problem.of(job)
+  usual = choose(problem.without_cup_limit())
   needs_no_cup = usual is some(known) and known.total() <= job.max and known.plan.cups.is_empty()
-  if job.is_rescue and not needs_no_cup and finish(job) is some(plan) { return plan }
+  if job.is_rescue and not needs_no_cup and finish(problem) is some(plan) { return plan }
 
   var found = usual else fail NoPlan { smallest: none }
   if job.cup is not none {
-    in_pot = rooms.in_pot(job.pot, job.recipe)
-    counting: Counting = if balances.have_errors(job.balances) {
-      :with_errors(in_pot)
-    } else {
-      :as_shown
-    }
-
-    if found.total() <= job.max and fit_cups(job, contents, counting, found) is some(fitted) {
+    counting: Counting = if balances.have_errors(job.balances) { :with_errors } else { :as_shown }
+    if found.total() <= job.max and fit_cups(problem, counting, found) is some(fitted) {
       return fitted.plan
     }
 
-    found = choose(job, contents, :limited) else fail NoPlan { smallest: none }
+    found = choose(problem) else fail NoPlan { smallest: none }
   }
 
   if found.total() > job.max { fail NoPlan { smallest: found.total() } }
@@ -95,24 +86,28 @@ fn propose(job: Job) -> Plan {
 
 // Returns a plan that ends at exactly the batch, with no new cup: the usual one for that total,
 // the rest of the plan that the printer began, or else any other.
-fn finish(job: Job) -> Plan? {
-  claim if result is some(plan) { plan.uses_only(job.balances) }
+fn finish(problem: Problem) -> Plan? {
+  claim if result is some(plan) { plan.uses_only(problem.job.balances) }
 
+  job = problem.job
   if job.pot.total() >= job.batch { return none }
 
-  for plan in plans_at_batch(Job { ..job, cup: none }) {
+  for plan in plans_at_batch(problem.without_cup_limit()) {
     if finishes(plan, job) { return plan }
   }
 
-  for fresh in plans_at_batch(Job { ..job, pot: Pot.empty(job.recipe) }) {
+  for fresh in plans_at_batch(Problem.of(Job { ..job, pot: Pot.empty(job.recipe) })) {
     rest = resuming.rest_of(fresh, job) else continue
     if finishes(rest, job) { return rest }
   }
 
   for step_balance in balances.finest_or_truer(job.balances) {
     target = batch_target(job, step_balance) else continue
-    found =
-      finishing.first_where(job, target, each => finishes(plan_of(each, step_balance, job), job))
+    found = finishing.first_where(
+      problem,
+      target,
+      each => finishes(plan_of(each, step_balance, job), job),
+    )
     truest = plan_of(found else continue, step_balance, job)
     return easing.eased(truest, easing.places(truest), step_balance, job)
   }
@@ -131,20 +126,19 @@ fn batch_target(job: Job, step_balance: Balance) -> Target? {
 }
 
 // Lists every plan that a search could choose for exactly the batch. Some may not be safe.
-fn plans_at_batch(job: Job) -> List<Plan> {
-  claim every plan in result { plan.uses_only(job.balances) }
+fn plans_at_batch(problem: Problem) -> List<Plan> {
+  claim every plan in result { plan.uses_only(problem.job.balances) }
 
-  contents = job.contents()
-  in_pot = rooms.in_pot(job.pot, job.recipe)
+  job = problem.job
   var countings: List<Counting> = [:as_shown], plans = List<Plan>()
-  if balances.have_errors(job.balances) { countings.push(:with_errors(in_pot)) }
+  if balances.have_errors(job.balances) { countings.push(:with_errors) }
 
   for counting in countings {
     for step_balance in step_balances(job, counting) {
       target = batch_target(job, step_balance) else continue
-      usual = usuals_at(job, contents, counting, :usual, target).first() else continue
+      usual = usual_at(problem, counting, target) else continue
       for fitting in countings {
-        if fit_cups(job, contents, fitting, usual) is some(found) { plans.push_unique(found.plan) }
+        if fit_cups(problem, fitting, usual) is some(found) { plans.push_unique(found.plan) }
       }
     }
   }
@@ -170,16 +164,16 @@ fn plan_of(finish: Finish, step_balance: Balance, job: Job) -> Plan {
 // Aims at the recipe itself. If that takes too much ink, it settles for the least that's within
 // tolerance. It only counts the errors in choosing if the plan for exact balances isn't safe.
 // If no plan is within the maximum, it returns the smallest.
-fn choose(job: Job, contents: [Span], cups: Cups) -> Found? {
-  claim if result is some(found) { found.is_for(job) }
+fn choose(problem: Problem) -> Found? {
+  claim if result is some(found) { found.is_for(problem.job) }
 
+  job = problem.job
   var passed_over = List<Found>(), is_first_choice = not job.seems_met_by(job.pot)
-  for each in [starts.to_restore(job, contents), starts.to_tolerate(job, contents)] {
-    start = each else continue
-    found = search(job, contents, :as_shown, cups, start) else continue
+  for start in starts.as_shown(problem) {
+    found = search(problem, :as_shown, start) else continue
     fits = found.total() <= job.max
     if job.is_safe(found.plan.carried_out(job.pot)) {
-      if fits and is_first_choice { return sooner(job, contents, cups, start, found) else found }
+      if fits and is_first_choice { return sooner(problem, start, found) else found }
       passed_over.push(found)
     }
 
@@ -187,9 +181,8 @@ fn choose(job: Job, contents: [Span], cups: Cups) -> Found? {
   }
 
   if balances.have_errors(job.balances) {
-    in_pot = rooms.in_pot(job.pot, job.recipe)
-    for start in starts.safe_starts(job, contents, in_pot) {
-      found = search(job, contents, :with_errors(in_pot), cups, start) else continue
+    for start in starts.with_errors(problem) {
+      found = search(problem, :with_errors, start) else continue
       if found.total() <= job.max { return found }
       passed_over.push(found)
     }
@@ -201,23 +194,22 @@ fn choose(job: Job, contents: [Span], cups: Cups) -> Found? {
 
 // A search that grew for its cups as if the balances were exact may have passed a total whose
 // usual plan, with the errors counted, has other cups.
-fn sooner(job: Job, contents: [Span], cups: Cups, start: Start, grown: Found) -> Found? {
-  claim if result is some(found) { found.is_for(job) }
+fn sooner(problem: Problem, start: Start, grown: Found) -> Found? {
+  claim if result is some(found) { found.is_for(problem.job) }
 
-  if cups == :usual or not balances.have_errors(job.balances) { return none }
+  if problem.job.cup is none or not balances.have_errors(problem.job.balances) { return none }
 
-  in_pot = rooms.in_pot(job.pot, job.recipe)
-  found = try search(job, contents, :with_errors(in_pot), cups, start)
+  found = try search(problem, :with_errors, start)
   if start.total <= found.total() < grown.total() { found } else { none }
 }
 
 // Returns a plan for the total that's closest to `start`, of those that have one.
-fn search(job: Job, contents: [Span], counting: Counting, cups: Cups, start: Start) -> Found? {
-  claim if result is some(found) { found.is_for(job) }
+fn search(problem: Problem, counting: Counting, start: Start) -> Found? {
+  claim if result is some(found) { found.is_for(problem.job) }
 
   var best: Found? = none
-  for step_balance in step_balances(job, counting) {
-    found = search_on(step_balance, job, contents, counting, cups, start) else continue
+  for step_balance in step_balances(problem.job, counting) {
+    found = search_on(step_balance, problem, counting, start) else continue
     if best is not some(known) or found.rank(counting, start) < known.rank(counting, start) {
       best = found
     }
@@ -231,7 +223,7 @@ fn step_balances(job: Job, counting: Counting) -> List<Balance> {
 
   match counting {
     :as_shown => balances.finest(job.balances)
-    :with_errors(_) => balances.finest_or_truer(job.balances)
+    :with_errors => balances.finest_or_truer(job.balances)
   }
 }
 
@@ -242,17 +234,11 @@ fn Found.rank(self, counting: Counting, start: Start) -> (Int, Int, Int) {
   ((@total() - start.total).abs(), cups.size, weight)
 }
 
-fn search_on(
-  step_balance: Balance,
-  job: Job,
-  contents: [Span],
-  counting: Counting,
-  cups: Cups,
-  start: Start,
-) -> Found? {
-  proved require job.balances.has(step_balance)
-  claim if result is some(found) { found.is_for(job) }
+fn search_on(step_balance: Balance, problem: Problem, counting: Counting, start: Start) -> Found? {
+  proved require problem.job.balances.has(step_balance)
+  claim if result is some(found) { found.is_for(problem.job) }
 
+  job = problem.job
   poured = job.pot.total()
   first = (start.total - poured).ceil_div(step_balance.step)
   var extra = 0, must_grow = false
@@ -263,15 +249,15 @@ fn search_on(
       if must_grow and steps < first { continue }
       total = try Weight.of(poured + steps * step_balance.step)
       target = Target { total, steps, aim: total - start.surplus, step_balance }
-      if must_grow and not could_fit(job, contents, counting, target) { continue }
+      if must_grow and not could_fit(problem, counting, target) { continue }
 
-      usuals = usuals_at(job, contents, counting, cups, target)
+      usuals = usuals_at(problem, counting, target)
       for usual in usuals {
-        if cups == :usual or usual.plan.fits_cups(job) { return usual }
+        if usual.plan.fits_cups(job) { return usual }
       }
 
       for usual in usuals {
-        if fit_cups(job, contents, counting, usual) is some(fitted) { return fitted }
+        if fit_cups(problem, counting, usual) is some(fitted) { return fitted }
         must_grow = true
       }
     }
@@ -290,50 +276,53 @@ fn stride(extra: Int) -> Int {
 
 // Returns the plans for one total, with cups of any size. With errors, the plan for exact balances
 // is the usual one if it's safe, so a search that grows for its cups has to look at that too.
-fn usuals_at(
-  job: Job,
-  contents: [Span],
-  counting: Counting,
-  cups: Cups,
-  target: Target,
-) -> List<Found> {
-  proved require job.balances.has(target.step_balance)
-  claim every found in result { found.is_for(job) }
+fn usuals_at(problem: Problem, counting: Counting, target: Target) -> List<Found> {
+  proved require problem.job.balances.has(target.step_balance)
+  claim every found in result { found.is_for(problem.job) }
 
   var usuals = List<Found>()
-  :with_errors(in_pot) = counting else {
-    if attempt(job, contents, target) is some(found) { usuals.push(found) }
-    return usuals
+  if counting == :with_errors and problem.job.cup is not none {
+    if safe_as_shown(problem, target) is some(found) { usuals.push(found) }
   }
 
-  if cups == :limited and safe_as_shown(job, contents, target) is some(found) { usuals.push(found) }
-  if attempt_safely(job, contents, in_pot, target) is some(found) { usuals.push(found) }
+  if usual_at(problem, counting, target) is some(found) { usuals.push(found) }
   usuals
 }
 
-// Returns the plan that exact balances would get for this total, if it's safe.
-fn safe_as_shown(job: Job, contents: [Span], target: Target) -> Found? {
-  claim if result is some(found) { found.is_for(job) }
+fn usual_at(problem: Problem, counting: Counting, target: Target) -> Found? {
+  proved require problem.job.balances.has(target.step_balance)
+  claim if result is some(found) { found.is_for(problem.job) }
 
+  match counting {
+    :as_shown => attempt(problem, target)
+    :with_errors => attempt_safely(problem, target)
+  }
+}
+
+// Returns the plan that exact balances would get for this total, if it's safe.
+fn safe_as_shown(problem: Problem, target: Target) -> Found? {
+  claim if result is some(found) { found.is_for(problem.job) }
+
+  job = problem.job
   finest = step_balances(job, :as_shown)
   step_balance = try finest.first_where(balance => balance.step == target.step())
-  found = try attempt(job, contents, Target { ..target, step_balance })
+  found = try attempt(problem, Target { ..target, step_balance })
 
   // The floats are much quicker, and rule out most plans.
   if not easing.seems_safe(found.plan, job) { return none }
   if job.is_safe(found.plan.carried_out(job.pot)) { found } else { none }
 }
 
-fn attempt(job: Job, contents: [Span], target: Target) -> Found? {
-  proved require job.balances.has(target.step_balance)
-  claim if result is some(found) { found.is_for(job) }
+fn attempt(problem: Problem, target: Target) -> Found? {
+  proved require problem.job.balances.has(target.step_balance)
+  claim if result is some(found) { found.is_for(problem.job) }
 
   for style in Style.all {
-    mix = premixing.choose(job, target, style, contents) else continue
+    mix = premixing.choose(problem, target, style) else continue
     return Found {
       target,
       mix,
-      plan: loading.plan_for(mix, target.step_balance, :fewest_loads, job),
+      plan: loading.plan_for(mix, target.step_balance, :fewest_loads, problem.job),
     }
   }
 
@@ -341,79 +330,69 @@ fn attempt(job: Job, contents: [Span], target: Target) -> Found? {
 }
 
 // The floats first err towards a fit, so that a pot that's exactly on a limit isn't missed.
-fn attempt_safely(
-  job: Job,
-  contents: [Span],
-  in_pot: [Room],
-  target: Target,
-  limit: Limit? = none,
-) -> Found? {
-  proved require job.balances.has(target.step_balance)
-  claim if result is some(found) { found.is_for(job) }
+fn attempt_safely(problem: Problem, target: Target, limit: Limit? = none) -> Found? {
+  proved require problem.job.balances.has(target.step_balance)
+  claim if result is some(found) { found.is_for(problem.job) }
 
-  if not could_fill(job, in_pot, target) { return none }
+  if not problem.could_end_safe(target) { return none }
 
   for leeway in [rooms.rounding, -rooms.rounding] {
-    mix = try safe_mix.choose(job, contents, in_pot, target, limit, leeway)
-    truest = loading.plan_for(mix, target.step_balance, :least_error, job)
-    plan = easing.eased(truest, easing.places(truest), target.step_balance, job) else continue
+    mix = try safe_mix.choose(problem, target, limit, leeway)
+    truest = loading.plan_for(mix, target.step_balance, :least_error, problem.job)
+    plan =
+      easing.eased(truest, easing.places(truest), target.step_balance, problem.job) else continue
     return Found { target, mix, plan }
   }
 
   none
 }
 
-fn could_fill(job: Job, in_pot: [Room], target: Target) -> Bool {
-  added = target.steps * target.step()
-  rooms.could_fill(in_pot, target.total, added, balances.least_relative_error(job.balances))
-}
-
 // Rules out most totals without working out their usual plan, which is slow if it has many cups.
 // It may only rule out a total where no plan could fit, so it mustn't lean on a search's guesses.
-fn could_fit(job: Job, contents: [Span], counting: Counting, target: Target) -> Bool {
-  proved require job.balances.has(target.step_balance)
+fn could_fit(problem: Problem, counting: Counting, target: Target) -> Bool {
+  proved require problem.job.balances.has(target.step_balance)
 
-  limit = job.cup else return true
-  if not downsizing.could_fit(job, target, contents, limit) { return false }
-  :with_errors(in_pot) = counting else return true
-  if not could_fill(job, in_pot, target) { return false }
+  limit = problem.job.cup else return true
+  if not downsizing.could_fit(problem, target, limit) { return false }
+  if counting == :as_shown { return true }
+  if not problem.could_end_safe(target) { return false }
 
   cups = Limit { cup: limit }
-  blank = Trial.hopeful(job, contents, in_pot, target, cups)
+  blank = Trial.hopeful(problem, target, cups)
   safe_doses.could_fit(blank.guessing(blank.least_guess()))
 }
 
 // Returns a plan for the same total whose new cups fit.
-fn fit_cups(job: Job, contents: [Span], counting: Counting, usual: Found) -> Found? {
-  proved require usual.is_for(job)
-  claim if result is some(found) { found.is_for(job) }
+fn fit_cups(problem: Problem, counting: Counting, usual: Found) -> Found? {
+  proved require usual.is_for(problem.job)
+  claim if result is some(found) { found.is_for(problem.job) }
 
+  job = problem.job
   if usual.plan.fits_cups(job) { return usual }
   limit = try job.cup
-  :with_errors(in_pot) = counting else return refit(job, contents, usual, limit)
+  if counting == :as_shown { return refit(problem, usual, limit) }
 
   cut = cut_safely(job, usual, limit) else usual
   if cut.plan.fits_cups(job) { return cut }
-  if refit(job, contents, usual, limit) is some(found)
-      and job.is_safe(found.plan.carried_out(job.pot)) {
+  if refit(problem, usual, limit) is some(found) and job.is_safe(found.plan.carried_out(job.pot)) {
     return found
   }
 
   // The last try may cut a cup down and move other amounts for it, which saves a larger batch.
-  attempt_safely(job, contents, in_pot, usual.target, Limit { cup: limit, usual: cut.mix })
-    else attempt_safely(job, contents, in_pot, usual.target, Limit { cup: limit })
+  attempt_safely(problem, usual.target, Limit { cup: limit, usual: cut.mix })
+    else attempt_safely(problem, usual.target, Limit { cup: limit })
 }
 
 // Returns the plan that exact balances would get.
-fn refit(job: Job, contents: [Span], usual: Found, limit: PositiveWeight) -> Found? {
-  proved require usual.is_for(job)
-  claim if result is some(found) { found.is_for(job) }
+fn refit(problem: Problem, usual: Found, limit: PositiveWeight) -> Found? {
+  proved require usual.is_for(problem.job)
+  claim if result is some(found) { found.is_for(problem.job) }
 
-  mix = try downsizing.refit(job, usual.target, contents, usual.mix, limit)
+  mix = try downsizing.refit(problem, usual.target, usual.mix, limit)
   Found {
     target: usual.target,
     mix,
-    plan: loading.plan_for(mix, usual.target.step_balance, :fewest_loads, job),
+    plan: loading.plan_for(mix, usual.target.step_balance, :fewest_loads, problem.job),
   }
 }
 

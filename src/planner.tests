@@ -3,6 +3,7 @@ import ./plan { Cup, Loads }
 import ./quantity { gram, max_weight }
 import ./readings
 import ./weighed
+import ./recipe
 
 const bench = "bench: step 1 capacity 5000"
 const studio = "bench: step 1 capacity 5000\nfine: step 0.01 capacity 200"

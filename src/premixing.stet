@@ -2,6 +2,7 @@
 import ./fit { Strength, Target }
 import ./plan { Job }
 import ./pot { Premix }
+import ./problem { Problem }
 import ./quantity { max_weight, picograms_per_microgram }
 import ./recipe { Span }
 
@@ -25,16 +26,16 @@ pub fn Dose.dilution(self) -> Int { @strength.whole / @strength.ink }
 pub data Mix { doses: List<Dose>, direct: List<Int> }
 
 // Returns a mix that brings the pot to the target, or none if this style doesn't give one.
-pub fn choose(job: Job, target: Target, style: Style, contents: [Span]) -> Mix? {
-  var mix = try complete(job, target, contents, try doses_in(style, job, target, contents))
+pub fn choose(problem: Problem, target: Target, style: Style) -> Mix? {
+  var mix = try complete(problem, target, try doses_in(style, problem, target))
 
   // One weak cup can spoil the leftover style, so the cups are tried for each new premix in turn.
   for index, dose in copy mix.doses {
     if dose.cup is not none { continue }
-    for leftover in leftover_doses(job, target, dose.ingredient, contents[dose.ingredient]) {
+    for leftover in leftover_doses(problem, target, dose.ingredient) {
       var doses = copy mix.doses
       doses[index] = leftover
-      mix = complete(job, target, contents, doses) else continue
+      mix = complete(problem, target, doses) else continue
       break
     }
   }
@@ -43,17 +44,18 @@ pub fn choose(job: Job, target: Target, style: Style, contents: [Span]) -> Mix? 
 }
 
 // Chooses a dose for each ingredient that needs one, or returns none if one can't be helped.
-fn doses_in(style: Style, job: Job, target: Target, contents: [Span]) -> List<Dose>? {
+fn doses_in(style: Style, problem: Problem, target: Target) -> List<Dose>? {
+  job = problem.job
   var doses = List<Dose>()
   base = job.recipe.base else return doses
-  for at, content in contents {
+  for at, content in problem.contents {
     if at == base or target.choice(job.recipe, at, content) is not none { continue }
     dose = try match style {
-      :leftover => leftover_doses(job, target, at, content).first()
+      :leftover => leftover_doses(problem, target, at).first()
         else new_dose(job, target, at, content, tenfold_dilutions)
       :tenfold => new_dose(job, target, at, content, tenfold_dilutions)
       :sparing => {
-        new_dose(job, target, at, nearly_enough(job, target, at, content), all_dilutions)
+        new_dose(job, target, at, nearly_enough(problem, target, at), all_dilutions)
       }
     }
 
@@ -64,20 +66,20 @@ fn doses_in(style: Style, job: Job, target: Target, contents: [Span]) -> List<Do
 }
 
 // Shares out the steps that the doses leave, or returns none if they can't end within tolerance.
-pub fn complete(job: Job, target: Target, contents: [Span], take doses: List<Dose>) -> Mix? {
+pub fn complete(problem: Problem, target: Target, take doses: List<Dose>) -> Mix? {
   steps_left = target.steps - doses.sum(dose => dose.steps)
   if steps_left < 0 { return none }
 
-  dosed = after_doses(job, target, contents, doses)
-  Mix { doses, direct: try target.share_out(job, dosed, steps_left) }
+  dosed = after_doses(problem, target, doses)
+  Mix { doses, direct: try target.share_out(problem.job, dosed, steps_left) }
 }
 
-pub fn after_doses(job: Job, target: Target, contents: [Span], doses: [Dose]) -> List<Span> {
-  var dosed = copy contents
+pub fn after_doses(problem: Problem, target: Target, doses: [Dose]) -> List<Span> {
+  var dosed = copy problem.contents
   for dose in doses {
     weight = dose.steps * target.step()
     Strength { ink, whole } = dose.strength
-    base = base_of(job)
+    base = base_of(problem.job)
     dosed[dose.ingredient] = dosed[dose.ingredient].plus(pot.portion(weight, ink, whole))
     dosed[base] = dosed[base].plus(pot.portion(weight, whole - ink, whole))
   }
@@ -92,9 +94,10 @@ pub fn base_of(job: Job) -> Size {
 // Returns the doses that earlier cups could give: first those for all of the ingredient, and then
 // those for the last fraction of a step. A cup will do if it has only this ingredient and the base,
 // and enough of it is usable.
-pub fn leftover_doses(job: Job, target: Target, at: Size, content: Span) -> List<Dose> {
+pub fn leftover_doses(problem: Problem, target: Target, at: Size) -> List<Dose> {
+  job = problem.job
   var doses = List<Dose>()
-  for undosed in [content, nearly_enough(job, target, at, content)] {
+  for undosed in [problem.contents[at], nearly_enough(problem, target, at)] {
     for cup, premix in job.pot.premixes {
       strength = strength_of(premix, at, base_of(job)) else continue
       choice = target.choice(job.recipe, at, undosed, strength) else continue
@@ -115,9 +118,10 @@ pub fn strength_of(premix: Premix, at: Size, base: Size) -> Strength? {
 
 // Returns the content after as many undiluted steps as stay short of the tolerance. Those steps
 // are chosen again when the total is shared out.
-pub fn nearly_enough(job: Job, target: Target, at: Size, content: Span) -> Span {
+pub fn nearly_enough(problem: Problem, target: Target, at: Size) -> Span {
+  content = problem.contents[at]
   step = target.step() * picograms_per_microgram
-  missing = max(job.recipe.allowed(at, target.total).low - content.low, 0)
+  missing = max(problem.job.recipe.allowed(at, target.total).low - content.low, 0)
   direct = missing - missing % step
   content.plus(Span { low: direct, high: direct })
 }

@@ -29,7 +29,7 @@ pub fn Offers.in_order(self) -> List<Offer> { @leftovers + @whole + @sparing }
 data Need { at: Size, undiluted: Int, content: Span, room: Room }
 
 fn Need.of(trial: Trial, at: Size) -> Need {
-  Need { at, undiluted: 0, content: trial.contents[at], room: trial.room(at) }
+  Need { at, undiluted: 0, content: trial.problem.contents[at], room: trial.room(at) }
 }
 
 pub fn offers(trial: Trial, at: Size) -> Offers { offers_beside(trial, at, _ => Spread {}) }
@@ -78,7 +78,7 @@ pub fn Offer.of(trial: Trial, dose: Dose, undiluted: Int) -> Offer {
   if dose.cup is some(cup) {
     return Offer {
       dose,
-      purity: rooms.purities_in(trial.job.pot.premixes[cup])[dose.ingredient],
+      purity: rooms.purities_in(trial.problem.job.pot.premixes[cup])[dose.ingredient],
       undiluted,
     }
   }
@@ -91,9 +91,9 @@ pub fn Offer.of(trial: Trial, dose: Dose, undiluted: Int) -> Offer {
 // be too few once their own error counts, since a dose for the last fraction could follow them.
 pub fn could_fit(trial: Trial) -> Bool {
   step = F64(trial.target.step())
-  for at, content in trial.contents {
-    if at == trial.job.recipe.base { continue }
-    if trial.target.choice(trial.job.recipe, at, content) is some(shown) {
+  for at, content in trial.problem.contents {
+    if at == trial.problem.job.recipe.base { continue }
+    if trial.target.choice(trial.problem.job.recipe, at, content) is some(shown) {
       room = trial.room(at)
       left = room.after(0, trial.least_spread(shown.least, shown.most), pure)
       if max(left.least, (room.least / step).ceil() * step) <= left.most { continue }
@@ -145,10 +145,11 @@ fn Need.after(self, trial: Trial, undiluted: Int) -> Need {
 
 fn leftovers(trial: Trial, need: Need) -> List<Offer> {
   var found = List<Offer>()
-  base = premixing.base_of(trial.job)
-  for cup, premix in trial.job.pot.premixes {
+  base = premixing.base_of(trial.problem.job)
+  for cup, premix in trial.problem.job.pot.premixes {
     strength = premixing.strength_of(premix, need.at, base) else continue
-    shown = trial.target.choice(trial.job.recipe, need.at, need.content, strength) else continue
+    shown =
+      trial.target.choice(trial.problem.job.recipe, need.at, need.content, strength) else continue
     most = min(shown.most, premix.usable() / trial.target.step())
     if most < shown.least { continue }
 
@@ -193,7 +194,7 @@ fn cups_aimed_at(aim: Int, trial: Trial, need: Need, beside: fn(Offer) -> Spread
 
 fn closest_dose(target: Target, trial: Trial, need: Need, dilution: Int) -> Int? {
   diluted = Strength { ink: 1, whole: dilution }
-  shown = try target.choice(trial.job.recipe, need.at, need.content, diluted)
+  shown = try target.choice(trial.problem.job.recipe, need.at, need.content, diluted)
   if shown.best > 0 { shown.best } else { none }
 }
 
@@ -235,7 +236,7 @@ fn lightest_cup(
   dose_spread = trial.spread_of(steps)
 
   // No cup, however heavy, is truer than one that's all full loads.
-  error = balances.least_relative_error(trial.job.balances)
+  error = balances.least_relative_error(trial.problem.job.balances)
   rest = dilution - 1
   purest = Purity.of(1, Spread.part_of(1, error), rest, Spread.part_of(rest, error))
   if not need.room.after(steps * step, dose_spread, purest).is_filled() { return none }
@@ -298,7 +299,7 @@ fn Cup.offer(self, need: Need, dose_steps: Int, ink_steps: Int) -> Offer {
 // Returns the counts of steps whose multiples put a cup's ink, or just its base, on one balance.
 fn ink_units(trial: Trial, dilution: Int) -> List<Int> {
   var units = List<Int>()
-  for balance in trial.job.balances {
+  for balance in trial.problem.job.balances {
     unit = trial.unit(balance.step)
     units.push_unique(unit)
     units.push_unique(unit / unit.gcd(dilution - 1))

@@ -1,10 +1,9 @@
 // Chooses what goes into the pot so that it ends safe, when the balances have errors.
 import ./downsizing
 import ./fit { Choice, Strength, Target }
-import ./plan { Job }
 import ./pot
 import ./premixing { Dose, Mix }
-import ./recipe { Span }
+import ./problem { Problem }
 import ./rooms { Room, Spread, pure }
 import ./safe_doses { Offer, Offers }
 import ./trial { Limit, Trial }
@@ -27,17 +26,10 @@ fn Draft.doses(self) -> List<Dose> { @dosed.filter_map(offer => offer?.dose) }
 // Returns a mix that brings the pot to the target, and that's safe if it's weighed in the truest
 // way, give or take the leeway. Amounts only leave the recipe for the sake of their errors if
 // there's no other way, or if that saves a premix.
-pub fn choose(
-  job: Job,
-  contents: [Span],
-  rooms: [Room],
-  target: Target,
-  limit: Limit?,
-  leeway: F64,
-) -> Mix? {
+pub fn choose(problem: Problem, target: Target, limit: Limit?, leeway: F64) -> Mix? {
   var best: Mix? = none
   for picking in trial.Picking.all {
-    blank = Trial { job, contents, rooms, target, limit, leeway, picking }
+    blank = Trial { problem, target, limit, leeway, picking }
     settled = settle(blank.guessing(blank.first_guess()), trial => draft_for(trial))
     draft = (if limit?.usual is some(usual) {
       with_other_strengths(blank, usual, settled)
@@ -141,20 +133,20 @@ fn with_offers(hopeful: Trial, dosed: [Offer?], offers: [Offer]) -> Draft? {
 
 fn draft_for(trial: Trial) -> Draft? {
   var choices = List<Choice>(), needy = List<Size>()
-  for at, content in trial.contents {
+  for at, content in trial.problem.contents {
     if trial.undiluted(at, content, trial.room(at)) is some(choice) {
       choices.push(choice)
-    } else if at != try trial.job.recipe.base {
+    } else if at != try trial.problem.job.recipe.base {
       needy.push(at)
     }
   }
 
   if not needy.is_empty() { return premixed(trial, needy) }
-  if choices.size < trial.contents.size { return none }
+  if choices.size < trial.problem.contents.size { return none }
   Draft { direct: try trial.share_out(choices, trial.target.steps), dosed: no_doses(trial) }
 }
 
-fn no_doses(trial: Trial) -> List<Offer?> { List<Offer?>.filled(trial.contents.size, none) }
+fn no_doses(trial: Trial) -> List<Offer?> { List<Offer?>.filled(trial.problem.contents.size, none) }
 
 fn premixed(trial: Trial, needy: [Size]) -> Draft? {
   offers = try offers_for(trial, needy)
@@ -188,9 +180,10 @@ fn premixed(trial: Trial, needy: [Size]) -> Draft? {
 
 // Cups take long to work out, so this gives up as soon as they'd bring too much base.
 fn offers_for(trial: Trial, needy: [Size]) -> List<Offers>? {
-  base = premixing.base_of(trial.job)
+  base = premixing.base_of(trial.problem.job)
   var offers = List<Offers>()
-  var spare = trial.job.recipe.allowed(base, trial.target.total).high - trial.contents[base].low
+  var spare = trial.problem.job.recipe.allowed(base, trial.target.total).high
+    - trial.problem.contents[base].low
   for at in needy {
     found = safe_doses.offers(trial, at)
     spare -= try found.in_order().map(offer => base_in(trial, offer.dose)).min()
@@ -228,7 +221,7 @@ fn complete(undosed: Trial, dosed: [Offer?]) -> Draft? {
   }))
 
   var choices = List<Choice>()
-  for at, content in premixing.after_doses(trial.job, trial.target, trial.contents, doses) {
+  for at, content in premixing.after_doses(trial.problem, trial.target, doses) {
     if dosed[at] is some(offer) {
       choices.push(Choice { least: offer.undiluted, best: offer.undiluted, most: offer.undiluted })
     } else {
@@ -244,7 +237,7 @@ fn dose_spread(trial: Trial, offer: Offer?) -> Spread { trial.spread_of(offer?.d
 // Returns the room that the doses leave for an ingredient's undiluted steps.
 fn room_after(trial: Trial, dosed: [Offer?], at: Size) -> Room {
   step = trial.target.step()
-  if at != trial.job.recipe.base {
+  if at != trial.problem.job.recipe.base {
     offer = dosed[at] else return trial.room(at)
     return trial.room(at).after(offer.dose.steps * step, dose_spread(trial, offer), offer.purity)
   }

@@ -2,8 +2,8 @@
 // ranges, so a trial guesses the errors first, and chooses its amounts under that guess. Each
 // amount is taken to be weighed in the truest way.
 import ./fit { Choice, Target }
-import ./plan { Job }
 import ./premixing { Mix }
+import ./problem { Problem }
 import ./quantity { PositiveWeight, max_weight, picograms_per_microgram }
 import ./recipe { Span }
 import ./rooms { Purity, Room, Spread, foreign, pure }
@@ -23,9 +23,7 @@ const max_looks = 16
 pub data Limit { cup: PositiveWeight, usual: Mix? = none }
 
 pub data Trial {
-  job: read Job,
-  contents: [Span],
-  rooms: [Room],
+  problem: read Problem,
   target: Target,
   limit: read Limit?,
   leeway: F64,
@@ -35,24 +33,9 @@ pub data Trial {
 }
 
 // Guesses that nothing more has any error, so whatever is unsafe in this trial is unsafe in all.
-pub fn Trial.hopeful(
-  job: Job,
-  contents: [Span],
-  in_pot: [Room],
-  target: Target,
-  limit: read Limit? = none,
-) -> Trial {
-  spreads = List.filled(contents.size, Spread {})
-  Trial {
-    job,
-    contents,
-    rooms: in_pot,
-    target,
-    limit,
-    leeway: rooms.rounding,
-    picking: :truest,
-    spreads,
-  }
+pub fn Trial.hopeful(problem: Problem, target: Target, limit: read Limit? = none) -> Trial {
+  spreads = List.filled(problem.contents.size, Spread {})
+  Trial { problem, target, limit, leeway: rooms.rounding, picking: :truest, spreads }
 }
 
 pub fn Trial.guessing(self, take spreads: List<Spread>) -> Trial {
@@ -61,8 +44,8 @@ pub fn Trial.guessing(self, take spreads: List<Spread>) -> Trial {
 
 // The first guess is for the amounts that exact balances would allow.
 pub fn Trial.first_guess(self) -> List<Spread> {
-  List.filled_by(@contents.size, at => {
-    shown = @target.choice(@job.recipe, at, @contents[at]) else return Spread {}
+  List.filled_by(@problem.contents.size, at => {
+    shown = @target.choice(@problem.job.recipe, at, @problem.contents[at]) else return Spread {}
     @spread_of(@pick(shown, @picking))
   })
 }
@@ -70,19 +53,19 @@ pub fn Trial.first_guess(self) -> List<Spread> {
 // No mix has less error than this guess. Each ingredient's pours weigh at least what it lacks,
 // except that the base also comes with the others' doses.
 pub fn Trial.least_guess(self) -> List<Spread> {
-  in_cups =
-    @job.pot.premixes.sum(cup => cup.usable()) + @contents.size * (@limit?.cup else max_weight)
-  List.filled_by(@contents.size, at => {
-    lacking =
-      (@job.recipe.allowed(at, @target.total).low - @contents[at].high) / picograms_per_microgram
-    poured = if at == @job.recipe.base { lacking - in_cups } else { lacking }
+  in_cups = @problem.job.pot.premixes.sum(cup => cup.usable())
+    + @problem.contents.size * (@limit?.cup else max_weight)
+  List.filled_by(@problem.contents.size, at => {
+    lacking = (@problem.job.recipe.allowed(at, @target.total).low - @problem.contents[at].high)
+      / picograms_per_microgram
+    poured = if at == @problem.job.recipe.base { lacking - in_cups } else { lacking }
     @least_spread((poured / @target.step()).clamp(0, @target.steps), @target.steps)
   })
 }
 
 pub fn Trial.spread_of(self, steps: Int) -> Spread {
   if steps == 0 { return Spread {} }
-  Spread.of(splits.truest(steps * @target.step(), @job.balances).amount)
+  Spread.of(splits.truest(steps * @target.step(), @problem.job.balances).amount)
 }
 
 // Returns the least error of any amount in a range of steps.
@@ -96,7 +79,7 @@ pub fn Trial.others(self, at: Size) -> Spread { @all.minus(@spreads[at]) }
 // Returns the room that the other ingredients' errors leave, apart from any that the caller counts.
 pub fn Trial.room(self, at: Size, apart_from: Spread = Spread {}) -> Room {
   others = @others(at).minus(apart_from)
-  @rooms[at].in_total(@target.total, @leeway).after(0, others, foreign)
+  @problem.rooms[at].in_total(@target.total, @leeway).after(0, others, foreign)
 }
 
 // Narrows the steps that exact balances would allow to those that are safe. It allows for the error
@@ -137,7 +120,7 @@ fn Trial.pick(self, choice: Choice, picking: Picking) -> Int {
   if picking == :closest or choice.least == choice.most { return choice.best }
 
   var best = choice.best, least_error = @spread_of(choice.best).over
-  for balance in @job.balances {
+  for balance in @problem.job.balances {
     for size in [balance.step, balance.full_load()] {
       unit = @unit(size)
       below = choice.best / unit * unit
@@ -157,12 +140,12 @@ fn Trial.pick(self, choice: Choice, picking: Picking) -> Int {
 
 // Returns the safe steps of an ingredient that isn't diluted.
 pub fn Trial.undiluted(self, at: Size, content: Span, room: Room) -> Choice? {
-  @safe(try @target.choice(@job.recipe, at, content), room, pure, @spreads[at])
+  @safe(try @target.choice(@problem.job.recipe, at, content), room, pure, @spreads[at])
 }
 
 pub fn Trial.share_out(self, choices: [Choice], steps: Int) -> List<Int>? {
   if @picking == :closest {
-    return fit.share(choices, steps, choice => @target.handiest(choice, @job.balances))
+    return fit.share(choices, steps, choice => @target.handiest(choice, @problem.job.balances))
   }
 
   // As few ingredients as possible take more loads than their truest amounts do.
@@ -180,7 +163,7 @@ pub fn Trial.share_out(self, choices: [Choice], steps: Int) -> List<Int>? {
 // Returns the most steps that have no more error than the best, as when its last load is filled.
 fn Trial.topped_up(self, choice: Choice) -> Int {
   var top = choice.best
-  for balance in @job.balances {
+  for balance in @problem.job.balances {
     steps = min(choice.best.round_up(@unit(balance.full_load())), choice.most)
     if @spread_of(steps).over <= @spread_of(choice.best).over { top = max(top, steps) }
   }
