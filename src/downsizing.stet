@@ -1,26 +1,91 @@
 // Replaces the new cups that are too heavy, at the same total.
+import ./attempts { Counting, Found }
+import ./easing
 import ./fit { Strength, Target }
+import ./loading
 import ./plan { Job }
-import ./premixing { Dose, Mix, all_dilutions }
+import ./premixing { Dose, all_dilutions }
 import ./problem { Problem }
 import ./quantity { PositiveWeight }
 import ./recipe { Span }
+import ./safe_doses
+import ./safe_mix
+import ./trial { Limit, Trial }
 
 // The first choices nearly always go together, unless the base's tolerance is very narrow. With
 // many cups, there are too many combinations to try them all.
 const max_combinations = 1_000
 
-// Returns a mix whose new cups all fit. The earlier ingredients get their first choices first.
-pub fn refit(problem: Problem, target: Target, usual: Mix, limit: PositiveWeight) -> Mix? {
+// Returns a plan for the same total whose new cups fit.
+pub fn fit_cups(problem: Problem, counting: Counting, usual: Found) -> Found? {
+  proved require usual.is_for(problem.job)
+  claim if result is some(found) { found.is_for(problem.job) }
+
+  (job, target) = (problem.job, usual.target)
+  if usual.plan.fits_cups(job) { return usual }
+  limit = try job.cup
+  if counting == :as_shown { return fit_as_shown(problem, usual, limit) }
+
+  cut = cut_safely(job, usual, limit) else usual
+  if cut.plan.fits_cups(job) { return cut }
+  if fit_as_shown(problem, usual, limit) is some(found) and found.is_safe(job) { return found }
+
+  // The last try may cut a cup down and move other amounts for it, which saves a larger batch.
+  for cups in [Limit { cup: limit, usual: cut.mix }, Limit { cup: limit }] {
+    return attempts.safely(
+      problem,
+      target,
+      leeway => safe_mix.choose(problem, target, cups, leeway),
+    ) else continue
+  }
+
+  none
+}
+
+// Returns the plan that exact balances would get. The earlier ingredients get their first choices
+// first.
+fn fit_as_shown(problem: Problem, usual: Found, limit: PositiveWeight) -> Found? {
+  proved require usual.is_for(problem.job)
+  claim if result is some(found) { found.is_for(problem.job) }
+
+  target = usual.target
   var choices = List<List<Dose>>()
-  for dose in usual.doses {
+  for dose in usual.mix.doses {
     choices.push(match cut_down(dose, target.step(), limit) {
       some(kept) => [kept]
       none => replacements(problem, target, dose.ingredient, limit)
     })
   }
 
-  first_combination(choices, doses => premixing.complete(problem, target, doses))
+  mix = try first_combination(choices, doses => premixing.complete(problem, target, doses))
+  Found {
+    target,
+    mix,
+    plan: loading.plan_for(mix, target.step_balance, :fewest_loads, problem.job),
+  }
+}
+
+// Cuts down each heavy cup that's safe with the rest of the plan left as it is.
+fn cut_safely(job: Job, usual: Found, limit: PositiveWeight) -> Found? {
+  proved require usual.is_for(job)
+  claim if result is some(found) { found.is_for(job) }
+
+  step_balance = usual.target.step_balance
+  var mix = copy usual.mix, plan = copy usual.plan, changed = List<easing.Place>()
+  for index, dose in usual.mix.doses {
+    if fits(dose, limit) { continue }
+    cut = cut_down(dose, step_balance.step, limit) else continue
+    cup = usual.mix.doses[..index].count(earlier => earlier.cup is none)
+    var tried = copy plan
+    tried.cups[cup] = loading.cup_for(cut, plan.cups[cup].name, step_balance, :least_error, job)
+    if not easing.seems_safe(tried, job) { continue }
+
+    plan = tried
+    mix.doses[index] = cut
+    changed.append([:in_cup(cup, dose.ingredient), :in_cup(cup, premixing.base_of(job))])
+  }
+
+  Found { target: usual.target, mix, plan: try easing.eased(plan, changed, step_balance, job) }
 }
 
 // Tries one item from each list, in order, and returns the first result.
@@ -45,8 +110,21 @@ pub fn first_combination<T: Copy, R: Owned>(choices: [List<T>], attempt: fn([T])
   none
 }
 
+// Rules out most totals without working out their usual plan, which is slow if it has many cups.
+// It may only rule out a total where no plan could fit, so it mustn't lean on a search's guesses.
+pub fn could_fit(problem: Problem, counting: Counting, target: Target) -> Bool {
+  limit = problem.job.cup else return true
+  if not each_has_a_dose(problem, target, limit) { return false }
+  if counting == :as_shown { return true }
+  if not problem.could_end_safe(target) { return false }
+
+  cups = Limit { cup: limit }
+  blank = Trial.hopeful(problem, target, cups)
+  safe_doses.each_has_a_safe_dose(blank.guessing(blank.least_guess()))
+}
+
 // Whether every ingredient has whole steps, or some dose that fits.
-pub fn could_fit(problem: Problem, target: Target, limit: PositiveWeight) -> Bool {
+fn each_has_a_dose(problem: Problem, target: Target, limit: PositiveWeight) -> Bool {
   recipe = problem.job.recipe
   for at, content in problem.contents {
     if at == recipe.base or target.choice(recipe, at, content) is not none { continue }

@@ -1,4 +1,5 @@
 // Searches for a total at which the job can be weighed.
+import ./attempts { Counting, Found }
 import ./balances { Balance }
 import ./downsizing
 import ./easing
@@ -8,31 +9,15 @@ import ./fit { Target }
 import ./loading
 import ./plan { Job, Plan }
 import ./pot { Pot }
-import ./premixing { Mix, Style }
 import ./problem { Problem }
-import ./quantity { PositiveWeight, Weight }
+import ./quantity { Weight }
 import ./resuming
 import ./rooms
-import ./safe_doses
-import ./safe_mix
 import ./starts { Start }
-import ./trial { Limit, Trial }
 import ./truth
 
 // No plan was found within the job's maximum. `smallest` is a larger total that has one.
 pub data NoPlan { smallest: Weight? }
-
-// A plan, and what it was made from. Its cups are those of the mix's new doses, in order.
-data Found { target: Target, mix: Mix, plan: Plan }
-
-fn Found.total(self) -> Weight { @target.total }
-
-spec fn Found.is_for(self, job: Job) -> Bool {
-  job.balances.has(@target.step_balance) and @plan.uses_only(job.balances)
-}
-
-// Whether a search takes the weights as shown, or keeps within the room that the errors leave.
-type Counting = as_shown | with_errors
 
 pub fn solve(job: Job) -> Plan {
   claim if succeeds { result.carried_out(job.pot).matches(job.recipe) }
@@ -73,7 +58,7 @@ fn propose(job: Job) -> Plan {
   var found = usual else fail NoPlan { smallest: none }
   if job.cup is not none {
     counting: Counting = if balances.have_errors(job.balances) { :with_errors } else { :as_shown }
-    if found.total() <= job.max and fit_cups(problem, counting, found) is some(fitted) {
+    if found.total() <= job.max and downsizing.fit_cups(problem, counting, found) is some(fitted) {
       return fitted.plan
     }
 
@@ -134,11 +119,13 @@ fn plans_at_batch(problem: Problem) -> List<Plan> {
   if balances.have_errors(job.balances) { countings.push(:with_errors) }
 
   for counting in countings {
-    for step_balance in step_balances(job, counting) {
+    for step_balance in attempts.step_balances(job, counting) {
       target = batch_target(job, step_balance) else continue
-      usual = usual_at(problem, counting, target) else continue
+      usual = attempts.usual_at(problem, counting, target) else continue
       for fitting in countings {
-        if fit_cups(problem, fitting, usual) is some(found) { plans.push_unique(found.plan) }
+        if downsizing.fit_cups(problem, fitting, usual) is some(found) {
+          plans.push_unique(found.plan)
+        }
       }
     }
   }
@@ -172,7 +159,7 @@ fn choose(problem: Problem) -> Found? {
   for start in starts.as_shown(problem) {
     found = search(problem, :as_shown, start) else continue
     fits = found.total() <= job.max
-    if job.is_safe(found.plan.carried_out(job.pot)) {
+    if found.is_safe(job) {
       if fits and is_first_choice { return sooner(problem, start, found) else found }
       passed_over.push(found)
     }
@@ -208,9 +195,9 @@ fn search(problem: Problem, counting: Counting, start: Start) -> Found? {
   claim if result is some(found) { found.is_for(problem.job) }
 
   var best: Found? = none
-  for step_balance in step_balances(problem.job, counting) {
+  for step_balance in attempts.step_balances(problem.job, counting) {
     found = search_on(step_balance, problem, counting, start) else continue
-    if best is not some(known) or found.rank(counting, start) < known.rank(counting, start) {
+    if best is not some(known) or rank(found, counting, start) < rank(known, counting, start) {
       best = found
     }
   }
@@ -218,20 +205,11 @@ fn search(problem: Problem, counting: Counting, start: Start) -> Found? {
   best
 }
 
-fn step_balances(job: Job, counting: Counting) -> List<Balance> {
-  claim every step_balance in result { job.balances.has(step_balance) }
-
-  match counting {
-    :as_shown => balances.finest(job.balances)
-    :with_errors => balances.finest_or_truer(job.balances)
-  }
-}
-
 // Between equally close totals the fewest cups win, and with errors then the lightest.
-fn Found.rank(self, counting: Counting, start: Start) -> (Int, Int, Int) {
-  cups = @plan.cups
+fn rank(found: Found, counting: Counting, start: Start) -> (Int, Int, Int) {
+  cups = found.plan.cups
   weight = if counting is :as_shown { 0 } else { cups.sum(cup => cup.premix().made()) }
-  ((@total() - start.total).abs(), cups.size, weight)
+  ((found.total() - start.total).abs(), cups.size, weight)
 }
 
 fn search_on(step_balance: Balance, problem: Problem, counting: Counting, start: Start) -> Found? {
@@ -249,7 +227,7 @@ fn search_on(step_balance: Balance, problem: Problem, counting: Counting, start:
       if must_grow and steps < first { continue }
       total = try Weight.of(poured + steps * step_balance.step)
       target = Target { total, steps, aim: total - start.surplus, step_balance }
-      if must_grow and not could_fit(problem, counting, target) { continue }
+      if must_grow and not downsizing.could_fit(problem, counting, target) { continue }
 
       usuals = usuals_at(problem, counting, target)
       for usual in usuals {
@@ -257,7 +235,7 @@ fn search_on(step_balance: Balance, problem: Problem, counting: Counting, start:
       }
 
       for usual in usuals {
-        if fit_cups(problem, counting, usual) is some(fitted) { return fitted }
+        if downsizing.fit_cups(problem, counting, usual) is some(fitted) { return fitted }
         must_grow = true
       }
     }
@@ -282,139 +260,9 @@ fn usuals_at(problem: Problem, counting: Counting, target: Target) -> List<Found
 
   var usuals = List<Found>()
   if counting == :with_errors and problem.job.cup is not none {
-    if safe_as_shown(problem, target) is some(found) { usuals.push(found) }
+    if attempts.safe_as_shown(problem, target) is some(found) { usuals.push(found) }
   }
 
-  if usual_at(problem, counting, target) is some(found) { usuals.push(found) }
+  if attempts.usual_at(problem, counting, target) is some(found) { usuals.push(found) }
   usuals
-}
-
-fn usual_at(problem: Problem, counting: Counting, target: Target) -> Found? {
-  proved require problem.job.balances.has(target.step_balance)
-  claim if result is some(found) { found.is_for(problem.job) }
-
-  match counting {
-    :as_shown => attempt(problem, target)
-    :with_errors => attempt_safely(problem, target)
-  }
-}
-
-// Returns the plan that exact balances would get for this total, if it's safe.
-fn safe_as_shown(problem: Problem, target: Target) -> Found? {
-  claim if result is some(found) { found.is_for(problem.job) }
-
-  job = problem.job
-  finest = step_balances(job, :as_shown)
-  step_balance = try finest.first_where(balance => balance.step == target.step())
-  found = try attempt(problem, Target { ..target, step_balance })
-
-  // The floats are much quicker, and rule out most plans.
-  if not easing.seems_safe(found.plan, job) { return none }
-  if job.is_safe(found.plan.carried_out(job.pot)) { found } else { none }
-}
-
-fn attempt(problem: Problem, target: Target) -> Found? {
-  proved require problem.job.balances.has(target.step_balance)
-  claim if result is some(found) { found.is_for(problem.job) }
-
-  for style in Style.all {
-    mix = premixing.choose(problem, target, style) else continue
-    return Found {
-      target,
-      mix,
-      plan: loading.plan_for(mix, target.step_balance, :fewest_loads, problem.job),
-    }
-  }
-
-  none
-}
-
-// The floats first err towards a fit, so that a pot that's exactly on a limit isn't missed.
-fn attempt_safely(problem: Problem, target: Target, limit: Limit? = none) -> Found? {
-  proved require problem.job.balances.has(target.step_balance)
-  claim if result is some(found) { found.is_for(problem.job) }
-
-  if not problem.could_end_safe(target) { return none }
-
-  for leeway in [rooms.rounding, -rooms.rounding] {
-    mix = try safe_mix.choose(problem, target, limit, leeway)
-    truest = loading.plan_for(mix, target.step_balance, :least_error, problem.job)
-    plan =
-      easing.eased(truest, easing.places(truest), target.step_balance, problem.job) else continue
-    return Found { target, mix, plan }
-  }
-
-  none
-}
-
-// Rules out most totals without working out their usual plan, which is slow if it has many cups.
-// It may only rule out a total where no plan could fit, so it mustn't lean on a search's guesses.
-fn could_fit(problem: Problem, counting: Counting, target: Target) -> Bool {
-  proved require problem.job.balances.has(target.step_balance)
-
-  limit = problem.job.cup else return true
-  if not downsizing.could_fit(problem, target, limit) { return false }
-  if counting == :as_shown { return true }
-  if not problem.could_end_safe(target) { return false }
-
-  cups = Limit { cup: limit }
-  blank = Trial.hopeful(problem, target, cups)
-  safe_doses.could_fit(blank.guessing(blank.least_guess()))
-}
-
-// Returns a plan for the same total whose new cups fit.
-fn fit_cups(problem: Problem, counting: Counting, usual: Found) -> Found? {
-  proved require usual.is_for(problem.job)
-  claim if result is some(found) { found.is_for(problem.job) }
-
-  job = problem.job
-  if usual.plan.fits_cups(job) { return usual }
-  limit = try job.cup
-  if counting == :as_shown { return refit(problem, usual, limit) }
-
-  cut = cut_safely(job, usual, limit) else usual
-  if cut.plan.fits_cups(job) { return cut }
-  if refit(problem, usual, limit) is some(found) and job.is_safe(found.plan.carried_out(job.pot)) {
-    return found
-  }
-
-  // The last try may cut a cup down and move other amounts for it, which saves a larger batch.
-  attempt_safely(problem, usual.target, Limit { cup: limit, usual: cut.mix })
-    else attempt_safely(problem, usual.target, Limit { cup: limit })
-}
-
-// Returns the plan that exact balances would get.
-fn refit(problem: Problem, usual: Found, limit: PositiveWeight) -> Found? {
-  proved require usual.is_for(problem.job)
-  claim if result is some(found) { found.is_for(problem.job) }
-
-  mix = try downsizing.refit(problem, usual.target, usual.mix, limit)
-  Found {
-    target: usual.target,
-    mix,
-    plan: loading.plan_for(mix, usual.target.step_balance, :fewest_loads, problem.job),
-  }
-}
-
-// Cuts down each heavy cup that's safe with the rest of the plan left as it is.
-fn cut_safely(job: Job, usual: Found, limit: PositiveWeight) -> Found? {
-  proved require usual.is_for(job)
-  claim if result is some(found) { found.is_for(job) }
-
-  step_balance = usual.target.step_balance
-  var mix = copy usual.mix, plan = copy usual.plan, changed = List<easing.Place>()
-  for index, dose in usual.mix.doses {
-    if downsizing.fits(dose, limit) { continue }
-    cut = downsizing.cut_down(dose, step_balance.step, limit) else continue
-    cup = usual.mix.doses[..index].count(earlier => earlier.cup is none)
-    var tried = copy plan
-    tried.cups[cup] = loading.cup_for(cut, plan.cups[cup].name, step_balance, :least_error, job)
-    if not easing.seems_safe(tried, job) { continue }
-
-    plan = tried
-    mix.doses[index] = cut
-    changed.append([:in_cup(cup, dose.ingredient), :in_cup(cup, premixing.base_of(job))])
-  }
-
-  Found { target: usual.target, mix, plan: try easing.eased(plan, changed, step_balance, job) }
 }

@@ -89,7 +89,7 @@ pub fn Offer.of(trial: Trial, dose: Dose, undiluted: Int) -> Offer {
 
 // Whether each ingredient, taken alone, has room for whole steps or has a safe dose. The steps may
 // be too few once their own error counts, since a dose for the last fraction could follow them.
-pub fn could_fit(trial: Trial) -> Bool {
+pub fn each_has_a_safe_dose(trial: Trial) -> Bool {
   step = F64(trial.target.step())
   for at, content in trial.problem.contents {
     if at == trial.problem.job.recipe.base { continue }
