@@ -1,17 +1,80 @@
-// Looks through all the ways to fill the pot to one exact total with no new cup. Each ingredient
-// and each earlier cup gets a range of steps. It narrows the ranges to what could be safe, and then
-// splits one, until each is a single count.
+// Finishes a pot at exactly the batch, with no new cup.
+import ./attempts { Counting }
+import ./balances { Balance }
+import ./downsizing
+import ./easing
 import ./fit { Target }
+import ./loading
+import ./plan { Job, Plan }
+import ./pot { Pot }
 import ./problem { Problem }
 import ./quantity { picograms_per_microgram }
+import ./resuming
 import ./rooms { Purity, foreign, pure }
 import ./trial { Trial }
 
 // Nearly every pot is settled in a few dozen looks, but the ways to combine many cups are endless.
 const max_looks = 20_000
 
-// The steps to draw from each of the pot's cups, and to add of each ingredient.
-pub data Finish { doses: List<Int>, direct: List<Int> }
+// Returns the usual plan for that total, the rest of the plan that the printer began, or else any
+// other.
+pub fn at_batch(problem: Problem) -> Plan? {
+  claim if result is some(plan) { plan.uses_only(problem.job.balances) }
+
+  job = problem.job
+  if job.pot.total() >= job.batch { return none }
+
+  for plan in plans_at_batch(problem.without_cup_limit()) {
+    if finishes(plan, job) { return plan }
+  }
+
+  for fresh in plans_at_batch(Problem.of(Job { ..job, pot: Pot.empty(job.recipe) })) {
+    rest = resuming.rest_of(fresh, job) else continue
+    if finishes(rest, job) { return rest }
+  }
+
+  for step_balance in balances.finest_or_truer(job.balances) {
+    target = batch_target(job, step_balance) else continue
+    truest = any_finish(problem, target) else continue
+    return easing.eased(truest, easing.places(truest), step_balance, job)
+  }
+
+  none
+}
+
+fn finishes(plan: Plan, job: Job) -> Bool {
+  plan.cups.is_empty() and job.is_met_by(plan.carried_out(job.pot))
+}
+
+fn batch_target(job: Job, step_balance: Balance) -> Target? {
+  claim if result is some(target) { target.step_balance == step_balance }
+
+  added = job.batch - job.pot.total()
+  if added % step_balance.step != 0 { return none }
+  Target { total: job.batch, steps: added / step_balance.step, aim: job.batch, step_balance }
+}
+
+// Lists every plan that a search could choose for exactly the batch. Some may not be safe.
+fn plans_at_batch(problem: Problem) -> List<Plan> {
+  claim every plan in result { plan.uses_only(problem.job.balances) }
+
+  job = problem.job
+  var countings: List<Counting> = [:as_shown], plans = List<Plan>()
+  if balances.have_errors(job.balances) { countings.push(:with_errors) }
+
+  for counting in countings {
+    for step_balance in attempts.step_balances(job, counting) {
+      target = batch_target(job, step_balance) else continue
+      usual = attempts.usual_at(problem, counting, target) else continue
+      for fitting in countings {
+        found = downsizing.fit_cups(problem, fitting, usual) else continue
+        plans.push_unique(found.plan)
+      }
+    }
+  }
+
+  plans
+}
 
 data Range { least: Int, most: Int }
 
@@ -19,24 +82,32 @@ data Range { least: Int, most: Int }
 // purities, which say how much of each pour may truly be that ingredient.
 data Search { trial: Trial, purities: List<List<Purity>> }
 
-// Returns the first finish that passes a check, of those that seem safe when weighed in the truest
-// way. It draws on as few cups as it can, and keeps close to the recipe.
-pub fn first_where(problem: Problem, target: Target, passes: fn(Finish) -> Bool) -> Finish? {
-  trial = Trial.hopeful(problem, target)
-  cups = problem.job.pot.premixes
-  in_cups = cups.map(cup => rooms.purities_in(cup))
+fn Search.of(problem: Problem, target: Target) -> Search {
+  in_cups = problem.job.pot.premixes.map(cup => rooms.purities_in(cup))
   count = problem.contents.size
-  search = Search {
-    trial,
+  Search {
+    trial: Trial.hopeful(problem, target),
     purities: List.filled_by(count, at => {
       in_cups.map(cup => cup[at])
-        + List.filled_by(count, ink => if ink == at { pure } else { foreign })
+        + List.filled_by(count, poured => if poured == at { pure } else { foreign })
     }),
   }
+}
 
-  steps = target.steps
-  usable = cups.map(cup => Range { least: 0, most: min(cup.usable() / target.step(), steps) })
-  var waiting: List<List<Range>> = [usable + List.filled(count, Range { least: 0, most: steps })]
+// Looks through all the ways to fill the pot, each weighed in the truest way. Each earlier cup and
+// each ingredient gets a range of steps. It narrows the ranges to what could be safe, and then
+// splits one, until each is a single count. It draws on as few cups as it can, and keeps close to
+// the recipe.
+fn any_finish(problem: Problem, target: Target) -> Plan? {
+  proved require problem.job.balances.has(target.step_balance)
+  claim if result is some(plan) { plan.uses_only(problem.job.balances) }
+
+  (job, steps) = (problem.job, target.steps)
+  search = Search.of(problem, target)
+  doses =
+    job.pot.premixes.map(cup => Range { least: 0, most: min(cup.usable() / target.step(), steps) })
+  direct = List.filled(problem.contents.size, Range { least: 0, most: steps })
+  var waiting: List<List<Range>> = [doses + direct]
   for _ in 0..max_looks {
     wider = try waiting.pop()
     ranges = search.narrowed(wider) else continue
@@ -49,13 +120,24 @@ pub fn first_where(problem: Problem, target: Target, passes: fn(Finish) -> Bool)
         waiting.push(next)
       }
     } else {
-      chosen = ranges.map(range => range.least)
-      finish = Finish { doses: chosen[..cups.size], direct: chosen[cups.size..] }
-      if passes(finish) { return finish }
+      plan = truest_plan(ranges, target.step_balance, job)
+      if finishes(plan, job) { return plan }
     }
   }
 
   none
+}
+
+// Each range has to be a single count by now.
+fn truest_plan(ranges: [Range], step_balance: Balance, job: Job) -> Plan {
+  proved require job.balances.has(step_balance)
+  claim result.uses_only(job.balances)
+
+  pours = ranges.map(
+    range => loading.weigh(range.least * step_balance.step, step_balance, :least_error, job)
+  )
+  cups = job.pot.premixes.size
+  Plan { cups: [], doses: pours[..cups], direct: pours[cups..] }
 }
 
 // Leaves out the steps that can't be safe, whatever the other pours are. Each pour counts with the

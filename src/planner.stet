@@ -2,16 +2,12 @@
 import ./attempts { Counting, Found }
 import ./balances { Balance }
 import ./downsizing
-import ./easing
 import ./exact
-import ./finishing { Finish }
+import ./finishing
 import ./fit { Target }
-import ./loading
 import ./plan { Job, Plan }
-import ./pot { Pot }
 import ./problem { Problem }
 import ./quantity { Weight }
-import ./resuming
 import ./rooms
 import ./starts { Start }
 import ./truth
@@ -53,7 +49,9 @@ fn propose(job: Job) -> Plan {
   problem = Problem.of(job)
   usual = choose(problem.without_cup_limit())
   needs_no_cup = usual is some(known) and known.total() <= job.max and known.plan.cups.is_empty()
-  if job.is_rescue and not needs_no_cup and finish(problem) is some(plan) { return plan }
+  if job.is_rescue and not needs_no_cup and finishing.at_batch(problem) is some(plan) {
+    return plan
+  }
 
   var found = usual else fail NoPlan { smallest: none }
   if job.cup is not none {
@@ -67,85 +65,6 @@ fn propose(job: Job) -> Plan {
 
   if found.total() > job.max { fail NoPlan { smallest: found.total() } }
   found.plan
-}
-
-// Returns a plan that ends at exactly the batch, with no new cup: the usual one for that total,
-// the rest of the plan that the printer began, or else any other.
-fn finish(problem: Problem) -> Plan? {
-  claim if result is some(plan) { plan.uses_only(problem.job.balances) }
-
-  job = problem.job
-  if job.pot.total() >= job.batch { return none }
-
-  for plan in plans_at_batch(problem.without_cup_limit()) {
-    if finishes(plan, job) { return plan }
-  }
-
-  for fresh in plans_at_batch(Problem.of(Job { ..job, pot: Pot.empty(job.recipe) })) {
-    rest = resuming.rest_of(fresh, job) else continue
-    if finishes(rest, job) { return rest }
-  }
-
-  for step_balance in balances.finest_or_truer(job.balances) {
-    target = batch_target(job, step_balance) else continue
-    found = finishing.first_where(
-      problem,
-      target,
-      each => finishes(plan_of(each, step_balance, job), job),
-    )
-    truest = plan_of(found else continue, step_balance, job)
-    return easing.eased(truest, easing.places(truest), step_balance, job)
-  }
-
-  none
-}
-
-fn finishes(plan: Plan, job: Job) -> Bool {
-  plan.cups.is_empty() and job.is_met_by(plan.carried_out(job.pot))
-}
-
-fn batch_target(job: Job, step_balance: Balance) -> Target? {
-  added = job.batch - job.pot.total()
-  if added % step_balance.step != 0 { return none }
-  Target { total: job.batch, steps: added / step_balance.step, aim: job.batch, step_balance }
-}
-
-// Lists every plan that a search could choose for exactly the batch. Some may not be safe.
-fn plans_at_batch(problem: Problem) -> List<Plan> {
-  claim every plan in result { plan.uses_only(problem.job.balances) }
-
-  job = problem.job
-  var countings: List<Counting> = [:as_shown], plans = List<Plan>()
-  if balances.have_errors(job.balances) { countings.push(:with_errors) }
-
-  for counting in countings {
-    for step_balance in attempts.step_balances(job, counting) {
-      target = batch_target(job, step_balance) else continue
-      usual = attempts.usual_at(problem, counting, target) else continue
-      for fitting in countings {
-        if downsizing.fit_cups(problem, fitting, usual) is some(found) {
-          plans.push_unique(found.plan)
-        }
-      }
-    }
-  }
-
-  plans
-}
-
-fn plan_of(finish: Finish, step_balance: Balance, job: Job) -> Plan {
-  proved require job.balances.has(step_balance)
-  claim result.uses_only(job.balances)
-
-  Plan {
-    cups: [],
-    doses: finish.doses.map(
-      steps => loading.weigh(steps * step_balance.step, step_balance, :least_error, job)
-    ),
-    direct: finish.direct.map(
-      steps => loading.weigh(steps * step_balance.step, step_balance, :least_error, job)
-    ),
-  }
 }
 
 // Aims at the recipe itself. If that takes too much ink, it settles for the least that's within

@@ -1,9 +1,10 @@
 import random
 import ./plan { Cup, Loads }
+import ./pot { Pot }
 import ./quantity { gram, max_weight }
 import ./readings
-import ./weighed
 import ./recipe
+import ./weighed
 
 const bench = "bench: step 1 capacity 5000"
 const studio = "bench: step 1 capacity 5000\nfine: step 0.01 capacity 200"
