@@ -23,9 +23,12 @@ pub fn as_shown(problem: Problem) -> List<Start> {
 }
 
 // Returns those two starts with the errors counted, so that "over" means that it may truly be. At
-// the batch size, the loads that would fill the batch have errors too.
+// the batch size, the loads that would fill the batch have errors too. Exact balances have none of
+// these starts.
 pub fn with_errors(problem: Problem) -> List<Start> {
   Problem { job, contents, rooms: in_pot } = problem
+  if not balances.have_errors(job.balances) { return [] }
+
   step = balances.finest(job.balances)[0].step
   filling = List.filled_by(contents.size, at => {
     missing = max(job.recipe.ideal(at, job.batch) - contents[at].low, 0) / picograms_per_microgram
