@@ -1,5 +1,5 @@
 // Dilutes an ingredient with the base, when no whole number of steps of it is within tolerance.
-import ./fit { Strength, Target }
+import ./fit { Choice, Strength, Target }
 import ./plan { Job }
 import ./pot { Premix }
 import ./problem { Problem }
@@ -92,25 +92,43 @@ pub fn base_of(job: Job) -> Size {
 }
 
 // Returns the doses that earlier cups could give: first those for all of the ingredient, and then
-// those for the last fraction of a step. A cup will do if it has only this ingredient and the base,
-// and enough of it is usable.
+// those for the last fraction of a step.
 pub fn leftover_doses(problem: Problem, target: Target, at: Size) -> List<Dose> {
-  job = problem.job
   var doses = List<Dose>()
   for undosed in [problem.contents[at], nearly_enough(problem, target, at)] {
-    for cup, premix in job.pot.premixes {
-      strength = strength_of(premix, at, base_of(job)) else continue
-      choice = target.choice(job.recipe, at, undosed, strength) else continue
-      steps = min(choice.best, premix.usable() / target.step())
-      if steps >= choice.least { doses.push(Dose { ingredient: at, strength, steps, cup }) }
+    for leftover in leftovers(problem.job, target, at, undosed) {
+      doses.push(leftover.dose(leftover.choice.best))
     }
   }
 
   doses
 }
 
+// An earlier cup, and the steps of it that would bring an ingredient within tolerance.
+pub data Leftover { ingredient: Size, cup: Size, strength: Strength, choice: Choice }
+
+pub fn Leftover.dose(self, steps: Int) -> Dose {
+  Dose { ingredient: @ingredient, strength: @strength, steps, cup: @cup }
+}
+
+// A cup will do if it has only this ingredient and the base, and enough of it is usable.
+pub fn leftovers(job: Job, target: Target, at: Size, content: Span) -> List<Leftover> {
+  var found = List<Leftover>()
+  for cup, premix in job.pot.premixes {
+    strength = strength_of(premix, at, base_of(job)) else continue
+    shown = target.choice(job.recipe, at, content, strength) else continue
+    most = min(shown.most, premix.usable() / target.step())
+    if most < shown.least { continue }
+
+    choice = Choice { least: shown.least, best: min(shown.best, most), most }
+    found.push(Leftover { ingredient: at, cup, strength, choice })
+  }
+
+  found
+}
+
 // Returns none unless the cup has this ingredient, and nothing else but the base.
-pub fn strength_of(premix: Premix, at: Size, base: Size) -> Strength? {
+fn strength_of(premix: Premix, at: Size, base: Size) -> Strength? {
   ink = premix.weights[at].shown
   if ink == 0 or ink + premix.weights[base].shown != premix.made() { return none }
   Strength { ink, whole: premix.made() }

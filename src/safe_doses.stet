@@ -1,7 +1,7 @@
 // The doses of premix that would keep an ingredient safe, when no whole number of steps of it does.
 import ./balances
 import ./downsizing
-import ./fit { Choice, Strength, Target }
+import ./fit { Strength, Target }
 import ./premixing { Dose, all_dilutions }
 import ./quantity { PositiveWeight, max_weight, picograms_per_microgram }
 import ./recipe { Span }
@@ -144,24 +144,12 @@ fn Need.after(self, trial: Trial, undiluted: Int) -> Need {
 }
 
 fn leftovers(trial: Trial, need: Need) -> List<Offer> {
-  var found = List<Offer>()
-  base = premixing.base_of(trial.problem.job)
-  for cup, premix in trial.problem.job.pot.premixes {
-    strength = premixing.strength_of(premix, need.at, base) else continue
-    shown =
-      trial.target.choice(trial.problem.job.recipe, need.at, need.content, strength) else continue
-    most = min(shown.most, premix.usable() / trial.target.step())
-    if most < shown.least { continue }
-
-    (ink, rest) = (premix.weights[need.at], premix.weights[base])
-    purity = Purity.of(ink.shown, Spread.of(ink), rest.shown, Spread.of(rest))
-    usable = Choice { least: shown.least, best: min(shown.best, most), most }
-    safe = trial.safe(usable, need.room, purity, Spread {}) else continue
-    dose = Dose { ingredient: need.at, strength, steps: safe.best, cup }
-    found.push(Offer { dose, purity, undiluted: need.undiluted })
-  }
-
-  found
+  job = trial.problem.job
+  premixing.leftovers(job, trial.target, need.at, need.content).filter_map(leftover => {
+    purity = rooms.purities_in(job.pot.premixes[leftover.cup])[need.at]
+    safe = try trial.safe(leftover.choice, need.room, purity, Spread {})
+    Offer { dose: leftover.dose(safe.best), purity, undiluted: need.undiluted }
+  })
 }
 
 // A rescue may aim a little under the recipe, to leave an overpour as it is. If no dose is safe
