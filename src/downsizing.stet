@@ -6,7 +6,6 @@ import ./loading
 import ./plan { Job }
 import ./premixing { Dose, all_dilutions }
 import ./problem { Problem }
-import ./quantity { PositiveWeight }
 import ./recipe { Span }
 import ./safe_doses
 import ./safe_mix
@@ -24,11 +23,11 @@ pub fn fit_cups(problem: Problem, counting: Counting, usual: Found) -> Found? {
   (job, target) = (problem.job, usual.target)
   if usual.plan.fits_cups(job) { return usual }
   limit = try job.cup
-  if counting == :as_shown { return fit_as_shown(problem, usual, limit) }
+  if counting == :as_shown { return fit_as_shown(problem, usual) }
 
-  cut = cut_safely(job, usual, limit) else usual
+  cut = cut_safely(job, usual) else usual
   if cut.plan.fits_cups(job) { return cut }
-  if fit_as_shown(problem, usual, limit) is some(found) and found.is_safe(job) { return found }
+  if fit_as_shown(problem, usual) is some(found) and found.is_safe(job) { return found }
 
   // The last try may cut a cup down and move other amounts for it, which saves a larger batch.
   for cups in [Limit { cup: limit, usual: cut.mix }, Limit { cup: limit }] {
@@ -44,16 +43,16 @@ pub fn fit_cups(problem: Problem, counting: Counting, usual: Found) -> Found? {
 
 // Returns the plan that exact balances would get. The earlier ingredients get their first choices
 // first.
-fn fit_as_shown(problem: Problem, usual: Found, limit: PositiveWeight) -> Found? {
+fn fit_as_shown(problem: Problem, usual: Found) -> Found? {
   proved require usual.is_for(problem.job)
   claim if result is some(found) { found.is_for(problem.job) }
 
   target = usual.target
   var choices = List<List<Dose>>()
   for dose in usual.mix.doses {
-    choices.push(match cut_down(dose, target.step(), limit) {
+    choices.push(match cut_down(problem.job, target, dose) {
       some(kept) => [kept]
-      none => replacements(problem, target, dose.ingredient, limit)
+      none => replacements(problem, target, dose.ingredient)
     })
   }
 
@@ -66,15 +65,15 @@ fn fit_as_shown(problem: Problem, usual: Found, limit: PositiveWeight) -> Found?
 }
 
 // Cuts down each heavy cup that's safe with the rest of the plan left as it is.
-fn cut_safely(job: Job, usual: Found, limit: PositiveWeight) -> Found? {
+fn cut_safely(job: Job, usual: Found) -> Found? {
   proved require usual.is_for(job)
   claim if result is some(found) { found.is_for(job) }
 
   step_balance = usual.target.step_balance
   var mix = copy usual.mix, plan = copy usual.plan, changed = List<easing.Place>()
   for index, dose in usual.mix.doses {
-    if fits(dose, limit) { continue }
-    cut = cut_down(dose, step_balance.step, limit) else continue
+    if dose.cup_fits(job) { continue }
+    cut = cut_down(job, usual.target, dose) else continue
     cup = usual.mix.doses[..index].count(earlier => earlier.cup is none)
     var tried = copy plan
     tried.cups[cup] = loading.cup_for(cut, plan.cups[cup].name, step_balance, :least_error, job)
@@ -114,7 +113,7 @@ pub fn first_combination<T: Copy, R: Owned>(choices: [List<T>], attempt: fn([T])
 // It may only rule out a total where no plan could fit, so it mustn't lean on a search's guesses.
 pub fn could_fit(problem: Problem, counting: Counting, target: Target) -> Bool {
   limit = problem.job.cup else return true
-  if not each_has_a_dose(problem, target, limit) { return false }
+  if not each_has_a_dose(problem, target) { return false }
   if counting == :as_shown { return true }
   if not problem.could_end_safe(target) { return false }
 
@@ -124,11 +123,11 @@ pub fn could_fit(problem: Problem, counting: Counting, target: Target) -> Bool {
 }
 
 // Whether every ingredient has whole steps, or some dose that fits.
-fn each_has_a_dose(problem: Problem, target: Target, limit: PositiveWeight) -> Bool {
+fn each_has_a_dose(problem: Problem, target: Target) -> Bool {
   recipe = problem.job.recipe
   for at, content in problem.contents {
     if at == recipe.base or target.choice(recipe, at, content) is not none { continue }
-    if replacements(problem, target, at, limit).is_empty() { return false }
+    if replacements(problem, target, at).is_empty() { return false }
   }
 
   true
@@ -136,63 +135,42 @@ fn each_has_a_dose(problem: Problem, target: Target, limit: PositiveWeight) -> B
 
 // Lists an ingredient's doses from the best to the worst. An earlier cup that brought too much base
 // may do once another cup is stronger.
-fn replacements(problem: Problem, target: Target, at: Size, limit: PositiveWeight) -> List<Dose> {
+fn replacements(problem: Problem, target: Target, at: Size) -> List<Dose> {
   premixing.leftover_doses(problem, target, at)
-    + new_doses(problem.job, target, at, problem.contents[at], limit)
-    + new_doses(problem.job, target, at, premixing.nearly_enough(problem, target, at), limit)
+    + new_doses(problem.job, target, at, problem.contents[at])
+    + new_doses(problem.job, target, at, premixing.nearly_enough(problem, target, at))
 }
 
 // Lists a dose for each strength whose cup can fit, from the lightest cup. The sort is stable, so
 // the stronger comes first on a tie.
-fn new_doses(
-  job: Job,
-  target: Target,
-  at: Size,
-  content: Span,
-  limit: PositiveWeight,
-) -> List<Dose> {
-  step = target.step()
+fn new_doses(job: Job, target: Target, at: Size, content: Span) -> List<Dose> {
   var doses = List<Dose>()
   for dilution in all_dilutions {
-    if dilution > limit / step { break }
-    choice =
-      target.choice(job.recipe, at, content, Strength { ink: 1, whole: dilution }) else continue
+    if dilution > job.heaviest_cup() / target.step() { break }
+    choice = target.choice(job.recipe, at, content, Strength.one_in(dilution)) else continue
     if choice.best == 0 { continue }
 
-    heaviest = heaviest_cup(choice.best, dilution, step, limit) else continue
-    ink = min(premixing.ink_for(choice.best, dilution) * step, heaviest.ink)
-    doses.push(Dose {
-      ingredient: at,
-      strength: Strength { ink, whole: ink * dilution },
-      steps: choice.best,
-    })
+    fullest = fullest_cup(job, target, choice.best, dilution) else continue
+    ink_steps = min(premixing.ink_steps_for(choice.best, dilution), fullest.ink / target.step())
+    strength = Strength.of_cup(ink_steps, target.step(), dilution)
+    doses.push(Dose { ingredient: at, strength, steps: choice.best })
   }
 
   doses.sorted_by(dose => dose.strength.whole)
 }
 
-// A cup in the readings may be any size.
-pub fn fits(dose: Dose, limit: PositiveWeight) -> Bool {
-  dose.cup is not none or dose.strength.whole <= limit
-}
-
 // Returns the same dose of the same strength, from a cup that fits.
-pub fn cut_down(dose: Dose, step: PositiveWeight, limit: PositiveWeight) -> Dose? {
-  if fits(dose, limit) { return dose }
-  Dose { ..dose, strength: try heaviest_cup(dose.steps, dose.dilution(), step, limit) }
+fn cut_down(job: Job, target: Target, dose: Dose) -> Dose? {
+  if dose.cup_fits(job) { return dose }
+  Dose { ..dose, strength: try fullest_cup(job, target, dose.steps, dose.dilution()) }
 }
 
 // Returns the heaviest cup of this dilution that fits, or none if the dose would take some of its
 // last tenth.
-pub fn heaviest_cup(
-  dose_steps: Int,
-  dilution: Int,
-  step: PositiveWeight,
-  limit: PositiveWeight,
-) -> Strength? {
+pub fn fullest_cup(job: Job, target: Target, dose_steps: Int, dilution: Int) -> Strength? {
   require dose_steps > 0 and dilution > 0
 
-  ink = limit / step / dilution
-  if 10 * dose_steps > 9 * ink * dilution { return none }
-  Strength { ink: ink * step, whole: ink * step * dilution }
+  ink_steps = job.heaviest_cup() / target.step() / dilution
+  if 10 * dose_steps > 9 * ink_steps * dilution { return none }
+  Strength.of_cup(ink_steps, target.step(), dilution)
 }

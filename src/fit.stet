@@ -17,8 +17,16 @@ pub fn Target.step(self) -> PositiveWeight { @step_balance.step }
 // How many steps may be added, and how many come closest to the recipe.
 pub data Choice { least: Int, best: Int, most: Int } where 0 <= least <= best <= most
 
-// How much of a mixture is the ingredient, and how much there is in all.
+// How much of a mixture is the ingredient, and how much there is in all. For a cup, both are in
+// micrograms.
 pub data Strength { ink: PositiveWeight, whole: PositiveWeight }
+
+// Only the ratio of this one means anything.
+pub fn Strength.one_in(dilution: Int) -> Strength { Strength { ink: 1, whole: dilution } }
+
+pub fn Strength.of_cup(ink_steps: Int, step: PositiveWeight, dilution: Int) -> Strength {
+  Strength { ink: ink_steps * step, whole: ink_steps * step * dilution }
+}
 
 const undiluted = Strength { ink: 1, whole: 1 }
 

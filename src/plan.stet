@@ -3,7 +3,7 @@ import ./amount { Amount }
 import ./balances { Balance, Weighing, total_of }
 import ./extremes
 import ./pot { Pot, Premix }
-import ./quantity { PositiveWeight, Weight }
+import ./quantity { PositiveWeight, Weight, max_weight }
 import ./recipe { Recipe }
 
 // A fresh batch is a job with an empty pot.
@@ -16,6 +16,9 @@ pub data Job {
   cup: PositiveWeight? = none,  // The most that a new premix may weigh.
   is_rescue: Bool = false,      // The pot came from readings, even if they leave it empty.
 }
+
+// Even with no limit of its own, a new cup holds no more than a tonne.
+pub fn Job.heaviest_cup(self) -> PositiveWeight { @cup else max_weight }
 
 // The weighings that make up one amount. It's empty if there's nothing to add.
 pub type Loads = List<Weighing>

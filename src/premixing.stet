@@ -22,6 +22,11 @@ pub data Dose { ingredient: Size, strength: Strength, steps: Int, cup: Size? = n
 // A new cup is always 1 in a whole number.
 pub fn Dose.dilution(self) -> Int { @strength.whole / @strength.ink }
 
+// A cup in the readings may be any size.
+pub fn Dose.cup_fits(self, job: Job) -> Bool {
+  @cup is not none or @strength.whole <= job.heaviest_cup()
+}
+
 // All that goes into the pot: the doses, and the undiluted steps of each ingredient.
 pub data Mix { doses: List<Dose>, direct: List<Int> }
 
@@ -147,15 +152,15 @@ pub fn nearly_enough(problem: Problem, target: Target, at: Size) -> Span {
 // Uses the strongest premix that works, since it takes the least base.
 fn new_dose(job: Job, target: Target, at: Size, content: Span, dilutions: [Int]) -> Dose? {
   for dilution in dilutions {
-    diluted = Strength { ink: 1, whole: dilution }
+    diluted = Strength.one_in(dilution)
     choice = target.choice(job.recipe, at, content, diluted) else continue
 
     // Whole steps would do, if the total had room for them. A premix can't help with that.
     if choice.least == 0 { return none }
 
-    ink = ink_for(choice.best, dilution) * target.step()
-    if ink * dilution > max_weight { return none }
-    strength = Strength { ink, whole: ink * dilution }
+    ink_steps = ink_steps_for(choice.best, dilution)
+    if ink_steps * target.step() * dilution > max_weight { return none }
+    strength = Strength.of_cup(ink_steps, target.step(), dilution)
     return Dose { ingredient: at, strength, steps: choice.best }
   }
 
@@ -164,4 +169,6 @@ fn new_dose(job: Job, target: Target, at: Size, content: Span, dilutions: [Int])
 
 // Returns the fewest steps of ink for a new cup. A quarter more is made than the dose, since ink
 // clings to the cup.
-pub fn ink_for(dose_steps: Int, dilution: Int) -> Int { (dose_steps * 5).ceil_div(4 * dilution) }
+pub fn ink_steps_for(dose_steps: Int, dilution: Int) -> Int {
+  (dose_steps * 5).ceil_div(4 * dilution)
+}

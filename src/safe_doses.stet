@@ -3,7 +3,7 @@ import ./balances
 import ./downsizing
 import ./fit { Strength, Target }
 import ./premixing { Dose, all_dilutions }
-import ./quantity { PositiveWeight, max_weight, picograms_per_microgram }
+import ./quantity { max_weight, picograms_per_microgram }
 import ./recipe { Span }
 import ./rooms { Purity, Room, Spread, foreign, pure }
 import ./trial { Trial }
@@ -56,14 +56,15 @@ pub fn offers_beside(trial: Trial, at: Size, beside: fn(Offer) -> Spread?) -> Of
 }
 
 // Lists the safe cups that are as heavy as the limit allows, of every strength.
-pub fn heaviest_offers(trial: Trial, at: Size, limit: PositiveWeight) -> List<Offer> {
+pub fn heaviest_offers(trial: Trial, at: Size) -> List<Offer> {
   all = Need.of(trial, at)
   var found = List<Offer>()
   for each in [some(all), last_fraction(trial, all)] {
     need = each else continue
     for dilution in all_dilutions {
       steps = closest_dose(trial.target, trial, need, dilution) else continue
-      strength = downsizing.heaviest_cup(steps, dilution, trial.target.step(), limit) else continue
+      strength =
+        downsizing.fullest_cup(trial.problem.job, trial.target, steps, dilution) else continue
       if if_safe(trial, need, Dose { ingredient: at, strength, steps }) is some(offer) {
         found.push(offer)
       }
@@ -110,7 +111,7 @@ fn kept(trial: Trial, need: Need) -> Offer? {
   limit = try trial.limit
   usual = try limit.usual
   dose = try usual.doses.first_where(each => each.ingredient == need.at and each.cup is none)
-  if not downsizing.fits(dose, limit.cup) { return none }
+  if not dose.cup_fits(trial.problem.job) { return none }
   if_safe(trial, need.after(trial, usual.direct[need.at]), dose)
 }
 
@@ -181,7 +182,7 @@ fn cups_aimed_at(aim: Int, trial: Trial, need: Need, beside: fn(Offer) -> Spread
 }
 
 fn closest_dose(target: Target, trial: Trial, need: Need, dilution: Int) -> Int? {
-  diluted = Strength { ink: 1, whole: dilution }
+  diluted = Strength.one_in(dilution)
   shown = try target.choice(trial.problem.job.recipe, need.at, need.content, diluted)
   if shown.best > 0 { shown.best } else { none }
 }
@@ -198,12 +199,12 @@ fn cut_cup(
   limit = try trial.limit
   if limit.usual is some(usual) and usual.doses.any(dose => {
     (dose.ingredient, dose.steps, dose.dilution()) == (need.at, steps, dilution)
-      and not downsizing.fits(dose, limit.cup)
+      and not dose.cup_fits(trial.problem.job)
   }) {
     return none
   }
 
-  strength = try downsizing.heaviest_cup(steps, dilution, trial.target.step(), limit.cup)
+  strength = try downsizing.fullest_cup(trial.problem.job, trial.target, steps, dilution)
   if strength.whole > heaviest { return none }
   offer = try if_safe(trial, need, Dose { ingredient: need.at, strength, steps })
   if beside(offer) is not none { offer } else { none }
@@ -229,13 +230,13 @@ fn lightest_cup(
   purest = Purity.of(1, Spread.part_of(1, error), rest, Spread.part_of(rest, error))
   if not need.room.after(steps * step, dose_spread, purest).is_filled() { return none }
 
-  dose = Dose { ingredient: need.at, strength: Strength { ink: 1, whole: dilution }, steps }
+  dose = Dose { ingredient: need.at, strength: Strength.one_in(dilution), steps }
   unguessed = try beside(Offer { dose, purity: purest, undiluted: need.undiluted })
   room = need.room.after(0, unguessed, foreign)
 
   var found: Offer? = none, most = heaviest / step / dilution
   for unit in ink_units(trial, dilution) {
-    var ink = premixing.ink_for(steps, dilution).round_up(unit), looks = 0
+    var ink = premixing.ink_steps_for(steps, dilution).round_up(unit), looks = 0
     while ink <= most {
       cup = Cup.of(trial, ink, dilution)
       var enough = least_where(ink, most, more => {

@@ -99,16 +99,14 @@ fn rank(offer: Offer) -> (Bool, Bool, Int, Int) {
 // Returns the usual mix with any cups that fit in place of its heavy ones. One light cup can use up
 // all the room that the base has, so the heaviest cups that fit are tried too.
 fn replace_heavy(hopeful: Trial, usual: Mix) -> Draft? {
-  limit = (try hopeful.limit).cup
   var dosed = no_doses(hopeful)
   for dose in usual.doses {
     dosed[dose.ingredient] = Offer.of(hopeful, dose, usual.direct[dose.ingredient])
   }
 
-  heavy = usual.doses.filter(dose => not downsizing.fits(dose, limit))
+  heavy = usual.doses.filter(dose => not dose.cup_fits(hopeful.problem.job))
   choices = heavy.map(dose => {
-    suited(hopeful, dosed, dose.ingredient)
-      + safe_doses.heaviest_offers(hopeful, dose.ingredient, limit)
+    suited(hopeful, dosed, dose.ingredient) + safe_doses.heaviest_offers(hopeful, dose.ingredient)
   })
 
   downsizing.first_combination(choices, offers => with_offers(hopeful, dosed, offers))

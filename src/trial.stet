@@ -4,7 +4,7 @@
 import ./fit { Choice, Target }
 import ./premixing { Mix }
 import ./problem { Problem }
-import ./quantity { PositiveWeight, max_weight, picograms_per_microgram }
+import ./quantity { PositiveWeight, picograms_per_microgram }
 import ./recipe { Span }
 import ./rooms { Purity, Room, Spread, foreign, pure }
 import ./splits
@@ -54,7 +54,7 @@ pub fn Trial.first_guess(self) -> List<Spread> {
 // except that the base also comes with the others' doses.
 pub fn Trial.least_guess(self) -> List<Spread> {
   in_cups = @problem.job.pot.premixes.sum(cup => cup.usable())
-    + @problem.contents.size * (@limit?.cup else max_weight)
+    + @problem.contents.size * @problem.job.heaviest_cup()
   List.filled_by(@problem.contents.size, at => {
     lacking = (@problem.job.recipe.allowed(at, @target.total).low - @problem.contents[at].high)
       / picograms_per_microgram
