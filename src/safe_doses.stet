@@ -1,19 +1,28 @@
 // The doses of premix that would keep an ingredient safe, when no whole number of steps of it does.
-import ./balances
-import ./downsizing
-import ./fit { Strength, Target }
 import ./premixing { Dose, all_dilutions }
 import ./quantity { max_weight, picograms_per_microgram }
 import ./recipe { Span }
 import ./rooms { Purity, Room, Spread, foreign, pure }
+import ./safe_cups { Unsized }
 import ./trial { Trial }
-
-// Where a cup's error grows about as fast as the cup, each look gains only a few loads. After this
-// many, the cup is doubled at each look, so that the search ends.
-const close_looks = 200
 
 // A dose, and the undiluted steps that go with it.
 pub data Offer { dose: Dose, purity: Purity, undiluted: Int }
+
+// Returns a mix's dose as an offer.
+pub fn Offer.of(trial: Trial, dose: Dose, undiluted: Int) -> Offer {
+  Offer { dose, purity: purity_of(trial, dose), undiluted }
+}
+
+fn purity_of(trial: Trial, dose: Dose) -> Purity {
+  if dose.cup is some(cup) {
+    return rooms.purities_in(trial.problem.job.pot.premixes[cup])[dose.ingredient]
+  }
+
+  (ink, step) = (dose.strength.ink, trial.target.step())
+  base = dose.strength.whole - ink
+  Purity.of(ink, trial.spread_of(ink / step), base, trial.spread_of(base / step))
+}
 
 // Each list of new cups goes from the lightest to the strongest.
 pub data Offers {
@@ -25,11 +34,34 @@ pub data Offers {
 // Lists the offers from the best to the worst.
 pub fn Offers.in_order(self) -> List<Offer> { @leftovers + @whole + @sparing }
 
-// What an ingredient still lacks after some undiluted steps.
-data Need { at: Size, undiluted: Int, content: Span, room: Room }
+// What an ingredient still lacks in a trial, after some undiluted steps.
+pub data Need { trial: read Trial, at: Size, undiluted: Int, content: Span, room: Room }
 
-fn Need.of(trial: Trial, at: Size) -> Need {
-  Need { at, undiluted: 0, content: trial.problem.contents[at], room: trial.room(at) }
+pub fn Need.of(trial: Trial, at: Size) -> Need {
+  Need { trial, at, undiluted: 0, content: trial.problem.contents[at], room: trial.room(at) }
+}
+
+pub fn Need.after(self, undiluted: Int) -> Need {
+  weight = undiluted * @trial.target.step()
+  added = weight * picograms_per_microgram
+  Need {
+    ..self,
+    undiluted,
+    content: @content.plus(Span { low: added, high: added }),
+    room: @room.after(weight, @trial.spread_of(undiluted), pure),
+  }
+}
+
+// Returns the need after as many undiluted steps as stay short of it, or none if there are none.
+pub fn Need.last_fraction(self) -> Need? {
+  undiluted = try (@room.least / F64(@trial.target.step())).to_int()
+  if 0 < undiluted <= @trial.target.steps { @after(undiluted) } else { none }
+}
+
+pub fn Need.if_safe(self, dose: Dose) -> Offer? {
+  offer = Offer.of(@trial, dose, @undiluted)
+  left = @room.after(dose.steps * @trial.target.step(), @trial.spread_of(dose.steps), offer.purity)
+  if left.is_filled() { offer } else { none }
 }
 
 pub fn offers(trial: Trial, at: Size) -> Offers { offers_beside(trial, at, _ => Spread {}) }
@@ -45,7 +77,7 @@ pub fn offers_beside(trial: Trial, at: Size, beside: fn(Offer) -> Spread?) -> Of
     sparing: [],
   }
 
-  if last_fraction(trial, all) is some(fraction) {
+  if all.last_fraction() is some(fraction) {
     found.leftovers.append(leftovers(trial, fraction))
     found.sparing = new_cups(trial, fraction, beside)
   }
@@ -59,33 +91,15 @@ pub fn offers_beside(trial: Trial, at: Size, beside: fn(Offer) -> Spread?) -> Of
 pub fn heaviest_offers(trial: Trial, at: Size) -> List<Offer> {
   all = Need.of(trial, at)
   var found = List<Offer>()
-  for each in [some(all), last_fraction(trial, all)] {
+  for each in [some(all), all.last_fraction()] {
     need = each else continue
     for dilution in all_dilutions {
-      steps = closest_dose(trial.target, trial, need, dilution) else continue
-      strength =
-        downsizing.fullest_cup(trial.problem.job, trial.target, steps, dilution) else continue
-      if if_safe(trial, need, Dose { ingredient: at, strength, steps }) is some(offer) {
-        found.push(offer)
-      }
+      dose = Unsized.closest(need, dilution, trial.target.aim) else continue
+      found.push(safe_cups.cut_down(dose, trial.problem.job.heaviest_cup()) else continue)
     }
   }
 
   found
-}
-
-// Returns a mix's dose as an offer.
-pub fn Offer.of(trial: Trial, dose: Dose, undiluted: Int) -> Offer {
-  if dose.cup is some(cup) {
-    return Offer {
-      dose,
-      purity: rooms.purities_in(trial.problem.job.pot.premixes[cup])[dose.ingredient],
-      undiluted,
-    }
-  }
-
-  ink = dose.strength.ink / trial.target.step()
-  Offer { dose, purity: Cup.of(trial, ink, dose.dilution()).purity(ink), undiluted }
 }
 
 // Whether each ingredient, taken alone, has room for whole steps or has a safe dose. The steps may
@@ -112,36 +126,7 @@ fn kept(trial: Trial, need: Need) -> Offer? {
   usual = try limit.usual
   dose = try usual.doses.first_where(each => each.ingredient == need.at and each.cup is none)
   if not dose.cup_fits(trial.problem.job) { return none }
-  if_safe(trial, need.after(trial, usual.direct[need.at]), dose)
-}
-
-fn if_safe(trial: Trial, need: Need, dose: Dose) -> Offer? {
-  offer = Offer.of(trial, dose, need.undiluted)
-  weight = dose.steps * trial.target.step()
-  if need.room.after(weight, trial.spread_of(dose.steps), offer.purity).is_filled() {
-    offer
-  } else {
-    none
-  }
-}
-
-// Returns the need after as many undiluted steps as stay short of it, or none if there are none.
-fn last_fraction(trial: Trial, need: Need) -> Need? {
-  step = trial.target.step()
-  undiluted = try (need.room.least / F64(step)).to_int()
-  if not (0 < undiluted <= trial.target.steps) { return none }
-  need.after(trial, undiluted)
-}
-
-fn Need.after(self, trial: Trial, undiluted: Int) -> Need {
-  step = trial.target.step()
-  added = undiluted * step * picograms_per_microgram
-  Need {
-    at: @at,
-    undiluted,
-    content: @content.plus(Span { low: added, high: added }),
-    room: @room.after(undiluted * step, trial.spread_of(undiluted), pure),
-  }
+  need.after(usual.direct[need.at]).if_safe(dose)
 }
 
 fn leftovers(trial: Trial, need: Need) -> List<Offer> {
@@ -163,17 +148,15 @@ fn new_cups(trial: Trial, need: Need, beside: fn(Offer) -> Spread?) -> List<Offe
 
 // A weaker cup is only offered if it's lighter than every stronger one.
 fn cups_aimed_at(aim: Int, trial: Trial, need: Need, beside: fn(Offer) -> Spread?) -> List<Offer> {
-  target = Target { ..trial.target, aim }
+  target = trial.target
   var found = List<Offer>(), heaviest: Int = trial.limit?.cup else max_weight
   for dilution in all_dilutions {
     // From here on, the dose alone would be heavier than the best cup, or than all that's to be
     // added.
     if need.room.least * F64(dilution) > F64(min(heaviest, target.steps * target.step())) { break }
 
-    steps = closest_dose(target, trial, need, dilution) else continue
-    offer = lightest_cup(trial, need, steps, dilution, heaviest, beside)
-      else cut_cup(trial, need, steps, dilution, heaviest, beside)
-      else continue
+    dose = Unsized.closest(need, dilution, aim) else continue
+    offer = lightest_cup(dose, heaviest, beside) else cut_cup(dose, heaviest, beside) else continue
     heaviest = offer.dose.strength.whole - 1
     found.insert(0, offer)
   }
@@ -181,131 +164,23 @@ fn cups_aimed_at(aim: Int, trial: Trial, need: Need, beside: fn(Offer) -> Spread
   found
 }
 
-fn closest_dose(target: Target, trial: Trial, need: Need, dilution: Int) -> Int? {
-  diluted = Strength.one_in(dilution)
-  shown = try target.choice(trial.problem.job.recipe, need.at, need.content, diluted)
-  if shown.best > 0 { shown.best } else { none }
+fn lightest_cup(dose: Unsized, heaviest: Int, beside: fn(Offer) -> Spread?) -> Offer? {
+  unguessed = try beside(try safe_cups.truest(dose))
+  need = Need { ..dose.need, room: dose.need.room.after(0, unguessed, foreign) }
+  safe_cups.lightest_where(Unsized { ..dose, need }, heaviest, offer => beside(offer) is not none)
 }
 
 // Returns the cup that's cut down to the limit. The usual cup has had that chance already.
-fn cut_cup(
-  trial: Trial,
-  need: Need,
-  steps: Int,
-  dilution: Int,
-  heaviest: Int,
-  beside: fn(Offer) -> Spread?,
-) -> Offer? {
-  limit = try trial.limit
-  if limit.usual is some(usual) and usual.doses.any(dose => {
-    (dose.ingredient, dose.steps, dose.dilution()) == (need.at, steps, dilution)
-      and not dose.cup_fits(trial.problem.job)
+fn cut_cup(dose: Unsized, heaviest: Int, beside: fn(Offer) -> Spread?) -> Offer? {
+  trial = dose.need.trial
+  if (try trial.limit).usual is some(usual) and usual.doses.any(old_dose => {
+    (old_dose.ingredient, old_dose.steps, old_dose.dilution())
+        == (dose.need.at, dose.steps, dose.dilution)
+      and not old_dose.cup_fits(trial.problem.job)
   }) {
     return none
   }
 
-  strength = try downsizing.fullest_cup(trial.problem.job, trial.target, steps, dilution)
-  if strength.whole > heaviest { return none }
-  offer = try if_safe(trial, need, Dose { ingredient: need.at, strength, steps })
+  offer = try safe_cups.cut_down(dose, heaviest)
   if beside(offer) is not none { offer } else { none }
-}
-
-// More loads have more error, so a heavier cup isn't always safer. But among the multiples of one
-// balance's step, the error only grows. So it can skip to the first cup that would be safe with the
-// error of the last one, and look again there.
-fn lightest_cup(
-  trial: Trial,
-  need: Need,
-  steps: Int,
-  dilution: Int,
-  heaviest: Int,
-  beside: fn(Offer) -> Spread?,
-) -> Offer? {
-  step = trial.target.step()
-  dose_spread = trial.spread_of(steps)
-
-  // No cup, however heavy, is truer than one that's all full loads.
-  error = balances.least_relative_error(trial.problem.job.balances)
-  rest = dilution - 1
-  purest = Purity.of(1, Spread.part_of(1, error), rest, Spread.part_of(rest, error))
-  if not need.room.after(steps * step, dose_spread, purest).is_filled() { return none }
-
-  dose = Dose { ingredient: need.at, strength: Strength.one_in(dilution), steps }
-  unguessed = try beside(Offer { dose, purity: purest, undiluted: need.undiluted })
-  room = need.room.after(0, unguessed, foreign)
-
-  var found: Offer? = none, most = heaviest / step / dilution
-  for unit in ink_units(trial, dilution) {
-    var ink = premixing.ink_steps_for(steps, dilution).round_up(unit), looks = 0
-    while ink <= most {
-      cup = Cup.of(trial, ink, dilution)
-      var enough = least_where(ink, most, more => {
-        room.after(steps * step, dose_spread, cup.purity(more)).is_filled()
-      }) else break
-
-      // The rest of the pot takes far longer to judge, so it only sees cups that are safe so far.
-      if enough == ink and beside(cup.offer(need, steps, ink)) is none {
-        enough = least_where(ink, most, more => beside(cup.offer(need, steps, more)) is not none)
-          else break
-      }
-
-      if enough == ink {
-        found = cup.offer(need, steps, ink)
-        most = ink - 1
-      }
-
-      looks += 1
-      ink = (if looks < close_looks { enough } else { max(enough, 2 * ink) }).round_up(unit)
-    }
-  }
-
-  found
-}
-
-data Cup { step: Int, dilution: Int, ink_spread: Spread, base_spread: Spread }
-
-fn Cup.of(trial: Trial, ink_steps: Int, dilution: Int) -> Cup {
-  Cup {
-    step: trial.target.step(),
-    dilution,
-    ink_spread: trial.spread_of(ink_steps),
-    base_spread: trial.spread_of(ink_steps * (dilution - 1)),
-  }
-}
-
-fn Cup.purity(self, ink_steps: Int) -> Purity {
-  ink = ink_steps * @step
-  Purity.of(ink, @ink_spread, ink * (@dilution - 1), @base_spread)
-}
-
-fn Cup.offer(self, need: Need, dose_steps: Int, ink_steps: Int) -> Offer {
-  ink = ink_steps * @step
-  strength = Strength { ink, whole: ink * @dilution }
-  dose = Dose { ingredient: need.at, strength, steps: dose_steps }
-  Offer { dose, purity: @purity(ink_steps), undiluted: need.undiluted }
-}
-
-// Returns the counts of steps whose multiples put a cup's ink, or just its base, on one balance.
-fn ink_units(trial: Trial, dilution: Int) -> List<Int> {
-  var units = List<Int>()
-  for balance in trial.problem.job.balances {
-    unit = trial.unit(balance.step)
-    units.push_unique(unit)
-    units.push_unique(unit / unit.gcd(dilution - 1))
-  }
-
-  units
-}
-
-// Bisects for the first number that passes a test, which all the later ones must pass too.
-fn least_where(first: Int, last: Int, passes: fn(Int) -> Bool) -> Int? {
-  if not passes(last) { return none }
-
-  var low = first, high = last
-  while low < high {
-    middle = low + (high - low) / 2
-    if passes(middle) { high = middle } else { low = middle + 1 }
-  }
-
-  low
 }
