@@ -40,8 +40,7 @@ pub fn usual_at(problem: Problem, counting: Counting, target: Target) -> Found? 
 
   match counting {
     :as_shown => as_shown(problem, target)
-    :with_errors =>
-      safely(problem, target, leeway => safe_mix.choose(problem, target, none, leeway))
+    :with_errors => safely(problem, target, leeway => safe_mix.usual_mix(problem, target, leeway))
   }
 }
 

@@ -1,4 +1,5 @@
-// Replaces the new cups that are too heavy, at the same total.
+// Makes a plan's new cups fit the job's limit, at the same total. A heavy cup is cut down, or else
+// takes another strength, or else only the last fraction of a step is premixed.
 import ./attempts { Counting, Found }
 import ./easing
 import ./fit { Strength, Target }
@@ -7,9 +8,7 @@ import ./plan { Job }
 import ./premixing { Dose, all_dilutions }
 import ./problem { Problem }
 import ./recipe { Span }
-import ./safe_doses
-import ./safe_mix
-import ./trial { Limit, Trial }
+import ./safe_downsizing
 
 // The first choices nearly always go together, unless the base's tolerance is very narrow. With
 // many cups, there are too many combinations to try them all.
@@ -22,23 +21,20 @@ pub fn fit_cups(problem: Problem, counting: Counting, usual: Found) -> Found? {
 
   (job, target) = (problem.job, usual.target)
   if usual.plan.fits_cups(job) { return usual }
-  limit = try job.cup
   if counting == :as_shown { return fit_as_shown(problem, usual) }
 
   cut = cut_safely(job, usual) else usual
   if cut.plan.fits_cups(job) { return cut }
   if fit_as_shown(problem, usual) is some(found) and found.is_safe(job) { return found }
 
-  // The last try may cut a cup down and move other amounts for it, which saves a larger batch.
-  for cups in [Limit { cup: limit, usual: cut.mix }, Limit { cup: limit }] {
-    return attempts.safely(
-      problem,
-      target,
-      leeway => safe_mix.choose(problem, target, cups, leeway),
-    ) else continue
-  }
+  changed = attempts.safely(problem, target, leeway => {
+    safe_downsizing.with_other_strengths(problem, target, cut.mix, leeway)
+  })
 
-  none
+  if changed is not none { return changed }
+
+  // The last try may cut a cup down and move other amounts for it, which saves a larger batch.
+  attempts.safely(problem, target, leeway => safe_downsizing.from_scratch(problem, target, leeway))
 }
 
 // Returns the plan that exact balances would get. The earlier ingredients get their first choices
@@ -112,14 +108,9 @@ pub fn first_combination<T: Copy, R: Owned>(choices: [List<T>], attempt: fn([T])
 // Rules out most totals without working out their usual plan, which is slow if it has many cups.
 // It may only rule out a total where no plan could fit, so it mustn't lean on a search's guesses.
 pub fn could_fit(problem: Problem, counting: Counting, target: Target) -> Bool {
-  limit = problem.job.cup else return true
   if not each_has_a_dose(problem, target) { return false }
   if counting == :as_shown { return true }
-  if not problem.could_end_safe(target) { return false }
-
-  cups = Limit { cup: limit }
-  blank = Trial.hopeful(problem, target, cups)
-  safe_doses.each_has_a_safe_dose(blank.guessing(blank.least_guess()))
+  problem.could_end_safe(target) and safe_downsizing.each_has_a_safe_dose(problem, target)
 }
 
 // Whether every ingredient has whole steps, or some dose that fits.

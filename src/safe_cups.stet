@@ -41,6 +41,12 @@ pub fn cut_down(dose: Unsized, heaviest: Int) -> Offer? {
   dose.need.if_safe(Dose { ingredient: dose.need.at, strength, steps: dose.steps })
 }
 
+// Returns the lightest cup that keeps the ingredient safe, up to `heaviest`.
+pub fn lightest(dose: Unsized, heaviest: Int) -> Offer? {
+  if truest(dose) is none { return none }
+  lightest_where(dose, heaviest, _ => true)
+}
+
 // No cup, however heavy, is truer than one that's all full loads. So this offer is only a bound,
 // and has no size. It's none if even that cup wouldn't be safe.
 pub fn truest(dose: Unsized) -> Offer? {
@@ -50,9 +56,9 @@ pub fn truest(dose: Unsized) -> Offer? {
   if dose.is_safe_with(purity) { dose.offer(Strength.one_in(dose.dilution), purity) } else { none }
 }
 
-// Returns the lightest cup that keeps the ingredient safe, of those that suit the caller too. More
-// loads have more error, so a heavier cup isn't always safer. But among the multiples of one
-// balance's step the error only grows, so each of those is searched on its own.
+// Returns the lightest of the safe cups that suit the caller too. More loads have more error, so a
+// heavier cup isn't always safer. But among the multiples of one balance's step the error only
+// grows, so each of those is searched on its own.
 pub fn lightest_where(dose: Unsized, heaviest: Int, suits: fn(Offer) -> Bool) -> Offer? {
   step = dose.need.trial.target.step()
   var found: Offer? = none, most = heaviest / step / dose.dilution

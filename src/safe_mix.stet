@@ -1,12 +1,11 @@
 // Chooses what goes into the pot so that it ends safe, when the balances have errors.
-import ./downsizing
 import ./fit { Choice, Strength, Target }
 import ./pot
 import ./premixing { Dose, Mix }
 import ./problem { Problem }
 import ./rooms { Room, Spread, pure }
 import ./safe_doses { Offer, Offers }
-import ./trial { Limit, Trial }
+import ./trial { Trial }
 
 // A guess is nearly always right by the second round, but two guesses can lead to each other.
 const max_rounds = 4
@@ -19,24 +18,27 @@ type Style =
   | strongest  // Whatever brings the least base is used, however heavy its cup.
 
 // For each ingredient, its undiluted steps and any dose.
-data Draft { direct: List<Int>, dosed: List<Offer?> }
+pub data Draft { direct: List<Int>, dosed: List<Offer?> }
 
 fn Draft.doses(self) -> List<Dose> { @dosed.filter_map(offer => offer?.dose) }
 
 // Returns a mix that brings the pot to the target, and that's safe if it's weighed in the truest
-// way, give or take the leeway. Amounts only leave the recipe for the sake of their errors if
-// there's no other way, or if that saves a premix.
-pub fn choose(problem: Problem, target: Target, limit: Limit?, leeway: F64) -> Mix? {
+// way, give or take the leeway. Its new cups may be any size.
+pub fn usual_mix(problem: Problem, target: Target, leeway: F64) -> Mix? {
+  best_mix(problem, target, leeway, blank => settled_draft(blank, safe_doses.usual_offers))
+}
+
+// Drafts a mix for each way of picking the amounts. They only leave the recipe for the sake of
+// their errors if there's no other way, or if that saves a premix.
+pub fn best_mix(
+  problem: Problem,
+  target: Target,
+  leeway: F64,
+  drafting: fn(Trial) -> Draft?,
+) -> Mix? {
   var best: Mix? = none
   for picking in trial.Picking.all {
-    blank = Trial { problem, target, limit, leeway, picking }
-    settled = settle(blank.guessing(blank.first_guess()), trial => draft_for(trial))
-    draft = (if limit?.usual is some(usual) {
-      with_other_strengths(blank, usual, settled)
-    } else {
-      settled
-    }) else continue
-
+    draft = drafting(Trial { problem, target, leeway, picking }) else continue
     mix = Mix { doses: draft.doses(), direct: draft.direct }
     if mix.doses.is_empty() { return mix }
     if best is not some(known) or premixes_in(mix) < premixes_in(known) { best = mix }
@@ -47,6 +49,16 @@ pub fn choose(problem: Problem, target: Target, limit: Limit?, leeway: F64) -> M
 
 fn premixes_in(mix: Mix) -> (Int, Int) {
   (mix.doses.count(dose => dose.cup is none), mix.doses.size)
+}
+
+// Returns a safe draft, whose doses are among the offers for their ingredients.
+pub fn settled_draft(blank: Trial, offers_of: fn(Trial, Size) -> Offers) -> Draft? {
+  settle(blank.guessing(blank.first_guess()), trial => draft_for(trial, offers_of))
+}
+
+// Returns a safe draft that has just these doses.
+pub fn draft_with(first: Trial, dosed: [Offer?]) -> Draft? {
+  settle(first, trial => complete(trial, dosed))
 }
 
 // Takes each draft's errors as the next guess. A draft with doses may be safe before the guess is
@@ -69,67 +81,13 @@ fn settle(first: Trial, drafting: fn(Trial) -> Draft?) -> Draft? {
   found
 }
 
-fn spreads_of(trial: Trial, draft: Draft) -> List<Spread> {
+pub fn spreads_of(trial: Trial, draft: Draft) -> List<Spread> {
   List.filled_by(draft.direct.size, at => {
     trial.spread_of(draft.direct[at]).plus(dose_spread(trial, draft.dosed[at]))
   })
 }
 
-// The cups in a draft are each sized for their own ingredient, which may leave the base unsafe, or
-// lead to a heavier strength than it needs. So each cup that replaces a usual one is chosen again,
-// as the lightest that leaves the whole pot safe. The earlier ingredients choose first.
-fn with_other_strengths(blank: Trial, usual: Mix, settled: Draft?) -> Draft? {
-  hopeful = blank.guessing(blank.least_guess())
-  var draft = settled else try replace_heavy(hopeful, usual)
-  for at, dosed in copy draft.dosed {
-    offer = dosed else continue
-    if offer.dose.cup is not none or usual.doses.has(offer.dose) { continue }
-    best = suited(hopeful, draft.dosed, at).min_by(each => rank(each)) else continue
-    if rank(best) < rank(offer) { draft = try with_offers(hopeful, draft.dosed, [best]) }
-  }
-
-  draft
-}
-
-// An earlier cup is best, and then a cup for all of the ingredient, the lightest and the strongest.
-fn rank(offer: Offer) -> (Bool, Bool, Int, Int) {
-  (offer.dose.cup is none, offer.undiluted > 0, offer.dose.strength.whole, offer.dose.dilution())
-}
-
-// Returns the usual mix with any cups that fit in place of its heavy ones. One light cup can use up
-// all the room that the base has, so the heaviest cups that fit are tried too.
-fn replace_heavy(hopeful: Trial, usual: Mix) -> Draft? {
-  var dosed = no_doses(hopeful)
-  for dose in usual.doses {
-    dosed[dose.ingredient] = Offer.of(hopeful, dose, usual.direct[dose.ingredient])
-  }
-
-  heavy = usual.doses.filter(dose => not dose.cup_fits(hopeful.problem.job))
-  choices = heavy.map(dose => {
-    suited(hopeful, dosed, dose.ingredient) + safe_doses.heaviest_offers(hopeful, dose.ingredient)
-  })
-
-  downsizing.first_combination(choices, offers => with_offers(hopeful, dosed, offers))
-}
-
-// Lists an ingredient's offers that leave the whole pot safe, beside the other doses.
-fn suited(hopeful: Trial, dosed: [Offer?], at: Size) -> List<Offer> {
-  found = safe_doses.offers_beside(hopeful, at, offer => {
-    real = hopeful.guessing(spreads_of(hopeful, try with_offers(hopeful, dosed, [offer])))
-    real.others(at).minus(hopeful.others(at))
-  })
-
-  found.in_order()
-}
-
-// Returns a safe draft with these offers in place of their ingredients' doses.
-fn with_offers(hopeful: Trial, dosed: [Offer?], offers: [Offer]) -> Draft? {
-  var changed = copy dosed
-  for offer in offers { changed[offer.dose.ingredient] = offer }
-  settle(hopeful, trial => complete(trial, changed))
-}
-
-fn draft_for(trial: Trial) -> Draft? {
+fn draft_for(trial: Trial, offers_of: fn(Trial, Size) -> Offers) -> Draft? {
   var choices = List<Choice>(), needy = List<Size>()
   for at, content in trial.problem.contents {
     if trial.undiluted(at, content, trial.room(at)) is some(choice) {
@@ -139,15 +97,19 @@ fn draft_for(trial: Trial) -> Draft? {
     }
   }
 
-  if not needy.is_empty() { return premixed(trial, needy) }
+  if not needy.is_empty() {
+    return premixed(trial, needy, try offers_for(trial, needy, offers_of))
+  }
+
   if choices.size < trial.problem.contents.size { return none }
   Draft { direct: try trial.share_out(choices, trial.target.steps), dosed: no_doses(trial) }
 }
 
-fn no_doses(trial: Trial) -> List<Offer?> { List<Offer?>.filled(trial.problem.contents.size, none) }
+pub fn no_doses(trial: Trial) -> List<Offer?> {
+  List<Offer?>.filled(trial.problem.contents.size, none)
+}
 
-fn premixed(trial: Trial, needy: [Size]) -> Draft? {
-  offers = try offers_for(trial, needy)
+fn premixed(trial: Trial, needy: [Size], offers: [Offers]) -> Draft? {
   var tried = List<List<Offer?>>()
   for style in Style.all {
     var dosed = no_doses(trial)
@@ -177,13 +139,13 @@ fn premixed(trial: Trial, needy: [Size]) -> Draft? {
 }
 
 // Cups take long to work out, so this gives up as soon as they'd bring too much base.
-fn offers_for(trial: Trial, needy: [Size]) -> List<Offers>? {
+fn offers_for(trial: Trial, needy: [Size], offers_of: fn(Trial, Size) -> Offers) -> List<Offers>? {
   base = premixing.base_of(trial.problem.job)
   var offers = List<Offers>()
   var spare = trial.problem.job.recipe.allowed(base, trial.target.total).high
     - trial.problem.contents[base].low
   for at in needy {
-    found = safe_doses.offers(trial, at)
+    found = offers_of(trial, at)
     spare -= try found.in_order().map(offer => base_in(trial, offer.dose)).min()
     if spare < 0 { return none }
     offers.push(found)

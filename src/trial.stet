@@ -2,9 +2,8 @@
 // ranges, so a trial guesses the errors first, and chooses its amounts under that guess. Each
 // amount is taken to be weighed in the truest way.
 import ./fit { Choice, Target }
-import ./premixing { Mix }
 import ./problem { Problem }
-import ./quantity { PositiveWeight, picograms_per_microgram }
+import ./quantity { picograms_per_microgram }
 import ./recipe { Span }
 import ./rooms { Purity, Room, Spread, foreign, pure }
 import ./splits
@@ -18,14 +17,9 @@ pub type Picking =
 // error is a large part of a load.
 const max_looks = 16
 
-// The most that a new cup may weigh. If there's a usual mix for this total, its cups that fit are
-// kept, and the others take another strength.
-pub data Limit { cup: PositiveWeight, usual: Mix? = none }
-
 pub data Trial {
   problem: read Problem,
   target: Target,
-  limit: read Limit?,
   leeway: F64,
   picking: Picking,
   spreads: List<Spread> = [],  // The guess, for all that goes into the pot for each ingredient.
@@ -33,9 +27,9 @@ pub data Trial {
 }
 
 // Guesses that nothing more has any error, so whatever is unsafe in this trial is unsafe in all.
-pub fn Trial.hopeful(problem: Problem, target: Target, limit: read Limit? = none) -> Trial {
+pub fn Trial.hopeful(problem: Problem, target: Target) -> Trial {
   spreads = List.filled(problem.contents.size, Spread {})
-  Trial { problem, target, limit, leeway: rooms.rounding, picking: :truest, spreads }
+  Trial { problem, target, leeway: rooms.rounding, picking: :truest, spreads }
 }
 
 pub fn Trial.guessing(self, take spreads: List<Spread>) -> Trial {
