@@ -39,17 +39,17 @@ pub fn usual_at(problem: Problem, counting: Counting, target: Target) -> Found? 
   claim if result is some(found) { found.is_for(problem.job) }
 
   match counting {
-    :as_shown => as_shown(problem, target)
+    :as_shown => usual_as_shown(problem, target)
     :with_errors => safely(problem, target, leeway => safe_mix.usual_mix(problem, target, leeway))
   }
 }
 
-fn as_shown(problem: Problem, target: Target) -> Found? {
+fn usual_as_shown(problem: Problem, target: Target) -> Found? {
   proved require problem.job.balances.has(target.step_balance)
   claim if result is some(found) { found.is_for(problem.job) }
 
   for style in Style.all {
-    mix = premixing.choose(problem, target, style) else continue
+    mix = premixing.mix_in_style(problem, target, style) else continue
     plan = loading.plan_for(mix, target.step_balance, :fewest_loads, problem.job)
     return Found { target, mix, plan }
   }
@@ -64,7 +64,7 @@ pub fn safe_as_shown(problem: Problem, target: Target) -> Found? {
   job = problem.job
   finest = step_balances(job, :as_shown)
   step_balance = try finest.first_where(balance => balance.step == target.step())
-  found = try as_shown(problem, Target { ..target, step_balance })
+  found = try usual_as_shown(problem, Target { ..target, step_balance })
 
   // The floats are much quicker, and rule out most plans.
   if easing.seems_safe(found.plan, job) and found.is_safe(job) { found } else { none }

@@ -48,7 +48,7 @@ fn fit_as_shown(problem: Problem, usual: Found) -> Found? {
   for dose in usual.mix.doses {
     choices.push(match cut_down(problem.job, target, dose) {
       some(kept) => [kept]
-      none => replacements(problem, target, dose.ingredient)
+      none => fitting_doses(problem, target, dose.ingredient)
     })
   }
 
@@ -118,7 +118,7 @@ fn each_has_a_dose(problem: Problem, target: Target) -> Bool {
   recipe = problem.job.recipe
   for at, content in problem.contents {
     if at == recipe.base or target.choice(recipe, at, content) is not none { continue }
-    if replacements(problem, target, at).is_empty() { return false }
+    if fitting_doses(problem, target, at).is_empty() { return false }
   }
 
   true
@@ -126,7 +126,7 @@ fn each_has_a_dose(problem: Problem, target: Target) -> Bool {
 
 // Lists an ingredient's doses from the best to the worst. An earlier cup that brought too much base
 // may do once another cup is stronger.
-fn replacements(problem: Problem, target: Target, at: Size) -> List<Dose> {
+fn fitting_doses(problem: Problem, target: Target, at: Size) -> List<Dose> {
   premixing.leftover_doses(problem, target, at)
     + new_doses(problem.job, target, at, problem.contents[at])
     + new_doses(problem.job, target, at, premixing.nearly_enough(problem, target, at))

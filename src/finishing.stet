@@ -76,16 +76,16 @@ fn plans_at_batch(problem: Problem) -> List<Plan> {
   plans
 }
 
-data Range { least: Int, most: Int }
+data StepRange { least: Int, most: Int }
 
 // The ranges are for each of the pot's cups, and then for each ingredient. So are an ingredient's
 // purities, which say how much of each pour may truly be that ingredient.
-data Search { trial: Trial, purities: List<List<Purity>> }
+data FinishSearch { trial: Trial, purities: List<List<Purity>> }
 
-fn Search.of(problem: Problem, target: Target) -> Search {
+fn FinishSearch.of(problem: Problem, target: Target) -> FinishSearch {
   in_cups = problem.job.pot.premixes.map(cup => rooms.purities_in(cup))
   count = problem.contents.size
-  Search {
+  FinishSearch {
     trial: Trial.hopeful(problem, target),
     purities: List.filled_by(count, at => {
       in_cups.map(cup => cup[at])
@@ -103,11 +103,14 @@ fn any_finish(problem: Problem, target: Target) -> Plan? {
   claim if result is some(plan) { plan.uses_only(problem.job.balances) }
 
   (job, steps) = (problem.job, target.steps)
-  search = Search.of(problem, target)
-  doses =
-    job.pot.premixes.map(cup => Range { least: 0, most: min(cup.usable() / target.step(), steps) })
-  direct = List.filled(problem.contents.size, Range { least: 0, most: steps })
-  var waiting: List<List<Range>> = [doses + direct]
+  search = FinishSearch.of(problem, target)
+  doses = job.pot.premixes.map(cup => StepRange {
+    least: 0,
+    most: min(cup.usable() / target.step(), steps),
+  })
+
+  direct = List.filled(problem.contents.size, StepRange { least: 0, most: steps })
+  var waiting: List<List<StepRange>> = [doses + direct]
   for _ in 0..max_looks {
     wider = try waiting.pop()
     ranges = search.narrowed(wider) else continue
@@ -129,12 +132,12 @@ fn any_finish(problem: Problem, target: Target) -> Plan? {
 }
 
 // Each range has to be a single count by now.
-fn truest_plan(ranges: [Range], step_balance: Balance, job: Job) -> Plan {
+fn truest_plan(ranges: [StepRange], step_balance: Balance, job: Job) -> Plan {
   proved require job.balances.has(step_balance)
   claim result.uses_only(job.balances)
 
   pours = ranges.map(
-    range => loading.weigh(range.least * step_balance.step, step_balance, :least_error, job)
+    range => loading.loads_for(range.least * step_balance.step, step_balance, :least_error, job)
   )
   cups = job.pot.premixes.size
   Plan { cups: [], doses: pours[..cups], direct: pours[cups..] }
@@ -142,7 +145,7 @@ fn truest_plan(ranges: [Range], step_balance: Balance, job: Job) -> Plan {
 
 // Leaves out the steps that can't be safe, whatever the other pours are. Each pour counts with the
 // least error of any amount in its range.
-fn Search.narrowed(self, take ranges: List<Range>) -> List<Range>? {
+fn FinishSearch.narrowed(self, take ranges: List<StepRange>) -> List<StepRange>? {
   target = @trial.target
   (step, steps) = (F64(target.step()), F64(target.steps))
   spreads = ranges.map(range => @trial.least_spread(range.least, range.most))
@@ -167,7 +170,7 @@ fn Search.narrowed(self, take ranges: List<Range>) -> List<Range>? {
 
 // Narrows the ranges so that the sum of each pour's steps times its factor can be at most `limit`.
 // Returns none if it can't.
-fn keep_to(edit ranges: List<Range>, limit: F64, factor: fn(Size) -> F64) -> ()? {
+fn keep_to(edit ranges: List<StepRange>, limit: F64, factor: fn(Size) -> F64) -> ()? {
   var spare = limit + limit.abs() * rooms.rounding
   for pour, range in ranges {
     lowest = min(F64(range.least) * factor(pour), F64(range.most) * factor(pour))
@@ -191,33 +194,33 @@ fn keep_to(edit ranges: List<Range>, limit: F64, factor: fn(Size) -> F64) -> ()?
 }
 
 // The doses go first, and then the small additions, so that the largest takes up the rounding.
-fn Search.next_to_split(self, ranges: [Range]) -> Size? {
+fn FinishSearch.next_to_split(self, ranges: [StepRange]) -> Size? {
   List
     .filled_by(ranges.size, pour => pour)
     .filter(pour => ranges[pour].least < ranges[pour].most)
     .min_by(pour => (not @is_dose(pour), ranges[pour].most))
 }
 
-fn Search.is_dose(self, pour: Size) -> Bool { pour < @trial.problem.job.pot.premixes.size }
+fn FinishSearch.is_dose(self, pour: Size) -> Bool { pour < @trial.problem.job.pot.premixes.size }
 
 // Splits a pour's range, and lists the pieces from the best to the worst.
-fn Search.pieces(self, ranges: [Range], pour: Size) -> List<Range> {
-  Range { least, most } = ranges[pour]
+fn FinishSearch.pieces(self, ranges: [StepRange], pour: Size) -> List<StepRange> {
+  StepRange { least, most } = ranges[pour]
   wanted = if @is_dose(pour) and least == 0 { 0 } else { @closest(ranges, pour) }
   middle = least + (most - least) / 2
-  (lower, upper) = (Range { least, most: middle }, Range { least: middle + 1, most })
+  (lower, upper) = (StepRange { least, most: middle }, StepRange { least: middle + 1, most })
   if wanted < least { return [lower, upper] }
   if wanted > most { return [upper, lower] }
 
   [
-    Range { least: wanted, most: wanted },
-    Range { least, most: wanted - 1 },
-    Range { least: wanted + 1, most },
+    StepRange { least: wanted, most: wanted },
+    StepRange { least, most: wanted - 1 },
+    StepRange { least: wanted + 1, most },
   ].filter(piece => piece.least <= piece.most)
 }
 
 // Returns the steps of a pour that bring the first of its ingredients up to the recipe.
-fn Search.closest(self, ranges: [Range], pour: Size) -> Int {
+fn FinishSearch.closest(self, ranges: [StepRange], pour: Size) -> Int {
   target = @trial.target
   var steps = F64(target.steps)
   for at, purities in @purities {

@@ -14,9 +14,10 @@ pub fn plan_for(mix: Mix, step_balance: Balance, way: Way, job: Job) -> Plan {
   claim result.uses_only(job.balances)
 
   var plan = Plan.nothing(job.pot)
-  plan.direct = mix.direct.map(steps => weigh(steps * step_balance.step, step_balance, way, job))
+  plan.direct =
+    mix.direct.map(steps => loads_for(steps * step_balance.step, step_balance, way, job))
   for dose in mix.doses {
-    loads = weigh(dose.steps * step_balance.step, step_balance, way, job)
+    loads = loads_for(dose.steps * step_balance.step, step_balance, way, job)
     if dose.cup is some(cup) {
       plan.doses[cup] = loads
     } else {
@@ -46,12 +47,12 @@ pub fn cup_for(dose: Dose, name: Str, step_balance: Balance, way: Way, job: Job)
 
   base = premixing.base_of(job)
   var loads = List.filled(job.recipe.ingredients.size, Loads())
-  loads[dose.ingredient] = weigh(dose.strength.ink, step_balance, way, job)
-  loads[base] = weigh(dose.strength.whole - dose.strength.ink, step_balance, way, job)
+  loads[dose.ingredient] = loads_for(dose.strength.ink, step_balance, way, job)
+  loads[base] = loads_for(dose.strength.whole - dose.strength.ink, step_balance, way, job)
   Cup { name, loads }
 }
 
-pub fn weigh(amount: Weight, step_balance: Balance, way: Way, job: Job) -> Loads {
+pub fn loads_for(amount: Weight, step_balance: Balance, way: Way, job: Job) -> Loads {
   proved require job.balances.has(step_balance)
   claim every weighing in result { job.balances.has(weighing.balance) }
 

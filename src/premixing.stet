@@ -31,7 +31,7 @@ pub fn Dose.cup_fits(self, job: Job) -> Bool {
 pub data Mix { doses: List<Dose>, direct: List<Int> }
 
 // Returns a mix that brings the pot to the target, or none if this style doesn't give one.
-pub fn choose(problem: Problem, target: Target, style: Style) -> Mix? {
+pub fn mix_in_style(problem: Problem, target: Target, style: Style) -> Mix? {
   var mix = try complete(problem, target, try doses_in(style, problem, target))
 
   // One weak cup can spoil the leftover style, so the cups are tried for each new premix in turn.

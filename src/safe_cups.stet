@@ -34,7 +34,7 @@ fn Unsized.offer(self, strength: Strength, purity: Purity) -> Offer {
 }
 
 // Returns the cup that's cut down to the job's limit, if that's safe and no more than `heaviest`.
-pub fn cut_down(dose: Unsized, heaviest: Int) -> Offer? {
+pub fn cut_to_limit(dose: Unsized, heaviest: Int) -> Offer? {
   trial = dose.need.trial
   strength = try downsizing.fullest_cup(trial.problem.job, trial.target, dose.steps, dose.dilution)
   if strength.whole > heaviest { return none }
@@ -43,13 +43,13 @@ pub fn cut_down(dose: Unsized, heaviest: Int) -> Offer? {
 
 // Returns the lightest cup that keeps the ingredient safe, up to `heaviest`.
 pub fn lightest(dose: Unsized, heaviest: Int) -> Offer? {
-  if truest(dose) is none { return none }
+  if truest_offer(dose) is none { return none }
   lightest_where(dose, heaviest, _ => true)
 }
 
 // No cup, however heavy, is truer than one that's all full loads. So this offer is only a bound,
 // and has no size. It's none if even that cup wouldn't be safe.
-pub fn truest(dose: Unsized) -> Offer? {
+pub fn truest_offer(dose: Unsized) -> Offer? {
   error = balances.least_relative_error(dose.need.trial.problem.job.balances)
   rest = dose.dilution - 1
   purity = Purity.of(1, Spread.part_of(1, error), rest, Spread.part_of(rest, error))

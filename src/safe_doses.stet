@@ -73,20 +73,20 @@ pub fn usual_offers(trial: Trial, at: Size) -> Offers {
 pub fn offers(trial: Trial, at: Size, heaviest: Int, sized: fn(Unsized, Int) -> Offer?) -> Offers {
   all = Need.of(trial, at)
   var found = Offers {
-    leftovers: leftovers(all),
+    leftovers: leftover_offers(all),
     whole: new_cups(all, heaviest, sized),
     sparing: [],
   }
 
   if all.last_fraction() is some(fraction) {
-    found.leftovers.append(leftovers(fraction))
+    found.leftovers.append(leftover_offers(fraction))
     found.sparing = new_cups(fraction, heaviest, sized)
   }
 
   found
 }
 
-fn leftovers(need: Need) -> List<Offer> {
+fn leftover_offers(need: Need) -> List<Offer> {
   trial = need.trial
   premixing.leftovers(trial.problem.job, trial.target, need.at, need.content)
     .filter_map(leftover => {

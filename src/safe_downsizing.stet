@@ -45,7 +45,7 @@ pub fn each_has_a_safe_dose(problem: Problem, target: Target) -> Bool {
 
 fn fitting_offers(trial: Trial, at: Size) -> Offers {
   safe_doses.offers(trial, at, trial.problem.job.heaviest_cup(), (dose, heaviest) => {
-    safe_cups.lightest(dose, heaviest) else safe_cups.cut_down(dose, heaviest)
+    safe_cups.lightest(dose, heaviest) else safe_cups.cut_to_limit(dose, heaviest)
   })
 }
 
@@ -73,7 +73,7 @@ fn newly_cut(dose: Unsized, heaviest: Int, usual: Mix) -> Offer? {
       and not each.cup_fits(dose.need.trial.problem.job)
   })
 
-  if was_tried { none } else { safe_cups.cut_down(dose, heaviest) }
+  if was_tried { none } else { safe_cups.cut_to_limit(dose, heaviest) }
 }
 
 // Returns the usual mix with any cups that fit in place of its heavy ones. One light cup can use up
@@ -87,10 +87,11 @@ fn replace_heavy(hopeful: Trial, usual: Mix) -> Draft? {
   whole_pot = WholePot { hopeful, dosed }
   heavy = usual.doses.filter(dose => not dose.cup_fits(hopeful.problem.job))
   choices = heavy.map(dose => {
-    whole_pot.replacements(dose.ingredient, usual) + heaviest_offers(hopeful, dose.ingredient)
+    whole_pot.allowed_replacements(dose.ingredient, usual)
+      + heaviest_offers(hopeful, dose.ingredient)
   })
 
-  downsizing.first_combination(choices, offers => whole_pot.draft_with(offers))
+  downsizing.first_combination(choices, offers => whole_pot.redrafted(offers))
 }
 
 // Lists the safe cups that are as heavy as the limit allows, of every strength.
@@ -101,7 +102,7 @@ fn heaviest_offers(trial: Trial, at: Size) -> List<Offer> {
     need = each else continue
     for dilution in all_dilutions {
       dose = Unsized.closest(need, dilution, trial.target.aim) else continue
-      offer = safe_cups.cut_down(dose, trial.problem.job.heaviest_cup()) else continue
+      offer = safe_cups.cut_to_limit(dose, trial.problem.job.heaviest_cup()) else continue
       found.push(offer)
     }
   }
@@ -117,15 +118,15 @@ fn lightened(hopeful: Trial, usual: Mix, take draft: Draft) -> Draft? {
     offer = dosed else continue
     if offer.dose.cup is not none or usual.doses.has(offer.dose) { continue }
     whole_pot = WholePot { hopeful, dosed: draft.dosed }
-    best = whole_pot.replacements(at, usual).min_by(each => rank(each)) else continue
-    if rank(best) < rank(offer) { draft = try whole_pot.draft_with([best]) }
+    best = whole_pot.allowed_replacements(at, usual).min_by(each => offer_rank(each)) else continue
+    if offer_rank(best) < offer_rank(offer) { draft = try whole_pot.redrafted([best]) }
   }
 
   draft
 }
 
 // An earlier cup is best, and then a cup for all of the ingredient, the lightest and the strongest.
-fn rank(offer: Offer) -> (Bool, Bool, Int, Int) {
+fn offer_rank(offer: Offer) -> (Bool, Bool, Int, Int) {
   (offer.dose.cup is none, offer.undiluted > 0, offer.dose.strength.whole, offer.dose.dilution())
 }
 
@@ -133,22 +134,22 @@ fn rank(offer: Offer) -> (Bool, Bool, Int, Int) {
 data WholePot { hopeful: read Trial, dosed: [Offer?] }
 
 // Returns a safe draft with these offers in place of their ingredients' doses.
-fn WholePot.draft_with(self, offers: [Offer]) -> Draft? {
+fn WholePot.redrafted(self, offers: [Offer]) -> Draft? {
   var changed = copy @dosed
   for offer in offers { changed[offer.dose.ingredient] = offer }
   safe_mix.draft_with(@hopeful, changed)
 }
 
-fn WholePot.allows(self, offer: Offer) -> Bool { @draft_with([offer]) is not none }
+fn WholePot.allows(self, offer: Offer) -> Bool { @redrafted([offer]) is not none }
 
 // Lists an ingredient's replacements that leave the whole pot safe, from the best to the worst.
-fn WholePot.replacements(self, at: Size, usual: Mix) -> List<Offer> {
+fn WholePot.allowed_replacements(self, at: Size, usual: Mix) -> List<Offer> {
   var found = safe_doses.offers(
     @hopeful,
     at,
     @hopeful.problem.job.heaviest_cup(),
     (dose, heaviest) => {
-      @lightest(dose, heaviest) else @if_allowed(newly_cut(dose, heaviest, usual))
+      @lightest_allowed(dose, heaviest) else @if_allowed(newly_cut(dose, heaviest, usual))
     },
   )
 
@@ -162,8 +163,8 @@ fn WholePot.if_allowed(self, take offer: Offer?) -> Offer? {
 }
 
 // The ingredient's room is first narrowed by the error that even the truest cup would bring about.
-fn WholePot.lightest(self, dose: Unsized, heaviest: Int) -> Offer? {
-  unguessed = try @unguessed_error(try safe_cups.truest(dose))
+fn WholePot.lightest_allowed(self, dose: Unsized, heaviest: Int) -> Offer? {
+  unguessed = try @unguessed_error(try safe_cups.truest_offer(dose))
   need = Need { ..dose.need, room: dose.need.room.after(0, unguessed, foreign) }
   safe_cups.lightest_where(Unsized { ..dose, need }, heaviest, offer => @allows(offer))
 }
@@ -172,6 +173,6 @@ fn WholePot.lightest(self, dose: Unsized, heaviest: Int) -> Offer? {
 // or none if they can't be safe.
 fn WholePot.unguessed_error(self, offer: Offer) -> Spread? {
   at = offer.dose.ingredient
-  real = @hopeful.guessing(safe_mix.spreads_of(@hopeful, try @draft_with([offer])))
+  real = @hopeful.guessing(safe_mix.spreads_of(@hopeful, try @redrafted([offer])))
   real.others(at).minus(@hopeful.others(at))
 }

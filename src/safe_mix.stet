@@ -10,8 +10,8 @@ import ./trial { Trial }
 // A guess is nearly always right by the second round, but two guesses can lead to each other.
 const max_rounds = 4
 
-// The ways to premix, in the order that they're tried.
-type Style =
+// Which of its offers an ingredient takes, in the order that they're tried.
+type Preference =
   | leftover   // A cup that was made earlier is used where it can be, and otherwise the lightest.
   | lightest   // All of the ingredient goes through the lightest new cup.
   | sparing    // Only the last fraction of a step does, for a recipe with little base to spare.
@@ -58,7 +58,7 @@ pub fn settled_draft(blank: Trial, offers_of: fn(Trial, Size) -> Offers) -> Draf
 
 // Returns a safe draft that has just these doses.
 pub fn draft_with(first: Trial, dosed: [Offer?]) -> Draft? {
-  settle(first, trial => complete(trial, dosed))
+  settle(first, trial => completed_draft(trial, dosed))
 }
 
 // Takes each draft's errors as the next guess. A draft with doses may be safe before the guess is
@@ -70,7 +70,7 @@ fn settle(first: Trial, drafting: fn(Trial) -> Draft?) -> Draft? {
     spreads = spreads_of(trial, draft)
     was_right = spreads == trial.spreads
     trial = first.guessing(spreads)
-    if is_safe(trial, draft) {
+    if draft_seems_safe(trial, draft) {
       if draft.doses().is_empty() { return draft }
       found = draft
     }
@@ -111,23 +111,26 @@ pub fn no_doses(trial: Trial) -> List<Offer?> {
 
 fn premixed(trial: Trial, needy: [Size], offers: [Offers]) -> Draft? {
   var tried = List<List<Offer?>>()
-  for style in Style.all {
+  for preference in Preference.all {
     var dosed = no_doses(trial)
-    for index, at in needy { dosed[at] = offer_in(style, trial, offers[index]) }
+    for index, at in needy { dosed[at] = offer_in(preference, trial, offers[index]) }
     if tried.has(dosed) { continue }
 
-    var draft = complete(trial, dosed) else {
+    var draft = completed_draft(trial, dosed) else {
       tried.push(dosed)
       continue
     }
 
-    // One weak cup can spoil a style, so better offers are tried for each ingredient in turn.
+    // One weak cup can spoil a draft, so better offers are tried for each ingredient in turn.
     for index, at in needy {
       for offer in offers[index].in_order() {
-        if offer == draft.dosed[at] or (offer.dose.cup is none and style != :strongest) { break }
+        if offer == draft.dosed[at] or (offer.dose.cup is none and preference != :strongest) {
+          break
+        }
+
         var changed = copy draft.dosed
         changed[at] = offer
-        draft = complete(trial, changed) else continue
+        draft = completed_draft(trial, changed) else continue
         break
       }
     }
@@ -160,8 +163,8 @@ fn base_in(trial: Trial, dose: Dose) -> Int {
   pot.portion(dose.steps * trial.target.step(), whole - ink, whole).low
 }
 
-fn offer_in(style: Style, trial: Trial, offers: Offers) -> Offer? {
-  match style {
+fn offer_in(preference: Preference, trial: Trial, offers: Offers) -> Offer? {
+  match preference {
     :leftover => offers.in_order().first()
     :lightest => offers.whole.first() else offers.in_order().first()
     :sparing => offers.sparing.first() else offer_in(:lightest, trial, offers)
@@ -170,7 +173,7 @@ fn offer_in(style: Style, trial: Trial, offers: Offers) -> Offer? {
 }
 
 // Shares out the steps that the doses leave, or returns none if they can't end safe.
-fn complete(undosed: Trial, dosed: [Offer?]) -> Draft? {
+fn completed_draft(undosed: Trial, dosed: [Offer?]) -> Draft? {
   doses = dosed.filter_map(offer => offer?.dose)
   steps_left = undosed.target.steps - doses.sum(dose => dose.steps)
   if steps_left < 0 { return none }
@@ -213,7 +216,7 @@ fn room_after(trial: Trial, dosed: [Offer?], at: Size) -> Room {
 }
 
 // The trial's guess has to be this draft's own errors.
-fn is_safe(trial: Trial, draft: Draft) -> Bool {
+fn draft_seems_safe(trial: Trial, draft: Draft) -> Bool {
   for at, steps in draft.direct {
     room = room_after(trial, draft.dosed, at)
     if not room.after(steps * trial.target.step(), trial.spread_of(steps), pure).is_filled() {
