@@ -3,9 +3,15 @@ import server/scenarios { CommandResult, run_command, start_command, write_file 
 import ./drawn { DrawnJob, Roughness, Slip, Slips }
 import ./printer { Ink, Printer, Scale, in_grams, micrograms, tonne }
 
-const studio = "bench: step 1 g capacity 2000 g\nfine: step 0.1 g capacity 200 g\n"
+const studio = "bench: step 1 g capacity 3000 g\nfine: step 0.1 g capacity 300 g\n"
 const orange = "żółć: 2 within 1%\nczerwień: 1 within 0,5%\n"
-const green = "clear base: 60 within 1% base\nżółć: 39.985 within 1%\nczerń: 0.015 within 2%\n"
+const green = """
+  # Poster green
+  clear base: 55 within 2% base
+  żółć: 38 within 1%
+  błękit: 6.985 within 1%
+  czerń: 0.015 within 2%
+  """
 
 fn with_tool(scene: fn()) {
   files = [("studio", studio), ("orange", orange), ("green", green)]
@@ -21,19 +27,19 @@ test "a sheet names a balance for every weight" with scenarios {
     Weigh each line on its own, on a tared balance.
 
     Add to the pot:
-      żółć      2 x 2000 g  on bench
-      żółć           667 g  on bench
-      czerwień      2000 g  on bench
-      czerwień       333 g  on bench
+      żółć      2 x 3000 g  on bench
+      żółć           647 g  on bench
+      czerwień      3000 g  on bench
+      czerwień       323 g  on bench
 
-    That makes 7000 g:
+    That makes 9970 g:
       ingredient  in the pot   error  allowed
-      żółć            4667 g  +0.01%       1%
-      czerwień        2333 g  -0.01%     0.5%
+      żółć            6647 g  +0.01%       1%
+      czerwień        3323 g  -0.01%     0.5%
 
     """
   with_tool(() => {
-    expect run_command("plan orange --balances studio --batch 7000")
+    expect run_command("plan orange --balances studio --batch 9970")
       == CommandResult { stdout: sheet }
   })
 }
@@ -47,14 +53,16 @@ test "a trace of black goes through a premix" with scenarios {
       czerń       0.1 g  on fine
 
     Add to the pot:
-      clear base  146.2 g  on fine
-      żółć          100 g  on fine
+      clear base  133.7 g  on fine
+      żółć           95 g  on fine
+      błękit       17.5 g  on fine
       premix 1      3.8 g  on fine
 
     That makes 250 g:
       ingredient  in the pot   error  allowed
-      clear base   149.962 g  -0.03%       1%
-      żółć             100 g  +0.04%       1%
+      clear base   137.462 g  -0.03%       2%
+      żółć              95 g   0.00%       1%
+      błękit          17.5 g  +0.21%       1%
       czerń          0.038 g  +1.33%       2%
 
     """
@@ -94,21 +102,13 @@ test "a rescue shows the damage, and what mends it" with scenarios {
   })
 }
 
-const poster = """
-  # Poster green
-  clear base: 55 within 2% base
-  żółć: 38 within 1%
-  błękit: 6.985 within 1%
-  czerń: 0.015 within 2%
-  """
-const poster_cup = "[premix 1]\nclear base: 9.9 g\nczerń: 0.1 g\n"
-const workshop = "bench: step 1 g capacity 3000 g\nfine: step 0.1 g capacity 300 g\n"
+const green_cup = "[premix 1]\nclear base: 9.9 g\nczerń: 0.1 g\n"
 const fine_only = "fine: step 0.1 g capacity 300 g\n"
 
 fn rescue_of(
   inks: Str,
   poured: Str,
-  scales: Str = workshop,
+  scales: Str = studio,
   batch: Int = 250,
   options: Str = "",
 ) -> CommandResult {
@@ -130,8 +130,8 @@ test "a mistyped or forgotten [pot] is refused, at the last cup's heading" with 
   inks = "clear base: 133.7 g\nżółć: 95 g\n"
   blue = "błękit: 21.3 g\n"
   with_tool(() => {
-    expect rescue_of(poster, "{poster_cup}\n[the pot]\n{inks}{blue}") == no_pot_after("the pot", 5)
-    expect rescue_of(poster, "[pot]\n{inks}{poster_cup}{blue}") == no_pot_after("premix 1", 4)
+    expect rescue_of(green, "{green_cup}\n[the pot]\n{inks}{blue}") == no_pot_after("the pot", 5)
+    expect rescue_of(green, "[pot]\n{inks}{green_cup}{blue}") == no_pot_after("premix 1", 4)
   })
 }
 
@@ -159,13 +159,13 @@ test "the [pot] after a cup may have nothing under it yet" with scenarios {
 
     """
   with_tool(() => {
-    expect rescue_of(poster, "{poster_cup}[pot]\n") == CommandResult { stdout: sheet }
+    expect rescue_of(green, "{green_cup}[pot]\n") == CommandResult { stdout: sheet }
   })
 }
 
 // The premix is already poured, and 6.2 g of it is left.
-fn poster_with_blue(blue: Str) -> Text {
-  "{poster_cup}[pot]\nclear base: 133.7 g\nżółć: 95 g\npremix 1: 3.8 g\nbłękit: {blue} g\n"
+fn green_with_blue(blue: Str) -> Text {
+  "{green_cup}[pot]\nclear base: 133.7 g\nżółć: 95 g\npremix 1: 3.8 g\nbłękit: {blue} g\n"
 }
 
 test "a rescue takes a smaller dose, if that leaves a tenth of the cup" with scenarios {
@@ -196,7 +196,7 @@ test "a rescue takes a smaller dose, if that leaves a tenth of the cup" with sce
 
     """
   with_tool(() => {
-    expect rescue_of(poster, poster_with_blue("42.5")) == CommandResult { stdout: sheet }
+    expect rescue_of(green, green_with_blue("42.5")) == CommandResult { stdout: sheet }
   })
 }
 
@@ -234,7 +234,7 @@ test "a rescue makes a new premix, sooner than empty a cup" with scenarios {
   with_tool(() => {
     expect rescue_of(inks, poured, fine_only, 100) == CommandResult { stdout: sheet }
 
-    (shown, some(asked)) = rescue_of(poster, poster_with_blue("46.5")).stdout.cut_text("Weigh each")
+    (shown, some(asked)) = rescue_of(green, green_with_blue("46.5")).stdout.cut_text("Weigh each")
       else panic("there's no sheet")
     expect shown.contains("  premix 1  6.2 g\n")
     expect asked.contains("Make premix 2 ") and not asked.contains("premix 1")
@@ -325,7 +325,7 @@ test "a line that could be an ink or a comment is refused" with scenarios {
       "inks",
       "clear base: 60 within 2% base\nyellow: 37 within 1%\n#C41 blue: 3 within 1%\n",
     )
-    write_file("scales", workshop)
+    write_file("scales", studio)
     expect run_command("plan inks --balances scales --batch 250") == ink_or_comment("inks:3")
   })
 }
@@ -356,7 +356,7 @@ test "a plain comment is skipped, and an ink may be known by its number" with sc
     """
   with_tool(() => {
     write_file("inks", inks)
-    write_file("scales", workshop)
+    write_file("scales", studio)
     expect run_command("plan inks --balances scales --batch 250") == CommandResult { stdout: sheet }
   })
 }
@@ -443,7 +443,7 @@ test "a reading that begins and ends with a bracket is counted" with scenarios {
 
 test "a reading in brackets is refused at its line" with scenarios {
   with_tool(() => {
-    refused = rescue_of(poster, "[pot]\nclear base: 133.7 g\nżółć: 95 g\n[błękit: 21.3 g]\n")
+    refused = rescue_of(green, "[pot]\nclear base: 133.7 g\nżółć: 95 g\n[błękit: 21.3 g]\n")
     expect refused.exit_code == 2 and refused.stdout == ""
     expect refused.stderr.starts_with("inkweigh: poured:4: ")
   })
@@ -747,7 +747,7 @@ test "a damaged file is answered or refused, and never crashes the tool" (
 }
 
 const real_bench = "bench: step 1 g capacity 3000 g error 1 g\n"
-const real_workshop = "{real_bench}fine: step 0.1 g capacity 300 g error 0.05 g\n"
+const real_studio = "{real_bench}fine: step 0.1 g capacity 300 g error 0.05 g\n"
 const purple = "red: 1 within 2%\nblue: 1 within 2%\n"
 
 test "with errors, each table shows how far every ingredient could truly be off" with scenarios {
@@ -787,9 +787,9 @@ test "with errors, each table shows how far every ingredient could truly be off"
     błękit: 83.8 g on fine
     premix 1: 15 g on fine
     """
-  inks = poster.replace("0.015 within 2%", "0.015 within 5%")
+  inks = green.replace("0.015 within 2%", "0.015 within 5%")
   with_tool(() => {
-    expect rescue_of(inks, poured, real_workshop, 1000) == CommandResult { stdout: sheet }
+    expect rescue_of(inks, poured, real_studio, 1000) == CommandResult { stdout: sheet }
   })
 }
 
@@ -854,7 +854,7 @@ test "an amount moves to a truer balance, even in more loads" with scenarios {
 
     """
   with_tool(() => {
-    expect plan_of("yellow: 7 within 0.1%\nred: 1 within 0.1%\n", real_workshop, "--batch 800")
+    expect plan_of("yellow: 7 within 0.1%\nred: 1 within 0.1%\n", real_studio, "--batch 800")
       == CommandResult { stdout: sheet }
   })
 }
@@ -921,7 +921,7 @@ test "a new cup is the lightest that keeps its ingredient safe" with scenarios {
 
     """
   with_tool(() => {
-    expect plan_of(poster, real_fine, "--batch 250") == CommandResult { stdout: sheet }
+    expect plan_of(green, real_fine, "--batch 250") == CommandResult { stdout: sheet }
   })
 }
 
@@ -990,9 +990,8 @@ test "a cup of exactly the limit fits" with scenarios {
 
     """
   with_tool(() => {
-    expect plan_of(poster, real_workshop, "--batch 250 --cup 800")
-      == CommandResult { stdout: sheet }
-    expect plan_of(poster, real_workshop, "--batch 250 --cup 799,999999g").stdout != sheet
+    expect plan_of(green, real_studio, "--batch 250 --cup 800") == CommandResult { stdout: sheet }
+    expect plan_of(green, real_studio, "--batch 250 --cup 799,999999g").stdout != sheet
   })
 }
 
@@ -1023,9 +1022,9 @@ test "a cup in the readings may be heavier than the limit" with scenarios {
       czerń          0.046 g  +0.55%       2%
 
     """
-  poured = "{poster_cup}\n[pot]\nclear base: 133.7 g\nżółć: 95 g\nbłękit: 21.3 g\n"
+  poured = "{green_cup}\n[pot]\nclear base: 133.7 g\nżółć: 95 g\nbłękit: 21.3 g\n"
   with_tool(() => {
-    expect rescue_of(poster, poured, options: "--cup 2") == CommandResult { stdout: sheet }
+    expect rescue_of(green, poured, options: "--cup 2") == CommandResult { stdout: sheet }
   })
 }
 
@@ -1242,7 +1241,7 @@ test "a pot that I began is finished from its own cup" with scenarios {
     premix 1: 6 g on fine
     """
   with_tool(() => {
-    expect rescue_of(poster, poured, real_workshop, 200, each("", "--cup 1000"))
+    expect rescue_of(green, poured, real_studio, 200, each("", "--cup 1000"))
       == CommandResult { stdout: sheet }
   })
 }
@@ -1316,7 +1315,7 @@ test "the last dose of a sheet isn't refused" with scenarios {
     premix 2: 7.5 g on fine
     """
   with_tool(() => {
-    expect rescue_of(poster, poured, real_workshop, 50, each("--max 52.5", ""))
+    expect rescue_of(green, poured, real_studio, 50, each("--max 52.5", ""))
       == CommandResult { stdout: sheet }
   })
 }
