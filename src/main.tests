@@ -1,7 +1,8 @@
 // These tests run the real main on a simulated machine.
 import server/scenarios { CommandResult, run_command, start_command, write_file }
 import ./drawn { DrawnJob, Roughness, Slip, Slips }
-import ./printer { Ink, Printer, Scale, in_grams, micrograms, tonne }
+import ./printer { Ink, Printer, Scale, tonne }
+import ./sheets { begun, heaviest_cup_in, in_grams, micrograms, weighings_in }
 
 const studio = "bench: step 1 g capacity 3000 g\nfine: step 0.1 g capacity 300 g\n"
 const orange = "żółć: 2 within 1%\nczerwień: 1 within 0,5%\n"
@@ -803,11 +804,6 @@ test "a reading with no balance is refused, even if only another one has an erro
   })
 }
 
-// Returns the lines that ask for something to be weighed.
-fn weighings_in(sheet: Str) -> List<Text> {
-  sheet.lines().filter(line => line.contains(" g  on ")).map(line => Text(line))
-}
-
 test "a sheet that was safe already has the same weighings" (job: DrawnJob, errors: [Roughness; 3])
     with scenarios {
   set_time_limit(120s)
@@ -1147,23 +1143,6 @@ test "a rescue's new cup keeps to the limit too" with scenarios {
   })
 }
 
-// Returns the weight of the heaviest cup that a sheet asks for, or 0 if it has none.
-fn heaviest_cup_in(sheet: Str) -> Int {
-  var heaviest = 0
-  for section in sheet.split_text("\n\n") {
-    if not section.starts_with("Make") { continue }
-    made = section.lines()[1..].sum(line => {
-      words = line.words().list().reversed()
-      times = if words[4] == "x" { words[5].to_int() else panic("no count in {line}") } else { 1 }
-      times * micrograms(words[3])
-    })
-
-    heaviest = max(heaviest, made)
-  }
-
-  heaviest
-}
-
 // The limit is a part of the heaviest usual cup, so that it's in the way.
 test "with small cups, every sheet is right and keeps to them, and advice gives a sheet" (
   job: DrawnJob,
@@ -1353,22 +1332,6 @@ test "a dose that brings all the missing base finishes the pot" with scenarios {
     expect rescue_of(inks, poured, "post: step 2 g capacity 5000 g error 2 g\n", 150)
       == CommandResult { stdout: sheet }
   })
-}
-
-// Returns the weighings of a sheet, with all of its cups and some of the pot's loads. Each line
-// takes the next of `done`, as a count of loads.
-fn begun(sheet: Str, done: [u8]) -> Text {
-  (cups, some(pot)) =
-    sheet.cut_text("\n\nThat makes").0.cut_text("Add to the pot:\n") else panic("there's no plan")
-  var kept = "{cups}Add to the pot:"
-  for at, line in pot.lines() {
-    words = line.words().list().reversed()
-    times = if words[4] == "x" { words[5].to_int() else panic("no count in {line}") } else { 1 }
-    poured = Int(done[at % done.size]) % (times + 1)
-    if poured > 0 { kept.add("\n{line.replace(" {times} x ", " {poured} x ")}") }
-  }
-
-  kept
 }
 
 // A plan that came out larger than its batch is rescued with its own total, as README.md says.

@@ -1,8 +1,8 @@
 // A model of the printer, who follows the printed sheet in exact fractions. It calls none of the
 // program's code, so it also checks the reading of the files and the wording of the sheet.
 import big { Integer }
+import ./sheets { Grams, SheetLine, micrograms }
 
-type Grams = Decimal(6)
 type Percent = Decimal(2)
 
 pub const tonne = 1_000_000_000_000  // In micrograms.
@@ -110,7 +110,7 @@ pub fn Printer.follow(edit self, sheet: Str, slip: fn(Int) -> Int, stops: Bool =
       }
       ["Make", "premix", number, ..] => {
         expect @has_base() and not @vessels.has("premix {number}")
-        asked = lines[1..].map(line => @loads_on(line)).sum(loads => loads.weight * loads.times)
+        asked = lines[1..].sum(line => SheetLine.read(line).total())
         expect asked <= (@cup_size else tonne)
         new_cups.push("premix {number}")
         @turn_to("premix {number}")
@@ -119,10 +119,9 @@ pub fn Printer.follow(edit self, sheet: Str, slip: fn(Int) -> Int, stops: Bool =
       else => expect remarks.has(section)
     }
 
-    for line in lines[1..] {
-      name = line.trim().cut_text("  ").0
-      loads = @loads_on(line)
-      asked = loads.weight * loads.times
+    for text in lines[1..] {
+      line = SheetLine.read(text)
+      (name, asked, loads) = (line.name, line.total(), @loads_on(line))
       var over = slip(@pours)
       if @vessels.get(name) is some(cup) {
         left = cup.weight - cup.drawn
@@ -220,22 +219,15 @@ fn Printer.expect_table(self, total: Str, lines: [Str]) {
   }
 }
 
-pub fn in_grams(weight: Int) -> Text { Grams.units(weight).text().without_trailing_zeros() }
-
-pub fn micrograms(grams: Str) -> Int { (Grams.read(grams) else panic("{grams} isn't grams")).units }
-
 fn hundredths(percent: Str) -> Int {
   (Percent.read(percent.trim_prefix("+").trim_suffix("%")) else panic("{percent} isn't one")).units
 }
 
 // Returns what a line of the sheet asks for, after checking it against its balance.
-fn Printer.loads_on(self, line: Str) -> Loads {
-  words = line.words().list().reversed()
-  weight = micrograms(words[3])
-  times = if words[4] == "x" { words[5].to_int() else panic("no count in {line}") } else { 1 }
-  scale = @scales.first_where(known => known.name == words[0]) else panic("no balance in {line}")
-  expect 0 < weight <= scale.capacity and weight % scale.step == 0 and times > 0
-  Loads { weight, times, scale }
+fn Printer.loads_on(self, line: SheetLine) -> Loads {
+  scale = @scales.first_where(known => known.name == line.scale) else panic("no balance in {line}")
+  expect 0 < line.weight <= scale.capacity and line.weight % scale.step == 0 and line.times > 0
+  Loads { weight: line.weight, times: line.times, scale }
 }
 
 pub fn Printer.total(self) -> Int { @vessels["pot"].weight }
