@@ -1,7 +1,7 @@
 // Drawn jobs of every kind, including those that have to be refused.
 import ./printer { Ink, Printer, Scale }
 
-type Count = Int where 1 <= it <= 99
+pub type Count = Int where 1 <= it <= 99
 type Zeros = Int where 0 <= it <= 3
 
 // From 1 to 99,000, so that traces are as common as large amounts.
@@ -9,21 +9,30 @@ pub data Figure { count: Count, zeros: Zeros }
 
 pub fn Figure.value(self) -> Int { @count * Int(10).pow(@zeros) }
 
-table Tolerance | hundredths: Int {
-  five          | 500
-  one           | 100
-  tight         | 25
-  loose         | 5_000
-  widest        | 9_999
-  nil           | 0
+type Percent = Int where 1 <= it <= 20
+pub type Tolerance = five | one | tight | loose | widest | nil | plain(Percent)
+
+table hundredths(tolerance: Tolerance) -> Int {
+  :five           => 500
+  :one            => 100
+  :tight          => 25
+  :loose          => 5_000
+  :widest         => 9_999
+  :nil            => 0
+  :plain(percent) => 100 * percent
 }
 
-data Color { parts: Figure, tolerance: Tolerance }
+pub data Color { parts: Figure, tolerance: Tolerance }
+pub type PlainColor = Color where it.tolerance is :plain(_)
 type Colors = List<Color> where 1 <= it.size <= 4
 
-// The step is in hundredths of a gram, so it's often no multiple of another, as with 0.07 and 0.3.
-data Equipment { step: Count, steps_held: Figure }
+// A step is in hundredths of a gram, so it's often no multiple of another, as with 0.07 and 0.3.
+// 0 stands for a milligram.
+type Step = Int where 0 <= it <= 100
+pub data Equipment { step: Step, steps_held: Figure }
 type Studio = List<Equipment> where 1 <= it.size <= 3
+
+pub const bench = Equipment { step: 100, steps_held: Figure { count: 5, zeros: 3 } }
 
 pub data DrawnJob {
   colors: Colors,
@@ -50,24 +59,37 @@ pub table Roughness | hundredths: Int {
 }
 
 pub fn DrawnJob.printer(self, errors: [Roughness; 3] = [:exact; 3]) -> Printer {
-  var inks = List<Ink>(), scales = List<Scale>()
-  for at, color in @colors {
-    inks.push(Ink {
+  var inks = inks_of(@colors)
+  if @base is some(position) { inks[position % inks.size].is_base = true }
+  Printer(inks, scales_of(@studio, errors))
+}
+
+// This printer is never refused. The recipe is at least a fifth base, so there's always room for a
+// premix.
+pub fn roomy_printer(colors: [PlainColor], studio: [Equipment]) -> Printer {
+  var inks = inks_of(colors)
+  base_parts = inks.sum(ink => ink.parts).ceil_div(4)
+  inks.insert(0, Ink { name: "clear", parts: base_parts, tolerance: 200, is_base: true })
+  Printer(inks, scales_of(studio, [:exact; 3]))
+}
+
+fn inks_of(colors: [Color]) -> List<Ink> {
+  List.filled_by(colors.size, at => {
+    Ink {
       name: "ink{at}",
-      parts: color.parts.value(),
-      tolerance: color.tolerance.hundredths,
-      is_base: @base is some(position) and position % @colors.size == at,
-    })
-  }
+      parts: colors[at].parts.value(),
+      tolerance: hundredths(colors[at].tolerance),
+    }
+  })
+}
 
-  for at, item in @studio {
-    step = item.step * 10_000
-    capacity = step * item.steps_held.value() + step / 2
+fn scales_of(studio: [Equipment], errors: [Roughness; 3]) -> List<Scale> {
+  List.filled_by(studio.size, at => {
+    step = max(studio[at].step * 10_000, 1_000)
+    capacity = step * studio[at].steps_held.value() + step / 2
     error = min(step * errors[at].hundredths / 100, capacity - 1)
-    scales.push(Scale { name: "scale{at}", step, capacity, error })
-  }
-
-  Printer(inks, scales)
+    Scale { name: "scale{at}", step, capacity, error }
+  })
 }
 
 // One pour of a sheet goes over, by anything from a ten-thousandth of the batch to ten batches.

@@ -1,7 +1,9 @@
 // These tests run the real main on a simulated machine.
 import server/scenarios { CommandResult, run_command, start_command, write_file }
-import ./drawn { DrawnJob, Roughness, Slip, Slips }
-import ./printer { Ink, Printer, Scale, tonne }
+import ./drawn {
+  Count, DrawnJob, Equipment, PlainColor, Roughness, Slip, Slips, bench, roomy_printer,
+}
+import ./printer { Printer, tonne }
 import ./sheets { begun, heaviest_cup_in, in_grams, micrograms, weighings_in }
 
 const studio = "bench: step 1 g capacity 3000 g\nfine: step 0.1 g capacity 300 g\n"
@@ -487,43 +489,6 @@ test "a reader that goes away ends the tool with 141" with scenarios {
   })
 }
 
-type Count = Int where 1 <= it <= 99
-type Tolerance = Int where 1 <= it <= 20
-type Digits = Int where 0 <= it <= 3
-data Color { count: Count, zeros: Digits, percent: Tolerance }
-
-table Step  | micrograms: Int {
-  milligram | 1_000
-  fiftieth  | 20_000
-  twentieth | 50_000
-  tenth     | 100_000
-  one       | 1_000_000
-}
-
-data Equipment { step: Step, count: Count, zeros: Digits }
-
-// The recipe is at least a fifth base, so there's always room for a premix.
-fn printer_with(colors: [Color], equipment: [Equipment]) -> Printer {
-  var inks = List<Ink>(), scales = List<Scale>()
-  for at, color in colors {
-    inks.push(Ink {
-      name: "ink{at}",
-      parts: color.count * Int(10).pow(color.zeros),
-      tolerance: 100 * color.percent,
-    })
-  }
-
-  base_parts = inks.sum(ink => ink.parts).ceil_div(4)
-  inks.insert(0, Ink { name: "clear", parts: base_parts, tolerance: 200, is_base: true })
-  for at, item in equipment {
-    step = item.step.micrograms
-    capacity = step * item.count * Int(10).pow(item.zeros) + step / 2
-    scales.push(Scale { name: "scale{at}", step, capacity })
-  }
-
-  Printer(inks, scales)
-}
-
 fn ask(command: Str, printer: Printer, options: Str) -> CommandResult {
   write_file("recipe", printer.recipe_file())
   write_file("scales", printer.balances_file())
@@ -539,13 +504,13 @@ fn sheet_for(command: Str, printer: Printer, batch: Int) -> Text {
 }
 
 test "a printer who follows a plan gets the color and the batch" (
-  colors: [Color; 4],
+  colors: [PlainColor; 4],
   equipment: [Equipment; 2],
   size: Count,
 ) with scenarios {
   batch = 500 + 37 * size
   with_tool(() => {
-    var printer = printer_with(colors, equipment)
+    var printer = roomy_printer(colors, equipment)
     printer.follow(sheet_for("plan recipe", printer, batch), _ => 0)
     printer.expect_right_color()
     expect batch * 1_000_000 <= printer.total() <= batch * 1_050_000
@@ -553,12 +518,12 @@ test "a printer who follows a plan gets the color and the batch" (
 }
 
 test "a printer who overpours, even during a rescue, ends with the right color" (
-  colors: [Color; 3],
+  colors: [PlainColor; 3],
   equipment: [Equipment; 2],
   slips: [Count; 3],
 ) with scenarios {
   with_tool(() => {
-    var printer = printer_with(colors, equipment)
+    var printer = roomy_printer(colors, equipment)
     for round, command in ["plan recipe", "rescue recipe poured"] {
       // One of the sheet's first seven pours goes over, by as much as half a gram.
       unlucky = printer.pours + slips[round] % 7
@@ -686,13 +651,13 @@ fn plan_and_rescue(job: DrawnJob, fresh: Printer, slips: [Slip]) {
 }
 
 test "a printer who stops after making the premixes can carry on with a rescue" (
-  colors: [Color; 4],
+  colors: [PlainColor; 4],
   size: Count,
 ) with scenarios {
   set_time_limit(120s)
   with_tool(() => {
     // A small batch on a coarse balance needs premixes of every style.
-    var printer = printer_with(colors, [Equipment { step: :one, count: 5, zeros: 3 }])
+    var printer = roomy_printer(colors, [bench])
     options = "--batch {20 + size} --max 1000000"
     sheet = ask("plan recipe", printer, options).stdout
     (premixes, some(_)) = sheet.cut_text("\n\nAdd to the pot:") else panic("there's no plan")
@@ -703,14 +668,14 @@ test "a printer who stops after making the premixes can carry on with a rescue" 
 }
 
 test "a printer who mistypes or forgets [pot] gets no sheet" (
-  colors: [Color; 4],
+  colors: [PlainColor; 4],
   size: Count,
   last_pour: Count,
   is_forgotten: Bool,
 ) with scenarios {
   set_time_limit(120s)
   with_tool(() => {
-    var printer = printer_with(colors, [Equipment { step: :one, count: 5, zeros: 3 }])
+    var printer = roomy_printer(colors, [bench])
     options = "--batch {20 + size} --max 1000000"
     sheet = ask("plan recipe", printer, options).stdout
     unlucky = last_pour % sheet.count(" g  on ")
