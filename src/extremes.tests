@@ -1,4 +1,5 @@
 import ./balances
+import ./drawn_pots { DrawnCup, Load, drawn_pot }
 import ./readings
 
 fn pot_of(inks: Recipe, file: Str) -> Pot {
@@ -21,36 +22,33 @@ test "a third that comes through a cup may be exactly on the limit" {
   expect is_safe(pot_of(inks, poured), inks)
 }
 
-type Small = Int where 0 <= it <= 9
-data Load { shown: Small, error: Small }
-type Loads = [Load; 3]
-data Cup { loads: Loads, dose: Load }
-type Cups = List<Cup> where it.size <= 2
-
-fn Load.amount(self) -> Amount { Amount.of_loads(@shown, 1, @error / 2) }
+// A load may be empty, or lighter than its error.
+type Speck = Load<0, 9>
+type Loads = [Speck; 3]
+type Cups = List<DrawnCup<3, 0, 9>> where it.size <= 2
 
 // Each load takes one bit of `corner`, which says whether it's as light or as heavy as it can be.
-fn Load.truly(self, edit corner: Int) -> Int {
-  error = if corner % 2 == 0 { -(@error / 2) } else { @error / 2 }
+fn truly(load: Speck, edit corner: Int) -> Int {
+  error = if corner % 2 == 0 { -load.error } else { load.error }
   corner /= 2
-  if @shown == 0 { 0 } else { max(@shown + error, 0) }
+  if load.shown == 0 { 0 } else { max(load.shown + error, 0) }
 }
 
 // Returns the first ink's share, or none if the pot or a cup is truly empty.
 fn share_at(corner: Int, direct: Loads, cups: Cups) -> Share? {
   var bits = corner, ink = 0, total = 0, denominator = 1
   for at, load in direct {
-    weight = load.truly(edit bits)
+    weight = truly(load, edit bits)
     total += weight
     if at == 0 { ink = weight }
   }
 
   for cup in cups {
     var weights = List<Int>()
-    for load in cup.loads { weights.push(load.truly(edit bits)) }
+    for load in cup.loads { weights.push(truly(load, edit bits)) }
     if weights.sum() == 0 { return none }
 
-    dose = cup.dose.truly(edit bits)
+    dose = truly(cup.dose, edit bits)
     ink = ink * weights.sum() + dose * weights[0] * denominator
     denominator *= weights.sum()
     total += dose
@@ -63,17 +61,7 @@ test "the extremes are the least and the greatest of every way that the errors c
   direct: Loads,
   cups: Cups,
 ) {
-  pot = Pot {
-    direct: direct.map(load => load.amount()),
-    premixes: cups.map(cup => {
-      Premix {
-        name: "cup",
-        weights: cup.loads.map(load => load.amount()),
-        drawn: cup.dose.amount(),
-      }
-    }),
-  }
-
+  pot = drawn_pot(direct, cups)
   low = lowest(pot, 0)
   high = highest(pot, 0)
   var reaches_low = false, reaches_high = false
