@@ -141,77 +141,86 @@ test "a premix can't bring more base than the recipe has" {
   }
 }
 
-fn spoiled(recipe_file: Str, readings_file: Str, max: Int = max_weight) -> Job {
-  rescue_from(fresh(recipe_file, bench, 100 * gram, max), readings_file)
+// Builds a rescue as main does. Every rescue in the tests comes from here.
+fn rescue_with(job: Job, pot: Pot) -> Job { Job { ..job, pot, is_rescue: true } }
+
+fn rescue(
+  recipe_file: Str,
+  readings_file: Str,
+  scales: Str = bench,
+  batch: Int = 100 * gram,
+  max: Int = max_weight,
+) -> Job {
+  job = fresh(recipe_file, scales, batch, max)
+  rescue_with(job, readings.parse(readings_file, job.recipe, job.balances))
 }
 
-fn rescue_from(job: Job, readings_file: Str) -> Job {
-  Job { ..job, pot: readings.parse(readings_file, job.recipe, job.balances), is_rescue: true }
-}
+fn total_for(job: Job) -> Int { solve(job).carried_out(job.pot).total() }
 
 const orange = "red: 20 within 10%\nyellow: 30 within 10%\nbase: 50 within 10% base"
 const gray = "black: 0.3 within 1%\nbase: 99.7 within 1% base"
 
 test "an overpour is brought back to its exact share" {
-  expect summary(spoiled(orange, "red: 30\nyellow: 30\nbase: 50")) == " |  | 0 15 25"
-  expect summary(spoiled(orange, "red: 30")) == " |  | 0 45 75"
-  expect summary(spoiled(orange, "red: 30\nyellow: 60")) == " |  | 10 0 100"
+  expect summary(rescue(orange, "red: 30\nyellow: 30\nbase: 50")) == " |  | 0 15 25"
+  expect summary(rescue(orange, "red: 30")) == " |  | 0 45 75"
+  expect summary(rescue(orange, "red: 30\nyellow: 60")) == " |  | 10 0 100"
 }
 
 test "an overpour within tolerance doesn't make the rest grow" {
-  expect summary(spoiled(orange, "red: 21\nyellow: 30")) == " |  | 0 0 50"
-  expect summary(spoiled(orange, "red: 22\nyellow: 30")) == " |  | 0 0 50"
-  expect summary(spoiled(orange, "red: 21\nyellow: 30\nbase: 50")) == " |  | 0 0 0"
-  expect summary(spoiled(orange, "red: 42\nyellow: 60\nbase: 100")) == " |  | 0 0 0"
+  expect summary(rescue(orange, "red: 21\nyellow: 30")) == " |  | 0 0 50"
+  expect summary(rescue(orange, "red: 22\nyellow: 30")) == " |  | 0 0 50"
+  expect summary(rescue(orange, "red: 21\nyellow: 30\nbase: 50")) == " |  | 0 0 0"
+  expect summary(rescue(orange, "red: 42\nyellow: 60\nbase: 100")) == " |  | 0 0 0"
 }
 
 test "a reading needn't be a whole number of steps" {
-  expect summary(spoiled(orange, "red: 29.99")) == " |  | 0 45 75"
+  expect summary(rescue(orange, "red: 29.99")) == " |  | 0 45 75"
 }
 
 test "under a maximum, a rescue uses the tolerance" {
-  expect summary(spoiled(orange, "red: 30", 140 * gram)) == " |  | 0 41 66"
-  expect solve(spoiled(orange, "red: 30", 136 * gram)) fails NoPlan { smallest: some(137_000_000) }
+  expect summary(rescue(orange, "red: 30", max: 140 * gram)) == " |  | 0 41 66"
+  expect solve(rescue(orange, "red: 30", max: 136 * gram)) fails NoPlan {
+    smallest: some(137_000_000),
+  }
 }
 
 test "a rescue doesn't grow far past the recipe's share when just short of it will do" {
   // The red is at its share of 110.1 g, but from 111 g to 182 g no whole grams of black fit.
   inks = "red: 40 within 0.5%\nyellow: 32.7 within 3%\nblack: 0.73 within 10%"
-  expect summary(spoiled(inks, "red: 60")) == " |  | 0 49 1"
+  expect summary(rescue(inks, "red: 60")) == " |  | 0 49 1"
 }
 
 test "a total with no room for an ingredient's whole steps is passed over" {
   // At 110 g the red needs 55 g, but only 50 g can be added.
-  job = spoiled("red: 1 within 0%\nbase: 1 within 50% base", "base: 60")
+  job = rescue("red: 1 within 0%\nbase: 1 within 50% base", "base: 60")
   expect summary(job) == " |  | 60 0"
 }
 
 test "a refusal advises the total that restores the recipe, if no smaller one is found" {
   // The search for the least total strides past this one, and then finds none.
-  var job = fresh("a: 1 within 50%\nb: 100002 within 0%", bench, gram, gram)
-  job.pot = weighed.pot([gram, 0])
+  job = rescue("a: 1 within 50%\nb: 100002 within 0%", "a: 1", batch: gram, max: gram)
   expect solve(job) fails NoPlan { smallest: some(100_003_000_000) }
 }
 
 test "a pot that would need more than a tonne can't be rescued" {
-  expect solve(spoiled(gray, "black: 4000")) fails NoPlan { smallest: none }
+  expect solve(rescue(gray, "black: 4000")) fails NoPlan { smallest: none }
 }
 
 test "a rescue premixes a trace, under a name that's free" {
-  job = spoiled(gray, "[Premix 1]\nblack: 1\nbase: 2\n[pot]\nbase: 50")
+  job = rescue(gray, "[Premix 1]\nblack: 1\nbase: 2\n[pot]\nbase: 50")
   expect summary(job) == "1 9 | 0 3 | 0 47"
   expect solve(job).cups[0].name == "premix 2"
 }
 
 test "an overpoured dose counts as color and as base" {
-  job = spoiled(gray, "[cup]\nblack: 1\nbase: 9\n[pot]\ncup: 6\nbase: 97")
+  job = rescue(gray, "[cup]\nblack: 1\nbase: 9\n[pot]\ncup: 6\nbase: 97")
   expect summary(job) == " | 0 | 0 97"
 }
 
 test "a rescue draws on what's left of a premix, if that's enough" {
   poured = "[cup]\nblack: 1\nbase: 9\n[pot]\ncup: 3\nbase: "
-  expect summary(spoiled(gray, "{poured}196")) == " | 3 | 0 0"
-  expect summary(spoiled(gray, "{poured}392")) == "2 18 | 0 9 | 0 0"
+  expect summary(rescue(gray, "{poured}196")) == " | 3 | 0 0"
+  expect summary(rescue(gray, "{poured}392")) == "2 18 | 0 9 | 0 0"
 }
 
 // Each 100 g of this batch takes just 1 g of a 1 in 10 premix.
@@ -221,9 +230,8 @@ test "a cup gives a dose just if that leaves a tenth of it, however much was dra
   inks = "black: 0.1 within 0%\nbase: 99.9 within 0% base"
   for drawn in 0..=made {
     for dose in 1..=9 {
-      var job = fresh(inks, bench, 100 * (drawn + dose) * gram)
       file = "[cup]\nblack: {black}\nbase: {made - black}\n[pot]\ncup: {drawn}"
-      job.pot = readings.parse(file, job.recipe, job.balances)
+      job = rescue(inks, file, batch: 100 * (drawn + dose) * gram)
       leaves_a_tenth = made - drawn - dose >= black
       expect amounts(solve(job).doses) == if leaves_a_tenth { "{dose}" } else { "0 {dose}" }
     }
@@ -232,41 +240,41 @@ test "a cup gives a dose just if that leaves a tenth of it, however much was dra
 
 test "a tenth that's between two micrograms is left whole" {
   poured = "[cup]\nblack: 1\nbase: 9.000001\n[pot]\nbase: 291\ncup: "
-  expect summary(spoiled(gray, "{poured}6")) == " | 3 | 0 0"
-  expect summary(spoiled(gray, "{poured}6.000001")) == "1 9 | 0 3 | 0 0"
+  expect summary(rescue(gray, "{poured}6")) == " | 3 | 0 0"
+  expect summary(rescue(gray, "{poured}6.000001")) == "1 9 | 0 3 | 0 0"
 }
 
 test "a cup that I've already scraped doesn't stop a rescue that needs none of it" {
   poured = "[cup]\nblack: 0.3\nbase: 2.7\n[pot]\ncup: 3\nbase: "
-  expect summary(spoiled(gray, "{poured}90")) == " | 0 | 0 7"
-  expect summary(spoiled(gray, "{poured}97")) == " | 0 | 0 0"
+  expect summary(rescue(gray, "{poured}90")) == " | 0 | 0 7"
+  expect summary(rescue(gray, "{poured}97")) == " | 0 | 0 0"
 }
 
 test "a premix that was overpoured is used at its real strength" {
-  expect summary(spoiled(gray, "[cup]\nblack: 3\nbase: 17\n[pot]")) == " | 2 | 0 98"
+  expect summary(rescue(gray, "[cup]\nblack: 3\nbase: 17\n[pot]")) == " | 2 | 0 98"
 }
 
 test "a cup is passed over if it has another color, or too much base" {
   inks = "black: 0.3 within 1%\nbase: 9.7 within 1% base\nred: 90 within 1%"
   cup = each("black: 1\nbase: 8\nred: 1", "black: 1\nbase: 99")
-  expect summary(spoiled(inks, "[cup]\n{cup}\n[pot]")) == "1 9 0 | 0 3 | 0 7 90"
+  expect summary(rescue(inks, "[cup]\n{cup}\n[pot]")) == "1 9 0 | 0 3 | 0 7 90"
 }
 
 test "the premix that replaces a weak cup is 1 in 10, like any new one" {
   inks = "black: 0.5 within 1%\nbase: 9.5 within 1% base\nred: 90 within 1%"
-  expect summary(spoiled(inks, "[cup]\nblack: 1\nbase: 99\n[pot]")) == "1 9 0 | 0 5 | 0 5 90"
+  expect summary(rescue(inks, "[cup]\nblack: 1\nbase: 99\n[pot]")) == "1 9 0 | 0 5 | 0 5 90"
 }
 
 test "a rescue draws the last fraction of a step from a cup that was made for it" {
   inks = "black: 2.5 within 1%\nbase: 1.5 within 1% base\nred: 96 within 1%"
-  expect summary(spoiled(inks, "[cup]\nblack: 1\nbase: 1\n[pot]\nred: 96.5")) == " | 1 | 2 1 0"
+  expect summary(rescue(inks, "[cup]\nblack: 1\nbase: 1\n[pot]\nred: 96.5")) == " | 1 | 2 1 0"
 }
 
 test "a weak cup doesn't keep a good one from being used" {
   inks = "black: 0.3 within 1%\nblue: 0.2 within 1%\nbase: 9.5 within 1% base\nred: 90 within 1%"
   cups = "[weak]\nblack: 1\nbase: 99\n[blue cup]\nblue: 1\nbase: 9"
-  expect summary(spoiled(inks, "{cups}\n[pot]")) == "1 0 9 0 | 0 2 3 | 0 0 5 90"
-  expect summary(spoiled(inks, "{cups}\n[strong]\nblack: 1\nbase: 9\n[pot]"))
+  expect summary(rescue(inks, "{cups}\n[pot]")) == "1 0 9 0 | 0 2 3 | 0 0 5 90"
+  expect summary(rescue(inks, "{cups}\n[strong]\nblack: 1\nbase: 9\n[pot]"))
     == " | 0 2 3 | 0 0 5 90"
 }
 
@@ -284,12 +292,17 @@ fn is_within_tolerance(inks: [Ink], weights: [Int]) -> Bool {
   true
 }
 
-// Tries every way of weighing three inks in whole grams, on top of what's been poured.
-fn can_be_weighed(inks: [Ink; 3], poured: [Int; 3], total: Int) -> Bool {
-  for a in poured[0]..=total {
-    for b in poured[1]..=total - a - poured[2] {
-      if is_within_tolerance(inks, [a, b, total - a - b]) { return true }
-    }
+// Tries every way of weighing the inks in whole grams, on top of what's been poured. The earlier
+// inks' weights are `chosen` already.
+fn can_be_weighed(inks: [Ink], poured: [Int], total: Int, chosen: List<Int> = []) -> Bool {
+  at = chosen.size
+  most = total - chosen.sum() - poured[at + 1..].sum()
+  if at == inks.size - 1 {
+    return most >= poured[at] and is_within_tolerance(inks, chosen + [most])
+  }
+
+  for weight in poured[at]..=most {
+    if can_be_weighed(inks, poured, total, chosen + [weight]) { return true }
   }
 
   false
@@ -303,28 +316,19 @@ test "without a base, the batch is the smallest that can be weighed" (inks: [Ink
   job = fresh(file_of(inks), bench, batch * gram)
   var smallest: Int = batch
   while not can_be_weighed(inks, [0, 0, 0], smallest) { smallest += 1 }
-  expect solve(job).carried_out(job.pot).total() == smallest * gram
+  expect total_for(job) == smallest * gram
 }
 
 test "a rescue is refused only if no additions would do" (inks: [Ink; 3], poured: [Few; 3]) {
-  var job = fresh(file_of(inks), bench, gram)
-  job.pot = weighed.pot(poured.map(weight => weight * gram))
+  pot = weighed.pot(poured.map(weight => weight * gram))
+  var job = rescue_with(fresh(file_of(inks), bench, gram), pot)
   var smallest = poured[0] + poured[1] + poured[2]
   while not can_be_weighed(inks, [poured[0], poured[1], poured[2]], smallest) { smallest += 1 }
 
   job.max = smallest * gram
-  expect solve(job).carried_out(job.pot).total() == smallest * gram
+  expect total_for(job) == smallest * gram
   job.max -= 1
   expect solve(job) fails NoPlan { .. }
-}
-
-// Tries every way of weighing two inks in whole grams, on top of what's been poured.
-fn pair_can_be_weighed(inks: [Ink; 2], poured: [Int; 2], total: Int) -> Bool {
-  for first in poured[0]..=total - poured[1] {
-    if is_within_tolerance(inks, [first, total - first]) { return true }
-  }
-
-  false
 }
 
 // It tries every small pot, since drawn ones seldom land just on the edge of a step or a tolerance.
@@ -333,15 +337,14 @@ test "with a base, a rescue never needs more ink than whole steps would" {
   base = Ink { parts: each(1, 2, 5), percent: each(0, 10, 30) }
   batch = each(1, 4, 10)
   file = "a: {color.parts} within {color.percent}%\nb: {base.parts} within {base.percent}% base"
-  var job = fresh(file, bench, batch * gram)
   for a in 0..=7 {
     for b in 0..=7 {
       var smallest = batch
-      while not pair_can_be_weighed([color, base], [a, b], smallest) { smallest += 1 }
+      while not can_be_weighed([color, base], [a, b], smallest) { smallest += 1 }
 
-      job.pot = weighed.pot([a * gram, b * gram])
-      job.max = smallest * gram
-      expect solve(job) succeeds
+      expect solve(
+        rescue(file, "a: {a}\nb: {b}", batch: batch * gram, max: smallest * gram)
+      ) succeeds
     }
   }
 }
@@ -351,17 +354,16 @@ test "no total is a whole step closer than a rescue's to the overpour's exact sh
   inks = [Ink { parts: 1, percent: each(0, 5, 20) }, Ink { parts: each(3, 7, 12), percent: 10 }]
   file = "a: 1 within {inks[0].percent}%\nb: {inks[1].parts} within 10%{each("", " base")}"
   all_parts = 1 + inks[1].parts
-  var job = fresh(file, bench, gram)
   for a in 0..=3 {
     for b in 2..=40 {
-      job.pot = weighed.pot([a * gram, b * gram])
+      job = rescue(file, "a: {a}\nb: {b}", batch: gram)
       if job.is_met_by(job.pot) { continue }
 
       at_share = max(a * all_parts * gram, (b * all_parts * gram).ceil_div(inks[1].parts))
-      distance = (solve(job).carried_out(job.pot).total() - at_share).abs()
+      distance = (total_for(job) - at_share).abs()
       for total in a + b..=(at_share + distance) / gram {
         is_closer = (total * gram - at_share).abs() + gram <= distance
-        expect not (is_closer and pair_can_be_weighed(inks, [a, b], total))
+        expect not (is_closer and can_be_weighed(inks, [a, b], total))
       }
     }
   }
@@ -375,6 +377,21 @@ data Rough { capacity: Capacity, error: Tenths }
 fn Rough.truly(self, grams: Int) -> (Int, Int) {
   under = grams / @capacity * @error + min(10 * (grams % @capacity), @error)
   (10 * grams - under, 10 * grams + grams.ceil_div(@capacity) * @error)
+}
+
+// Lists whole grams of each ink, in the fewest loads.
+fn Rough.readings(self, poured: [Int; 3]) -> Text {
+  var file = ""
+  for at, grams in poured {
+    file.add("ink {at}: {@capacity} on b\n".repeat(grams / @capacity))
+    file.add("ink {at}: {grams % @capacity} on b\n")
+  }
+
+  file
+}
+
+fn Rough.file(self) -> Text {
+  "b: step 1 capacity {@capacity} error {quantity.millionths(@error * gram / 10)}"
 }
 
 fn is_safe_with(inks: [Ink; 3], balance: Rough, poured: [Int; 3], added: [Int; 3]) -> Bool {
@@ -422,7 +439,19 @@ test "with errors, small jobs are refused only if no additions would be safe" {
     poured = if rng.below(2) == 0 { [rng.below(12), rng.below(12), rng.below(12)] } else { [0; 3] }
     balance = Rough { capacity: 2 + rng.below(39), error: 1 + rng.below(15) }
     smallest = least_safe_total(inks, balance, poured, 120) else continue
-    expect total_with(inks, balance, poured, smallest) == smallest * gram
+    job = rescue(
+      file_of(inks),
+      balance.readings(poured),
+      balance.file(),
+      10 * gram,
+      smallest * gram,
+    )
+    expect total_for(job) == smallest * gram
+
+    // With nothing poured, a fresh plan has to find that total too.
+    if poured == [0; 3] {
+      expect total_for(fresh(file_of(inks), balance.file(), job.batch, job.max)) == smallest * gram
+    }
   }
 }
 
@@ -434,30 +463,15 @@ test "an amount keeps to full loads, where one load more wouldn't be safe" {
   ]
   balance = Rough { capacity: 3, error: 2 }
   smallest = try least_safe_total(inks, balance, [0, 8, 0], 120)
-  expect total_with(inks, balance, [0, 8, 0], smallest) == smallest * gram
-}
-
-fn total_with(inks: [Ink; 3], balance: Rough, poured: [Int; 3], most: Int) -> Int {
-  error = quantity.millionths(balance.error * gram / 10)
-  scales = "b: step 1 capacity {balance.capacity} error {error}"
-  var job = fresh(file_of(inks), scales, 10 * gram, most * gram), file = ""
-  for at, grams in poured {
-    file.add("ink {at}: {balance.capacity} on b\n".repeat(grams / balance.capacity))
-    file.add("ink {at}: {grams % balance.capacity} on b\n")
-  }
-
-  job.pot = readings.parse(file, job.recipe, job.balances)
-  solve(job).carried_out(job.pot).total()
-}
-
-fn rough_rescue(recipe_file: Str, balances_file: Str, readings_file: Str) -> Job {
-  rescue_from(fresh(recipe_file, balances_file, 100 * gram), readings_file)
+  poured = balance.readings([0, 8, 0])
+  job = rescue(file_of(inks), poured, balance.file(), 10 * gram, smallest * gram)
+  expect total_for(job) == smallest * gram
 }
 
 test "an overpour that may truly be over its tolerance is brought back to its share" {
   rough = "b: step 1 capacity 5000 error 0.2"
-  expect summary(rough_rescue(orange, rough, "red: 21 on b\nyellow: 30 on b")) == " |  | 0 0 50"
-  expect summary(rough_rescue(orange, rough, "red: 22 on b\nyellow: 30 on b\nbase: 48 on b"))
+  expect summary(rescue(orange, "red: 21 on b\nyellow: 30 on b", rough)) == " |  | 0 0 50"
+  expect summary(rescue(orange, "red: 22 on b\nyellow: 30 on b\nbase: 48 on b", rough))
     == " |  | 0 3 7"
 }
 
@@ -540,7 +554,7 @@ test "with errors and little base, only the last fraction of a step is premixed"
 test "with errors, a rescue passes over a rough cup for one that's safe" {
   cups = "[rough]\nblack: 1 on b\nbase: 9 on b\n[good]\nblack: 10 on b\nbase: 90 on b\n[pot]"
   inks = "black: 0.3 within 3%\nbase: 99.7 within 1% base"
-  expect summary(rough_rescue(inks, "b: step 0.1 capacity 500 error 0.05", cups)) == " | 0 3 | 0 97"
+  expect summary(rescue(inks, cups, "b: step 0.1 capacity 500 error 0.05")) == " | 0 3 | 0 97"
 }
 
 // Names the balance of each load that goes straight into the pot.
@@ -581,9 +595,9 @@ fn limited(job: Job, grams: Int) -> Job { Job { ..job, cup: grams * gram } }
 
 test "a rescue whose cup can't fit grows, and only shrinks to keep within the maximum" {
   inks = "black: 0.007 within 5%\nred: 40 within 2%\nbase: 59.993 within 2% base"
-  expect summary(spoiled(inks, "red: 60.4")) == "1 0 999 | 11 | 0 0 80"
-  expect summary(limited(spoiled(inks, "red: 60.4"), 100)) == "1 0 99 | 2 | 0 49 161"
-  expect summary(limited(spoiled(inks, "red: 60.4", 200 * gram), 100)) == "1 0 99 | 1 | 0 0 87"
+  expect summary(rescue(inks, "red: 60.4")) == "1 0 999 | 11 | 0 0 80"
+  expect summary(limited(rescue(inks, "red: 60.4"), 100)) == "1 0 99 | 2 | 0 49 161"
+  expect summary(limited(rescue(inks, "red: 60.4", max: 200 * gram), 100)) == "1 0 99 | 1 | 0 0 87"
 }
 
 // A batch of 100 g that has this much black, and otherwise base.
@@ -758,7 +772,7 @@ test "whichever of a plan's lines are poured, the pot is finished with no new cu
     planned = solve(job) catch _ { continue }
     lines = (planned.direct + planned.doses).sum(loads => loads.size)
     for done in 0..Int(2).pow(min(lines, 6)) {
-      begun = Job { ..job, pot: after_lines(job, planned, done), is_rescue: true }
+      begun = rescue_with(job, after_lines(job, planned, done))
       expect solve(begun).cups.is_empty()
         and solve(Job { ..begun, max: max_weight }).cups.is_empty()
     }
@@ -799,7 +813,7 @@ test "a small rescue makes a new cup, or is refused, only if nothing finishes th
     for at, ink in inks { file.add("ink {at}: {rng.below(1 + ink.parts / 2)} on b\n") }
 
     scales = "b: step 1 capacity {7 + rng.below(9)} error 0.{(3 * rng.below(4)).zero_pad(2)}"
-    var job = rescue_from(fresh("{file_of(inks)} base", scales, gram), file)
+    var job = rescue("{file_of(inks)} base", file, scales)
     job.batch = job.pot.total() + 9 * gram
     if not can_be_finished(job, 9) { continue }
 
@@ -835,7 +849,7 @@ test "with errors, a batch never grows past a total whose usual cups fit" {
   var rng = random.new(each(0..4)), grown = 0
   for _ in 0..100 {
     job = any_tight_job(edit rng) else continue
-    total = solve(job).carried_out(job.pot).total() catch _ { job.max + gram }
+    total = total_for(job) catch _ { job.max + gram }
     if total > job.batch { grown += 1 }
     for passed in max(job.batch, total - 30 * gram)..total by gram {
       usual = usual_plan_at(job, passed) else continue
