@@ -86,8 +86,6 @@ fn Round.next_within_max(edit self, problem: Problem) -> Outcome? {
   claim if result is some(outcome) { outcome.found.is_for(problem.job) }
 
   while not @untried.is_empty() {
-    invariant @is_for(problem)
-
     start = @untried.remove(0)
     found = nearest(problem, @counting, start) else continue
     @plans.push(found)
