@@ -83,12 +83,11 @@ data StepRange { least: Int, most: Int }
 data FinishSearch { trial: Trial, purities: List<List<Purity>> }
 
 fn FinishSearch.of(problem: Problem, target: Target) -> FinishSearch {
-  in_cups = problem.job.pot.premixes.map(cup => rooms.purities_in(cup))
   count = problem.contents.size
   FinishSearch {
     trial: Trial.hopeful(problem, target),
     purities: List.filled_by(count, at => {
-      in_cups.map(cup => cup[at])
+      problem.purities.map(cup => cup[at])
         + List.filled_by(count, poured => if poured == at { pure } else { foreign })
     }),
   }

@@ -1,5 +1,4 @@
 // Sizes a new cup, so that its dose keeps an ingredient safe.
-import ./balances
 import ./downsizing
 import ./fit { Strength, Target }
 import ./premixing { Dose }
@@ -12,12 +11,11 @@ import ./trial { Trial }
 const close_looks = 200
 
 // A dose of a new premix, whose cup is yet to be sized.
-pub data Unsized { need: Need, steps: Int, spread: Spread, dilution: Int }
+pub data Unsized { need: read Need, steps: Int, spread: Spread, dilution: Int }
 
-// Returns the dose of this dilution that comes closest to a perfect batch of the size `aim`.
-pub fn Unsized.closest(need: Need, dilution: Int, aim: Int) -> Unsized? {
+// Returns the dose of this dilution that comes closest to the target's aim.
+pub fn Unsized.closest(need: Need, dilution: Int, target: Target) -> Unsized? {
   trial = need.trial
-  target = Target { ..trial.target, aim }
   diluted = Strength.one_in(dilution)
   shown = try target.choice(trial.problem.job.recipe, need.at, need.content, diluted)
   if shown.best == 0 { return none }
@@ -50,7 +48,7 @@ pub fn lightest(dose: Unsized, heaviest: Int) -> Offer? {
 // No cup, however heavy, is truer than one that's all full loads. So this offer is only a bound,
 // and has no size. It's none if even that cup wouldn't be safe.
 pub fn truest_offer(dose: Unsized) -> Offer? {
-  error = balances.least_relative_error(dose.need.trial.problem.job.balances)
+  error = dose.need.trial.problem.least_error
   rest = dose.dilution - 1
   purity = Purity.of(1, Spread.part_of(1, error), rest, Spread.part_of(rest, error))
   if dose.is_safe_with(purity) { dose.offer(Strength.one_in(dose.dilution), purity) } else { none }

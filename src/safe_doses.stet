@@ -1,4 +1,5 @@
 // The doses of premix that would keep an ingredient safe, when no whole number of steps of it does.
+import ./fit { Target }
 import ./premixing { Dose, all_dilutions }
 import ./quantity { max_weight, picograms_per_microgram }
 import ./recipe { Span }
@@ -15,9 +16,7 @@ pub fn Offer.of(trial: Trial, dose: Dose, undiluted: Int) -> Offer {
 }
 
 fn purity_of(trial: Trial, dose: Dose) -> Purity {
-  if dose.cup is some(cup) {
-    return rooms.purities_in(trial.problem.job.pot.premixes[cup])[dose.ingredient]
-  }
+  if dose.cup is some(cup) { return trial.problem.purities[cup][dose.ingredient] }
 
   (ink, step) = (dose.strength.ink, trial.target.step())
   base = dose.strength.whole - ink
@@ -90,7 +89,7 @@ fn leftover_offers(need: Need) -> List<Offer> {
   trial = need.trial
   premixing.leftovers(trial.problem.job, trial.target, need.at, need.content)
     .filter_map(leftover => {
-      purity = purity_of(trial, leftover.dose(leftover.choice.best))
+      purity = trial.problem.purities[leftover.cup][need.at]
       safe = try trial.safe(leftover.choice, need.room, purity, Spread {})
       Offer { dose: leftover.dose(safe.best), purity, undiluted: need.undiluted }
     })
@@ -104,12 +103,13 @@ fn new_cups(need: Need, heaviest: Int, sized: fn(Unsized, Int) -> Offer?) -> Lis
   // A rescue may aim a little under the recipe, to leave an overpour as it is. If no dose is safe
   // there, it aims at the recipe's share of the whole pot.
   for aim in [target.aim, target.total] {
+    aimed = Target { ..target, aim }
     for dilution in all_dilutions {
       // From here on, the dose alone would be heavier than the best cup, or than all that's to be
       // added.
       if need.room.least * F64(dilution) > F64(min(most, target.steps * target.step())) { break }
 
-      dose = Unsized.closest(need, dilution, aim) else continue
+      dose = Unsized.closest(need, dilution, aimed) else continue
       offer = sized(dose, most) else continue
       most = offer.dose.strength.whole - 1
       found.insert(0, offer)

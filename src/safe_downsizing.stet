@@ -101,7 +101,7 @@ fn heaviest_offers(trial: Trial, at: Size) -> List<Offer> {
   for each in [some(all), all.last_fraction()] {
     need = each else continue
     for dilution in all_dilutions {
-      dose = Unsized.closest(need, dilution, trial.target.aim) else continue
+      dose = Unsized.closest(need, dilution, trial.target) else continue
       offer = safe_cups.cut_to_limit(dose, trial.problem.job.heaviest_cup()) else continue
       found.push(offer)
     }

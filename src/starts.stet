@@ -26,7 +26,7 @@ pub fn as_shown(problem: Problem) -> List<Start> {
 // the batch size, the loads that would fill the batch have errors too. Exact balances have none of
 // these starts.
 pub fn with_errors(problem: Problem) -> List<Start> {
-  Problem { job, contents, rooms: in_pot } = problem
+  Problem { job, contents, rooms: in_pot, .. } = problem
   if not balances.have_errors(job.balances) { return [] }
 
   step = balances.finest(job.balances)[0].step
