@@ -55,10 +55,11 @@ fn split(weight: Weight, bulk: Weight, bulk_on: Size, rest_on: Size, studio: [Ba
     if part.weight == 0 { continue }
     balance = studio[part.on]
     full = balance.full_load()
+    (full_loads, last) = (part.weight / full, part.weight % full)
     amount = amount
-      .plus(Amount.of_loads(full, part.weight / full, balance.error))
-      .plus(Amount.of_loads(part.weight % full, 1, balance.error))
-    loads += part.weight.ceil_div(full)
+      .plus(Amount.of_loads(full, full_loads, balance.error))
+      .plus(Amount.of_loads(last, 1, balance.error))
+    loads += if last > 0 { full_loads + 1 } else { full_loads }
   }
 
   Split { bulk: parts[0], rest: parts[1], amount, loads }
